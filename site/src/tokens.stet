@@ -1,0 +1,146 @@
+// Splits a typed length into its numbers and units, however they're spelled.
+import unicode
+
+pub type Unit = feet | inches
+
+// Nine digits are far more than any tape needs, and keep the arithmetic small.
+pub type Number = Int where 0 <= it <= 999_999_999
+
+pub type Token =
+  | whole(Number)
+  | decimal(top: Number, bottom: Number)
+  | slash
+  | parts(Number)  // A word such as "eighths", with how many of them make one.
+  | unit(Unit)
+
+// Returns none if the text has something that's no part of a length.
+pub fn split(text: Str) -> List<Token>? {
+  all = words(text)
+  var tokens = List<Token>(), at = 0
+  while at < all.size {
+    if compound_number(all[at..]) is some(number) {
+      tokens.push(:whole(number))
+      at += if all[at + 1] == "-" { 3 } else { 2 }
+      continue
+    }
+
+    // A dash joins the parts of a length, but before them it would be a minus sign.
+    if all[at] == "-" and tokens.is_empty() { return none }
+    if not is_filler(all[at], tokens.last()) { tokens.push(try token_for(all[at])) }
+    at += 1
+  }
+
+  tokens
+}
+
+type Class = digit | letter | symbol
+
+fn class_of(char: Char) -> Class {
+  match char {
+    '0'..='9' | '.' => :digit
+    'a'..='z' => :letter
+    else => :symbol
+  }
+}
+
+// Returns the runs of digits, the runs of letters and the single symbols.
+fn words(text: Str) -> List<Text> {
+  chars = plain(text).char_list()
+  var spaced = "", last = Class.symbol
+  for at, typed in chars {
+    // A point or a comma is a decimal point before a digit, and otherwise only punctuation.
+    is_decimal = last != :letter and chars.get(at + 1) is some('0'..='9')
+    char: Char = match typed {
+      '.' if is_decimal => '.'
+      ',' if is_decimal and last == :digit => '.'
+      '.' | ',' => ' '
+      else => typed
+    }
+
+    if class_of(char) != last or last == :symbol { spaced.push(' ') }
+    spaced.push_char(char)
+    last = class_of(char)
+  }
+
+  spaced.words().list().map(word => "{word}")
+}
+
+// Turns curly quotes, primes and ready-made fractions into what a plain keyboard would type.
+fn plain(text: Str) -> Text {
+  var spaced = "", was_raised = false
+  for char in text.chars {
+    // Without a space, a fraction's top would run into the whole inches before it.
+    is_raised = char is '²' | '³' | '¹' | '⁰'..='⁹'
+    if char is '¼'..='¾' | '⅐'..='⅟' or (is_raised and not was_raised) { spaced.push(' ') }
+    was_raised = is_raised
+    spaced.push_char(match char {
+      '\u{2018}' | '\u{2019}' | '\u{2032}' | '\u{b4}' | '`' => '\''
+      '\u{201c}' | '\u{201d}' | '\u{2033}' => '"'
+      '\u{2010}'..='\u{2014}' => '-'
+      else => char
+    })
+  }
+
+  var ascii = unicode.nfkc(spaced).lower_ascii()
+  for (from, to) in [("\u{2044}", "/"), ("''", "\""), (" of an ", " "), (" of a ", " ")] {
+    ascii = ascii.replace(from, to)
+  }
+
+  ascii
+}
+
+fn is_filler(word: Str, previous: Token?) -> Bool {
+  match word {
+    "-" | "+" | "&" | "and" | "plus" | "th" | "ths" | "nd" | "nds" => true
+    // These mean one in "five and a half", but nothing in "half an inch".
+    "a" | "an" => previous is some(:parts(_))
+    else => false
+  }
+}
+
+fn token_for(word: Str) -> Token? {
+  match word {
+    "/" => :slash
+    "a" | "an" => :whole(1)
+    "'" | "f" | "ft" | "foot" | "feet" => :unit(:feet)
+    "\"" | "in" | "ins" | "inch" | "inches" => :unit(:inches)
+    "half" | "halves" => :parts(2)
+    "quarter" | "quarters" | "fourth" | "fourths" => :parts(4)
+    "eighth" | "eighths" => :parts(8)
+    "sixteenth" | "sixteenths" => :parts(16)
+    else => if spelled_number(word) is some(number) { :whole(number) } else { numeral(word) }
+  }
+}
+
+fn numeral(word: Str) -> Token? {
+  (whole, some(after_point)) = word.cut('.') else return :whole(try digits(word))
+  places = after_point.trim_end_chars(ascii_set("0"))
+  :decimal(try digits("0{whole}{places}"), try digits("1" + "0".repeat(places.size)))
+}
+
+fn digits(text: Str) -> Number? { Number.of(try text.parse_digits(10)) }
+
+const ones: List<Text> = [
+  "zero", "one", "two", "three", "four", "five", "six", "seven", "eight", "nine", "ten", "eleven",
+  "twelve", "thirteen", "fourteen", "fifteen", "sixteen", "seventeen", "eighteen", "nineteen",
+]
+
+const tens: List<Text> = [
+  "twenty", "thirty", "forty", "fifty", "sixty", "seventy", "eighty", "ninety",
+]
+
+fn spelled_number(word: Str) -> Number? {
+  Number.of(ones.find(word) else (20 + 10 * try tens.find(word)))
+}
+
+// Reads a number such as "forty-one" or "forty one" from the start of some words.
+fn compound_number(words: [Text]) -> Number? {
+  [first, second, ..] = words else return none
+  if not tens.has(first) { return none }
+
+  // In "forty three eighths", the three belongs to the eighths.
+  third = words.get(2) else ""
+  if token_for(third) is some(:parts(_)) { return none }
+  last_digit = try ones[..10].find(if second == "-" { third } else { second })
+  Number.of(try spelled_number(first) + last_digit)
+}

@@ -1,0 +1,115 @@
+test "every way of writing 41 3/8 inches is the same length" {
+  text = each(
+    "41 3/8",
+    `41 3/8"`,
+    "41-3/8",
+    "41 + 3/8",
+    "  41   3 / 8  ",
+    "41 6/16",
+    "41 12/32",
+    "331/8",
+    "662/16",
+    "40 11/8",
+    "41.375",
+    "41,375",
+    "041.37500000000000",
+    "41 3/8 in.",
+    "41 3/8ths",
+    "41 and 3/8 INCHES",
+    `41" 3/8`,
+    "41 3/8''",
+    "41⅜",
+    "41 ⅜",
+    "41³\u{2044}₈",
+    `3' 5 3/8"`,
+    `3'-5 3/8"`,
+    "3'5-3/8",
+    "3ft5.375in",
+    "3 ft. 5 3/8 in.",
+    "3ft.5 3/8",
+    "3F 5 3/8",
+    "3 feet, 5 3/8 inches",
+    "3',5 3/8",
+    "2' 17 3/8",
+    "3\u{2019} 5 3/8\u{201d}",
+    "3\u{2032}5⅜\u{2033}",
+    "41\u{a0}3/8",
+    "41\u{2013}3/8",
+    "forty-one and three eighths",
+    "forty one and three-eighths inches",
+    "three foot five and six sixteenths",
+    "41 inches and 3/8 of an inch",
+  )
+  expect parse(text) == 662
+}
+
+test "feet can have a fraction of their own" {
+  text = each("1.5'", "1 1/2 ft", "1½ feet", "a foot and a half", "one and a half feet", "3/2 f")
+  expect parse(text) == 18 * 16
+}
+
+test "a fraction can stand alone" {
+  expect parse(
+    each("1/2", ".5", "0.5", "½", "half an inch", "a half", "one half inch", "0' 0 8/16")
+  ) == 8
+}
+
+test "a fraction after feet is of an inch" {
+  expect parse(each(`3' 1/2"`, "3' 1/2", "three feet and half an inch")) == 36 * 16 + 8
+}
+
+test "a spelled number gives its last word to the fraction that follows" {
+  expect parse("forty three eighths") == 40 * 16 + 6
+  expect parse("forty-three eighths") == 43 * 2
+  expect parse("five and a half") == 88
+}
+
+test "every length on the tape reads back from each of its spellings" {
+  set_time_limit(120s)
+  for size in 0..=8 * foot {
+    (whole, ticks) = (size / 16, size % 16)
+    spellings = [
+      length.in_inches(size),
+      length.in_feet(size),
+      "{size}/16",
+      "{whole}-{ticks * 2}/32",
+      "{whole}.{(ticks * 625).zero_pad(4)}",
+      "{whole / 12} ft {whole % 12} {ticks}/16 in",
+    ]
+    for spelling in spellings { expect parse(spelling) == size }
+  }
+}
+
+test "what isn't a length is refused, with the reason" {
+  expect parse("  ") fails Problem.blank
+  expect parse(each("41.4", "41 1/3", "41 1/32")) fails Problem.between_ticks
+  expect parse("100'") == 19_200
+  expect parse("100' 1/16") fails Problem.too_long
+}
+
+test "nonsense is unreadable" {
+  text = each(
+    "abc",
+    "-5",
+    "41 3",
+    "3/",
+    "/8",
+    "1/0",
+    "1/2/3",
+    "4.1.3",
+    "3' 4'",
+    `5" 3'`,
+    `5" 3"`,
+    `"5`,
+    "'",
+    ".",
+    "and",
+    "105 cm",
+    "99999999999999999999",
+  )
+  expect parse(text) fails Problem.unreadable
+}
+
+test "no text makes the reader panic" (text: Text) {
+  _ = parse(text) catch _ { return }
+}
