@@ -1,0 +1,62 @@
+// When a miss has several explanations, this finds a question that tells them apart.
+import random { Rng }
+import ./length { Length, inch }
+import ./question { Question }
+import ./slips { Skill, Slip }
+
+// Returns the first proposal that separates the explanations, or else a question that always does.
+pub fn choose(missed: Question, answer: Length, proposals: [Question]) -> Question {
+  claim separates(result, missed, answer)
+
+  for proposal in proposals {
+    if is_clear(proposal) and tempts_again(proposal, missed, answer) { return proposal }
+  }
+
+  standby(missed)
+}
+
+// Whichever slip was behind the miss, making it again gives a wrong answer that its own skill
+// explains and no other does.
+pub spec fn separates(question: Question, missed: Question, answer: Length) -> Bool {
+  every slip: Slip {
+    if slip.answer_to(missed) == answer {
+      slip.answer_to(question) is some(again)
+        and every skill: Skill { skill.explains(question, again) == (skill == slip.skill) }
+    }
+  }
+}
+
+// No answer to a clear question has two explanations.
+fn is_clear(question: Question) -> Bool {
+  Slip.all.all(slip => Slip.all.all(other => not are_confused(question, slip, other)))
+}
+
+fn are_confused(question: Question, slip: Slip, other: Slip) -> Bool {
+  answer = slip.answer_to(question) else return false
+  slip.skill != other.skill and other.answer_to(question) == answer
+}
+
+fn tempts_again(question: Question, missed: Question, answer: Length) -> Bool {
+  Slip.all.all(slip => slip.answer_to(missed) != answer or slip.answer_to(question) is not none)
+}
+
+// Only the chain saw is wide enough that half of it can't be taken for a miscounted tick.
+fn standby(missed: Question) -> Question {
+  Question {
+    task: if missed.task is :add_saw(_) { :add_saw(:chain) } else { missed.task },
+    piece: 26 * inch + 4,
+    start_inch: 3,
+    is_in_feet: missed.is_in_feet,
+  }
+}
+
+// Questions that look like the missed one, so that the same habit is likely to show itself.
+pub fn proposals(missed: Question, edit rng: Rng) -> List<Question> {
+  var found = List<Question>()
+  for _ in 0..40 {
+    start_inch = if missed.start_inch == 0 { 0 } else { rng.between(2, 4) }
+    found.push(Question { ..missed, piece: rng.between(5 * inch, 45 * inch), start_inch })
+  }
+
+  found
+}
