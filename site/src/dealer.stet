@@ -1,0 +1,46 @@
+// Makes up questions, each with a trap for one skill.
+import random { Rng }
+import ./length { foot, inch }
+import ./question { Question, Saw }
+import ./slips { Skill }
+
+const saws: List<Saw> = [:chop, :chop, :chop, :band, :beam]
+
+// Holding the board at the 1, or "burning an inch", is by far the most usual offset.
+const starts = [1, 1, 1, 2, 3, 10]
+
+// With `may_offset`, a question on any skill might start past zero, so that he learns to look.
+pub fn deal(skill: Skill, is_mark: Bool, edit rng: Rng, may_offset: Bool = false) -> Question {
+  is_offset = skill == :offset or (may_offset and rng.chance(0.5))
+  Question {
+    task: if skill == :saw {
+      :add_saw(pick(saws, edit rng))
+    } else if is_mark {
+      :mark
+    } else {
+      :read
+    },
+    piece: whole_inches(skill, edit rng) + ticks(skill, edit rng),
+    start_inch: if is_offset { pick(starts, edit rng) } else { 0 },
+    is_in_feet: skill == :feet,
+  }
+}
+
+fn whole_inches(skill: Skill, edit rng: Rng) -> Int {
+  match skill {
+    // With a single digit of inches, 3' 5" looks like 35.
+    :feet => rng.between(1, 4) * foot + rng.between(1, 9) * inch
+    else => rng.between(11, 40) * inch
+  }
+}
+
+fn ticks(skill: Skill, edit rng: Rng) -> Int {
+  match skill {
+    :whole_inch => rng.between(11, 15)               // The nearest number is the wrong one.
+    :counting => pick([5, 7, 9, 11], edit rng)       // These are the furthest from a whole inch.
+    :sixteenths => pick([3, 5, 6, 7, 10], edit rng)  // These make sense with either bottom.
+    else => rng.between(1, 15)
+  }
+}
+
+fn pick<T: Copy>(choices: [T], edit rng: Rng) -> T { choices[rng.below(choices.size)] }
