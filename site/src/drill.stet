@@ -1,0 +1,168 @@
+// The whole drill: what's being asked, what an answer earns or costs, and what's asked next.
+import json { Json }
+import random { Rng }
+import ./dealer
+import ./length { Length, inch }
+import ./mastery { Mastery, notches_needed }
+import ./question { Question }
+import ./slips { Skill }
+import ./tiebreak
+
+// Why a question is being asked. Once a trouble is found, there's a lesson with helper labels, then
+// another, and then a recheck without them.
+pub type Purpose = practice | tiebreak | first_lesson | last_lesson | recheck
+
+pub data Cut { key number: Int, question: Question, answer: Length, had_labels: Bool }
+
+pub fn Cut.is_right(self) -> Bool { @answer == @question.right_answer() }
+
+pub fn Cut.waste(self) -> Length { @question.waste(@answer) }
+
+pub fn Cut.suspects(self) -> List<Skill> { slips.suspects(@question, @answer) }
+
+pub const most_cuts_kept = 100
+
+pub type Drill {
+  pub readonly number: Int = 1,
+  pub readonly question: Question,
+  pub readonly skill: Skill,
+  pub readonly purpose: Purpose = :practice,
+  pub readonly has_labels: Bool = false,
+  pub readonly answer: Length? = none,
+  pub readonly mastery: Mastery = Mastery(),
+  // The scrap from every cut, including those that are too old to be kept in `cuts`.
+  pub readonly scrap: Size = 0,
+  pub readonly cuts: List<Cut> = [],
+}
+  // Labels would hide the very habit that a tiebreak is looking for.
+  claim if @purpose == :tiebreak { not @has_labels }
+
+pub Drill is Json
+
+pub fn Drill.new(
+  question: Question = Question { task: :read, piece: 14 * inch + 13 },
+  skill: Skill = :whole_inch,
+) -> Drill {
+  Drill { question, skill }
+}
+
+// The cut that answered the present question.
+pub fn Drill.cut(self) -> Cut? {
+  Cut { number: @number, question: @question, answer: try @answer, had_labels: @has_labels }
+}
+
+pub fn Drill.can_show_labels(self) -> Bool {
+  @answer is none and not @has_labels and @purpose != :tiebreak
+}
+
+pub fn Drill.show_labels(edit self) {
+  // Labels that have been seen can't be taken back.
+  claim @has_labels == (old @has_labels or old @can_show_labels())
+  claim identical(self, Drill { ..old self, has_labels: @has_labels })
+
+  if @can_show_labels() { @has_labels = true }
+}
+
+pub fn Drill.submit(edit self, answer: Length) {
+  spec is_taken = old @answer is none and (old @question).allows(answer)
+  spec is_right = answer == (old @question).right_answer()
+  spec before = old @mastery
+
+  // An answer given with helper labels never counts toward mastery.
+  claim if old @has_labels { identical(@mastery, before) }
+  claim if is_taken and is_right and not old @has_labels {
+    @mastery.notches(@skill) == min(before.notches(@skill) + 1, 3)
+  }
+
+  // A miss never earns a notch, a right answer never loses one, and only the skill asked can gain.
+  claim every skill: Skill {
+    if is_right {
+      skill == @skill or @mastery.notches(skill) == before.notches(skill)
+    } else {
+      @mastery.notches(skill) <= before.notches(skill)
+    }
+  }
+
+  // A question is answered, and its scrap tallied, just once.
+  claim if is_taken {
+    @answer == answer and @scrap == old @scrap + @question.waste(answer)
+  } else {
+    identical(self, old self)
+  }
+
+  claim @question == old @question and @skill == old @skill and @has_labels == old @has_labels
+
+  if @answer is not none or not @question.allows(answer) { return }
+  cut = Cut { number: @number, question: @question, answer, had_labels: @has_labels }
+  @answer = answer
+  @scrap += cut.waste()
+  if not @has_labels { score(edit @mastery, @skill, cut) }
+  @cuts.push(cut)
+  if @cuts.size > most_cuts_kept { _ = @cuts.remove(0) }
+}
+
+fn score(edit mastery: Mastery, asked: Skill, cut: Cut) {
+  if cut.is_right() { return mastery.add_notch(asked) }
+  mastery.clear(asked)
+  if cut.suspects() is [culprit] { mastery.clear(culprit) }
+}
+
+// Goes on to the next question, once this one has been answered.
+pub fn Drill.advance(edit self, seed: Int) {
+  // A miss that fits two explanations prompts a question that separates them.
+  claim if old @answer is some(answer) {
+    every one: Skill {
+      every other: Skill {
+        if one != other
+            and one.explains(old @question, answer)
+            and other.explains(old @question, answer) {
+          @purpose == :tiebreak and tiebreak.separates(@question, old @question, answer)
+        }
+      }
+    }
+  }
+
+  // A miss that fits just one is followed by labels for that trouble.
+  claim if old @answer is some(answer) and slips.suspects(old @question, answer) is [culprit] {
+    @has_labels and @skill == culprit
+  }
+
+  // A question can't be skipped, and going on earns and costs nothing.
+  claim if old @answer is none { identical(self, old self) }
+  claim @answer is none and identical(@mastery, old @mastery) and @scrap == old @scrap
+
+  cut = @cut() else return
+  var rng = random.new(seed)
+  (purpose, skill) = @plan_after(cut)
+  @question = match purpose {
+    :tiebreak =>
+      tiebreak.choose(cut.question, cut.answer, tiebreak.proposals(cut.question, edit rng))
+    :practice => practice(skill, @mastery, edit rng)
+    else => dealer.deal(skill, cut.question.task == :mark, edit rng)
+  }
+
+  @number += 1
+  @purpose = purpose
+  @skill = skill
+  @has_labels = purpose is :first_lesson | :last_lesson
+  @answer = none
+}
+
+fn Drill.plan_after(self, cut: Cut) -> (Purpose, Skill) {
+  suspects = cut.suspects()
+  if suspects.size > 1 { return (:tiebreak, @skill) }
+  if suspects is [culprit] { return (:first_lesson, culprit) }
+  match @purpose {
+    :first_lesson | :last_lesson | :recheck if not cut.is_right() => (:first_lesson, @skill)
+    :first_lesson => (:last_lesson, @skill)
+    :last_lesson => (:recheck, @skill)
+    else => (:practice, @mastery.skill_after(@skill))
+  }
+}
+
+// Reading and marking alternate from notch to notch, so that mastery takes both.
+fn practice(skill: Skill, mastery: Mastery, edit rng: Rng) -> Question {
+  notches = mastery.notches(skill)
+  is_mark = if mastery.has(skill) { rng.chance(0.5) } else { (notches + Int(skill)) % 2 == 1 }
+  dealer.deal(skill, is_mark, edit rng, may_offset: notches >= notches_needed - 1)
+}

@@ -1,0 +1,78 @@
+import ./helpers { job, size }
+import ./slips { Slip }
+
+fn answer_right(edit drill: Drill) {
+  drill.submit(drill.question.right_answer())
+  drill.advance(drill.number)
+}
+
+test "eighteen right answers master everything, and waste nothing" {
+  var drill = Drill()
+  for _ in 0..18 {
+    expect not drill.mastery.is_complete()
+    answer_right(edit drill)
+  }
+
+  expect drill.mastery.is_complete() and drill.scrap == 0
+}
+
+test "a trouble gets labels for two right answers, and only the bare one after them counts" {
+  var drill = Drill(question: job(:read, "7 3/16"))
+  drill.submit(size("7 3/8"))
+  drill.advance(1)
+  for has_labels in [true, true, false] {
+    expect (drill.skill, drill.has_labels) == (:sixteenths, has_labels)
+    expect drill.mastery.notches(:sixteenths) == 0
+    answer_right(edit drill)
+  }
+
+  expect drill.mastery.notches(:sixteenths) == 1 and drill.purpose == :practice
+}
+
+test "a miss clears the skill that was asked and the one that's to blame" {
+  var drill = Drill()
+  for _ in 0..6 { answer_right(edit drill) }
+  drill.question = job(:read, "7 3/16")
+  drill.submit(size("7 3/8"))
+  expect Skill.all.map(skill => drill.mastery.notches(skill)) == [0, 1, 0, 1, 1, 1]
+}
+
+test "a tiebreak finds whichever habit was behind the miss" {
+  habit = each(Slip.inch_after, Slip.start_ignored)
+  var drill = Drill(question: job(:read, "7 1/4", start: 1))
+  drill.submit(size("8 1/4"))
+  drill.advance(1)
+  drill.show_labels()
+  expect drill.purpose == :tiebreak and not drill.has_labels
+  drill.submit(habit.answer_to(drill.question) else panic("the habit does no harm"))
+  drill.advance(2)
+  expect (drill.purpose, drill.skill) == (:first_lesson, habit.skill)
+}
+
+test "a tiebreak that's answered right blames nothing" {
+  var drill = Drill(question: job(:read, "7 1/4", start: 1))
+  drill.submit(size("8 1/4"))
+  drill.advance(1)
+  answer_right(edit drill)
+  expect drill.purpose == :practice and not drill.has_labels
+}
+
+test "a hand with one habit is never given lessons for another" (habit: Slip, seed: u16) {
+  var drill = Drill()
+  for turn in 0..30 {
+    drill.submit(habit.answer_to(drill.question) else drill.question.right_answer())
+    drill.advance(Int(seed) * 30 + turn)
+    if drill.has_labels { expect drill.skill == habit.skill }
+  }
+}
+
+test "old cuts are dropped, but their scrap stays in the tally" {
+  var drill = Drill()
+  for turn in 0..105 {
+    drill.submit(drill.question.right_answer() + 1)
+    drill.advance(turn)
+  }
+
+  expect (drill.cuts.size, drill.cuts[0].number, drill.scrap) == (100, 6, 105)
+  expect json.try_decode<Drill>(json.encode(drill)) == drill
+}
