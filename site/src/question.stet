@@ -35,6 +35,8 @@ pub fn Question.start(self) -> Length { @start_inch * inch }
 // Where the piece ends on the tape.
 pub fn Question.end(self) -> Length { @start() + @piece }
 
+pub fn Question.has_feet_tape(self) -> Bool { @is_in_feet and @task != :mark }
+
 pub fn Question.kerf(self) -> Kerf {
   if @task is :add_saw(saw) { saw.kerf } else { 0 }
 }

@@ -1,0 +1,33 @@
+import test_tabs { css }
+import ./driver { middle_of, open_on, ticks_past }
+import ./helpers { job }
+
+with test_tabs
+
+test "the board is drawn from its start to its end, on any screen" {
+  tab = open_on(job(:read, "14 5/16", start: 3))
+  tab.resize(each(1280, 700, 360), 800)
+  board = tab.bounding_box(css("#end .board"))
+  expect ticks_past(tab, 17, board.x + board.width) == 5.0
+  three = middle_of(tab, css("#start .numeral", text: "3"))
+  expect (tab.bounding_box(css("#start .board")).x - three).abs() < 0.5
+}
+
+test "an inch has sixteen evenly spaced ticks" {
+  tab = open_on(job(:read, "14 5/16"))
+  ticks =
+    tab.bounding_boxes(css("#end .tick")).map(box => ticks_past(tab, 14, box.x + box.width / 2.0))
+  expect ticks.filter(tick => 0.0 <= tick < 16.0) == List.filled_by(16, i => F64(i))
+}
+
+test "a tape in feet starts its numbers again at each foot" {
+  tab = open_on(job(:read, "3' 1/2", is_in_feet: true))
+  expect tab.texts(css("#end .numeral")) == ["10", "11", "3F", "1", "2", "3"]
+  expect tab.texts(css("#end .feet")) == ["2F", "2F", "3F", "3F", "3F"]
+}
+
+test "the line for a saw is at the end of the piece" {
+  tab = open_on(job(:add_saw(:chop), "20 7/16", start: 1))
+  expect tab.is_visible(`Measure to the line, and add 1/8" for the saw.`)
+  expect ticks_past(tab, 21, middle_of(tab, css("#end .pencil-line"))) == 7.0
+}

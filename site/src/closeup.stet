@@ -1,0 +1,44 @@
+// A magnified stretch of the board and the tape.
+import ./lens { Lens, board_end }
+import ./question { Question }
+import ./tape { Tape }
+
+pub const board_top = 30.0
+
+const board_height = 112.0
+
+// Whatever is passed as children is drawn over the tape.
+pub view CloseUp(caption: Str, question: Question, lens: Lens, children: view(), ...svg) {
+  live left = lens.x(question.start())
+  live width = lens.x(board_end(question)) - @left
+
+  <svg viewBox="0 0 {lens.width} 256" ...>
+    <text class="caption" x="12" y="20">{caption}</text>
+    <rect class="board" x={@left} y={board_top} width={@width} height={board_height}/>
+    <g transform="translate({@left} {board_top}) scale({lens.tick_width()} 1)">
+      <rect
+        fill="url(#grain)"
+        width={board_end(question) - question.start()}
+        height={board_height}
+      />
+    </g>
+    <Tape lens={lens} is_in_feet={question.has_feet_tape()}/>
+    children()
+  </svg>
+}
+
+// The line comes to a crow's foot at the tape.
+pub view PencilLine(x: F64) {
+  <g class="pencil-line" transform="translate({x} {tape.top})">
+    <path d="M 0 0 V {board_top - tape.top} M -9 -24 L 0 0 L 9 -24"/>
+  </g>
+}
+
+// The wood's grain, which is drawn once for all the close-ups. Its width is in ticks.
+pub view Grain() {
+  <pattern id="grain" width="120" height={board_height} patternUnits="userSpaceOnUse">
+    for (y, sway) in [(7, 5), (17, 9), (24, 12), (39, -7), (47, -11), (59, 6)] key y {
+      <path class="grain" d="M 0 {y} q 30 {sway} 60 0 t 60 0"/>
+    }
+  </pattern>
+}

@@ -1,0 +1,26 @@
+// Opens the page on a chosen question, and reads its drawings as a person would.
+import json
+import test_tabs { BrowserTab, css, open_blank_tab, wait }
+import ./drill { Drill }
+import ./question { Question }
+import ./slips { Skill }
+
+pub fn open_on(question: Question, skill: Skill = :whole_inch) -> BrowserTab {
+  tab = open_blank_tab()
+  tab.store(:local, "drill", json.encode(Drill(question: question, skill: skill)))
+  tab.visit("/")
+  tab
+}
+
+pub fn middle_of(tab: BrowserTab, target: Str) -> F64 {
+  box = tab.bounding_box(target)
+  box.x + box.width / 2.0
+}
+
+// How many sixteenths `x` is past a number in the large close-up, going by where that number and
+// the next are printed.
+pub fn ticks_past(tab: BrowserTab, number: Int, x: F64) -> F64 {
+  from = middle_of(tab, css("#end .numeral", text: "{number}"))
+  to = middle_of(tab, css("#end .numeral", text: "{number + 1}"))
+  ((x - from) / (to - from) * 160.0).round() / 10.0
+}

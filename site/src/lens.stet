@@ -1,0 +1,61 @@
+// Where each part of the tape is drawn. Positions on the tape are in sixteenths from its hook.
+import ./length { inch }
+import ./question { Question, stock }
+
+// A stretch of the tape that fills a picture `width` pixels wide.
+pub data Lens { center: F64, span: F64, width: F64 }
+
+pub fn Lens.tick_width(self) -> F64 { @width / @span }
+
+pub fn Lens.x(self, position: Int) -> F64 { @exact_x(F64(position)) }
+
+pub fn Lens.exact_x(self, position: F64) -> F64 { (position - @left()) * @tick_width() }
+
+pub fn Lens.left(self) -> F64 { @center - @span / 2.0 }
+
+pub fn Lens.right(self) -> F64 { @center + @span / 2.0 }
+
+// The tick of the tape that's nearest to a pixel.
+pub fn Lens.tick_at(self, x: F64) -> Int {
+  (@left() + x / @tick_width()).round().to_int_clamped(0, length.longest)
+}
+
+pub fn Lens.ticks(self) -> List<Int> { from_to(@tick_at(0.0), @tick_at(@width)) }
+
+// The whole inches that are in view, and the next one on each side.
+pub fn Lens.inches(self) -> List<Int> { from_to(@tick_at(0.0) / inch, @tick_at(@width) / inch + 1) }
+
+fn from_to(first: Int, last: Int) -> List<Int> { List.filled_by(last - first + 1, i => first + i) }
+
+// The widths of the bench and of its two close-ups, in pixels.
+pub data Panes { whole: F64, start: F64, end: F64 }
+
+pub fn Panes.new(window_width: Int) -> Panes {
+  margins = if window_width <= 600 { 0 } else { 32 }
+  whole = F64((window_width - margins).clamp(360, 1040))
+  Panes { whole, start: whole * 0.22, end: whole * 0.76 }
+}
+
+// A board that's to be read has been cut already. Any other is still a whole one.
+pub fn board_end(question: Question) -> Int {
+  if question.task == :read { question.end() } else { question.start() + stock }
+}
+
+// Shows the whole board, with a margin on the left and room for the tape's case on the right.
+pub fn Panes.overview(self, question: Question) -> Lens {
+  (margin, room) = (@whole * 0.04, 44.0 + @whole * 0.07)
+  tick_width = (@whole - margin - room) / F64(board_end(question))
+  Lens { center: (@whole / 2.0 - margin) / tick_width, span: @whole / tick_width, width: @whole }
+}
+
+pub fn Panes.on_start(self, question: Question) -> Lens {
+  span = @on_end(question.end()).span * @start / @end
+  Lens { center: F64(question.start()) + span / 8.0, span, width: @start }
+}
+
+// Centers the inch that `position` is in, so that the numbers on both sides of it show.
+pub fn Panes.on_end(self, position: Int) -> Lens {
+  roominess = (@whole - 360.0) / 680.0
+  center = F64(position / inch * inch + inch / 2)
+  Lens { center, span: 32.0 + 40.0 * roominess, width: @end }
+}
