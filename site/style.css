@@ -4,6 +4,7 @@
 
 :root {
   --radius: 10px;
+  --font-size: 1rem;
   --font-heading: "Avenir Next Condensed", "Roboto Condensed", "Arial Narrow", "Liberation Sans Narrow", sans-serif-condensed, sans-serif;
 
   /* The things on the bench look the same by day and by night. */
@@ -32,6 +33,8 @@ main {
 }
 
 h1, h2, h3, p { margin: 0 }
+
+.job button.primary { min-height: 46px; padding-inline: 22px; font-weight: 600 }
 
 @media (max-width: 600px) {
   main { gap: 12px; padding: 12px 0 32px }

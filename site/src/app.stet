@@ -1,6 +1,8 @@
 // A drill in reading a tape measure, for new hands at a lumber yard.
+import ./answer { TypedAnswer }
 import ./bench { Bench }
 import ./session
+import ./verdict { Verdict }
 import ./wording
 
 view Page() {
@@ -23,5 +25,12 @@ view Job() {
       <p class="muted">{wording.story(@question)}</p>
     </header>
     <Bench/>
+    <footer>
+      if session.drill.cut() is some(cut) {
+        <Verdict cut={cut}/>
+      } else {
+        <TypedAnswer key={session.drill.number} question={@question}/>
+      }
+    </footer>
   </section>
 }

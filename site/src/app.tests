@@ -1,7 +1,67 @@
-import test_tabs { open_tab }
+import test_tabs { css, open_tab }
+import ./driver { open_on, text_of }
+import ./helpers { job }
 
 with test_tabs
 
-test "the page opens on a board to read" {
-  expect open_tab("/").is_visible("How long is this board?")
+test "a right reading earns a notch, however it's written" {
+  tab = open_tab("/")
+  expect tab.is_visible("How long is this board?")
+  driver.answer(tab, each("14 13/16", `1' 2-13/16"`, "14.8125"))
+  expect text_of(tab, "#finding") == `Dead on: 14 13/16" The right inch: 1 of 3 notches.`
+}
+
+test "a long cut is explained, worked and trimmed" {
+  tab = open_on(job(:read, "20 3/16", start: 2))
+  driver.answer(tab, "20 3/8")
+  expect text_of(tab, ".verdict h3") == `3/16" too long`
+  expect text_of(tab, ".diagnosis")
+    == "That looks like mixing sixteenths with eighths. Each tick is a sixteenth, so 3 ticks is 3/16 and not 3/8."
+  expect text_of(tab, ".cost") == `You cut 20 3/8", so 3/16" is trimmed off as scrap.`
+  expect text_of(tab, ".working b") == `22" | 3/16" | 2" | 20 3/16"`
+  expect text_of(tab, ".working .sign") == "+ | \u{2212} | ="
+}
+
+test "forgetting the saw scraps the whole piece" {
+  tab = open_on(job(:add_saw(:chop), "20 15/16"))
+  driver.answer(tab, "20 15/16")
+  expect text_of(tab, ".verdict h3") == `1/8" too short`
+  expect text_of(tab, ".diagnosis strong") == "That looks like losing the saw's width."
+  expect text_of(tab, ".cost")
+    == `You cut 20 15/16". A short piece can't be stretched, so it's all scrap.`
+  expect text_of(tab, ".working b") == `20" | 15/16" | 1/8" | 21 1/16"`
+}
+
+test "what isn't a length gets advice, and isn't counted as a miss" {
+  tab = open_tab("/")
+  for (text, advice) in [
+    ("", "Type a length"),
+    ("14 3", "doesn't look"),
+    ("14.8", "between two ticks"),
+    ("0", "longer than nothing"),
+  ] {
+    driver.answer(tab, text)
+    expect tab.has_text(css("#advice"), advice) and tab.count(css(".verdict")) == 0
+  }
+
+  tab.type("Length", "14")
+  expect tab.has_text(css("#advice"), "Write it your way")
+}
+
+test "Enter answers and goes on, but holding it doesn't skip the verdict" {
+  tab = open_tab("/")
+  tab.type("Length", "15 13/16")
+  tab.key_down("enter")
+  tab.key_repeat("enter")
+  tab.key_up("enter")
+  expect tab.is_focused("Next board")
+  tab.press("enter")
+  expect tab.is_focused("Length") and tab.value("Length") == ""
+}
+
+test "a reload doesn't give a second try" {
+  tab = open_tab("/")
+  driver.answer(tab, "15 13/16")
+  tab.reload()
+  expect text_of(tab, ".verdict h3") == `1" too long`
 }

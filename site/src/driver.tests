@@ -12,6 +12,13 @@ pub fn open_on(question: Question, skill: Skill = :whole_inch) -> BrowserTab {
   tab
 }
 
+pub fn answer(tab: BrowserTab, text: Str) {
+  tab.type("Length", text)
+  tab.click("Cut it")
+}
+
+pub fn text_of(tab: BrowserTab, selector: Str) -> Text { tab.texts(css(selector)).join(" | ") }
+
 pub fn middle_of(tab: BrowserTab, target: Str) -> F64 {
   box = tab.bounding_box(target)
   box.x + box.width / 2.0

@@ -2,7 +2,19 @@
 // shake off its labels or its tiebreak.
 import storage
 import ./drill { Drill }
+import ./length { Length }
 
 live saved = storage.slot("drill", Drill())
 
 pub live drill = @saved.value
+
+pub fn submit(answer: Length) {
+  // Another tab may have gone on to a question that this answer wasn't meant for.
+  asked = @drill.question
+  @saved.change(it => if it.question == asked { it.submit(answer) })
+}
+
+pub fn advance() {
+  seed = Random.below(1 << 30)
+  @saved.change(it => it.advance(seed))
+}

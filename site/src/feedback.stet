@@ -1,0 +1,122 @@
+// What the page says about an answer.
+import ./drill { Cut }
+import ./length { foot, in_feet, in_inches, inch }
+import ./question { Question, stock }
+import ./slips { Slip }
+import ./wording { amount }
+
+pub fn headline(cut: Cut) -> Text {
+  error = cut.answer - cut.question.right_answer()
+  if error == 0 { return "Dead on: {amount(cut.question, cut.answer)}" }
+  "{in_feet(error.abs())} too {if error > 0 { "long" } else { "short" }}"
+}
+
+pub fn cost(cut: Cut) -> Text {
+  (given, wasted) = (amount(cut.question, cut.answer), in_feet(cut.waste()))
+  if cut.answer < cut.question.right_answer() {
+    "You cut {given}. A short piece can't be stretched, so it's all scrap."
+  } else if cut.answer > stock {
+    "You called for {given}, which takes the whole board, so {wasted} is scrap."
+  } else {
+    "You cut {given}, so {wasted} is trimmed off as scrap."
+  }
+}
+
+// What kind of miss it was, and then how it came about.
+pub fn diagnosis(cut: Cut) -> (Text, Text) {
+  match cut.suspects() {
+    [] => ("That's none of the usual mistakes.", "Follow the working along the tape.")
+    [culprit] => {
+      slip = culprit.slip_behind(cut.question, cut.answer) else panic("a suspect has a slip")
+      ("That looks like {culprit.trouble}.", explain(slip, cut.question))
+    }
+    several => (
+      "That could be {several.map(skill => skill.trouble).join(", or ")}.",
+      "Each gives that very answer. The next question will tell them apart.",
+    )
+  }
+}
+
+fn explain(slip: Slip, question: Question) -> Text {
+  (whole, ticks) = (question.end() / inch, question.end() % inch)
+  (before, after) = (printed(question, whole), printed(question, whole + 1))
+  (counted, fraction) = (ticks.with_noun("tick", "ticks"), length.fraction(ticks))
+  (kerf, start) = (in_inches(question.kerf()), in_inches(question.start()))
+  match slip {
+    :inch_after | :inch_before =>
+      "The piece ends between {before} and {after}. Count on from the lower one."
+    :counted_back | :mirrored =>
+      "Ticks are counted away from the hook. Go forward {counted} from {before}, and never back."
+    :tick_over | :tick_under =>
+      "The inch line is zero, so count the gaps after it. From {before} it's {counted}."
+    :ticks_doubled => "Each tick is a sixteenth, so {counted} is {ticks}/16 and not {ticks}/8."
+    :ticks_halved => "An eighth takes two ticks, so {fraction} is {counted} and not {ticks / 2}."
+    :kerf_doubled | :kerf_halved => "Each tick is a sixteenth, so the saw's {kerf} is {question.kerf().with_noun("tick", "ticks")}."
+    :start_ignored | :start_reversed => {
+      remedy = if question.task == :mark { "mark {start} further on" } else { "take {start} off" }
+      "The board starts at the {question.start_inch}, and not at the hook, so {remedy}."
+    }
+    :feet_joined | :inches_split => "A foot is 12 inches and not 10, so {in_both_units(question)}."
+    :feet_dropped => "The feet count too: {in_both_units(question)}."
+    :inches_as_feet => "That number is inches. One mark (') means feet, and two (\") mean inches."
+    :kerf_forgotten | :kerf_subtracted =>
+      "The saw turns {kerf} of board into dust, on top of the piece."
+  }
+}
+
+// A whole inch as it's printed on this question's tape.
+pub fn printed(question: Question, whole: Int) -> Text {
+  if not question.has_feet_tape() or whole < 12 { return "{whole}" }
+  if whole % 12 == 0 { "{whole / 12}F" } else { "{whole / 12}F {whole % 12}" }
+}
+
+fn in_both_units(question: Question) -> Text {
+  size = slips.figure(question) / inch * inch
+  if size < foot {
+    "{in_inches(size)} is less than one"
+  } else {
+    "{in_feet(size)} is {in_inches(size)}"
+  }
+}
+
+// One term of a sum, with the sign that goes before it.
+pub data Term { sign: Text, value: Text, key meaning: Text }
+
+// The sum that leads to the right answer, or for a mark to the right place on the tape.
+pub fn working(question: Question) -> List<Term> {
+  if question.task == :mark { marking(question) } else { reading(question) }
+}
+
+fn marking(question: Question) -> List<Term> {
+  var terms: List<Term> = [term("", amount(question, question.piece), "the piece")]
+  if question.start() > 0 {
+    terms.push(term("+", in_inches(question.start()), "the start"))
+  }
+
+  terms + on_tape("=", question)
+}
+
+fn reading(question: Question) -> List<Term> {
+  var terms = on_tape("", question)
+  if question.start() > 0 {
+    terms.push(term("\u{2212}", in_inches(question.start()), "the start"))
+  }
+
+  if question.kerf() > 0 { terms.push(term("+", in_inches(question.kerf()), "the saw")) }
+  terms + [term("=", amount(question, question.right_answer()), "the answer")]
+}
+
+fn on_tape(sign: Str, question: Question) -> List<Term> {
+  ticks = question.end() % inch
+  whole = question.end() - ticks
+  [
+    term(
+      sign,
+      if question.has_feet_tape() { in_feet(whole) } else { in_inches(whole) },
+      "on the tape",
+    ),
+    term("+", in_inches(ticks), ticks.with_noun("tick", "ticks")),
+  ]
+}
+
+fn term(sign: Str, value: Str, meaning: Str) -> Term { Term { sign, value, meaning } }
