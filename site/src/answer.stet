@@ -1,4 +1,7 @@
 // The controls for giving an answer.
+import icons { Icon }
+import ./length { inch }
+import ./pencil { Pencil }
 import ./question { Question }
 import ./session
 import ./written
@@ -40,6 +43,29 @@ pub view TypedAnswer(question: Question) {
       } else {
         {@advice}
       }
+    </p>
+  </form>
+}
+
+pub view MarkedAnswer(question: Question, edit pencil: Pencil) {
+  <form on.submit={session.submit(@pencil.place)}>
+    <div class="nudges">
+      <button type="button" aria-label="Back an inch" on.click={@pencil.nudge(-inch)}>
+        <Icon name={icons.chevrons_left}/>
+      </button>
+      <button type="button" aria-label="Back a tick" on.click={@pencil.nudge(-1)}>
+        <Icon name={icons.chevron_left}/>
+      </button>
+      <button type="button" aria-label="Forward a tick" on.click={@pencil.nudge(1)}>
+        <Icon name={icons.chevron_right}/>
+      </button>
+      <button type="button" aria-label="Forward an inch" on.click={@pencil.nudge(inch)}>
+        <Icon name={icons.chevrons_right}/>
+      </button>
+    </div>
+    <button class="primary" disabled={not question.allows(@pencil.place)}>"Cut it"</button>
+    <p class="muted wide-only">
+      "With keys: left and right move a tick, up and down move an inch, and Enter cuts."
     </p>
   </form>
 }

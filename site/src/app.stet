@@ -1,6 +1,7 @@
 // A drill in reading a tape measure, for new hands at a lumber yard.
-import ./answer { TypedAnswer }
+import ./answer { MarkedAnswer, TypedAnswer }
 import ./bench { Bench }
+import ./pencil { Pencil }
 import ./session
 import ./verdict { Verdict }
 import ./wording
@@ -11,11 +12,13 @@ view Page() {
       <img src="/icon.svg" alt="" width="32" height="32"/>
       <h1>"Reading the Tape Measure"</h1>
     </header>
-    <Job/>
+    <Job key={session.drill.number}/>
   </main>
 }
 
 view Job() {
+  var pencil = Pencil()
+
   live question = session.drill.question
 
   <section class="job" aria-labelledby="order">
@@ -24,12 +27,14 @@ view Job() {
       <h2 id="order">{wording.order(@question)}</h2>
       <p class="muted">{wording.story(@question)}</p>
     </header>
-    <Bench/>
+    <Bench question={@question} pencil={edit @pencil}/>
     <footer>
       if session.drill.cut() is some(cut) {
         <Verdict cut={cut}/>
+      } else if @question.task == :mark {
+        <MarkedAnswer question={@question} pencil={edit @pencil}/>
       } else {
-        <TypedAnswer key={session.drill.number} question={@question}/>
+        <TypedAnswer question={@question}/>
       }
     </footer>
   </section>

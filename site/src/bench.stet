@@ -1,11 +1,15 @@
-// The workbench: an overview of the board, and close-ups of where it starts and where it's
-// measured.
+// The workbench, which has an overview of the board and a close-up of each end of the piece.
 import ./closeup { CloseUp, PencilLine }
-import ./lens { Panes }
+import ./lens { Lens, Panes }
 import ./overview { Overview }
+import ./pencil { Pencil, ticks_for_key }
+import ./question { Question, stock }
 import ./session
+import ./wording
 
 var window_width = Window.size().0
+
+live panes = Panes(@window_width)
 
 task follow_window {
   loop {
@@ -14,39 +18,84 @@ task follow_window {
   }
 }
 
-pub view Bench() {
-  live question = session.drill.question
-  live panes = Panes(@window_width)
-  live start = @panes.on_start(@question)
-  live end = @panes.on_end(@question.end())
+pub view Bench(question: Question, edit pencil: Pencil) {
+  // The position that the large close-up looks at while a cut is being marked.
+  var aim: Int = question.start()
 
-  <div class="bench">
+  live is_marking = question.task == :mark and session.drill.answer is none
+  live point = question.start() + @pencil.place
+  live whole = @panes.overview(question)
+  live start = @panes.on_start(question)
+  live end = @panes.on_end(if @is_marking { @aim } else { question.end() })
+
+  // The close-up waits for the pencil to be put down, so that the tape doesn't slide under it.
+  task keep_pencil_in_view {
+    run while @is_marking and not @pencil.is_held() and not @end.shows_inch_of(@point)
+
+    @aim = @point
+  }
+
+  fn drag(event: PointerEvent, lens: Lens) -> Bool {
+    @is_marking
+      and @pencil.drag(
+        event.id,
+        lens.tick_at(event.x * lens.width / event.width) - question.start(),
+      )
+  }
+
+  fn press(event: PointerEvent, lens: Lens) -> Bool {
+    if @is_marking and event.button == 0 { @pencil.pick_up(event.id) }
+    drag(event, lens)
+  }
+
+  fn press_key(event: KeyEvent) {
+    if not @is_marking or event.alt or event.ctrl or event.meta { return }
+    if event.key != "Enter" {
+      @pencil.nudge(ticks_for_key(event.key) else return)
+    } else if not event.repeat {
+      session.submit(@pencil.place)
+    }
+
+    event.prevent_default()
+  }
+
+  <div
+    class="bench"
+    class.marking={@is_marking}
+    role={if @is_marking { "slider" } else { "img" }}
+    tabindex={if @is_marking { 0 } else { none }}
+    autofocus={@is_marking}
+    aria-label={if @is_marking { "Pencil" } else { wording.picture(question, question.end()) }}
+    aria-valuemax={if @is_marking { stock } else { none }}
+    aria-valuenow={if @is_marking { @pencil.place } else { none }}
+    aria-valuetext={if @is_marking { wording.picture(question, @point) } else { none }}
+    on.pointerup={@pencil.put_down(event.id)}
+    on.pointercancel={@pencil.put_back(event.id)}
+    on.keydown={press_key(event)}
+  >
     <Overview
       id="overview"
-      aria-hidden="true"
-      question={@question}
-      lens={@panes.overview(@question)}
+      question={question}
+      lens={@whole}
       start={@start}
       end={@end}
-    ></Overview>
+      on.pointerdown={if press(event, @whole) { @aim = @point }}
+      on.pointermove={if drag(event, @whole) { @aim = @point }}
+    >
+      if @is_marking { <overview.Handle x={@whole.x(@point)}/> }
+    </Overview>
     <div class="closeups">
-      <CloseUp
-        id="start"
-        caption="Start"
-        role="img"
-        aria-label="The start of the board"
-        question={@question}
-        lens={@start}
-      ></CloseUp>
+      <CloseUp id="start" caption="Start" question={question} lens={@start}></CloseUp>
       <CloseUp
         id="end"
         caption="End"
-        role="img"
-        aria-label="The end of the piece"
-        question={@question}
+        question={question}
         lens={@end}
+        on.pointerdown={_ = press(event, @end)}
+        on.pointermove={_ = drag(event, @end)}
       >
-        if @question.task is :add_saw(_) { <PencilLine x={@end.x(@question.end())}/> }
+        if question.task is :add_saw(_) { <PencilLine x={@end.x(question.end())}/> }
+        if @is_marking { <PencilLine x={@end.x(@point)} has_pencil={true}/> }
       </CloseUp>
     </div>
   </div>

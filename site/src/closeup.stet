@@ -28,10 +28,17 @@ pub view CloseUp(caption: Str, question: Question, lens: Lens, children: view(),
 }
 
 // The line comes to a crow's foot at the tape.
-pub view PencilLine(x: F64) {
+pub view PencilLine(x: F64, has_pencil: Bool = false) {
   <g class="pencil-line" transform="translate({x} {tape.top})">
     <path d="M 0 0 V {board_top - tape.top} M -9 -24 L 0 0 L 9 -24"/>
   </g>
+  if has_pencil {
+    <g transform="translate({x} {tape.top - 34.0}) rotate(52)">
+      <path class="pencil-wood" d="M 0 0 L -8 -22 h 16 z"/>
+      <path class="pencil-lead" d="M 0 0 L -3 -8 h 6 z"/>
+      <rect class="pencil-paint" x="-8" y="-86" width="16" height="64" rx="1"/>
+    </g>
+  }
 }
 
 // The wood's grain, which is drawn once for all the close-ups. Its width is in ticks.

@@ -3,7 +3,7 @@ import ./drill { Cut }
 import ./length { foot, in_feet, in_inches, inch }
 import ./question { Question, stock }
 import ./slips { Slip }
-import ./wording { amount }
+import ./wording { amount, printed }
 
 pub fn headline(cut: Cut) -> Text {
   error = cut.answer - cut.question.right_answer()
@@ -62,12 +62,6 @@ fn explain(slip: Slip, question: Question) -> Text {
     :kerf_forgotten | :kerf_subtracted =>
       "The saw turns {kerf} of board into dust, on top of the piece."
   }
-}
-
-// A whole inch as it's printed on this question's tape.
-pub fn printed(question: Question, whole: Int) -> Text {
-  if not question.has_feet_tape() or whole < 12 { return "{whole}" }
-  if whole % 12 == 0 { "{whole / 12}F" } else { "{whole / 12}F {whole % 12}" }
 }
 
 fn in_both_units(question: Question) -> Text {

@@ -15,6 +15,11 @@ pub fn Lens.left(self) -> F64 { @center - @span / 2.0 }
 
 pub fn Lens.right(self) -> F64 { @center + @span / 2.0 }
 
+pub fn Lens.shows_inch_of(self, position: Int) -> Bool {
+  from = position / inch * inch
+  @left() < F64(from) and F64(from + inch) < @right()
+}
+
 // The tick of the tape that's nearest to a pixel.
 pub fn Lens.tick_at(self, x: F64) -> Int {
   (@left() + x / @tick_width()).round().to_int_clamped(0, length.longest)

@@ -12,3 +12,6 @@ text { font: 700 12px var(--font-heading); text-anchor: middle; fill: var(--ink)
 
 .beam { fill: var(--pane); opacity: 0.5 }
 .frame { fill: #fff1; stroke: #fff9; stroke-width: 1.2 }
+
+.handle { fill: #e2571e; stroke: #e2571e; stroke-width: 2 }
+.arrows { fill: none; stroke: #fff; stroke-linecap: round; stroke-linejoin: round }

@@ -66,3 +66,12 @@ view Beam(lens: Lens, part: Lens, left: F64) {
   <path class="beam" d="M {@from} 70 H {@to} L {left + part.width} {height} H {left} Z"/>
   <rect class="frame" x={@from} y="13" width={@to - @from} height="57" rx="3"/>
 }
+
+// The pencil, as something to take hold of.
+pub view Handle(x: F64) {
+  <g class="handle" transform="translate({x} 22)">
+    <path d="M 0 0 v 22"/>
+    <circle r="13"/>
+    <path class="arrows" d="M -3 -4 l -4 4 l 4 4 M 3 -4 l 4 4 l -4 4"/>
+  </g>
+}

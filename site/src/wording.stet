@@ -1,5 +1,5 @@
 // What the page says about a question.
-import ./length { in_feet, in_inches }
+import ./length { in_feet, in_inches, inch }
 import ./question { Question }
 
 // A length in the units that this question uses.
@@ -22,4 +22,17 @@ pub fn story(question: Question) -> Text {
     :add_saw(saw) =>
       "The {saw.title} cuts just past the line. How much board do the piece and the cut use up?"
   }
+}
+
+// A whole inch as it's printed on this question's tape.
+pub fn printed(question: Question, whole: Int) -> Text {
+  if not question.has_feet_tape() or whole < 12 { return "{whole}" }
+  if whole % 12 == 0 { "{whole / 12}F" } else { "{whole / 12}F {whole % 12}" }
+}
+
+// Describes the bench for a screen reader, and leaves the sum to the listener.
+pub fn picture(question: Question, end: Int) -> Text {
+  start = if question.start() == 0 { "hook" } else { "{question.start_inch}" }
+  ticks = (end % inch).with_noun("tick", "ticks")
+  "{ticks} past {printed(question, end / inch)}, on a board that starts at the {start}"
 }

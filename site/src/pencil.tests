@@ -1,0 +1,73 @@
+import test_tabs { BrowserTab, css, wait }
+import ./driver { middle_of, open_on, text_of, ticks_past }
+import ./helpers { job }
+
+with test_tabs
+
+fn pencil_position(tab: BrowserTab) -> Text {
+  (tab.attribute(css(".bench"), "aria-valuetext") else "").cut(',').0
+}
+
+test "keys mark a cut, which is measured from the board's start" {
+  tab = open_on(job(:mark, "7 1/8", start: 3))
+  tab.press("enter")
+  expect tab.is_disabled("Cut it")
+  for key in ["left", "pageup", "up", "up", "down", "right", "right", "right", "left"] {
+    tab.press(key)
+  }
+
+  expect pencil_position(tab) == "2 ticks past 10"
+  expect tab.texts(css("#end .numeral")).has("10")
+  tab.press("enter")
+  expect text_of(tab, ".verdict h3") == `Dead on: 7 1/8"`
+}
+
+test "marking the order's own number on an offset tape is caught" {
+  tab = open_on(job(:mark, "4 1/16", start: 3))
+  for button in [
+    "Forward an inch", "Forward an inch", "Back an inch", "Forward a tick", "Forward a tick",
+    "Back a tick", "Cut it",
+  ] {
+    tab.click(button)
+  }
+
+  expect text_of(tab, ".verdict h3") == `3" too short`
+  expect text_of(tab, ".diagnosis strong") == "That looks like ignoring a start past zero."
+}
+
+test "the pencil is dragged along the board, and then set on a tick" {
+  set_time_limit(120s)
+  tab = open_on(job(:mark, "20 5/16"))
+  left = tab.bounding_box(css("#overview")).x
+  tab.point_at(css("#overview"), 45.0, 30.0)
+  tab.pointer_down()
+  tab.point_at(
+    css("#overview"),
+    middle_of(tab, css("#overview text", text: "20")) - left + 6.0,
+    30.0,
+  )
+  tab.pointer_up()
+  wait(1s)
+
+  twenty = middle_of(tab, css("#end .numeral", text: "20"))
+  tick_width = (middle_of(tab, css("#end .numeral", text: "21")) - twenty) / 16.0
+  tab.point_at(css("#end"), twenty + 4.7 * tick_width - tab.bounding_box(css("#end")).x, 100.0)
+  tab.pointer_down()
+  tab.pointer_up()
+  tab.point_at(css("#end"), 20.0, 100.0)
+  expect ticks_past(tab, 20, middle_of(tab, css("#end .pencil-line"))) == 5.0
+  tab.click("Cut it")
+  expect text_of(tab, ".verdict h3") == `Dead on: 20 5/16"`
+}
+
+test "a second finger is ignored, and an interrupted touch is undone" {
+  set_time_limit(120s)
+  tab = open_on(job(:mark, "20 5/16"))
+  tab.click("Forward an inch")
+  tab.finger_down(css("#overview"), 300.0, 30.0)
+  touched = pencil_position(tab)
+  tab.finger_down(css("#overview"), 600.0, 30.0, finger: 2)
+  expect pencil_position(tab) == touched and touched != "0 ticks past 1"
+  tab.cancel_touch()
+  expect pencil_position(tab) == "0 ticks past 1"
+}
