@@ -25,6 +25,7 @@ pub view TypedAnswer(question: Question) {
 
   <form on.submit={submit()}>
     <input
+      id="length"
       aria-label="Length"
       aria-describedby="advice"
       aria-invalid={@advice != ""}
@@ -37,6 +38,7 @@ pub view TypedAnswer(question: Question) {
       on.input={@advice = ""}
     />
     <button class="primary">"Cut it"</button>
+    <LabelsButton focus_id="length"/>
     <p id="advice" role="status" class={if @advice == "" { "muted" } else { "danger" }}>
       if @advice == "" {
         "Write it your way: 70 1/2, 70 8/16, 70.5 or 5' 10 1/2\""
@@ -64,8 +66,24 @@ pub view MarkedAnswer(question: Question, edit pencil: Pencil) {
       </button>
     </div>
     <button class="primary" disabled={not question.allows(@pencil.place)}>"Cut it"</button>
+    <LabelsButton focus_id="bench"/>
     <p class="muted wide-only">
       "With keys: left and right move a tick, up and down move an inch, and Enter cuts."
     </p>
   </form>
+}
+
+view LabelsButton(focus_id: Str) {
+  fn show(event: PointerEvent) {
+    // This button can appear under the second half of a double click on Next board.
+    if event.click_count > 1 { return }
+    session.show_labels()
+    Window.focus(focus_id)
+  }
+
+  if session.drill.can_show_labels() {
+    <button type="button" class="ghost help" on.click={show(event)}>
+      <Icon name={icons.zoom_in}/>"Show labels"
+    </button>
+  }
 }

@@ -65,3 +65,24 @@ test "a reload doesn't give a second try" {
   tab.reload()
   expect text_of(tab, ".verdict h3") == `1" too long`
 }
+
+test "a miss with two explanations leads to a tiebreak, two lessons and a recheck" {
+  tab = open_on(job(:read, "20 1/4", start: 1))
+  driver.answer(tab, "21 1/4")
+  expect text_of(tab, ".diagnosis strong")
+    == "That could be counting from the wrong inch, or ignoring a start past zero."
+  tab.click("Next board")
+  expect text_of(tab, ".eyebrow .badge") == "Tiebreak" and not tab.is_visible("Show labels")
+  driver.cut(tab, error: driver.asked(tab).start())
+  expect text_of(tab, ".diagnosis strong") == "That looks like ignoring a start past zero."
+  for _ in 0..2 {
+    tab.click("Next board")
+    expect text_of(tab, "#start .top").starts_with(`0"`)
+    driver.cut(tab)
+  }
+
+  tab.click("Next board")
+  expect tab.is_visible("Labels off: this one counts") and tab.count(css(".strip")) == 0
+  driver.cut(tab)
+  expect text_of(tab, ".credit") == "Offset starts: 1 of 3 notches."
+}

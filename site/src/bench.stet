@@ -5,6 +5,7 @@ import ./overview { Overview }
 import ./pencil { Pencil, ticks_for_key }
 import ./question { Question, stock }
 import ./session
+import ./strip { LabelStrip }
 import ./wording
 
 var window_width = Window.size().0
@@ -22,15 +23,32 @@ pub view Bench(question: Question, edit pencil: Pencil) {
   // The position that the large close-up looks at while a cut is being marked.
   var aim: Int = question.start()
 
+  // This is on its way to `goal`, so that he sees the tape being zoomed.
+  var end = @panes.on_end(if question.task == :mark { question.start() } else { question.end() })
+
+  live trouble = session.drill.labels()
   live is_marking = question.task == :mark and session.drill.answer is none
   live point = question.start() + @pencil.place
   live whole = @panes.overview(question)
   live start = @panes.on_start(question)
-  live end = @panes.on_end(if @is_marking { @aim } else { question.end() })
+  live focus = if @is_marking { @aim } else { question.end() }
+  live goal = @panes.on_end(@focus, trouble: @trouble)
+
+  task glide {
+    run while @end != @goal
+
+    var last_frame = await Window.next_frame()
+    loop {
+      now = await Window.next_frame()
+      is_instant = Window.matches_media("(prefers-reduced-motion: reduce)")
+      @end = if is_instant { @goal } else { @end.toward(@goal, now - last_frame) }
+      last_frame = now
+    }
+  }
 
   // The close-up waits for the pencil to be put down, so that the tape doesn't slide under it.
   task keep_pencil_in_view {
-    run while @is_marking and not @pencil.is_held() and not @end.shows_inch_of(@point)
+    run while @is_marking and not @pencil.is_held() and not @goal.shows_inch_of(@point)
 
     @aim = @point
   }
@@ -60,6 +78,7 @@ pub view Bench(question: Question, edit pencil: Pencil) {
   }
 
   <div
+    id="bench"
     class="bench"
     class.marking={@is_marking}
     role={if @is_marking { "slider" } else { "img" }}
@@ -85,7 +104,11 @@ pub view Bench(question: Question, edit pencil: Pencil) {
       if @is_marking { <overview.Handle x={@whole.x(@point)}/> }
     </Overview>
     <div class="closeups">
-      <CloseUp id="start" caption="Start" question={question} lens={@start}></CloseUp>
+      <CloseUp id="start" caption="Start" question={question} lens={@start}>
+        if @trouble == :offset {
+          <LabelStrip trouble={:offset} question={question} lens={@start} point={question.start()}/>
+        }
+      </CloseUp>
       <CloseUp
         id="end"
         caption="End"
@@ -94,6 +117,15 @@ pub view Bench(question: Question, edit pencil: Pencil) {
         on.pointerdown={_ = press(event, @end)}
         on.pointermove={_ = drag(event, @end)}
       >
+        if @trouble is some(trouble) {
+          <LabelStrip
+            trouble={trouble}
+            question={question}
+            lens={@end}
+            point={if @is_marking { @point } else { question.end() }}
+          />
+        }
+        if @trouble == :saw { <closeup.Kerf question={question} lens={@end}/> }
         if question.task is :add_saw(_) { <PencilLine x={@end.x(question.end())}/> }
         if @is_marking { <PencilLine x={@end.x(@point)} has_pencil={true}/> }
       </CloseUp>

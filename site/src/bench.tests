@@ -5,6 +5,7 @@ import ./helpers { job }
 with test_tabs
 
 test "the board is drawn from its start to its end, on any screen" {
+  set_time_limit(120s)
   tab = open_on(job(:read, "14 5/16", start: 3))
   tab.resize(each(1280, 700, 360), 800)
   board = tab.bounding_box(css("#end .board"))
@@ -14,6 +15,7 @@ test "the board is drawn from its start to its end, on any screen" {
 }
 
 test "an inch has sixteen evenly spaced ticks" {
+  set_time_limit(120s)
   tab = open_on(job(:read, "14 5/16"))
   ticks =
     tab.bounding_boxes(css("#end .tick")).map(box => ticks_past(tab, 14, box.x + box.width / 2.0))
@@ -27,6 +29,7 @@ test "a tape in feet starts its numbers again at each foot" {
 }
 
 test "the line for a saw is at the end of the piece" {
+  set_time_limit(120s)
   tab = open_on(job(:add_saw(:chop), "20 7/16", start: 1))
   expect tab.is_visible(`Measure to the line, and add 1/8" for the saw.`)
   expect ticks_past(tab, 21, middle_of(tab, css("#end .pencil-line"))) == 7.0

@@ -7,3 +7,4 @@ svg { display: block; width: 100%; border-radius: 8px 8px 0 0; background: var(-
 .pencil-wood { fill: #fbeed6; stroke: #0004 }
 .pencil-lead { fill: #33302c }
 .pencil-paint { fill: #e2571e; stroke: #0004 }
+.kerf { fill: var(--bench); opacity: 0.85 }

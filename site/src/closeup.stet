@@ -41,6 +41,17 @@ pub view PencilLine(x: F64, has_pencil: Bool = false) {
   }
 }
 
+// The wood that the saw takes out.
+pub view Kerf(question: Question, lens: Lens) {
+  <rect
+    class="kerf"
+    x={lens.x(question.end())}
+    y={board_top}
+    width={F64(question.kerf()) * lens.tick_width()}
+    height={tape.top - board_top}
+  />
+}
+
 // The wood's grain, which is drawn once for all the close-ups. Its width is in ticks.
 pub view Grain() {
   <pattern id="grain" width="120" height={board_height} patternUnits="userSpaceOnUse">

@@ -51,6 +51,15 @@ pub fn Drill.cut(self) -> Cut? {
   Cut { number: @number, question: @question, answer: try @answer, had_labels: @has_labels }
 }
 
+// The trouble that the tape is labeled for. A miss with one explanation is labeled for that one.
+pub fn Drill.labels(self) -> Skill? {
+  // Until he has answered, the labels that he sees are just the ones that are held against him.
+  claim if @answer is none { (result is not none) == @has_labels }
+
+  if @cut() is some(cut) and cut.suspects() is [culprit] { return culprit }
+  if @has_labels { @skill } else { none }
+}
+
 pub fn Drill.can_show_labels(self) -> Bool {
   @answer is none and not @has_labels and @purpose != :tiebreak
 }

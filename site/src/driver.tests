@@ -12,6 +12,23 @@ pub fn open_on(question: Question, skill: Skill = :whole_inch) -> BrowserTab {
   tab
 }
 
+pub fn asked(tab: BrowserTab) -> Question {
+  saved = json.try_decode<Drill>(tab.stored(:local, "drill") else return Drill().question)
+  saved?.question else panic("the saved drill can't be read")
+}
+
+// Answers whatever is asked, with a length that's `error` sixteenths too long.
+pub fn cut(tab: BrowserTab, error: Int = 0) {
+  question = asked(tab)
+  size = question.right_answer() + error
+  if question.task != :mark { return answer(tab, "{size}/16") }
+  for (key, presses) in [("pageup", size / 96), ("up", size % 96 / 16), ("right", size % 16)] {
+    for _ in 0..presses { tab.press_in("Pencil", key) }
+  }
+
+  tab.click("Cut it")
+}
+
 pub fn answer(tab: BrowserTab, text: Str) {
   tab.type("Length", text)
   tab.click("Cut it")

@@ -1,6 +1,7 @@
 // Where each part of the tape is drawn. Positions on the tape are in sixteenths from its hook.
 import ./length { inch }
 import ./question { Question, stock }
+import ./slips { Skill }
 
 // A stretch of the tape that fills a picture `width` pixels wide.
 pub data Lens { center: F64, span: F64, width: F64 }
@@ -18,6 +19,20 @@ pub fn Lens.right(self) -> F64 { @center + @span / 2.0 }
 pub fn Lens.shows_inch_of(self, position: Int) -> Bool {
   from = position / inch * inch
   @left() < F64(from) and F64(from + inch) < @right()
+}
+
+// Eases toward another lens, and lands on it once it's within a fraction of a tick.
+pub fn Lens.toward(self, goal: Lens, milliseconds: F64) -> Lens {
+  if (goal.center - @center).abs() + (goal.span - @span).abs() < 0.05 or goal.width != @width {
+    return goal
+  }
+
+  share = 1.0 - (-milliseconds / 95.0).exp()
+  Lens {
+    center: @center + (goal.center - @center) * share,
+    span: @span + (goal.span - @span) * share,
+    width: goal.width,
+  }
 }
 
 // The tick of the tape that's nearest to a pixel.
@@ -58,9 +73,21 @@ pub fn Panes.on_start(self, question: Question) -> Lens {
   Lens { center: F64(question.start()) + span / 8.0, span, width: @start }
 }
 
-// Centers the inch that `position` is in, so that the numbers on both sides of it show.
-pub fn Panes.on_end(self, position: Int) -> Lens {
+// Centers the inch that `position` is in, so that the numbers on both sides of it show. A cut
+// that's labeled may run on into the next inch, so that one looks a little further along.
+pub fn Panes.on_end(self, position: Int, trouble: Skill? = none) -> Lens {
+  (fewest, most) = ticks_in_view(trouble)
   roominess = (@whole - 360.0) / 680.0
-  center = F64(position / inch * inch + inch / 2)
-  Lens { center, span: 32.0 + 40.0 * roominess, width: @end }
+  center = F64(position / inch * inch + (if trouble == :saw { 10 } else { 8 }))
+  Lens { center, span: fewest + (most - fewest) * roominess, width: @end }
+}
+
+// How many ticks the large close-up has on a phone, and on a wide screen.
+table ticks_in_view(trouble: Skill?) -> (F64, F64) {
+  none                                 => (32.0, 72.0)
+  some(:counting) or some(:sixteenths) => (19.0, 22.0)
+  some(:saw)                           => (24.0, 30.0)
+  some(:whole_inch)                    => (24.0, 42.0)
+  some(:offset)                        => (28.0, 56.0)
+  some(:feet)                          => (40.0, 124.0)
 }

@@ -5,9 +5,10 @@ test "a tick is found where it's drawn" (question: Question, window_width: u16) 
 
 test "ticks are far enough apart to count, and both inch numbers show" (
   question: Question,
+  trouble: Skill?,
   window_width: u16,
 ) {
-  lens = Panes(window_width).on_end(question.end())
+  lens = Panes(window_width).on_end(question.end(), trouble: trouble)
   inch_before = question.end() / 16 * 16
   expect lens.tick_width() >= 6.0
   expect lens.x(inch_before) >= 20.0 and lens.x(inch_before + 16) <= lens.width - 20.0

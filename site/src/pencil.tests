@@ -17,6 +17,7 @@ test "keys mark a cut, which is measured from the board's start" {
   }
 
   expect pencil_position(tab) == "2 ticks past 10"
+  wait(1s)
   expect tab.texts(css("#end .numeral")).has("10")
   tab.press("enter")
   expect text_of(tab, ".verdict h3") == `Dead on: 7 1/8"`

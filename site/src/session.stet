@@ -18,3 +18,5 @@ pub fn advance() {
   seed = Random.below(1 << 30)
   @saved.change(it => it.advance(seed))
 }
+
+pub fn show_labels() { @saved.change(it => it.show_labels()) }

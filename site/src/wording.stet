@@ -1,6 +1,7 @@
 // What the page says about a question.
 import ./length { in_feet, in_inches, inch }
 import ./question { Question }
+import ./slips { Skill }
 
 // A length in the units that this question uses.
 pub fn amount(question: Question, size: Int) -> Text {
@@ -22,6 +23,15 @@ pub fn story(question: Question) -> Text {
     :add_saw(saw) =>
       "The {saw.title} cuts just past the line. How much board do the piece and the cut use up?"
   }
+}
+
+pub table tip(trouble: Skill) -> Str {
+  :whole_inch => "Go by the last number that the piece has passed, even when the next one is nearer."
+  :counting   => "The inch line is zero. Count the gaps after it, and not the lines."
+  :sixteenths => "The smallest ticks are sixteenths. It takes two of them to make an eighth."
+  :offset     => "Look at where the board starts. The tape before that isn't measuring any wood."
+  :feet       => "A foot is 12 inches and not 10. Turn the feet into inches, and then add the rest."
+  :saw        => "The saw turns its own width into dust. Count on past the line by that many ticks."
 }
 
 // A whole inch as it's printed on this question's tape.

@@ -1,0 +1,41 @@
+// The temporary labels that help with each trouble.
+import ./length { foot, fraction, in_feet, in_inches, inch }
+import ./question { Question }
+import ./slips { Skill }
+
+// With a `bottom`, the text is the top of a fraction. The note goes on a line below.
+pub data Label { key tick: Int, text: Text, bottom: Int? = none, note: Text = "" }
+
+pub fn label(trouble: Skill, question: Question, tick: Int) -> Label? {
+  (whole, past) = (tick / inch, tick % inch)
+  match trouble {
+    :whole_inch if past % 4 == 0 => Label {
+      tick,
+      text: in_inches(tick).trim_suffix("\""),
+      note: if past == 8 { "count on from {whole} →" } else { "" },
+    }
+    :counting => Label { tick, text: "{past}", note: if past == 0 { "start" } else { "" } }
+    :sixteenths if past > 0 => Label {
+      tick,
+      text: "{past}",
+      bottom: inch,
+      note: if past % 2 == 0 { fraction(past) } else { "" },
+    }
+    :offset if past == 0 and tick >= question.start() => Label {
+      tick,
+      text: in_inches(tick - question.start()),
+      note: "{whole} \u{2212} {question.start_inch}",
+    }
+    :feet if past == 0 => Label {
+      tick,
+      text: in_feet(tick),
+      note: if tick < foot { "" } else { "{whole / 12 * 12} + {whole % 12} = {in_inches(tick)}" },
+    }
+    :saw => {
+      into_cut = tick - question.end()
+      note = if 0 < into_cut <= question.kerf() { "+{into_cut}" } else { "" }
+      Label { tick, text: "{past}", bottom: inch, note }
+    }
+    else => none
+  }
+}

@@ -1,0 +1,62 @@
+import test_tabs { BrowserTab, css, open_tab, wait }
+import ./driver { middle_of, open_on, text_of, ticks_past }
+import ./helpers { job }
+
+with test_tabs
+
+fn labeled(question: Question, skill: Skill) -> BrowserTab {
+  tab = open_on(question, skill: skill)
+  expect tab.count(css(".strip")) == 0
+  tab.click("Show labels")
+  wait(1s)
+  tab
+}
+
+test "sixteenths are labeled over their eighths" {
+  tab = labeled(job(:read, "14 5/16"), :sixteenths)
+  expect text_of(tab, ".pointed text") == "5 | 16"
+  expect text_of(tab, ".note") == "7/8 | 1/8 | 1/4 | 3/8 | 1/2 | 5/8 | 3/4 | 7/8 | 1/8"
+}
+
+test "each quarter is labeled with the inch that it belongs to" {
+  tab = labeled(job(:read, "14 13/16"), :whole_inch)
+  expect text_of(tab, ".top").contains("13 3/4 | 14 | 14 1/4 | 14 1/2 | 14 3/4 | 15 |")
+}
+
+test "an offset tape is renumbered from the board's start" {
+  tab = labeled(job(:read, "14 5/16", start: 3), :offset)
+  expect text_of(tab, "#start .top") == `0"`
+  expect text_of(tab, "#end .top") == `13" | 14" | 15" | 16"`
+  expect tab.texts(css("#end .note"))[1] == "17 \u{2212} 3"
+}
+
+test "feet and inches are labeled both ways" {
+  tab = labeled(job(:read, "38 1/4", is_in_feet: true), :feet)
+  expect text_of(tab, ".top").starts_with(`2' 11" | 3' | 3' 1"`)
+  expect text_of(tab, ".note").starts_with(`24 + 11 = 35" | 36 + 0 = 36" | 36 + 1 = 37"`)
+}
+
+test "the tape zooms in on a saw's cut, and its labels are under their ticks" {
+  set_time_limit(120s)
+  tab = labeled(job(:add_saw(:beam), "14 15/16"), :saw)
+  kerf = tab.bounding_box(css(".kerf"))
+  expect kerf.width > 75.0 and ticks_past(tab, 14, kerf.x + kerf.width) == 18.0
+  expect text_of(tab, ".note") == "+1 | +2 | +3"
+  expect ticks_past(tab, 14, middle_of(tab, css(".note", text: "+3"))) == 18.0
+}
+
+test "the labels follow the pencil, and not the answer" {
+  tab = labeled(job(:mark, "14 5/16"), :counting)
+  for key in ["pageup", "right", "right"] { tab.press(key) }
+  wait(1s)
+  expect text_of(tab, ".pointed text") == "2"
+}
+
+test "labels still cost the notch after a reload, or in another tab" {
+  (tab, other) = (open_tab("/"), open_tab("/"))
+  other.click("Show labels")
+  if each(false, true) { tab.reload() }
+  expect tab.is_visible("Labels on: doesn't count toward mastery")
+  driver.answer(tab, "14 13/16")
+  expect text_of(tab, ".credit") == "The labels were on, so that one doesn't count toward mastery."
+}
