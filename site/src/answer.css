@@ -5,4 +5,4 @@ p { flex-basis: 100%; font-size: 0.9rem }
 
 .nudges { display: flex; gap: 4px }
 .nudges button { width: 52px; height: 46px; font-size: 1.2rem; touch-action: manipulation }
-.help { margin-inline-start: auto }
+.help { align-self: center; margin-inline-start: auto }

@@ -1,6 +1,7 @@
 // The workbench, which has an overview of the board and a close-up of each end of the piece.
 import ./closeup { CloseUp, PencilLine }
 import ./lens { Lens, Panes }
+import ./outcome { Outcome }
 import ./overview { Overview }
 import ./pencil { Pencil, ticks_for_key }
 import ./question { Question, stock }
@@ -101,6 +102,9 @@ pub view Bench(question: Question, edit pencil: Pencil) {
       on.pointerdown={if press(event, @whole) { @aim = @point }}
       on.pointermove={if drag(event, @whole) { @aim = @point }}
     >
+      if session.drill.cut() is some(cut) {
+        <outcome.Scrap cut={cut} lens={@whole} top={20.0} bottom={44.0}/>
+      }
       if @is_marking { <overview.Handle x={@whole.x(@point)}/> }
     </Overview>
     <div class="closeups">
@@ -127,6 +131,7 @@ pub view Bench(question: Question, edit pencil: Pencil) {
         }
         if @trouble == :saw { <closeup.Kerf question={question} lens={@end}/> }
         if question.task is :add_saw(_) { <PencilLine x={@end.x(question.end())}/> }
+        if session.drill.cut() is some(cut) { <Outcome cut={cut} lens={@end}/> }
         if @is_marking { <PencilLine x={@end.x(@point)} has_pencil={true}/> }
       </CloseUp>
     </div>

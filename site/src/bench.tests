@@ -1,5 +1,5 @@
-import test_tabs { css }
-import ./driver { middle_of, open_on, ticks_past }
+import test_tabs { css, wait }
+import ./driver { middle_of, open_on, text_of, ticks_past }
 import ./helpers { job }
 
 with test_tabs
@@ -33,4 +33,15 @@ test "the line for a saw is at the end of the piece" {
   tab = open_on(job(:add_saw(:chop), "20 7/16", start: 1))
   expect tab.is_visible(`Measure to the line, and add 1/8" for the saw.`)
   expect ticks_past(tab, 21, middle_of(tab, css("#end .pencil-line"))) == 7.0
+}
+
+test "a miss is flagged at both lengths, and its scrap is hatched" {
+  set_time_limit(120s)
+  tab = open_on(job(:read, "14 5/16", start: 3))
+  driver.answer(tab, "14 5/8")
+  wait(1s)
+  expect text_of(tab, ".flag text") == `Right: 14 5/16" | Yours: 14 5/8"`
+  expect ticks_past(tab, 17, middle_of(tab, css(".flag.right path"))) == 5.0
+  expect ticks_past(tab, 17, middle_of(tab, css(".flag.wrong path"))) == 10.0
+  expect ticks_past(tab, 17, middle_of(tab, css("#end .scrap"))) == 7.5
 }

@@ -8,6 +8,7 @@ pub data Label { key tick: Int, text: Text, bottom: Int? = none, note: Text = ""
 
 pub fn label(trouble: Skill, question: Question, tick: Int) -> Label? {
   (whole, past) = (tick / inch, tick % inch)
+  inch_before = question.end() / inch * inch
   match trouble {
     :whole_inch if past % 4 == 0 => Label {
       tick,
@@ -31,10 +32,10 @@ pub fn label(trouble: Skill, question: Question, tick: Int) -> Label? {
       text: in_feet(tick),
       note: if tick < foot { "" } else { "{whole / 12 * 12} + {whole % 12} = {in_inches(tick)}" },
     }
-    :saw => {
+    :saw if inch_before < tick <= question.end() + question.kerf() => {
       into_cut = tick - question.end()
-      note = if 0 < into_cut <= question.kerf() { "+{into_cut}" } else { "" }
-      Label { tick, text: "{past}", bottom: inch, note }
+      note = if into_cut > 0 { "+{into_cut}" } else { "" }
+      Label { tick, text: "{tick - inch_before}", bottom: inch, note }
     }
     else => none
   }

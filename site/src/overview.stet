@@ -2,6 +2,7 @@
 import ./closeup
 import ./length { inch }
 import ./lens { Lens, board_end }
+import ./outcome
 import ./question { Question }
 
 const height = 104
@@ -17,7 +18,7 @@ pub view Overview(
   live left = lens.x(question.start())
 
   <svg viewBox="0 0 {lens.width} {height}" ...>
-    <defs><closeup.Grain/></defs>
+    <defs><closeup.Grain/><outcome.Hatching/></defs>
     <rect
       class="board"
       x={@left}
@@ -29,11 +30,11 @@ pub view Overview(
     <Blade lens={lens} is_in_feet={question.has_feet_tape()}/>
     <Beam lens={lens} part={start} left={0.0}/>
     <Beam lens={lens} part={end} left={lens.width - end.width}/>
+    children()
     <g transform="translate({lens.width - 52.0} 20)">
       <path class="case" d="M 0 46 V 22 a 22 22 0 0 1 44 0 v 14 a 10 10 0 0 1 -10 10 z"/>
       <circle class="hub" cx="22" cy="23" r="12"/>
     </g>
-    children()
   </svg>
 }
 

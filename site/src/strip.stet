@@ -13,7 +13,7 @@ pub view LabelStrip(trouble: Skill, question: Question, lens: Lens, point: Int) 
 
   <g class="strip for-{trouble.name}" class.narrow={lens.width < 480.0}>
     <rect class="masking-tape" y={top} width={lens.width} height="61"/>
-    <path class="guide" d="M {lens.x(point)} {tape.top} V {top}"/>
+    <path class="guide" d="M {lens.x(point)} {tape.top} v 30 m 0 36 V {top}"/>
     for label in @shown {
       <g
         class="label"

@@ -41,6 +41,7 @@ test "the tape zooms in on a saw's cut, and its labels are under their ticks" {
   tab = labeled(job(:add_saw(:beam), "14 15/16"), :saw)
   kerf = tab.bounding_box(css(".kerf"))
   expect kerf.width > 75.0 and ticks_past(tab, 14, kerf.x + kerf.width) == 18.0
+  expect text_of(tab, ".top").ends_with("15 | 16 | 17 | 18")
   expect text_of(tab, ".note") == "+1 | +2 | +3"
   expect ticks_past(tab, 14, middle_of(tab, css(".note", text: "+3"))) == 18.0
 }

@@ -1,0 +1,68 @@
+// What a cut leaves on the bench: the scrap, and flags at the given length and the right one.
+import ./closeup { board_top }
+import ./drill { Cut }
+import ./lens { Lens }
+import ./tape
+import ./wording
+
+// A short piece is scrap from its start, and a long one from where it should have ended.
+pub view Scrap(cut: Cut, lens: Lens, top: F64, bottom: F64) {
+  live right_answer = cut.question.right_answer()
+  live from = cut.question.start() + (if cut.answer < @right_answer { 0 } else { @right_answer })
+
+  <rect
+    class="scrap"
+    fill="url(#hatching)"
+    x={lens.x(@from)}
+    y={top}
+    width={F64(cut.waste()) * lens.tick_width()}
+    height={bottom - top}
+  />
+}
+
+pub view Hatching() {
+  <pattern
+    id="hatching"
+    width="9"
+    height="9"
+    patternUnits="userSpaceOnUse"
+    patternTransform="rotate(45)"
+  >
+    <rect class="hatch" width="9" height="9"/>
+    <rect class="hatch" width="3" height="9"/>
+  </pattern>
+}
+
+pub view Outcome(cut: Cut, lens: Lens) {
+  <Scrap cut={cut} lens={lens} top={board_top} bottom={tape.top}/>
+  <g class="flag right">
+    <Flag
+      lens={lens}
+      at={cut.question.start() + cut.question.right_answer()}
+      y={4.0}
+      text="Right: {wording.amount(cut.question, cut.question.right_answer())}"
+    />
+  </g>
+  if not cut.is_right() {
+    <g class="flag wrong">
+      <Flag
+        lens={lens}
+        at={cut.question.start() + cut.answer}
+        y={42.0}
+        text="Yours: {wording.amount(cut.question, cut.answer)}"
+      />
+    </g>
+  }
+}
+
+// A flag that's out of view stays at the edge, and points the way.
+view Flag(lens: Lens, at: Int, y: F64, text: Str) {
+  live x = lens.x(at)
+  live words = if @x < 0.0 { "← {text}" } else if @x > lens.width { "{text} →" } else { "{text}" }
+  live width = 16.0 + 7.5 * F64(@words.char_count())
+  live left = (@x - @width / 2.0).clamp(4.0, lens.width - @width - 4.0)
+
+  <path d="M {@x} {y} V {tape.top + 10.0}"/>
+  <rect x={@left} y={y} width={@width} height="24" rx="12"/>
+  <text x={@left + @width / 2.0} y={y + 17.5}>{@words}</text>
+}
