@@ -36,6 +36,10 @@ h1, h2, h3, p { margin: 0 }
 
 .job button.primary { min-height: 46px; padding-inline: 22px; font-weight: 600 }
 
+.panel { display: grid; grid-template-columns: minmax(0, 1fr); align-content: start; gap: 10px; padding: 18px 24px; border-radius: 14px; background: var(--card); box-shadow: 0 0 0 1px var(--border) }
+.panel h2 { font: 700 1.1rem var(--font-heading); text-transform: uppercase; letter-spacing: 0.04em }
+
 @media (max-width: 600px) {
   main { gap: 12px; padding: 12px 0 32px }
+  .panel { padding: 16px; border-radius: 0 }
 }

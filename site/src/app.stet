@@ -1,9 +1,13 @@
 // A drill in reading a tape measure, for new hands at a lumber yard.
+import icons { Icon }
+import widgets/dialog
 import ./answer { MarkedAnswer, TypedAnswer }
 import ./bench { Bench }
 import ./drill { Drill }
 import ./pencil { Pencil }
 import ./session
+import ./skills { Skills }
+import ./slips { Skill }
 import ./verdict { Verdict }
 import ./wording
 
@@ -12,9 +16,48 @@ view Page() {
     <header class="masthead">
       <img src="/icon.svg" alt="" width="32" height="32"/>
       <h1>"Reading the Tape Measure"</h1>
+      <dl>
+        <div>
+          <dt>"Mastered"</dt>
+          <dd id="mastered">"{session.drill.mastery.count()} of {Skill.all.size}"</dd>
+        </div>
+      </dl>
     </header>
-    <Job key={session.drill.number}/>
+    if session.drill.mastery.is_complete() { <Cleared/> }
+    <Job key="{session.drill.number} {session.drill.question.piece}"/>
+    <div class="panels">
+      <Skills mastery={session.drill.mastery}/>
+    </div>
+    <footer class="colophon">
+      <p class="muted">"Your progress is kept in this browser."</p>
+      <button disabled={session.drill.cuts.is_empty()} on.click={start_over()}>"Start over"</button>
+    </footer>
+    <dialog.ConfirmDialog/>
   </main>
+}
+
+action start_over() {
+  skip if running
+
+  detail = "This clears the notches, the scrap bin and the cut list."
+  if await dialog.confirm(
+    "Start over for a new hand?",
+    detail: detail,
+    accept: "Clear it all",
+    is_destructive: true,
+  ) {
+    session.start_over()
+  }
+}
+
+view Cleared() {
+  <section class="cleared" role="status">
+    <Icon name={icons.hard_hat}/>
+    <div>
+      <h2>"Cleared for the saw"</h2>
+      <p>"You've mastered all six skills on a bare tape. Keep cutting to stay sharp."</p>
+    </div>
+  </section>
 }
 
 view Job() {

@@ -1,0 +1,29 @@
+// The notches that have been earned for each skill.
+import icons { Icon }
+import ./mastery { Mastery, notches_needed }
+import ./slips { Skill }
+
+pub view Skills(mastery: Mastery) {
+  <section class="panel">
+    <h2>"Skills"</h2>
+    <ul>
+      for skill in Skill.all {
+        notches = mastery.notches(skill)
+        <li class.mastered={mastery.has(skill)}>
+          {skill.title}
+          if mastery.has(skill) { <Icon name={icons.check}/> }
+          <span
+            class="notches"
+            role="img"
+            aria-label="{skill.title}: {notches} of {notches_needed} notches"
+          >
+            for notch in 0..notches_needed { <i class.earned={notch < notches}></i> }
+          </span>
+        </li>
+      }
+    </ul>
+    <p class="muted">
+      "A right answer earns a notch, and three master a skill. A miss clears them. With labels on, neither happens."
+    </p>
+  </section>
+}
