@@ -3,8 +3,11 @@ import icons { Icon }
 import widgets/dialog
 import ./answer { MarkedAnswer, TypedAnswer }
 import ./bench { Bench }
+import ./cut_list { CutList }
 import ./drill { Drill }
+import ./length
 import ./pencil { Pencil }
+import ./scrap_bin { ScrapBin }
 import ./session
 import ./skills { Skills }
 import ./slips { Skill }
@@ -21,13 +24,16 @@ view Page() {
           <dt>"Mastered"</dt>
           <dd id="mastered">"{session.drill.mastery.count()} of {Skill.all.size}"</dd>
         </div>
+        <div><dt>"Scrap"</dt><dd id="scrap">{length.in_feet(session.drill.scrap)}</dd></div>
       </dl>
     </header>
     if session.drill.mastery.is_complete() { <Cleared/> }
     <Job key="{session.drill.number} {session.drill.question.piece}"/>
     <div class="panels">
       <Skills mastery={session.drill.mastery}/>
+      <ScrapBin scrap={session.drill.scrap} cuts={session.drill.cuts}/>
     </div>
+    if not session.drill.cuts.is_empty() { <CutList cuts={session.drill.cuts}/> }
     <footer class="colophon">
       <p class="muted">"Your progress is kept in this browser."</p>
       <button disabled={session.drill.cuts.is_empty()} on.click={start_over()}>"Start over"</button>

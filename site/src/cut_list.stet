@@ -1,0 +1,53 @@
+// The latest cuts, newest first, for a hand or his foreman to look back over.
+import fields
+import extra/data_table { column }
+import ./drill { Cut }
+import ./length { in_feet }
+import ./wording { amount }
+
+data Row { number: Int, job: Text, right: Text, given: Text, finding: Text, scrap: Text }
+
+pub Row is fields.Fields
+
+fn row_for(cut: Cut) -> Row {
+  job = match cut.question.task {
+    :read => "Read"
+    :mark => "Mark"
+    :add_saw(_) => "Add the saw"
+  }
+
+  Row {
+    number: cut.number,
+    job: if cut.had_labels { "{job}, with labels" } else { job },
+    right: amount(cut.question, cut.question.right_answer()),
+    given: amount(cut.question, cut.answer),
+    finding: finding(cut),
+    scrap: if cut.is_right() { "None" } else { in_feet(cut.waste()) },
+  }
+}
+
+fn finding(cut: Cut) -> Text {
+  if cut.is_right() { return "Dead on" }
+  match cut.suspects() {
+    [] => "Missed"
+    suspects => "Missed by {suspects.map(skill => skill.trouble).join(", or ")}"
+  }
+}
+
+pub view CutList(cuts: [Cut]) {
+  live rows = cuts.reversed().map(cut => row_for(cut))
+  live columns = [
+    column("number", "Cut"),
+    column("job", "Job"),
+    column("right", "Right", sortable: false),
+    column("given", "Yours", sortable: false),
+    column("finding", "Result"),
+    column("scrap", "Scrap", sortable: false),
+  ]
+  live table = data_table.table(@rows, row => "{row.number}", @columns, is_paged: false)
+
+  <section class="panel">
+    <h2>"Cut list"</h2>
+    <data_table.Table table={@table} label="Cuts" style.max-height="24rem"/>
+  </section>
+}

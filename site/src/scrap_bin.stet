@@ -1,0 +1,31 @@
+// The tally of wasted wood, with the latest offcuts drawn to scale.
+import ./drill { Cut }
+import ./length { foot, in_feet }
+import ./question { stock }
+
+const cents_per_foot = 90
+const most_offcuts_shown = 6
+
+// The price of some wood, to the nearest cent.
+fn price(size: Int) -> Text {
+  cents = (size * cents_per_foot + foot / 2) / foot
+  "${cents / 100}.{(cents % 100).zero_pad(2)}"
+}
+
+pub view ScrapBin(scrap: Int, cuts: [Cut]) {
+  live misses = cuts.filter(cut => not cut.is_right()).reversed()
+
+  <section class="panel">
+    <h2>"Scrap bin"</h2>
+    <p id="tally"><b>{in_feet(scrap)}</b>" wasted, worth {price(scrap)} at {price(foot)} a foot"</p>
+    <div class="bin">
+      if scrap == 0 { <p>"It's empty. Measure twice, cut once."</p> }
+      for cut in @misses[..min(@misses.size, most_offcuts_shown)] {
+        <div class="offcut">
+          <i style.width="{75.0 * F64(cut.waste()) / F64(stock)}%"></i>
+          {in_feet(cut.waste())}
+        </div>
+      }
+    </div>
+  </section>
+}
