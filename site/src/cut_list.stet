@@ -1,5 +1,6 @@
 // The latest cuts, newest first, for a hand or his foreman to look back over.
 import fields
+import icons { Icon }
 import extra/data_table { column }
 import ./drill { Cut }
 import ./length { in_feet }
@@ -29,12 +30,25 @@ fn row_for(cut: Cut) -> Row {
 fn finding(cut: Cut) -> Text {
   if cut.is_right() { return "Dead on" }
   match cut.suspects() {
-    [] => "Missed"
-    suspects => "Missed by {suspects.map(skill => skill.trouble).join(", or ")}"
+    [] => "An unusual miss"
+    suspects => "Looks like {suspects.map(skill => skill.trouble).join(", or ")}"
   }
 }
 
 pub view CutList(cuts: [Cut]) {
+  var is_open = false
+
+  <section class="panel">
+    <h2>
+      <button class="plain" aria-expanded={@is_open} on.click={@is_open = not @is_open}>
+        "Cut list"<Icon name={if @is_open { icons.chevron_up } else { icons.chevron_down }}/>
+      </button>
+    </h2>
+    if @is_open { <Cuts cuts={cuts}/> }
+  </section>
+}
+
+view Cuts(cuts: [Cut]) {
   live rows = cuts.reversed().map(cut => row_for(cut))
   live columns = [
     column("number", "Cut"),
@@ -44,10 +58,8 @@ pub view CutList(cuts: [Cut]) {
     column("finding", "Result"),
     column("scrap", "Scrap", sortable: false),
   ]
-  live table = data_table.table(@rows, row => "{row.number}", @columns, is_paged: false)
+  live table = data_table.table(@rows, row => "{row.number}", @columns)
 
-  <section class="panel">
-    <h2>"Cut list"</h2>
-    <data_table.Table table={@table} label="Cuts" style.max-height="24rem"/>
-  </section>
+  <data_table.Table table={@table} label="Cuts"/>
+  <data_table.Footer table={@table}/>
 }
