@@ -26,7 +26,7 @@ pub fn split(text: Str) -> List<Token>? {
 
     // A dash joins the parts of a length, but before them it would be a minus sign.
     if all[at] == "-" and tokens.is_empty() { return none }
-    if not is_filler(all[at], tokens.last()) { tokens.push(try token_for(all[at])) }
+    if not add_word(edit tokens, all[at], all.get(at + 1) else "") { return none }
     at += 1
   }
 
@@ -89,19 +89,27 @@ fn plain(text: Str) -> Text {
   ascii
 }
 
-fn is_filler(word: Str, previous: Token?) -> Bool {
+// Returns false for a word that means nothing here.
+fn add_word(edit tokens: List<Token>, word: Str, next: Str) -> Bool {
   match word {
-    "-" | "+" | "&" | "and" | "plus" | "th" | "ths" | "nd" | "nds" => true
+    // "Two and half" isn't two halves.
+    "and" | "plus" | "+" | "&" => if token_for(next) is some(:parts(_)) { tokens.push(:whole(1)) }
     // These mean one in "five and a half", but nothing in "half an inch".
-    "a" | "an" => previous is some(:parts(_))
-    else => false
+    "a" | "an" => if tokens.last() is not some(:parts(_)) { tokens.push(:whole(1)) }
+    // These make a fraction of "3 16ths", and add nothing to "3/16ths".
+    "th" | "ths" | "nd" | "nds" => if tokens is [.., :whole(_), :whole(bottom)] {
+      tokens[tokens.size - 1] = :parts(bottom)
+    }
+    "-" => {}
+    else => tokens.push(token_for(word) else return false)
   }
+
+  true
 }
 
 fn token_for(word: Str) -> Token? {
   match word {
     "/" => :slash
-    "a" | "an" => :whole(1)
     "'" | "f" | "ft" | "foot" | "feet" => :unit(:feet)
     "\"" | "in" | "ins" | "inch" | "inches" => :unit(:inches)
     "half" | "halves" => :parts(2)

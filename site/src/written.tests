@@ -15,6 +15,7 @@ test "every way of writing 41 3/8 inches is the same length" {
     "041.37500000000000",
     "41 3/8 in.",
     "41 3/8ths",
+    "41 and 6 16ths",
     "41 and 3/8 INCHES",
     `41" 3/8`,
     "41 3/8''",
@@ -61,7 +62,7 @@ test "a fraction after feet is of an inch" {
 test "a spelled number gives its last word to the fraction that follows" {
   expect parse("forty three eighths") == 40 * 16 + 6
   expect parse("forty-three eighths") == 43 * 2
-  expect parse("five and a half") == 88
+  expect parse(each("five and a half", "five and half")) == 88
 }
 
 test "every length on the tape reads back from each of its spellings" {
