@@ -86,3 +86,13 @@ test "a miss with two explanations leads to a tiebreak, two lessons and a rechec
   driver.cut(tab)
   expect text_of(tab, ".credit") == "Offset starts: 1 of 3 notches."
 }
+
+test "a tiebreak that's answered right leads to no lesson" {
+  tab = open_on(job(:read, "20 1/4", start: 1))
+  driver.answer(tab, "21 1/4")
+  tab.click("Next board")
+  driver.cut(tab)
+  expect tab.is_visible("No habit showed, so we'll call that miss a one-off.")
+  tab.click("Next board")
+  expect tab.count(css(".strip")) == 0
+}

@@ -40,7 +40,7 @@ test "a miss is flagged at both lengths, and its scrap is hatched" {
   tab = open_on(job(:read, "14 5/16", start: 3))
   driver.answer(tab, "14 5/8")
   wait(1s)
-  expect text_of(tab, ".flag text") == `Right: 14 5/16" | Yours: 14 5/8"`
+  expect text_of(tab, ".flag text") == `Right: 14 5/16" from the 3 | Yours: 14 5/8" from the 3`
   expect ticks_past(tab, 17, middle_of(tab, css(".flag.right path"))) == 5.0
   expect ticks_past(tab, 17, middle_of(tab, css(".flag.wrong path"))) == 10.0
   expect ticks_past(tab, 17, middle_of(tab, css("#end .scrap"))) == 7.5

@@ -2,6 +2,7 @@
 import ./closeup { board_top }
 import ./drill { Cut }
 import ./lens { Lens }
+import ./question { Question }
 import ./tape
 import ./wording
 
@@ -40,7 +41,7 @@ pub view Outcome(cut: Cut, lens: Lens) {
       lens={lens}
       at={cut.question.start() + cut.question.right_answer()}
       y={4.0}
-      text="Right: {wording.amount(cut.question, cut.question.right_answer())}"
+      text="Right: {reach(cut.question, cut.question.right_answer())}"
     />
   </g>
   if not cut.is_right() {
@@ -49,10 +50,16 @@ pub view Outcome(cut: Cut, lens: Lens) {
         lens={lens}
         at={cut.question.start() + cut.answer}
         y={42.0}
-        text="Yours: {wording.amount(cut.question, cut.answer)}"
+        text="Yours: {reach(cut.question, cut.answer)}"
       />
     </g>
   }
+}
+
+// On an offset tape a flag's length isn't the number under it, so it says where it's measured from.
+fn reach(question: Question, size: Int) -> Text {
+  amount = wording.amount(question, size)
+  if question.start_inch == 0 { amount } else { "{amount} from the {question.start_inch}" }
 }
 
 // A flag that's out of view stays at the edge, and points the way.

@@ -55,7 +55,8 @@ pub fn proposals(missed: Question, edit rng: Rng) -> List<Question> {
   var found = List<Question>()
   for _ in 0..40 {
     start_inch = if missed.start_inch == 0 { 0 } else { rng.between(2, 4) }
-    found.push(Question { ..missed, piece: rng.between(5 * inch, 45 * inch), start_inch })
+    piece = rng.between(13, 45) * inch + rng.between(1, 15)
+    found.push(Question { ..missed, piece, start_inch })
   }
 
   found

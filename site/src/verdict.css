@@ -8,6 +8,7 @@ h3 { display: flex; align-items: center; gap: 8px; font-size: 1.35rem; font-weig
 .missed .onward { flex-direction: column; align-items: end }
 
 .working { display: flex; flex-wrap: wrap; justify-content: center; gap: 4px 10px; padding: 8px 14px; border-radius: var(--radius); background: var(--muted) }
+.step { display: flex; gap: inherit }
 .term { display: grid; justify-items: center; line-height: 1.25; white-space: nowrap }
 .term b, .sign { font-size: 1.15rem; line-height: 1.25 }
 .term small { font-size: 0.75rem; color: var(--muted-foreground) }

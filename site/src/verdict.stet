@@ -14,6 +14,9 @@ pub view Verdict(cut: Cut) {
       </h3>
       if cut.is_right() {
         <p class="credit">{credit(cut)}</p>
+        if session.drill.purpose == :tiebreak {
+          <p class="muted">"No habit showed, so we'll call that miss a one-off."</p>
+        }
       } else {
         (kind, how) = feedback.diagnosis(cut)
         <p class="diagnosis"><strong>{kind}</strong>" {how}"</p>
@@ -23,8 +26,10 @@ pub view Verdict(cut: Cut) {
     <div class="onward">
       <p class="working">
         for term in feedback.working(cut.question) {
-          if term.sign != "" { <span class="sign">{term.sign}</span> }
-          <span class="term"><b>{term.value}</b><small>{term.meaning}</small></span>
+          <span class="step">
+            if term.sign != "" { <span class="sign">{term.sign}</span> }
+            <span class="term"><b>{term.value}</b><small>{term.meaning}</small></span>
+          </span>
         }
       </p>
       // A held Enter or a double click on the answer mustn't skip the verdict.

@@ -18,6 +18,7 @@ pub fn order(question: Question) -> Text {
 
 pub fn story(question: Question) -> Text {
   match question.task {
+    :read if question.is_in_feet => "This tape counts in feet and inches. A red 2F means two feet."
     :read => "A customer wants another just like it. It'll be cut to the length that you give."
     :mark => "Drag the pencil along the whole board, then set it on a tick in the close-up."
     :add_saw(saw) =>
