@@ -1,3 +1,4 @@
+import json
 import test_tabs { css, open_tab }
 import ./driver { open_on, text_of }
 import ./helpers { job }
@@ -95,4 +96,54 @@ test "a tiebreak that's answered right leads to no lesson" {
   expect tab.is_visible("No habit showed, so we'll call that miss a one-off.")
   tab.click("Next board")
   expect tab.count(css(".strip")) == 0
+}
+
+test "a double click neither skips a verdict nor turns on the labels" {
+  set_time_limit(120s)
+  tab = open_tab("/")
+  tab.resize(each(1280, 390), 800)
+  tab.type("Length", "14 13/16")
+  tab.double_click("Cut it")
+  tab.double_click("Next board")
+  expect text_of(tab, ".eyebrow") == "Cut 2" and tab.count(css(".earned")) == 1
+}
+
+test "an answer isn't given to a question that another tab has put in its place" {
+  tab = open_tab("/")
+  tab.store(:local, "drill", json.encode(Drill(question: job(:read, "30 1/4"))), is_heard: false)
+  driver.answer(tab, "14 13/16")
+  expect text_of(tab, "#scrap") == `0"` and tab.value("Length") == ""
+  expect tab.texts(css("#end .numeral")).has("30")
+}
+
+test "a damaged save starts a fresh drill" {
+  tab = open_tab("/")
+  tab.store(:local, "drill", `{"question":{"task":"read","piece":-4},"skill":"saw"}`)
+  tab.reload()
+  driver.answer(tab, "14 13/16")
+  expect text_of(tab, ".verdict h3") == `Dead on: 14 13/16"`
+}
+
+test "the drill goes on when the browser can't save it" {
+  tab = open_tab("/")
+  tab.set_storage_full(true)
+  tab.click("Show labels")
+  driver.answer(tab, "14 13/16")
+  tab.click("Next board")
+  expect text_of(tab, ".eyebrow") == "Cut 2" and tab.count(css(".earned")) == 0
+}
+
+test "the longest verdict fits a small phone" {
+  set_time_limit(120s)
+  tab = open_on(job(:add_saw(:beam), "40 11/16", start: 10), skill: :saw)
+  tab.resize(320, 640)
+  driver.answer(tab, "40 11/16")
+  tab.click("Cut list")
+  expect not tab.overflows_horizontally(css("html, .job"))
+}
+
+test "random use never breaks the page" {
+  set_time_limit(240s)
+  tab = open_on(job(each(:read, :mark), "20 1/4", start: 1))
+  tab.run_random_steps(40)
 }
