@@ -147,7 +147,7 @@ fn compound_number(words: [Text]) -> Number? {
   if not tens.has(first) { return none }
 
   // In "forty three eighths", the three belongs to the eighths.
-  third = words.get(2) else ""
+  third = words[2..].first_where(word => word != "-") else ""
   if token_for(third) is some(:parts(_)) { return none }
   last_digit = try ones[..10].find(if second == "-" { third } else { second })
   Number.of(try spelled_number(first) + last_digit)

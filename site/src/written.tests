@@ -60,7 +60,7 @@ test "a fraction after feet is of an inch" {
 }
 
 test "a spelled number gives its last word to the fraction that follows" {
-  expect parse("forty three eighths") == 40 * 16 + 6
+  expect parse(each("forty three eighths", "forty three-eighths")) == 40 * 16 + 6
   expect parse("forty-three eighths") == 43 * 2
   expect parse(each("five and a half", "five and half")) == 88
 }
