@@ -169,7 +169,7 @@ fn Drill.plan_after(self, cut: Cut) -> (Purpose, Skill) {
   }
 }
 
-// Reading and marking alternate from notch to notch, so that mastery takes both.
+// Reading and marking alternate from notch to notch, so that each skill is practiced both ways.
 fn practice(skill: Skill, mastery: Mastery, edit rng: Rng) -> Question {
   notches = mastery.notches(skill)
   is_mark = if mastery.has(skill) { rng.chance(0.5) } else { (notches + Int(skill)) % 2 == 1 }
