@@ -55,6 +55,7 @@ pub fn Drill.cut(self) -> Cut? {
 pub fn Drill.labels(self) -> Skill? {
   // Until he has answered, the labels that he sees are just the ones that are held against him.
   claim if @answer is none { (result is not none) == @has_labels }
+  claim if @answer is none and @has_labels { result == @skill }
 
   if @cut() is some(cut) and cut.suspects() is [culprit] { return culprit }
   if @has_labels { @skill } else { none }

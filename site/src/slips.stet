@@ -93,6 +93,7 @@ pub fn Skill.slip_behind(self, question: Question, answer: Length) -> Slip? {
 // All the explanations of an answer, each of them once.
 pub fn suspects(question: Question, answer: Length) -> List<Skill> {
   claim every skill: Skill { result.has(skill) == skill.explains(question, answer) }
+  claim result.size == Skill.all.count(skill => skill.explains(question, answer))
 
   // Nobody is suspected of anything for a right answer.
   claim if answer == question.right_answer() { result.is_empty() }
