@@ -12,6 +12,13 @@ test "the board is drawn from its start to its end, on any screen" {
   expect ticks_past(tab, 17, board.x + board.width) == 5.0
   three = middle_of(tab, css("#start .numeral", text: "3"))
   expect (tab.bounding_box(css("#start .board")).x - three).abs() < 0.5
+
+  // The overview has the same board, going by its own numbers.
+  six = middle_of(tab, css("#overview text", text: "6"))
+  tick_width = (middle_of(tab, css("#overview text", text: "12")) - six) / 96.0
+  whole = tab.bounding_box(css("#overview .board"))
+  expect ((six - whole.x) / tick_width).round() == 48.0
+  expect (whole.width / tick_width).round() == 229.0
 }
 
 test "an inch has sixteen evenly spaced ticks" {
@@ -44,4 +51,14 @@ test "a miss is flagged at both lengths, and its scrap is hatched" {
   expect ticks_past(tab, 17, middle_of(tab, css(".flag.right path"))) == 5.0
   expect ticks_past(tab, 17, middle_of(tab, css(".flag.wrong path"))) == 10.0
   expect ticks_past(tab, 17, middle_of(tab, css("#end .scrap"))) == 7.5
+}
+
+test "a short piece is hatched from its start to its end" {
+  set_time_limit(120s)
+  tab = open_on(job(:read, "14 5/16", start: 3))
+  driver.answer(tab, "14 1/4")
+  wait(1s)
+  scrap = tab.bounding_box(css("#end .scrap"))
+  expect ticks_past(tab, 17, scrap.x + scrap.width) == 4.0
+  expect (scrap.x - tab.bounding_box(css("#end .board")).x).abs() < 0.5
 }

@@ -38,13 +38,13 @@ test "marking the order's own number on an offset tape is caught" {
 
 test "the pencil is dragged along the board, and then set on a tick" {
   set_time_limit(120s)
-  tab = open_on(job(:mark, "20 5/16"))
+  tab = open_on(job(:mark, "20 5/16", start: each(0, 2)))
   left = tab.bounding_box(css("#overview")).x
   tab.point_at(css("#overview"), 45.0, 30.0)
   tab.pointer_down()
   tab.point_at(
     css("#overview"),
-    middle_of(tab, css("#overview text", text: "20")) - left + 6.0,
+    middle_of(tab, css("#overview text", text: "18")) - left + 30.0,
     30.0,
   )
   tab.pointer_up()
@@ -57,8 +57,9 @@ test "the pencil is dragged along the board, and then set on a tick" {
   tab.pointer_up()
   tab.point_at(css("#end"), 20.0, 100.0)
   expect ticks_past(tab, 20, middle_of(tab, css("#end .pencil-line"))) == 5.0
+  expected = if driver.asked(tab).start_inch == 0 { `Dead on: 20 5/16"` } else { `2" too short` }
   tab.click("Cut it")
-  expect text_of(tab, ".verdict h3") == `Dead on: 20 5/16"`
+  expect text_of(tab, ".verdict h3") == expected
 }
 
 test "a second finger is ignored, and an interrupted touch is undone" {
