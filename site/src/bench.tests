@@ -62,3 +62,11 @@ test "a short piece is hatched from its start to its end" {
   expect ticks_past(tab, 17, scrap.x + scrap.width) == 4.0
   expect (scrap.x - tab.bounding_box(css("#end .board")).x).abs() < 0.5
 }
+
+test "the longest flag is drawn on a small phone" {
+  set_time_limit(120s)
+  tab = open_on(job(:read, "41 13/16", start: 10, is_in_feet: true))
+  tab.resize(360, 640)
+  driver.answer(tab, "50' 10 13/16")
+  expect tab.texts(css(".flag.wrong text")) == [`Yours: 50' 10 13/16" from the 10 →`]
+}

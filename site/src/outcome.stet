@@ -66,7 +66,7 @@ fn reach(question: Question, size: Int) -> Text {
 view Flag(lens: Lens, at: Int, y: F64, text: Str) {
   live x = lens.x(at)
   live words = if @x < 0.0 { "← {text}" } else if @x > lens.width { "{text} →" } else { "{text}" }
-  live width = 16.0 + 7.5 * F64(@words.char_count())
+  live width = min(16.0 + 7.5 * F64(@words.char_count()), lens.width - 10.0)
   live left = (@x - @width / 2.0).clamp(4.0, lens.width - @width - 4.0)
 
   <path d="M {@x} {y} V {tape.top + 10.0}"/>
