@@ -55,7 +55,7 @@ view Cuts(cuts: [Cut]) {
     column("job", "Job"),
     column("right", "Right", sortable: false),
     column("given", "Yours", sortable: false),
-    column("finding", "Result"),
+    column("finding", "Result", cell_class: "finding"),
     column("scrap", "Scrap", sortable: false),
   ]
   live table = data_table.table(@rows, row => "{row.number}", @columns)
