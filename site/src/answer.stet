@@ -74,15 +74,13 @@ pub view MarkedAnswer(question: Question, edit pencil: Pencil) {
 }
 
 view LabelsButton(focus_id: Str) {
-  fn show(event: PointerEvent) {
-    // This button can appear under the second half of a double click on Next board.
-    if event.click_count > 1 { return }
+  fn show() {
     session.show_labels()
     Window.focus(focus_id)
   }
 
   if session.drill.can_show_labels() {
-    <button type="button" class="ghost help" on.click={show(event)}>
+    <button type="button" class="ghost help" on.click={show()}>
       <Icon name={icons.zoom_in}/>"Show labels"
     </button>
   }

@@ -32,13 +32,13 @@ pub view Verdict(cut: Cut) {
           </span>
         }
       </p>
-      // A held Enter or a double click on the answer mustn't skip the verdict.
+      // An Enter that's still held from the answer mustn't skip the verdict.
       <button
         class="primary"
         autofocus
         aria-describedby="finding"
         on.keydown={if event.repeat and event.key == "Enter" { event.prevent_default() }}
-        on.click={if event.click_count < 2 { session.advance() }}
+        on.click={session.advance()}
       >
         "Next board"<Icon name={icons.arrow_right}/>
       </button>
