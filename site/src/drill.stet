@@ -36,6 +36,16 @@ pub type Drill {
 }
   // Labels would hide the very habit that a tiebreak is looking for.
   claim if @purpose == :tiebreak { not @has_labels }
+  // Whatever is done to a drill, only an answer on a bare tape changes the notches.
+  claim every method {
+    identical(@mastery, old @mastery)
+      or (old @answer_would_count() and @answer is not none and not @has_labels)
+  }
+  // There's no shortcut to the saw: notches come one at a time, each for a right answer.
+  claim every method {
+    @mastery.total()
+      <= (old @mastery).total() + (if @answer == (old @question).right_answer() { 1 } else { 0 })
+  }
 
 pub Drill is Json
 
@@ -43,8 +53,13 @@ pub fn Drill.new(
   question: Question = Question { task: :read, piece: 14 * inch + 13 },
   skill: Skill = :whole_inch,
 ) -> Drill {
+  claim result.mastery.total() == 0 and result.scrap == 0 and result.answer_would_count()
+
   Drill { question, skill }
 }
+
+// The question is still open, and its labels have never been on.
+pub spec fn Drill.answer_would_count(self) -> Bool { @answer is none and not @has_labels }
 
 // The cut that answered the present question.
 pub fn Drill.cut(self) -> Cut? {
@@ -90,6 +105,18 @@ pub fn Drill.submit(edit self, answer: Length) {
       skill == @skill or @mastery.notches(skill) == before.notches(skill)
     } else {
       @mastery.notches(skill) <= before.notches(skill)
+    }
+  }
+
+  // A miss on a bare tape clears the skill that was asked, and the one to blame if there's just
+  // one. All the others keep their notches.
+  claim if is_taken and not is_right and not old @has_labels {
+    every skill: Skill {
+      if skill == @skill or skill.alone_explains(@question, answer) {
+        @mastery.notches(skill) == 0
+      } else {
+        @mastery.notches(skill) == before.notches(skill)
+      }
     }
   }
 

@@ -86,6 +86,10 @@ pub fn Skill.explains(self, question: Question, answer: Length) -> Bool {
   @slip_behind(question, answer) is not none
 }
 
+pub spec fn Skill.alone_explains(self, question: Question, answer: Length) -> Bool {
+  every skill: Skill { skill.explains(question, answer) == (skill == self) }
+}
+
 pub fn Skill.slip_behind(self, question: Question, answer: Length) -> Slip? {
   Slip.all.first_where(slip => slip.skill == self and slip.answer_to(question) == answer)
 }
@@ -94,6 +98,9 @@ pub fn Skill.slip_behind(self, question: Question, answer: Length) -> Slip? {
 pub fn suspects(question: Question, answer: Length) -> List<Skill> {
   claim every skill: Skill { result.has(skill) == skill.explains(question, answer) }
   claim result.size == Skill.all.count(skill => skill.explains(question, answer))
+  claim every skill: Skill {
+    skill.alone_explains(question, answer) == (result.size == 1 and result[0] == skill)
+  }
 
   // Nobody is suspected of anything for a right answer.
   claim if answer == question.right_answer() { result.is_empty() }
