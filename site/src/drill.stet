@@ -128,6 +128,7 @@ pub fn Drill.submit(edit self, answer: Length) {
   }
 
   claim @question == old @question and @skill == old @skill and @has_labels == old @has_labels
+  claim @purpose == old @purpose
 
   if @answer is not none or not @question.allows(answer) { return }
   cut = Cut { number: @number, question: @question, answer, had_labels: @has_labels }
@@ -161,8 +162,23 @@ pub fn Drill.advance(edit self, seed: Int) {
 
   // A miss that fits just one is followed by labels for that trouble.
   claim if old @answer is some(answer) and slips.suspects(old @question, answer) is [culprit] {
-    @has_labels and @skill == culprit
+    @has_labels and @skill == culprit and @purpose == :first_lesson
   }
+
+  // When there's nothing to blame, a right answer moves the lessons on and a miss restarts them.
+  // Outside of lessons, and so after a tiebreak that's answered right, practice goes on.
+  claim if old @answer is some(answer) and slips.suspects(old @question, answer).is_empty() {
+    match (old @purpose, answer == (old @question).right_answer()) {
+      (:practice | :tiebreak, _) | (:recheck, true) =>
+        @purpose == :practice and @skill == @mastery.skill_after(old @skill)
+      (:first_lesson, true) => @purpose == :last_lesson and @skill == old @skill
+      (:last_lesson, true) => @purpose == :recheck and @skill == old @skill
+      (_, false) => @purpose == :first_lesson and @skill == old @skill
+    }
+  }
+
+  // Only a lesson starts with its labels on.
+  claim if old @answer is not none { @has_labels == (@purpose is :first_lesson | :last_lesson) }
 
   // A question can't be skipped, and going on earns and costs nothing.
   claim if old @answer is none { identical(self, old self) }
