@@ -11,6 +11,9 @@ const starts = [1, 1, 1, 2, 3, 10]
 
 // With `may_offset`, a question on any skill might start past zero, so that he learns to look.
 pub fn deal(skill: Skill, is_mark: Bool, edit rng: Rng, may_offset: Bool = false) -> Question {
+  claim skill.is_tested_by(result)
+  claim never panics
+
   is_offset = skill == :offset or (may_offset and rng.chance(0.5))
   Question {
     task: if skill == :saw {
@@ -43,4 +46,8 @@ fn ticks(skill: Skill, edit rng: Rng) -> Int {
   }
 }
 
-fn pick<T: Copy>(choices: [T], edit rng: Rng) -> T { choices[rng.below(choices.size)] }
+fn pick<T: Copy>(choices: [T], edit rng: Rng) -> T {
+  require not choices.is_empty()
+
+  choices[rng.below(choices.size)]
+}

@@ -177,6 +177,9 @@ pub fn Drill.advance(edit self, seed: Int) {
     }
   }
 
+  // A question really tests the skill that it's for, so no notch is earned on some other kind.
+  claim if (old @skill).is_tested_by(old @question) { @skill.is_tested_by(@question) }
+
   // Only a lesson starts with its labels on.
   claim if old @answer is not none { @has_labels == (@purpose is :first_lesson | :last_lesson) }
 

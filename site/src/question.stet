@@ -42,7 +42,12 @@ pub fn Question.kerf(self) -> Kerf {
 }
 
 // Every answer is a length of board. For a mark, that's from the board's end to the pencil.
-pub fn Question.right_answer(self) -> Length { @piece + @kerf() }
+pub fn Question.right_answer(self) -> Length {
+  // No question is impossible to get right.
+  claim @allows(result)
+
+  @piece + @kerf()
+}
 
 // No piece has a length of nothing, and a pencil can't leave the board.
 pub fn Question.allows(self, answer: Int) -> Bool {

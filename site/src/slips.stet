@@ -90,6 +90,13 @@ pub spec fn Skill.alone_explains(self, question: Question, answer: Length) -> Bo
   every skill: Skill { skill.explains(question, answer) == (skill == self) }
 }
 
+// Trouble with this skill could make someone miss the question. Any reading could be typed as feet,
+// so for that skill the question has to use them.
+pub spec fn Skill.is_tested_by(self, question: Question) -> Bool {
+  (self != :feet or question.is_in_feet)
+    and any slip: Slip { slip.skill == self and slip.answer_to(question) is not none }
+}
+
 pub fn Skill.slip_behind(self, question: Question, answer: Length) -> Slip? {
   Slip.all.first_where(slip => slip.skill == self and slip.answer_to(question) == answer)
 }

@@ -7,6 +7,9 @@ import ./slips { Skill, Slip }
 // Returns the first proposal that separates the explanations, or else a question that always does.
 pub fn choose(missed: Question, answer: Length, proposals: [Question]) -> Question {
   claim separates(result, missed, answer)
+  claim if every proposal in proposals { tests_as_much(proposal, missed) } {
+    tests_as_much(result, missed)
+  }
 
   for proposal in proposals {
     if is_clear(proposal) and tempts_again(proposal, missed, answer) { return proposal }
@@ -23,6 +26,13 @@ pub spec fn separates(question: Question, missed: Question, answer: Length) -> B
       slip.answer_to(question) is some(again)
         and every skill: Skill { skill.explains(question, again) == (skill == slip.skill) }
     }
+  }
+}
+
+// A right answer to a tiebreak earns a notch for the skill that was asked, so it has to test that.
+pub spec fn tests_as_much(question: Question, missed: Question) -> Bool {
+  every skill: Skill {
+    if skill.is_tested_by(missed) { skill.is_tested_by(question) }
   }
 }
 
@@ -52,6 +62,8 @@ fn standby(missed: Question) -> Question {
 
 // Questions that look like the missed one, so that the same habit is likely to show itself.
 pub fn proposals(missed: Question, edit rng: Rng) -> List<Question> {
+  claim every proposal in result { tests_as_much(proposal, missed) }
+
   var found = List<Question>()
   for _ in 0..40 {
     start_inch = if missed.start_inch == 0 { 0 } else { rng.between(2, 4) }
