@@ -4,7 +4,6 @@ import widgets/dialog
 import ./answer { MarkedAnswer, TypedAnswer }
 import ./bench { Bench }
 import ./cut_list { CutList }
-import ./drill { Drill }
 import ./length
 import ./pencil { Pencil }
 import ./scrap_bin { ScrapBin }
@@ -75,7 +74,7 @@ view Job() {
     <header>
       <p class="eyebrow">"Cut {session.drill.number}"<Badge/></p>
       <h2 id="order">{wording.order(@question)}</h2>
-      <p id="story" class="muted">{story(session.drill)}</p>
+      <p id="story" class="muted">{wording.story(session.drill)}</p>
     </header>
     <Bench question={@question} pencil={edit @pencil}/>
     <footer>
@@ -98,10 +97,4 @@ view Badge() {
   } else if session.drill.purpose == :recheck {
     <span class="badge success">"Labels off: this one counts"</span>
   }
-}
-
-fn story(drill: Drill) -> Text {
-  if drill.has_labels { return wording.tip(drill.skill) }
-  if drill.purpose != :tiebreak { return wording.story(drill.question) }
-  "That miss had more than one explanation. Do this one your usual way, and it'll show which."
 }

@@ -1,5 +1,6 @@
 // The workbench, which has an overview of the board and a close-up of each end of the piece.
 import ./closeup { CloseUp, PencilLine }
+import ./labels
 import ./lens { Lens, Panes }
 import ./outcome { Outcome }
 import ./overview { Overview }
@@ -27,13 +28,12 @@ pub view Bench(question: Question, edit pencil: Pencil) {
   // This is on its way to `goal`, so that he sees the tape being zoomed.
   var end = @panes.on_end(if question.task == :mark { question.start() } else { question.end() })
 
-  live trouble = session.drill.labels()
   live is_marking = question.task == :mark and session.drill.answer is none
   live point = question.start() + @pencil.place
   live whole = @panes.overview(question)
   live start = @panes.on_start(question)
   live focus = if @is_marking { @aim } else { question.end() }
-  live goal = @panes.on_end(@focus, trouble: @trouble)
+  live goal = @panes.zoomed_for(session.drill, @focus)
 
   task glide {
     run while @end != @goal
@@ -109,8 +109,8 @@ pub view Bench(question: Question, edit pencil: Pencil) {
     </Overview>
     <div class="closeups">
       <CloseUp id="start" caption="Start" question={question} lens={@start}>
-        if @trouble == :offset {
-          <LabelStrip trouble={:offset} question={question} lens={@start} point={question.start()}/>
+        if session.drill.labels() == :offset {
+          <LabelStrip drill={session.drill} lens={@start} point={question.start()}/>
         }
       </CloseUp>
       <CloseUp
@@ -121,15 +121,12 @@ pub view Bench(question: Question, edit pencil: Pencil) {
         on.pointerdown={_ = press(event, @end)}
         on.pointermove={_ = drag(event, @end)}
       >
-        if @trouble is some(trouble) {
-          <LabelStrip
-            trouble={trouble}
-            question={question}
-            lens={@end}
-            point={if @is_marking { @point } else { question.end() }}
-          />
-        }
-        if @trouble == :saw { <closeup.Kerf question={question} lens={@end}/> }
+        <LabelStrip
+          drill={session.drill}
+          lens={@end}
+          point={if @is_marking { @point } else { question.end() }}
+        />
+        if labels.shows_kerf(session.drill) { <closeup.Kerf question={question} lens={@end}/> }
         if question.task is :add_saw(_) { <PencilLine x={@end.x(question.end())}/> }
         if session.drill.cut() is some(cut) { <Outcome cut={cut} lens={@end}/> }
         if @is_marking { <PencilLine x={@end.x(@point)} has_pencil={true}/> }

@@ -41,6 +41,18 @@ pub type Drill {
     identical(@mastery, old @mastery)
       or (old @answer_would_count() and @answer is not none and not @has_labels)
   }
+  // Labels that have been seen can't be taken back, and nor can an answer. They only go with the
+  // question, once it's been answered.
+  claim every method {
+    if @number == old @number {
+      @question == old @question
+        and @skill == old @skill
+        and (@has_labels or not old @has_labels)
+        and (old @answer is none or @answer == old @answer)
+    } else {
+      @number == old @number + 1 and old @answer is not none
+    }
+  }
   // There's no shortcut to the saw: notches come one at a time, each for a right answer.
   claim every method {
     @mastery.total()
@@ -63,6 +75,9 @@ pub spec fn Drill.answer_would_count(self) -> Bool { @answer is none and not @ha
 
 // The cut that answered the present question.
 pub fn Drill.cut(self) -> Cut? {
+  // The verdict, the working and the flags are drawn from this, so they can't come too early.
+  claim (result is none) == (@answer is none)
+
   Cut { number: @number, question: @question, answer: try @answer, had_labels: @has_labels }
 }
 
@@ -71,6 +86,9 @@ pub fn Drill.labels(self) -> Skill? {
   // Until he has answered, the labels that he sees are just the ones that are held against him.
   claim if @answer is none { (result is not none) == @has_labels }
   claim if @answer is none and @has_labels { result == @skill }
+  claim every skill: Skill {
+    if @answer is some(answer) and skill.alone_explains(@question, answer) { result == skill }
+  }
 
   if @cut() is some(cut) and cut.suspects() is [culprit] { return culprit }
   if @has_labels { @skill } else { none }

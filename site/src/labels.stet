@@ -1,4 +1,5 @@
 // The temporary labels that help with each trouble.
+import ./drill { Drill }
 import ./length { foot, fraction, in_feet, in_inches, inch }
 import ./question { Question }
 import ./slips { Skill }
@@ -6,7 +7,25 @@ import ./slips { Skill }
 // With a `bottom`, the text is the top of a fraction. The note goes on a line below.
 pub data Label { key tick: Int, text: Text, bottom: Int? = none, note: Text = "" }
 
-pub fn label(trouble: Skill, question: Question, tick: Int) -> Label? {
+// This is the only way to get a label, so no view can show one that the drill hasn't allowed.
+pub fn shown(drill: Drill, ticks: [Int]) -> List<Label> {
+  claim if drill.answer_would_count() { result.is_empty() }
+  claim if drill.answer is none and drill.has_labels {
+    result == ticks.filter_map(tick => label(drill.skill, drill.question, tick))
+  }
+
+  trouble = drill.labels() else return []
+  ticks.filter_map(tick => label(trouble, drill.question, tick))
+}
+
+// Whether the wood that the saw takes out is drawn on the board.
+pub fn shows_kerf(drill: Drill) -> Bool {
+  claim if drill.answer is none { result == (drill.has_labels and drill.skill == :saw) }
+
+  drill.labels() == :saw
+}
+
+fn label(trouble: Skill, question: Question, tick: Int) -> Label? {
   (whole, past) = (tick / inch, tick % inch)
   inch_before = question.end() / inch * inch
   match trouble {

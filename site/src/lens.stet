@@ -1,4 +1,5 @@
 // Where each part of the tape is drawn. Positions on the tape are in sixteenths from its hook.
+import ./drill { Drill }
 import ./length { inch }
 import ./question { Question, stock }
 import ./slips { Skill }
@@ -73,9 +74,22 @@ pub fn Panes.on_start(self, question: Question) -> Lens {
   Lens { center: F64(question.start()) + span / 8.0, span, width: @start }
 }
 
+// The large close-up of a bare tape.
+pub fn Panes.on_end(self, position: Int) -> Lens { @zoomed(position, none) }
+
+// The large close-up, zoomed to suit any labels that the drill is showing.
+pub fn Panes.zoomed_for(self, drill: Drill, position: Int) -> Lens {
+  claim if drill.answer_would_count() { identical(result, @on_end(position)) }
+  claim if drill.answer is none and drill.has_labels {
+    identical(result, @zoomed(position, drill.skill))
+  }
+
+  @zoomed(position, drill.labels())
+}
+
 // Centers the inch that `position` is in, so that the numbers on both sides of it show. A cut
 // that's labeled may run on into the next inch, so that one looks a little further along.
-pub fn Panes.on_end(self, position: Int, trouble: Skill? = none) -> Lens {
+fn Panes.zoomed(self, position: Int, trouble: Skill?) -> Lens {
   (fewest, most) = ticks_in_view(trouble)
   roominess = (@whole - 360.0) / 680.0
   center = F64(position / inch * inch + (if trouble == :saw { 10 } else { 8 }))

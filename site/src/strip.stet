@@ -1,15 +1,16 @@
 // The strip of blue masking tape that the helper labels are written on.
+import ./drill { Drill }
 import ./labels
 import ./lens { Lens }
-import ./question { Question }
-import ./slips { Skill }
 import ./tape
 
 const top = tape.bottom + 3.0
 
 // A guide line runs down across the tape at `point`, to lead the eye to its label.
-pub view LabelStrip(trouble: Skill, question: Question, lens: Lens, point: Int) {
-  live shown = lens.ticks().filter_map(tick => labels.label(trouble, question, tick))
+pub view LabelStrip(drill: Drill, lens: Lens, point: Int) {
+  live shown = labels.shown(drill, lens.ticks())
+
+  trouble = drill.labels() else return
 
   <g class="strip for-{trouble.name}" class.narrow={lens.width < 480.0}>
     <rect class="masking-tape" y={top} width={lens.width} height="61"/>

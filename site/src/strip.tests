@@ -1,6 +1,8 @@
 import test_tabs { BrowserTab, css, open_tab, wait }
 import ./driver { middle_of, open_on, text_of, ticks_past }
 import ./helpers { job }
+import ./question { Question }
+import ./slips { Skill }
 
 with test_tabs
 

@@ -1,4 +1,5 @@
 // What the page says about a question.
+import ./drill { Drill }
 import ./length { in_feet, in_inches, inch }
 import ./question { Question }
 import ./slips { Skill }
@@ -16,7 +17,25 @@ pub fn order(question: Question) -> Text {
   }
 }
 
-pub fn story(question: Question) -> Text {
+const tiebreak_story =
+  "That miss had more than one explanation. Do this one your usual way, and it'll show which."
+
+// The line below the order.
+pub fn story(drill: Drill) -> Text {
+  // A tip is help too, so it only comes with labels.
+  claim every skill: Skill {
+    (result == tip(skill)) == (drill.has_labels and skill == drill.skill)
+  }
+
+  claim if drill.answer_would_count() {
+    result == tiebreak_story or result == setting(drill.question)
+  }
+
+  if drill.has_labels { return tip(drill.skill) }
+  if drill.purpose == :tiebreak { tiebreak_story } else { setting(drill.question) }
+}
+
+fn setting(question: Question) -> Text {
   match question.task {
     :read if question.is_in_feet => "This tape counts in feet and inches. A red 2F means two feet."
     :read => "A customer wants another just like it. It'll be cut to the length that you give."
@@ -26,7 +45,7 @@ pub fn story(question: Question) -> Text {
   }
 }
 
-pub table tip(trouble: Skill) -> Str {
+table tip(trouble: Skill) -> Str {
   :whole_inch => "Go by the last number that the piece has passed, even when the next one is nearer."
   :counting   => "The inch line is zero. Count the gaps after it, and not the lines."
   :sixteenths => "The smallest ticks are sixteenths. It takes two of them to make an eighth."
