@@ -6,8 +6,12 @@ import ./question { Question }
 import ./slips { Skill }
 
 pub fn open_on(question: Question, skill: Skill = :whole_inch) -> BrowserTab {
+  open_saved(json.encode(Drill(question: question, skill: skill)))
+}
+
+pub fn open_saved(saved: Str) -> BrowserTab {
   tab = open_blank_tab()
-  tab.store(:local, "drill", json.encode(Drill(question: question, skill: skill)))
+  tab.store(:local, "drill", saved)
   tab.visit("/")
   tab
 }
