@@ -117,6 +117,25 @@ test "an answer isn't given to a question that another tab has put in its place"
   expect tab.texts(css("#end .numeral")).has("30")
 }
 
+test "an answer given with labels doesn't count when the save has lost them" {
+  tab = open_tab("/")
+  tab.click("Show labels")
+  tab.store(:local, "drill", each(none, "damaged", json.encode(Drill())), is_heard: false)
+  expect tab.count(css(".strip")) == 1
+  driver.answer(tab, "14 13/16")
+  expect tab.count(css(".earned")) == 0
+  expect text_of(tab, ".credit") == "The labels were on, so that one doesn't count toward mastery."
+}
+
+test "an answer doesn't count when a tab that hasn't been heard from has labels on" {
+  tab = open_tab("/")
+  var other = Drill()
+  other.show_labels()
+  tab.store(:local, "drill", json.encode(other), is_heard: false)
+  driver.answer(tab, "14 13/16")
+  expect text_of(tab, ".credit") == "The labels were on, so that one doesn't count toward mastery."
+}
+
 test "a damaged save starts a fresh drill" {
   tab = open_tab("/")
   tab.store(:local, "drill", `{"question":{"task":"read","piece":-4},"skill":"saw"}`)

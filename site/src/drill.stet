@@ -157,6 +157,29 @@ pub fn Drill.submit(edit self, answer: Length) {
   if @cuts.size > most_cuts_kept { _ = @cuts.remove(0) }
 }
 
+// Takes an answer from a tab that was showing `seen`. The saved drill may have changed since then,
+// and gone on to another question, or lost the labels that he was looking at.
+pub fn Drill.submit_from(edit self, seen: Drill, answer: Length) {
+  claim if not seen.answer_would_count() { identical(@mastery, old @mastery) }
+  claim if seen.question != old @question { identical(self, old self) }
+
+  // A tab that's up to date just submits its answer.
+  claim if identical(seen, old self) and submitted(seen, answer) returns expected {
+    identical(self, expected)
+  }
+
+  if seen.question != @question or seen.answer is not none { return }
+  if seen.has_labels { @show_labels() }
+  if @has_labels or not seen.has_labels { @submit(answer) }
+}
+
+// A claim can't call a method that edits.
+fn submitted(drill: Drill, answer: Length) -> Drill {
+  var next = drill
+  next.submit(answer)
+  next
+}
+
 fn score(edit mastery: Mastery, asked: Skill, cut: Cut) {
   if cut.is_right() { return mastery.add_notch(asked) }
   mastery.clear(asked)

@@ -11,9 +11,8 @@ live saved = storage.slot("drill", Drill())
 pub live drill = @saved.value
 
 pub fn submit(answer: Length) {
-  // Another tab may have gone on to a question that this answer wasn't meant for.
-  asked = @drill.question
-  @saved.change(it => if it.question == asked { it.submit(answer) })
+  seen = @drill
+  @saved.change(it => it.submit_from(seen, answer))
 }
 
 pub fn advance() {
