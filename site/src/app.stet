@@ -4,6 +4,7 @@ import widgets/dialog
 import ./answer { MarkedAnswer, TypedAnswer }
 import ./bench { Bench }
 import ./cut_list { CutList }
+import ./drill { Drill }
 import ./length
 import ./pencil { Pencil }
 import ./scrap_bin { ScrapBin }
@@ -12,6 +13,12 @@ import ./skills { Skills }
 import ./slips { Skill }
 import ./verdict { Verdict }
 import ./wording
+
+// Nobody's notches are wiped without a yes.
+claim before session.start_over() { dialog.confirm returned true }
+
+// Every answer is checked against the labels that its tab was showing.
+claim never uses Drill.submit except [Drill.submit_from]
 
 view Page() {
   <main>

@@ -1,6 +1,5 @@
 import json
 import test_tabs { css, open_tab }
-import ./drill { Drill }
 import ./driver { open_on, text_of }
 import ./helpers { job }
 
