@@ -1,5 +1,8 @@
 // Reads a length that someone has typed, in any of the ways that it can be written.
-import ./length { Length, foot, inch }
+must only panic explicitly
+
+import ./length { Length, foot, inch, longest }
+import ./meaning { Ratio }
 import ./tokens { Number, Token }
 
 pub table Problem | advice: Str {
@@ -12,33 +15,86 @@ pub table Problem | advice: Str {
 // A number with or without a fraction, which doesn't have its unit yet.
 type Amount { whole: Number = 0, top: Number = 0, bottom: Number = 1 }
 
+spec fn Amount.exact(self) -> Ratio { Ratio { top: @whole * @bottom + @top, bottom: @bottom } }
+
 pub fn parse(text: Str) -> Length fails Problem {
-  if text.is_blank() { fail Problem.blank }
-  all = tokens.split(text) else fail Problem.unreadable
-  total = match all.find(:unit(:feet)) {
-    none => inches(all)
-    some(at) => measure(all[..at], foot) + after_feet(all[at + 1..])
+  claim if not text.is_blank() and tokens.split(text) is some(all) and add_up(all) returns total {
+    succeeds and result == total
+  } else {
+    fails
   }
 
-  Length.of(total) else fail Problem.too_long
+  if text.is_blank() { fail Problem.blank }
+  add_up(tokens.split(text) else fail Problem.unreadable)
 }
 
-fn after_feet(rest: [Token]) -> Int {
+fn add_up(all: [Token]) -> Length fails Problem {
+  // A length is taken just when it comes to whole sixteenths and fits on a tape. Then its feet,
+  // inches and fractions add up to exactly what was written, and it's never rounded.
+  claim match meaning.in_inches(all) {
+    none => fails :unreadable
+    some(exact) if exact.bottom == 0 => fails :unreadable
+    some(exact) if 16 * exact.top % exact.bottom != 0 => fails :between_ticks
+    some(exact) if exact.top > 1200 * exact.bottom => fails :too_long
+    some(exact) => succeeds and result * exact.bottom == 16 * exact.top
+  }
+
+  match all.find(:unit(:feet)) {
+    none => to_sixteenths(Amount {}, inches_in(all))
+    some(at) => to_sixteenths(amount_in(all[..at]), after_feet(all[at + 1..]))
+  }
+}
+
+// Every length is read back from feet, inches and a fraction, however it's shared among the three
+// and whatever the fraction's bottom. This doesn't rely on meaning.stet being right.
+pub proof fn parts_add_up(size: Length, feet: Number, inches: Number, top: Number, bottom: Number) {
+  require bottom > 0 and (size - 192 * feet - 16 * inches) * bottom == 16 * top
+
+  // As in 3' 5 3/8", and "three foot five and three eighths".
+  claim add_up([
+    :whole(feet),
+    :unit(:feet),
+    :whole(inches),
+    :whole(top),
+    :slash,
+    :whole(bottom),
+    :unit(:inches),
+  ]) == size
+  claim add_up([:whole(feet), :unit(:feet), :whole(inches), :whole(top), :parts(bottom)]) == size
+
+  // As in 41 3/8, 331/8 and 41.375.
+  claim if feet == 0 {
+    add_up([:whole(inches), :whole(top), :slash, :whole(bottom)]) == size
+  }
+
+  claim if feet == 0 and inches == 0 {
+    add_up([:whole(top), :slash, :whole(bottom)]) == size
+      and add_up([:decimal(top, bottom)]) == size
+  }
+}
+
+fn after_feet(rest: [Token]) -> Amount {
   match rest {
-    [] => 0
-    [:whole(1), :parts(2)] => foot / 2  // As in "three feet and a half".
-    else => inches(rest)
+    [] => Amount {}
+    [:whole(1), :parts(2)] => Amount { whole: 6 }  // As in "three feet and a half".
+    else => inches_in(rest)
   }
 }
 
 // The unit is optional, and may come before the fraction too, as in 5" 3/8.
-fn inches(rest: [Token]) -> Int {
+fn inches_in(rest: [Token]) -> Amount {
   if rest.first() == :unit(:inches) { fail Problem.unreadable }
-  measure(rest.filter(token => token != :unit(:inches)), inch)
+  amount_in(rest.filter(token => token != :unit(:inches)))
 }
 
-fn measure(number: [Token], unit: Length) -> Int {
-  amount = match number {
+fn amount_in(number: [Token]) -> Amount {
+  claim if meaning.number(number) is some(exact) {
+    succeeds and result.exact() == exact
+  } else {
+    fails Problem.unreadable
+  }
+
+  match number {
     [:whole(whole)] => Amount { whole }
     [:parts(bottom)] => Amount { top: 1, bottom }
     [:decimal(top, bottom)] => Amount { top, bottom }
@@ -48,18 +104,20 @@ fn measure(number: [Token], unit: Length) -> Int {
     [:whole(whole), :whole(top), :parts(bottom)] => Amount { whole, top, bottom }
     else => fail Problem.unreadable
   }
-
-  to_sixteenths(amount, unit)
 }
 
-fn to_sixteenths(amount: Amount, unit: Length) -> Int {
-  // An amount is taken just when it comes to whole sixteenths, and it's never rounded.
-  claim succeeds == (amount.bottom > 0 and amount.top * unit % amount.bottom == 0)
-  claim if succeeds {
-    (result - amount.whole * unit) * amount.bottom == amount.top * unit
-  }
+// The two are added before they're divided, since only their sum has to land on a tick.
+fn to_sixteenths(feet: Amount, inches: Amount) -> Length {
+  spec exact = meaning.together(feet.exact(), inches.exact())
 
-  if amount.bottom == 0 { fail Problem.unreadable }
-  if amount.top * unit % amount.bottom != 0 { fail Problem.between_ticks }
-  amount.whole * unit + amount.top * unit / amount.bottom
+  top = feet.parts() * foot * inches.bottom + inches.parts() * inch * feet.bottom
+  bottom = i128(feet.bottom) * inches.bottom
+  prove top == 16 * exact.top and bottom == exact.bottom
+  if bottom == 0 { fail Problem.unreadable }
+  if top % bottom != 0 { fail Problem.between_ticks }
+  if top / bottom > longest { fail Problem.too_long }
+  Int(top / bottom)
 }
+
+// The top of this amount as a single fraction, so 5 3/8 has 43.
+fn Amount.parts(self) -> i128 { i128(@whole) * @bottom + @top }

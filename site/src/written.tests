@@ -49,6 +49,16 @@ test "feet can have a fraction of their own" {
   expect parse(text) == 18 * 16
 }
 
+test "only the sum of the feet and the inches has to land on a tick" {
+  expect parse(each("3.1 ft 0.8 in", `3 1/10' 4/5"`)) == 38 * 16
+  expect parse("3.1 ft 0.7 in") fails Problem.between_ticks
+}
+
+test "the largest numbers that can be typed are still added exactly" {
+  expect parse("1 999999999/999999999' 999999998/999999998") == 25 * 16
+  expect parse("999999999 999999999/999999999' 999999999 0/999999998") fails Problem.too_long
+}
+
 test "a fraction can stand alone" {
   expect parse(
     each("1/2", ".5", "0.5", "½", "half an inch", "a half", "one half inch", "0' 0 8/16")

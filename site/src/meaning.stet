@@ -1,0 +1,51 @@
+// What a written length means, as an exact number of inches. The reader in written.stet is proved
+// to agree with this. It shares none of the reader's code or constants, and never runs.
+import ./tokens { Token }
+
+pub spec data Ratio { top: Int, bottom: Int = 1 }
+
+// A length is some feet, some inches, or the one and then the other. Anything else is none.
+pub spec fn in_inches(all: [Token]) -> Ratio? {
+  at = all.find(:unit(:feet)) else return inches(all)
+  feet = try number(all[..at])
+  rest = match all[at + 1..] {
+    [] => Ratio { top: 0 }
+    [:whole(1), :parts(2)] => Ratio { top: 6 }  // "And a half" is half a foot.
+    else => try inches(all[at + 1..])
+  }
+
+  together(feet, rest)
+}
+
+pub spec fn together(feet: Ratio, rest: Ratio) -> Ratio {
+  sum(Ratio { top: 12 * feet.top, bottom: feet.bottom }, rest)
+}
+
+// Inch marks can go anywhere after the first figure, and add nothing.
+spec fn inches(part: [Token]) -> Ratio? {
+  if part is [:unit(:inches), ..] { return none }
+  number(part.filter(token => token != :unit(:inches)))
+}
+
+// A whole number, a decimal, a fraction, or a whole number and then a fraction.
+pub spec fn number(part: [Token]) -> Ratio? {
+  if fraction(part) is some(alone) { return alone }
+  match part {
+    [:whole(whole)] => Ratio { top: whole }
+    [:decimal(top, bottom)] => Ratio { top, bottom }
+    [:whole(whole), ..] => sum(Ratio { top: whole }, try fraction(part[1..]))
+    else => none
+  }
+}
+
+spec fn fraction(part: [Token]) -> Ratio? {
+  match part {
+    [:parts(bottom)] => Ratio { top: 1, bottom }
+    [:whole(top), :parts(bottom)] | [:whole(top), :slash, :whole(bottom)] => Ratio { top, bottom }
+    else => none
+  }
+}
+
+spec fn sum(a: Ratio, b: Ratio) -> Ratio {
+  Ratio { top: a.top * b.bottom + b.top * a.bottom, bottom: a.bottom * b.bottom }
+}
