@@ -15,7 +15,7 @@ pub type Token =
 
 // Returns none if the text has something that's no part of a length.
 pub fn split(text: Str) -> List<Token>? {
-  all = words(text)
+  all = join_suffixes(words(text))
   var tokens = List<Token>(), at = 0
   while at < all.size {
     if compound_number(all[at..]) is some(number) {
@@ -65,6 +65,32 @@ fn words(text: Str) -> List<Text> {
   spaced.words().list().map(word => "{word}")
 }
 
+// Makes one word of "16ths", which is then read as "sixteenths" is. In "3/16ths" it adds nothing.
+fn join_suffixes(all: [Text]) -> List<Text> {
+  var joined = List<Text>()
+  for word in all {
+    if word is not "th" | "ths" | "nd" | "nds" or joined.is_empty() {
+      joined.push(word)
+    } else if joined is not [.., "/", _] {
+      joined[joined.size - 1].add("ths")
+    }
+  }
+
+  joined
+}
+
+const respellings: List<(Text, Text)> = [
+  ("\u{2044}", "/"),
+  ("\u{2215}", "/"),
+  ("''", "\""),
+  (" of an ", " "),
+  (" of a ", " "),
+  ("thirty-second", "32nd"),
+  ("thirty second", "32nd"),
+  ("sixty-fourth", "64th"),
+  ("sixty fourth", "64th"),
+]
+
 // Turns curly quotes, primes and ready-made fractions into what a plain keyboard would type.
 fn plain(text: Str) -> Text {
   var spaced = "", was_raised = false
@@ -82,9 +108,7 @@ fn plain(text: Str) -> Text {
   }
 
   var ascii = unicode.nfkc(spaced).lower_ascii()
-  for (from, to) in [("\u{2044}", "/"), ("''", "\""), (" of an ", " "), (" of a ", " ")] {
-    ascii = ascii.replace(from, to)
-  }
+  for (from, to) in respellings { ascii = ascii.replace(from, to) }
 
   ascii
 }
@@ -94,12 +118,7 @@ fn add_word(edit tokens: List<Token>, word: Str, next: Str) -> Bool {
   match word {
     // "Two and half" isn't two halves.
     "and" | "plus" | "+" | "&" => if token_for(next) is some(:parts(_)) { tokens.push(:whole(1)) }
-    // These mean one in "five and a half", but nothing in "half an inch".
-    "a" | "an" => if tokens.last() is not some(:parts(_)) { tokens.push(:whole(1)) }
-    // These make a fraction of "3 16ths", and add nothing to "3/16ths".
-    "th" | "ths" | "nd" | "nds" => if tokens is [.., :whole(_), :whole(bottom)] {
-      tokens[tokens.size - 1] = :parts(bottom)
-    }
+    "a" | "an" => if article_means_one(tokens, next) { tokens.push(:whole(1)) }
     "-" => {}
     else => tokens.push(token_for(word) else return false)
   }
@@ -107,7 +126,14 @@ fn add_word(edit tokens: List<Token>, word: Str, next: Str) -> Bool {
   true
 }
 
+// It does in "a foot" and "five and a half", but not in "half an inch" or "a 1/2 inch".
+fn article_means_one(before: [Token], next: Str) -> Bool {
+  if before is [.., :parts(_)] | [.., :decimal(_, _)] | [.., :slash, _] { return false }
+  token_for(next) is not some(:whole(_) | :decimal(_, _))
+}
+
 fn token_for(word: Str) -> Token? {
+  if digits(word.strip_suffix("ths") else "") is some(bottom) { return :parts(bottom) }
   match word {
     "/" => :slash
     "'" | "f" | "ft" | "foot" | "feet" => :unit(:feet)

@@ -75,6 +75,25 @@ test "a spelled number gives its last word to the fraction that follows" {
   expect parse(each("five and a half", "five and half")) == 88
 }
 
+test "an article beside a fraction isn't another one" {
+  expect parse(each("a 1/2 inch", "1/2 an inch", "0.5 an inch", "a one-half inch")) == 8
+  expect parse(each("14 and a 1/2", "14 inches and a 1/2")) == 14 * 16 + 8
+  expect parse("3 feet and a 1/2 inch") == 36 * 16 + 8
+  expect parse(each("1/2 a foot", "half a foot")) == 6 * 16
+  expect parse("a foot and an inch") == 13 * 16
+}
+
+test "8ths are read just as eighths are" {
+  expect parse(each("5 and 16th", "5 and a 16th", "5 and sixteenth")) == 5 * 16 + 1
+  expect parse(each("forty three 8ths", "forty three-8ths")) == 40 * 16 + 6
+  expect parse("forty-three 8ths") == 43 * 2
+}
+
+test "thirty-seconds and sixty-fourths can be spelled out" {
+  expect parse(each("four sixty-fourths", "four sixty fourths", "two thirty-seconds")) == 1
+  expect parse("41 and twenty-four sixty-fourths") == 662
+}
+
 test "every length on the tape reads back from each of its spellings" {
   set_time_limit(120s)
   for size in 0..=8 * foot {
@@ -88,6 +107,49 @@ test "every length on the tape reads back from each of its spellings" {
       "{whole / 12} ft {whole % 12} {ticks}/16 in",
     ]
     for spelling in spellings { expect parse(spelling) == size }
+  }
+}
+
+// These words are typed out afresh, so that a slip in the reader's own lists would show.
+fn in_words(number: Int, joint: Str) -> Text {
+  small = """
+    zero one two three four five six seven eight nine ten eleven twelve thirteen fourteen fifteen
+    sixteen seventeen eighteen nineteen
+    """
+  if number < 20 { return small.words().list()[number] }
+  tens = "twenty thirty forty fifty sixty seventy eighty ninety".words().list()[number / 10 - 2]
+  if number % 10 == 0 { tens } else { tens + joint + in_words(number % 10, joint) }
+}
+
+test "every whole number of inches up to 99 is read from words" {
+  (joint, number) = (each("-", " "), each(0..100))
+  expect parse("{in_words(number, joint)} inches") == number * 16
+}
+
+test "every fraction is read in each of its terms, after each way of giving the inches" {
+  set_time_limit(120s)
+  (bottom, name, suffix) = each(
+    (2, "halves", "nds"),
+    (4, "quarters", "ths"),
+    (4, "fourths", "ths"),
+    (8, "eighths", "ths"),
+    (16, "sixteenths", "ths"),
+    (32, "thirty-seconds", "nds"),
+    (64, "sixty-fourths", "ths"),
+  )
+  inches = each("40 ", "40-", `40" `, "3' 4 ", "forty and ", "three foot four and ", "40 in. + ")
+  for ticks in 1..16 {
+    if ticks * bottom % 16 != 0 { continue }
+    top = ticks * bottom / 16
+    spellings = [
+      "{top}/{bottom}",
+      "{top}/{bottom}{suffix}",
+      "{top} {bottom}{suffix}",
+      "{top} {name}",
+      "{in_words(top, "-")} {name}",
+      "{in_words(top, "-")}-{name} of an inch",
+    ]
+    for spelling in spellings { expect parse(inches + spelling) == 40 * 16 + ticks }
   }
 }
 
