@@ -147,6 +147,9 @@ fn token_for(word: Str) -> Token? {
 }
 
 fn numeral(word: Str) -> Token? {
+  // Figures are read in base ten, and nothing is dropped from a number that's too long.
+  claim if result is some(:whole(number)) { word.parse_digits(10) == some(number) }
+
   (whole, some(after_point)) = word.cut('.') else return :whole(try digits(word))
   places = after_point.trim_end_chars(ascii_set("0"))
   :decimal(try digits("0{whole}{places}"), try digits("1" + "0".repeat(places.size)))

@@ -1,6 +1,4 @@
 // Reads a length that someone has typed, in any of the ways that it can be written.
-must only panic explicitly
-
 import ./length { Length, foot, inch, longest }
 import ./meaning { Ratio }
 import ./tokens { Number, Token }
@@ -18,6 +16,7 @@ type Amount { whole: Number = 0, top: Number = 0, bottom: Number = 1 }
 spec fn Amount.exact(self) -> Ratio { Ratio { top: @whole * @bottom + @top, bottom: @bottom } }
 
 pub fn parse(text: Str) -> Length fails Problem {
+  claim never panics
   claim if not text.is_blank() and tokens.split(text) is some(all) and add_up(all) returns total {
     succeeds and result == total
   } else {
@@ -109,6 +108,7 @@ fn amount_in(number: [Token]) -> Amount {
 // The two are added before they're divided, since only their sum has to land on a tick.
 fn to_sixteenths(feet: Amount, inches: Amount) -> Length {
   spec exact = meaning.together(feet.exact(), inches.exact())
+  claim if succeeds { result * exact.bottom == 16 * exact.top }
 
   top = feet.parts() * foot * inches.bottom + inches.parts() * inch * feet.bottom
   bottom = i128(feet.bottom) * inches.bottom
