@@ -66,6 +66,38 @@ test "a hand with one habit is never given lessons for another" (habit: Slip, se
   }
 }
 
+test "a miss starts the lessons again, even one that nothing explains" {
+  var drill = Drill(question: job(:read, "7 3/16"))
+  drill.submit(size("7 3/8"))
+  drill.advance(1)
+  for _ in 0..each(0, 1, 2) { answer_right(edit drill) }
+  drill.submit(size("99'"))
+  drill.advance(2)
+  for has_labels in [true, true, false] {
+    expect (drill.skill, drill.has_labels) == (:sixteenths, has_labels)
+    answer_right(edit drill)
+  }
+}
+
+type Move = right | slip(Slip) | guess(Length) | show_labels | go_on
+
+test "a drill is saved and read back unchanged, wherever it stands" (moves: List<Move>) {
+  var drill = Drill()
+  for turn, move in moves {
+    right = drill.question.right_answer()
+    match move {
+      :right => drill.submit(right)
+      :slip(slip) => drill.submit(slip.answer_to(drill.question) else right)
+      :guess(answer) => drill.submit(answer)
+      :show_labels => drill.show_labels()
+      :go_on => drill.advance(turn)
+    }
+
+    expect json.try_decode<Drill>(json.encode(drill)) == drill
+    expect drill.scrap == drill.cuts.sum(cut => Int(cut.waste())) or drill.number > 100
+  }
+}
+
 test "old cuts are dropped, but their scrap stays in the tally" {
   var drill = Drill()
   for turn in 0..105 {

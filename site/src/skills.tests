@@ -1,7 +1,46 @@
-import test_tabs { css, open_tab }
-import ./driver { text_of }
+import json
+import test_tabs { BrowserTab, css, open_tab }
+import ./drill { Drill }
+import ./driver { open_saved, text_of }
+import ./helpers { job }
 
 with test_tabs
+
+// Asks for a reading of 7 3/16, from a hand who has these notches.
+fn open_with(notches: [Int], asked: Skill) -> BrowserTab {
+  var earned = Mastery()
+  for at, skill in Skill.all {
+    for _ in 0..notches[at] { earned.add_notch(skill) }
+  }
+
+  fresh = json.encode(Drill(question: job(:read, "7 3/16"), skill: asked))
+  open_saved(fresh.replace(json.encode(Mastery()), json.encode(earned)))
+}
+
+fn notches_shown(tab: BrowserTab) -> List<Int> {
+  List.filled_by(6, at => tab.count(css("li:nth-child({at + 1}) .earned")))
+}
+
+test "one missing notch, on any skill, keeps a hand from the saw" {
+  short = each(0..6)
+  notches = List.filled_by(6, at => if at == short { 2 } else { 3 })
+  tab = open_with(notches, Skill.all[short])
+  expect notches_shown(tab) == notches and not tab.is_visible("Cleared for the saw")
+  driver.cut(tab)
+  expect tab.is_visible("Cleared for the saw")
+}
+
+test "a miss takes just the notches that it should" {
+  (miss, left) = each(
+    ("7 3/8", [3, 0, 0, 3, 3, 3]),  // Sixteenths are to blame.
+    ("20", [3, 0, 3, 3, 3, 3]),     // Nothing is.
+  )
+  tab = open_with([3; 6], :counting)
+  has_labels = each(false, true)
+  if has_labels { tab.click("Show labels") }
+  driver.answer(tab, miss)
+  expect notches_shown(tab) == if has_labels { [3; 6] } else { left }
+}
 
 test "eighteen right cuts clear a hand for the saw, until he misses again" {
   set_time_limit(120s)

@@ -48,6 +48,37 @@ test "the tape zooms in on a saw's cut, and its labels are under their ticks" {
   expect ticks_past(tab, 14, middle_of(tab, css(".note", text: "+3"))) == 18.0
 }
 
+test "ticks are numbered from zero at each inch" {
+  tab = labeled(job(:read, "14 9/16"), :counting)
+  expect text_of(tab, ".pointed text") == "9"
+  expect text_of(tab, ".label:has(.note) text") == "0 | start | 0 | start"
+}
+
+test "each trouble gets its own labels for two right answers, and then a bare question" {
+  set_time_limit(120s)
+  (question, miss, strip, skill) = each(
+    (job(:read, "7 3/4"), "8 3/4", "whole_inch", "The right inch"),
+    (job(:read, "7 9/16"), "7 5/8", "counting", "Counting ticks"),
+    (job(:read, "7 3/16"), "7 3/8", "sixteenths", "Sixteenths"),
+    (job(:read, "7", start: 3), "10", "offset", "Offset starts"),
+    (job(:read, "3' 5", is_in_feet: true), "35", "feet", "Feet and inches"),
+    (job(:add_saw(:chop), "7 5/16"), "7 5/16", "saw", "The saw's width"),
+  )
+  tab = open_on(question)
+  driver.answer(tab, miss)
+  expect tab.count(css("#end .for-{strip}")) == 1
+  for _ in 0..2 {
+    tab.click("Next board")
+    expect tab.count(css("#end .for-{strip} .label")) > 0
+    driver.cut(tab)
+  }
+
+  tab.click("Next board")
+  expect tab.count(css(".strip, .kerf, .earned")) == 0
+  driver.cut(tab)
+  expect text_of(tab, ".credit") == "{skill}: 1 of 3 notches."
+}
+
 test "the labels follow the pencil, and not the answer" {
   tab = labeled(job(:mark, "14 5/16"), :counting)
   for key in ["pageup", "right", "right"] { tab.press(key) }
