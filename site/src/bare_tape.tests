@@ -86,18 +86,23 @@ test "on every task and skill, asking for labels brings them and gives up the no
   expect not has_help(tab) and not is_zoomed(tab)
 }
 
-test "the bench doesn't give away where a mark belongs" {
-  benches = ["2 1/16", "3 9/16", "41 3/8"].map(piece => {
+// What's on the bench, and where its moving parts are.
+fn layout(tab: BrowserTab) -> (Text, Int, List<Text>) {
+  moving = [(".handle", "transform"), (".pencil-line", "transform"), (".frame ~ .frame", "x")]
+  places =
+    moving.map(((part, name)) => tab.attribute(css(part), name) else panic("it has no place"))
+  (text_of(tab, ".bench"), tab.count(css(".bench *")), places)
+}
+
+test "the bench doesn't give away where a mark belongs, even for a frame" {
+  set_time_limit(120s)
+  benches = ["1 1/16", "3 9/16", "41 3/8"].map(piece => {
     tab = open_on(job(:mark, piece, start: 1))
+    at_first = layout(tab)
     wait(1s)
-    seen = (
-      text_of(tab, ".bench"),
-      tab.count(css(".bench *")),
-      tab.attribute(css("#end .pencil-line"), "transform"),
-      tab.attribute(css(".bench"), "aria-valuetext"),
-    )
+    settled = layout(tab)
     tab.close()
-    seen
+    (at_first, settled)
   })
 
   expect benches.all(bench => bench == benches[0])

@@ -6,6 +6,11 @@ fn answer_right(edit drill: Drill) {
   drill.advance(drill.number)
 }
 
+test "the first question can be missed through the skill that it's for" {
+  drill = Drill()
+  expect slips.suspects(drill.question, size("15 13/16")) == [drill.skill]
+}
+
 test "eighteen right answers master everything, and waste nothing" {
   var drill = Drill()
   for _ in 0..18 {
