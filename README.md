@@ -13,7 +13,10 @@ It's written in Stet, whose pages are experimental. It has been tried only in Ch
 
 ## Open questions
 
-- **How far does "every equal way of writing" go?** Here it means feet and inches, in figures or English words. Yards and metric units are refused, at no cost.
+- **How far does "every equal way of writing" go?** Here it means feet and inches, in figures or English words. Yards and metric units are refused, at no cost, and so are "hundred", "point" and a unit with no number, as in "foot and a half".
+- **Is a fraction after feet part of a foot?** Only in "three feet and a half". Any other is of an inch, so "three feet and a quarter" is 36 1/4.
+- **Should a tiebreak end a lesson?** Here it does. A miss with two explanations brings a tiebreak even in the middle of lessons, and they only go on if that points to a trouble.
+- **Is the picture's description a helper label?** Here it isn't. A screen reader hears "5 ticks past 23", which does the counting, and the answer still earns its notch.
 - **What does a miss waste?** Here a short piece is all scrap, and a long one loses only its trimming. Boards are 6 feet long, and cost a made-up $0.90 a foot.
 
 ## The rules
@@ -21,7 +24,7 @@ It's written in Stet, whose pages are experimental. It has been tried only in Ch
 1. **Lengths are whole sixteenths, and every equal way of writing one is accepted.** `41 3/8`, `41-6/16`, `331/8`, `41.375`, `41⅜`, `3' 5 3/8"` and `three foot five and three eighths` are one answer. Text that isn't a length, or falls between ticks, gets advice and isn't a miss.
 2. **An answer given with helper labels never counts toward mastery.** It neither earns a notch nor loses one.
 3. **A miss that fits two explanations prompts a question that separates them.** On a board held at the 1, an answer that's an inch long could come from the wrong inch or from ignoring the start, so the tiebreak starts further along. It can't have labels. If it's answered right, no lesson follows.
-4. **A miss that fits one explanation brings labels for that trouble.** They stay for two right answers in a row, unless a miss points to some other trouble first. Then the skill is asked again on a bare tape.
+4. **A miss that fits one explanation brings labels for that trouble.** They stay for two right answers in a row, unless a miss points to some other trouble first. Then the skill is asked again on a bare tape. A miss that nothing explains, on any of the three, starts them again.
 5. **On a bare tape, a right answer earns a notch.** A miss clears the notches of the skill that was asked, and of the one to blame if there's just one.
 
 | Trouble | For example | What the labels do |
@@ -35,26 +38,52 @@ It's written in Stet, whose pages are experimental. It has been tried only in Ch
 
 A miss is matched against one mistake at a time, so two made at once usually go unexplained.
 
-## What's proved
+## What's proved, and where each proof stops
 
-- Submitting an answer with labels on leaves mastery exactly as it was. Without them, a right answer earns a notch for the skill asked, up to three, and for no other. No miss earns one. (drill.stet)
-- After a miss with two or more explanations, the next question is a tiebreak with no labels. Whichever of the listed mistakes was behind the miss, making it again gives a wrong answer that only its own trouble explains. (drill.stet, tiebreak.stet)
-- After a miss with one explanation, the next question has its labels on, for that trouble. A right answer is never put down to a mistake. (drill.stet, slips.stet)
-- A question can't be skipped, and its answer is taken and its scrap tallied only once. A right cut wastes nothing, every miss wastes something, and none wastes more than a board. (drill.stet, question.stet)
-- Once a number has been picked out of the typed text, it's turned into sixteenths exactly, or refused if it isn't whole sixteenths. It's never rounded. (written.stet)
+**Rule 1** (written.stet, meaning.stet)
 
-## What's only tested
+- Once text is split into numbers and units, its feet, inches and fractions add up to exactly the length that was written, with no rounding. It's accepted just when it has one of the forms in meaning.stet, comes to whole sixteenths and is at most 100 feet. No text makes the reader panic.
+- *Only tested:* the splitting, with its words, decimal points and symbols; how the page writes a length; and that refused text isn't a miss. Every length up to 8 feet is read back in six spellings, every fraction in each of its terms down to sixty-fourths, and every number up to 99 in words.
 
-- Picking numbers and units out of text. Every length up to 8 feet is read back in six spellings, and the other spellings have examples.
-- The answer that each mistake leads to. The proofs take that list, in slips.stet, as given. It hasn't been tried on real learners.
-- Which notches a miss clears, how long labels stay, and the order of practice questions.
-- All that the page draws, says and saves: the tape, the labels, the pencil, the explanations, the totals, and that a reload or a second tab doesn't shake off labels.
+**Rule 2** (drill.stet, labels.stet, lens.stet, wording.stet, app.stet)
+
+- Only an answer on a bare tape changes a drill's notches, and labels can't be taken off a question. That covers any method that's added later. An answer changes no notch if either its own tab or the saved drill had labels on, and no handler can go around that check.
+- While an answer would count, on any task and skill, the views are given no labels, no drawing of the saw's cut, no zoom, no tip and no verdict.
+- *Only tested:* that a reload doesn't shake off labels, and that the views pass on the present drill and draw no help of their own, since no claim says what a view draws. Each task is tried with each skill, in practice, a tiebreak and a recheck, against a list of all that a bare bench may show.
+
+**Rule 3** (drill.stet, tiebreak.stet, slips.stet)
+
+- After a miss with two or more explanations, the next question is a tiebreak with no labels. Whichever of the listed mistakes was behind the miss, making it again gives a wrong answer that only its own trouble explains. If it's answered right, practice goes on. A right answer is never put down to a mistake.
+- *Only tested:* each question's right answer, and the answer that each mistake leads to. The proofs of rules 3 to 5 take those as given. The list of mistakes hasn't been tried on real learners.
+
+**Rule 4** (drill.stet, lessons.stet)
+
+- From anywhere in the drill, a miss with one explanation brings labels for that trouble. They stay for two right answers, and then the same skill is asked on a bare tape, where a right answer earns its notch. A miss that nothing explains starts those three again.
+- *Only tested:* what each trouble's labels say, and where they're drawn.
+
+**Rule 5, and being cleared for the saw** (drill.stet, mastery.stet, dealer.stet, app.stet)
+
+- On a bare tape, a right answer earns one notch for the skill asked, up to three, and changes no other. A miss clears the skill asked, and the one to blame if there's just one. Every other skill keeps its notches.
+- A hand is cleared just when all six skills have three notches. He starts with none, and gains at most one for each right answer on a bare tape, so it takes at least eighteen.
+- Practice takes the skills in turn, and passes over none that isn't mastered. Every question can be missed through trouble with the skill that it's for, provided that the first one can.
+- The page's way to start over is only taken after a yes.
+- *Only tested:* that the banner and the notches on the page match the drill.
+
+**Scrap** (drill.stet, question.stet)
+
+- A question can't be skipped, and its answer is taken and its scrap tallied only once. A right cut wastes nothing, every miss wastes something, and none wastes more than a board.
+- *Only tested:* the bin, the price and the cut list.
+
+All else that the page draws, says and saves is only tested too: the tape, the pencil and the explanations.
+
+**Checked at run time:** a saved drill is checked as it's read, and one with a number out of range or a labeled tiebreak is replaced by a fresh one. Nothing stops a hand from editing notches into his own save. The proofs about the drill are about calls that return, and an overflow would end that click. The two claims about handlers rely on Stet's experimental model of a page.
 
 ## The code
 
 It's all in site/src.
 
 - **Rules:** `length`, `tokens`, `written`, `question`, `slips`, `tiebreak`, `mastery`, `dealer` and `drill`.
+- **Only for proofs:** `meaning` and `lessons`.
 - **Geometry and words:** `lens`, `pencil`, `labels`, `wording` and `feedback`.
 - **Saved state:** `session`.
 - **Views:** the rest, starting from `app`.
