@@ -4,6 +4,12 @@ import ./tokens { Token }
 
 pub spec data Ratio { top: Int, bottom: Int = 1 }
 
+pub spec fn Ratio.is_on_a_tick(self) -> Bool { @bottom != 0 and 16 * @top % @bottom == 0 }
+
+pub spec fn Ratio.fits_a_tape(self) -> Bool { @top <= 100 * 12 * @bottom }
+
+pub spec fn Ratio.is_sixteenths(self, count: Int) -> Bool { count * @bottom == 16 * @top }
+
 // A length is some feet, some inches, or the one and then the other. Anything else is none.
 pub spec fn in_inches(all: [Token]) -> Ratio? {
   at = all.find(:unit(:feet)) else return inches(all)

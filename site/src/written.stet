@@ -33,9 +33,9 @@ fn add_up(all: [Token]) -> Length fails Problem {
   claim match meaning.in_inches(all) {
     none => fails :unreadable
     some(exact) if exact.bottom == 0 => fails :unreadable
-    some(exact) if 16 * exact.top % exact.bottom != 0 => fails :between_ticks
-    some(exact) if exact.top > 1200 * exact.bottom => fails :too_long
-    some(exact) => succeeds and result * exact.bottom == 16 * exact.top
+    some(exact) if not exact.is_on_a_tick() => fails :between_ticks
+    some(exact) if not exact.fits_a_tape() => fails :too_long
+    some(exact) => succeeds and exact.is_sixteenths(result)
   }
 
   match all.find(:unit(:feet)) {
@@ -50,16 +50,11 @@ pub proof fn parts_add_up(size: Length, feet: Number, inches: Number, top: Numbe
   require bottom > 0 and (size - 192 * feet - 16 * inches) * bottom == 16 * top
 
   // As in 3' 5 3/8", and "three foot five and three eighths".
-  claim add_up([
-    :whole(feet),
-    :unit(:feet),
-    :whole(inches),
-    :whole(top),
-    :slash,
-    :whole(bottom),
-    :unit(:inches),
-  ]) == size
-  claim add_up([:whole(feet), :unit(:feet), :whole(inches), :whole(top), :parts(bottom)]) == size
+  spec wholes = [Token.whole(feet), :unit(:feet), :whole(inches)]
+  spec in_figures = wholes + [:whole(top), :slash, :whole(bottom), :unit(:inches)]
+  spec spelled = wholes + [:whole(top), :parts(bottom)]
+  claim add_up(in_figures) == size
+  claim add_up(spelled) == size
 
   // As in 41 3/8, 331/8 and 41.375.
   claim if feet == 0 {
@@ -70,6 +65,12 @@ pub proof fn parts_add_up(size: Length, feet: Number, inches: Number, top: Numbe
     add_up([:whole(top), :slash, :whole(bottom)]) == size
       and add_up([:decimal(top, bottom)]) == size
   }
+
+  // Each spelling means this one fraction of inches. Saying so spares the prover a long search.
+  spec exact = Ratio { top: (12 * feet + inches) * bottom + top, bottom }
+  prove exact.is_sixteenths(size)
+  prove exact.is_on_a_tick() and exact.fits_a_tape()
+  prove meaning.in_inches(in_figures) == exact and meaning.in_inches(spelled) == exact
 }
 
 fn after_feet(rest: [Token]) -> Amount {
@@ -108,7 +109,15 @@ fn amount_in(number: [Token]) -> Amount {
 // The two are added before they're divided, since only their sum has to land on a tick.
 fn to_sixteenths(feet: Amount, inches: Amount) -> Length {
   spec exact = meaning.together(feet.exact(), inches.exact())
-  claim if succeeds { result * exact.bottom == 16 * exact.top }
+  claim if exact.bottom == 0 {
+    fails Problem.unreadable
+  } else if not exact.is_on_a_tick() {
+    fails Problem.between_ticks
+  } else if not exact.fits_a_tape() {
+    fails Problem.too_long
+  } else {
+    succeeds and exact.is_sixteenths(result)
+  }
 
   top = feet.parts() * foot * inches.bottom + inches.parts() * inch * feet.bottom
   bottom = i128(feet.bottom) * inches.bottom
