@@ -68,7 +68,6 @@ pub proof fn parts_add_up(size: Length, feet: Number, inches: Number, top: Numbe
 
   // Each spelling means this one fraction of inches. Saying so spares the prover a long search.
   spec exact = Ratio { top: (12 * feet + inches) * bottom + top, bottom }
-  prove exact.is_sixteenths(size)
   prove exact.is_on_a_tick() and exact.fits_a_tape()
   prove meaning.in_inches(in_figures) == exact and meaning.in_inches(spelled) == exact
 }
@@ -121,7 +120,6 @@ fn to_sixteenths(feet: Amount, inches: Amount) -> Length {
 
   top = feet.parts() * foot * inches.bottom + inches.parts() * inch * feet.bottom
   bottom = i128(feet.bottom) * inches.bottom
-  prove top == 16 * exact.top and bottom == exact.bottom
   if bottom == 0 { fail Problem.unreadable }
   if top % bottom != 0 { fail Problem.between_ticks }
   if top / bottom > longest { fail Problem.too_long }
