@@ -83,6 +83,11 @@ test "an article beside a fraction isn't another one" {
   expect parse("a foot and an inch") == 13 * 16
 }
 
+test "words can be joined by dashes" {
+  expect parse(each("fourteen-and-half", "14-and-a-1/2")) == 14 * 16 + 8
+  expect parse(each("a-1/2 inch", "one-half-of-an-inch")) == 8
+}
+
 test "8ths are read just as eighths are" {
   expect parse(each("5 and 16th", "5 and a 16th", "5 and sixteenth")) == 5 * 16 + 1
   expect parse(each("forty three 8ths", "forty three-8ths")) == 40 * 16 + 6
