@@ -158,6 +158,36 @@ test "every fraction is read in each of its terms, after each way of giving the 
   }
 }
 
+test "any of a length's spaces can be a dash" (dashes: u16) {
+  set_time_limit(120s)
+  wholes = [("", 0), ("fourteen and", 14), ("21 in and", 21), ("two foot one +", 25)]
+  fractions = [
+    ("half", 8),
+    ("a half", 8),
+    ("a 1/2", 8),
+    ("three quarters", 12),
+    ("an 8th", 2),
+    ("5 16ths", 5),
+    ("two thirty seconds", 1),
+  ]
+  for (whole, inches) in wholes {
+    for (part, ticks) in fractions {
+      for unit in ["", "inch", "of an inch"] {
+        var text = ""
+        for at, word in "{whole} {part} {unit}".words().list() {
+          if at > 0 {
+            text.add(if (dashes >> at) % 2 == 1 { "-" } else { " " })
+          }
+
+          text.add(word)
+        }
+
+        expect parse(text) == inches * 16 + ticks
+      }
+    }
+  }
+}
+
 test "what isn't a length is refused, with the reason" {
   expect parse("  ") fails Problem.blank
   expect parse(each("41.4", "41 1/3", "41 1/32")) fails Problem.between_ticks
