@@ -15,7 +15,7 @@ pub type Token =
 
 // Returns none if the text has something that's no part of a length.
 pub fn split(text: Str) -> List<Token>? {
-  all = join_suffixes(words(text))
+  all = join_suffixes(drop_fillers(words(text)))
   var tokens = List<Token>(), at = 0
   while at < all.size {
     if compound_number(all[at..]) is some(number) {
@@ -65,6 +65,18 @@ fn words(text: Str) -> List<Text> {
   spaced.words().list().map(word => "{word}")
 }
 
+// Drops "of an" and dashes, so that each word is next to the ones that decide its meaning. A dash
+// only matters as a minus sign, or in a number such as "forty-one".
+fn drop_fillers(all: [Text]) -> List<Text> {
+  var kept = List<Text>()
+  for word in all {
+    if word == "-" and kept is [.., last] and not tens.has(last) { continue }
+    if word is "a" | "an" and kept is [_, .., "of"] { _ = kept.pop() } else { kept.push(word) }
+  }
+
+  kept
+}
+
 // Makes one word of "16ths", which is then read as "sixteenths" is. In "3/16ths" it adds nothing.
 fn join_suffixes(all: [Text]) -> List<Text> {
   var joined = List<Text>()
@@ -83,8 +95,6 @@ const respellings: List<(Text, Text)> = [
   ("\u{2044}", "/"),
   ("\u{2215}", "/"),
   ("''", "\""),
-  (" of an ", " "),
-  (" of a ", " "),
   ("thirty-second", "32nd"),
   ("thirty second", "32nd"),
   ("sixty-fourth", "64th"),
@@ -176,7 +186,7 @@ fn compound_number(words: [Text]) -> Number? {
   if not tens.has(first) { return none }
 
   // In "forty three eighths", the three belongs to the eighths.
-  third = words[2..].first_where(word => word != "-") else ""
+  third = words.get(2) else ""
   if token_for(third) is some(:parts(_)) { return none }
   last_digit = try ones[..10].find(if second == "-" { third } else { second })
   Number.of(try spelled_number(first) + last_digit)
