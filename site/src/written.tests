@@ -88,6 +88,11 @@ test "words can be joined by dashes" {
   expect parse(each("a-1/2 inch", "one-half-of-an-inch")) == 8
 }
 
+test "a number that has its unit isn't the top of the fraction after it" {
+  expect parse(each(`14" half`, "14 inches, half inch", "1' 2 in half")) == 14 * 16 + 8
+  expect parse("14 half inches") == 7 * 16
+}
+
 test "8ths are read just as eighths are" {
   expect parse(each("5 and 16th", "5 and a 16th", "5 and sixteenth")) == 5 * 16 + 1
   expect parse(each("forty three 8ths", "forty three-8ths")) == 40 * 16 + 6
