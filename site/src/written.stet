@@ -72,6 +72,19 @@ pub proof fn parts_add_up(size: Length, feet: Number, inches: Number, top: Numbe
   prove meaning.in_inches(in_figures) == exact and meaning.in_inches(spelled) == exact
 }
 
+// Once a number has its unit, what's written after it can only add to it. The exception is a slash
+// that comes next, since 1"/2 is half an inch. This doesn't rely on meaning.stet being right
+// either.
+pub proof fn nothing_is_taken_back(all: [Token]) {
+  claim if all is [:whole(feet), :unit(:feet), ..] and add_up(all) returns total {
+    total >= 192 * feet
+  }
+
+  claim if all is [:whole(inches), :unit(:inches), ..] and add_up(all) returns total {
+    total >= 16 * inches or all.filter(token => token != :unit(:inches)) is [_, :slash, _]
+  }
+}
+
 fn after_feet(rest: [Token]) -> Amount {
   match rest {
     [] => Amount {}
