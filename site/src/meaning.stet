@@ -27,10 +27,15 @@ pub spec fn together(feet: Ratio, rest: Ratio) -> Ratio {
   sum(Ratio { top: 12 * feet.top, bottom: feet.bottom }, rest)
 }
 
-// Inch marks can go anywhere after the first figure, and add nothing.
+// Inch marks can go anywhere after the first figure. One that comes between a number and a word
+// such as "half" makes them two amounts, and any other adds nothing.
 spec fn inches(part: [Token]) -> Ratio? {
-  if part is [:unit(:inches), ..] { return none }
-  number(part.filter(token => token != :unit(:inches)))
+  match (part, part.filter(token => token != :unit(:inches))) {
+    ([:unit(:inches), ..], _) => none
+    ([_, :unit(:inches), ..], [:whole(whole), :parts(bottom)]) =>
+      sum(Ratio { top: whole }, Ratio { top: 1, bottom })
+    (_, unmarked) => number(unmarked)
+  }
 }
 
 // A whole number, a decimal, a fraction, or a whole number and then a fraction.

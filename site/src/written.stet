@@ -96,7 +96,14 @@ fn after_feet(rest: [Token]) -> Amount {
 // The unit is optional, and may come before the fraction too, as in 5" 3/8.
 fn inches_in(rest: [Token]) -> Amount {
   if rest.first() == :unit(:inches) { fail Problem.unreadable }
-  amount_in(rest.filter(token => token != :unit(:inches)))
+  number = rest.filter(token => token != :unit(:inches))
+
+  // 14" half isn't fourteen halves.
+  if number is [:whole(whole), :parts(bottom)] and rest is [_, :unit(:inches), ..] {
+    return Amount { whole, top: 1, bottom }
+  }
+
+  amount_in(number)
 }
 
 fn amount_in(number: [Token]) -> Amount {
