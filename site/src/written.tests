@@ -69,6 +69,13 @@ test "a fraction after feet is of an inch" {
   expect parse(each(`3' 1/2"`, "3' 1/2", "three feet and half an inch")) == 36 * 16 + 8
 }
 
+test "a fraction after feet isn't taken in the wrong unit" {
+  expect parse("two feet one half") == 24 * 16 + 8
+
+  // These could be of a foot or of an inch.
+  expect parse(each("a foot and a quarter", "a foot and a 1/2")) fails _
+}
+
 test "a spelled number gives its last word to the fraction that follows" {
   expect parse(each("forty three eighths", "forty three-eighths")) == 40 * 16 + 6
   expect parse("forty-three eighths") == 43 * 2
