@@ -76,6 +76,32 @@ test "a fraction after feet isn't taken in the wrong unit" {
   expect parse(each("a foot and a quarter", "a foot and a 1/2")) fails _
 }
 
+test "a fraction after feet is of an inch, unless it could be of a foot" {
+  (feet, joint) = (each(1, 3), each("", "-", ",", "and", "&", "plus", "+"))
+  (ticks, spellings): (Int, List<Text>) = each(
+    (8, ["1/2", "a 1/2", "½", "2/4", "half", "a half", "one half", "two quarters"]),
+    (4, ["1/4", "a 1/4", "quarter", "a quarter", "one fourth", "1 4th"]),
+    (12, ["3/4", "three quarters"]),
+    (6, ["3/8", "three eighths"]),
+    (1, ["1/16", "a sixteenth"]),
+  )
+  (of_an_inch, of_a_foot) = (feet * 192 + ticks, feet * 192 + ticks * 12)
+
+  // People speak of halves and quarters of a foot, but not of eighths.
+  may_be_feet = joint is "and" | "&" and ticks % 4 == 0
+  for spelling in spellings {
+    text = "{feet} ft {joint} {spelling}"
+    expect parse("{text} inch") == of_an_inch
+    if not may_be_feet {
+      expect parse(text) == of_an_inch
+    } else if spelling.ends_with("half") {
+      expect parse(text) == of_a_foot
+    } else {
+      expect parse(text) fails _
+    }
+  }
+}
+
 test "a spelled number gives its last word to the fraction that follows" {
   expect parse(each("forty three eighths", "forty three-eighths")) == 40 * 16 + 6
   expect parse("forty-three eighths") == 43 * 2
