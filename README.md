@@ -14,7 +14,7 @@ It's written in Stet, whose pages are experimental. It has been tried only in Ch
 ## Open questions
 
 - **How far does "every equal way of writing" go?** Here it means feet and inches, in figures or English words. Yards and metric units are refused, at no cost, and so are "hundred", "point" and a unit with no number, as in "foot and a half".
-- **Is a fraction after feet part of a foot?** Only in "three feet and a half". Any other is of an inch, so "three feet and a quarter" is 36 1/4.
+- **Is a fraction after feet part of a foot?** Only in "three feet and a half". Other halves and quarters after "feet and", as in "three feet and a quarter" or "3 ft and 1/2", could be either, so the page asks, at no cost. Any other fraction is of an inch.
 - **Should a tiebreak end a lesson?** Here it does. A miss with two explanations brings a tiebreak even in the middle of lessons, and they only go on if that points to a trouble.
 - **Is the picture's description a helper label?** Here it isn't. A screen reader hears "5 ticks past 23", which does the counting, and the answer still earns its notch.
 - **What does a miss waste?** Here a short piece is all scrap, and a long one loses only its trimming. Boards are 6 feet long, and cost a made-up $0.90 a foot.

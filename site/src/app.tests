@@ -38,6 +38,7 @@ test "what isn't a length gets advice, and isn't counted as a miss" {
   for (text, advice) in [
     ("", "Type a length"),
     ("14 3", "doesn't look"),
+    ("a foot and a quarter", "of a foot or of an inch"),
     ("14.8", "between two ticks"),
     ("0", "longer than nothing"),
   ] {

@@ -16,11 +16,22 @@ pub spec fn in_inches(all: [Token]) -> Ratio? {
   feet = try number(all[..at])
   rest = match all[at + 1..] {
     [] => Ratio { top: 0 }
-    [:whole(1), :parts(2)] => Ratio { top: 6 }  // "And a half" is half a foot.
+    [:and_after_feet, :whole(1), :parts(2)] => Ratio { top: 6 }  // "And a half" is half a foot.
+    [:and_after_feet, ..] if could_be_either_unit(all) => return none
+    [:and_after_feet, ..] => try inches(all[at + 2..])
     else => try inches(all[at + 1..])
   }
 
   together(feet, rest)
+}
+
+// Some feet "and" some halves or quarters, with no unit, other than the words "and a half".
+pub spec fn could_be_either_unit(all: [Token]) -> Bool {
+  at = all.find(:unit(:feet)) else return false
+  number(all[..at]) is not none
+    and all[at + 1..] is [:and_after_feet, :whole(_), ..]
+    and all[at + 2..] is not [:whole(1), :parts(2)]
+    and fraction(all[at + 2..])?.bottom is some(2 | 4)
 }
 
 pub spec fn together(feet: Ratio, rest: Ratio) -> Ratio {

@@ -12,6 +12,7 @@ pub type Token =
   | slash
   | parts(Number)  // A word such as "eighths", with how many of them make one.
   | unit(Unit)
+  | and_after_feet  // It's what tells "a foot and a half" from "one foot one half".
 
 // Returns none if the text has something that's no part of a length.
 pub fn split(text: Str) -> List<Token>? {
@@ -125,6 +126,7 @@ fn plain(text: Str) -> Text {
 
 // Returns false for a word that means nothing here.
 fn add_word(edit tokens: List<Token>, word: Str, next: Str) -> Bool {
+  if word is "and" | "&" and tokens is [.., :unit(:feet)] { tokens.push(:and_after_feet) }
   match word {
     // "Two and half" isn't two halves.
     "and" | "plus" | "+" | "&" => if token_for(next) is some(:parts(_)) { tokens.push(:whole(1)) }

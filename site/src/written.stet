@@ -6,6 +6,7 @@ import ./tokens { Number, Token }
 pub table Problem | advice: Str {
   blank           | "Type a length first."
   unreadable      | "That doesn't look like a length. Use feet and inches, as in 70 1/2 or 5' 10 1/2\"."
+  foot_or_inch    | "Is that fraction of a foot or of an inch? Write it as in 5 1/4' or 5' 1/4\"."
   between_ticks   | "That falls between two ticks. The tape goes in sixteenths of an inch."
   too_long        | "That's longer than any tape in the yard."
 }
@@ -31,6 +32,7 @@ fn add_up(all: [Token]) -> Length fails Problem {
   // A length is taken just when it comes to whole sixteenths and fits on a tape. Then its feet,
   // inches and fractions add up to exactly what was written, and it's never rounded.
   claim match meaning.in_inches(all) {
+    none if meaning.could_be_either_unit(all) => fails :foot_or_inch
     none => fails :unreadable
     some(exact) if exact.bottom == 0 => fails :unreadable
     some(exact) if not exact.is_on_a_tick() => fails :between_ticks
@@ -88,7 +90,11 @@ pub proof fn nothing_is_taken_back(all: [Token]) {
 fn after_feet(rest: [Token]) -> Amount {
   match rest {
     [] => Amount {}
-    [:whole(1), :parts(2)] => Amount { whole: 6 }  // As in "three feet and a half".
+    [:and_after_feet, :whole(1), :parts(2)] => Amount { whole: 6 }  // "Three feet and a half".
+    // "Three feet and a quarter" is 39 inches to most people, but 36 1/4 to many a carpenter.
+    [:and_after_feet, :whole(_), :parts(2 | 4)] => fail Problem.foot_or_inch
+    [:and_after_feet, :whole(_), :slash, :whole(2 | 4)] => fail Problem.foot_or_inch
+    [:and_after_feet, ..] => inches_in(rest[1..])
     else => inches_in(rest)
   }
 }

@@ -73,7 +73,7 @@ test "a fraction after feet isn't taken in the wrong unit" {
   expect parse("two feet one half") == 24 * 16 + 8
 
   // These could be of a foot or of an inch.
-  expect parse(each("a foot and a quarter", "a foot and a 1/2")) fails _
+  expect parse(each("a foot and a quarter", "a foot and a 1/2")) fails Problem.foot_or_inch
 }
 
 test "a fraction after feet is of an inch, unless it could be of a foot" {
@@ -97,7 +97,7 @@ test "a fraction after feet is of an inch, unless it could be of a foot" {
     } else if spelling.ends_with("half") {
       expect parse(text) == of_a_foot
     } else {
-      expect parse(text) fails _
+      expect parse(text) fails Problem.foot_or_inch
     }
   }
 }
