@@ -84,6 +84,27 @@ test "a miss starts the lessons again, even one that nothing explains" {
   }
 }
 
+test "a tiebreak in the middle of lessons doesn't end them" {
+  var drill = Drill(question: job(:read, "7 1/4", start: 3))
+  drill.submit(size("10 1/4"))
+  drill.advance(1)
+  for _ in 0..each(0, 1, 2) { answer_right(edit drill) }
+
+  // He ignores the start again, but at the 1 that could be the wrong inch too.
+  drill.question = job(:read, "7 1/4", start: 1)
+  drill.submit(size("8 1/4"))
+  drill.advance(2)
+  expect drill.purpose == :tiebreak
+  drill.submit(if each(true, false) { drill.question.right_answer() } else { size("99'") })
+  drill.advance(3)
+  for has_labels in [true, true, false] {
+    expect (drill.skill, drill.has_labels) == (:offset, has_labels)
+    answer_right(edit drill)
+  }
+
+  expect drill.purpose == :practice
+}
+
 type Move = right | slip(Slip) | guess(Length) | show_labels | go_on
 
 test "a drill is saved and read back unchanged, wherever it stands" (moves: List<Move>) {
