@@ -28,6 +28,23 @@ pub proof fn two_lessons_then_a_bare_tape(
   }
 }
 
+// No miss gets a hand out of his lessons. They start again at once, or else after one tiebreak,
+// however that's answered. They're for the same trouble, unless an answer pointed to another.
+pub proof fn no_miss_ends_lessons(drill: Drill, miss: Length, next: Length, seeds: (Int, Int)) {
+  require drill.purpose is :first_lesson | :last_lesson | :recheck and drill.answer is none
+  require drill.question.allows(miss) and miss != drill.question.right_answer()
+
+  claim if after(drill, miss, seeds.0) returns then {
+    if then.purpose != :tiebreak {
+      then.purpose == :first_lesson
+        and (then.skill == drill.skill or then.skill.alone_explains(drill.question, miss))
+    } else if then.question.allows(next) and after(then, next, seeds.1) returns last {
+      last.purpose == :first_lesson
+        and (last.skill == drill.skill or last.skill.alone_explains(then.question, next))
+    }
+  }
+}
+
 // The drill at its next question.
 fn after(drill: Drill, answer: Length, seed: Int) -> Drill {
   var next = drill
