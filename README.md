@@ -15,7 +15,6 @@ It's written in Stet, whose pages are experimental. It has been tried only in Ch
 
 - **How far does "every equal way of writing" go?** Here it means feet and inches, in figures or English words. Yards and metric units are refused, at no cost, and so are "hundred", "point" and a unit with no number, as in "foot and a half".
 - **Is a fraction after feet part of a foot?** Only in "three feet and a half". Other halves and quarters after "feet and", as in "three feet and a quarter" or "3 ft and 1/2", could be either, so the page asks, at no cost. Any other fraction is of an inch.
-- **Should a tiebreak end a lesson?** Here it does. A miss with two explanations brings a tiebreak even in the middle of lessons, and they only go on if that points to a trouble.
 - **Is the picture's description a helper label?** Here it isn't. A screen reader hears "5 ticks past 23", which does the counting, and the answer still earns its notch.
 - **What does a miss waste?** Here a short piece is all scrap, and a long one loses only its trimming. Boards are 6 feet long, and cost a made-up $0.90 a foot.
 
@@ -23,8 +22,8 @@ It's written in Stet, whose pages are experimental. It has been tried only in Ch
 
 1. **Lengths are whole sixteenths, and every equal way of writing one is accepted.** `41 3/8`, `41-6/16`, `331/8`, `41.375`, `41⅜`, `3' 5 3/8"` and `three foot five and three eighths` are one answer. Text that isn't a length, or falls between ticks, gets advice and isn't a miss.
 2. **An answer given with helper labels never counts toward mastery.** It neither earns a notch nor loses one.
-3. **A miss that fits two explanations prompts a question that separates them.** On a board held at the 1, an answer that's an inch long could come from the wrong inch or from ignoring the start, so the tiebreak starts further along. It can't have labels. If it's answered right, no lesson follows.
-4. **A miss that fits one explanation brings labels for that trouble.** They stay for two right answers in a row, unless a miss points to some other trouble first. Then the skill is asked again on a bare tape. A miss that nothing explains, on any of the three, starts them again.
+3. **A miss that fits two explanations prompts a question that separates them.** On a board held at the 1, an answer that's an inch long could come from the wrong inch or from ignoring the start, so the tiebreak starts further along. It can't have labels. If it's answered right, no new lesson follows.
+4. **A miss that fits one explanation brings labels for that trouble.** They stay for two right answers in a row, unless a miss points to some other trouble first. Then the skill is asked again on a bare tape. Any other miss on those three starts them again, after its tiebreak if it has one.
 5. **On a bare tape, a right answer earns a notch.** A miss clears the notches of the skill that was asked, and of the one to blame if there's just one.
 
 | Trouble | For example | What the labels do |
@@ -53,12 +52,12 @@ A miss is matched against one mistake at a time, so two made at once usually go 
 
 **Rule 3** (drill.stet, tiebreak.stet, slips.stet)
 
-- After a miss with two or more explanations, the next question is a tiebreak with no labels. Whichever of the listed mistakes was behind the miss, making it again gives a wrong answer that only its own trouble explains. If it's answered right, practice goes on. A right answer is never put down to a mistake.
+- After a miss with two or more explanations, the next question is a tiebreak with no labels. Whichever of the listed mistakes was behind the miss, making it again gives a wrong answer that only its own trouble explains. No answer to it has two explanations. If it's answered right, practice goes on, or else the lessons that it interrupted start again. A right answer is never put down to a mistake.
 - *Only tested:* each question's right answer, and the answer that each mistake leads to. The proofs of rules 3 to 5 take those as given. The list of mistakes hasn't been tried on real learners.
 
 **Rule 4** (drill.stet, lessons.stet)
 
-- From anywhere in the drill, a miss with one explanation brings labels for that trouble. They stay for two right answers, and then the same skill is asked on a bare tape, where a right answer earns its notch. A miss that nothing explains starts those three again.
+- From anywhere in the drill, a miss with one explanation brings labels for that trouble. They stay for two right answers, and then the same skill is asked on a bare tape, where a right answer earns its notch. No miss on those three ends the lessons. They start again at once or after one tiebreak, for the same trouble unless an answer pointed to another.
 - *Only tested:* what each trouble's labels say, and where they're drawn.
 
 **Rule 5, and being cleared for the saw** (drill.stet, mastery.stet, dealer.stet, app.stet)

@@ -99,6 +99,18 @@ test "a tiebreak that's answered right leads to no lesson" {
   expect tab.count(css(".strip")) == 0
 }
 
+test "a tiebreak in the middle of lessons goes back to them, even after a reload" {
+  lesson = json.encode(Drill(question: job(:read, "20 1/4", start: 1), skill: :offset))
+  tab = driver.open_saved(lesson.replace("practice", "recheck"))
+  driver.answer(tab, "21 1/4")
+  tab.click("Next board")
+  tab.reload()
+  driver.cut(tab)
+  expect tab.is_visible("No habit showed this time, so it's back to the lessons.")
+  tab.click("Next board")
+  expect tab.count(css("#end .for-offset")) == 1
+}
+
 test "a double click neither skips a verdict nor turns on the labels" {
   set_time_limit(120s)
   tab = open_tab("/")

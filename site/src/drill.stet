@@ -27,6 +27,8 @@ pub type Drill {
   pub readonly question: Question,
   pub readonly skill: Skill,
   pub readonly purpose: Purpose = :practice,
+  // This tiebreak came in the middle of lessons, which start again after it.
+  pub readonly interrupts_lessons: Bool = false,
   pub readonly has_labels: Bool = false,
   pub readonly answer: Length? = none,
   pub readonly mastery: Mastery = Mastery(),
@@ -146,7 +148,7 @@ pub fn Drill.submit(edit self, answer: Length) {
   }
 
   claim @question == old @question and @skill == old @skill and @has_labels == old @has_labels
-  claim @purpose == old @purpose
+  claim @purpose == old @purpose and @interrupts_lessons == old @interrupts_lessons
 
   if @answer is not none or not @question.allows(answer) { return }
   cut = Cut { number: @number, question: @question, answer, had_labels: @has_labels }
@@ -201,15 +203,24 @@ pub fn Drill.advance(edit self, seed: Int) {
     }
   }
 
+  // One tiebreak is enough, however it's answered.
+  claim if old @answer is not none and @purpose == :tiebreak {
+    tiebreak.leaves_no_tie(@question)
+      and @skill == old @skill
+      and @interrupts_lessons == (old @purpose is :first_lesson | :last_lesson | :recheck)
+  }
+
   // A miss that fits just one is followed by labels for that trouble.
   claim if old @answer is some(answer) and slips.suspects(old @question, answer) is [culprit] {
     @has_labels and @skill == culprit and @purpose == :first_lesson
   }
 
   // When there's nothing to blame, a right answer moves the lessons on and a miss restarts them.
-  // Outside of lessons, and so after a tiebreak that's answered right, practice goes on.
+  // They also restart after a tiebreak that interrupted them. Outside of lessons, practice goes on.
   claim if old @answer is some(answer) and slips.suspects(old @question, answer).is_empty() {
     match (old @purpose, answer == (old @question).right_answer()) {
+      (:tiebreak, _) if old @interrupts_lessons =>
+        @purpose == :first_lesson and @skill == old @skill
       (:practice | :tiebreak, _) | (:recheck, true) =>
         @purpose == :practice and @skill == @mastery.skill_after(old @skill)
       (:first_lesson, true) => @purpose == :last_lesson and @skill == old @skill
@@ -239,6 +250,7 @@ pub fn Drill.advance(edit self, seed: Int) {
   }
 
   @number += 1
+  @interrupts_lessons = purpose == :tiebreak and @purpose is :first_lesson | :last_lesson | :recheck
   @purpose = purpose
   @skill = skill
   @has_labels = purpose is :first_lesson | :last_lesson
@@ -251,6 +263,7 @@ fn Drill.plan_after(self, cut: Cut) -> (Purpose, Skill) {
   if suspects is [culprit] { return (:first_lesson, culprit) }
   match @purpose {
     :first_lesson | :last_lesson | :recheck if not cut.is_right() => (:first_lesson, @skill)
+    :tiebreak if @interrupts_lessons => (:first_lesson, @skill)
     :first_lesson => (:last_lesson, @skill)
     :last_lesson => (:recheck, @skill)
     else => (:practice, @mastery.skill_after(@skill))

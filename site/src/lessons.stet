@@ -43,6 +43,10 @@ pub proof fn no_miss_ends_lessons(drill: Drill, miss: Length, next: Length, seed
         and (last.skill == drill.skill or last.skill.alone_explains(then.question, next))
     }
   }
+
+  prove if after(drill, miss, seeds.0) returns then and then.purpose == :tiebreak {
+    slips.suspects(then.question, next).size <= 1
+  }
 }
 
 // The drill at its next question.

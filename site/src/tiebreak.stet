@@ -7,6 +7,7 @@ import ./slips { Skill, Slip }
 // Returns the first proposal that separates the explanations, or else a question that always does.
 pub fn choose(missed: Question, answer: Length, proposals: [Question]) -> Question {
   claim separates(result, missed, answer)
+  claim leaves_no_tie(result)
   claim if every proposal in proposals { tests_as_much(proposal, missed) } {
     tests_as_much(result, missed)
   }
@@ -25,6 +26,17 @@ pub spec fn separates(question: Question, missed: Question, answer: Length) -> B
     if slip.answer_to(missed) == answer {
       slip.answer_to(question) is some(again)
         and every skill: Skill { skill.explains(question, again) == (skill == slip.skill) }
+    }
+  }
+}
+
+// Whatever the answer is, it has one explanation at most.
+pub spec fn leaves_no_tie(question: Question) -> Bool {
+  every answer: Length {
+    every one: Skill {
+      every other: Skill {
+        if one.explains(question, answer) and other.explains(question, answer) { one == other }
+      }
     }
   }
 }

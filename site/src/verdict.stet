@@ -14,7 +14,9 @@ pub view Verdict(cut: Cut) {
       </h3>
       if cut.is_right() {
         <p class="credit">{credit(cut)}</p>
-        if session.drill.purpose == :tiebreak {
+        if session.drill.interrupts_lessons {
+          <p class="muted">"No habit showed this time, so it's back to the lessons."</p>
+        } else if session.drill.purpose == :tiebreak {
           <p class="muted">"No habit showed, so we'll call that miss a one-off."</p>
         }
       } else {
