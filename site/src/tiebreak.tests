@@ -21,3 +21,11 @@ test "a slip that's made again has just one explanation" (missed: Question, slip
   again = slip.answer_to(question) else panic("the slip can't be made again")
   expect slips.suspects(question, again) == [slip.skill]
 }
+
+test "a second tie on the saw doesn't bring the same tiebreak again" {
+  missed = job(:add_saw(:band), "20 5/16")
+  var rng = random.new(1)
+  first = choose(missed, size("20 5/16"), proposals(missed, edit rng))
+  second = choose(missed, size("20 5/16"), proposals(missed, edit rng))
+  expect first.right_answer() != second.right_answer()
+}
