@@ -1,3 +1,4 @@
+import ./dealer
 import ./helpers { job, size }
 
 test "a proposal that's just as ambiguous is passed over" {
@@ -28,4 +29,28 @@ test "a second tie on the saw doesn't bring the same tiebreak again" {
   first = choose(missed, size("20 5/16"), proposals(missed, edit rng))
   second = choose(missed, size("20 5/16"), proposals(missed, edit rng))
   expect first.right_answer() != second.right_answer()
+}
+
+// The claims would be met by one fixed question, which a hand would soon know by heart.
+test "every tie can bring many tiebreaks, which start at the hook just when the miss did" (
+  skill: Skill,
+  is_mark: Bool,
+  may_offset: Bool,
+  seed: u32,
+) {
+  set_time_limit(120s)
+  var rng = random.new(seed)
+  missed = dealer.deal(skill, is_mark, edit rng, may_offset: may_offset)
+  for slip in Slip.all {
+    answer = slip.answer_to(missed) else continue
+    if slips.suspects(missed, answer).size < 2 { continue }
+    var seen = Set<Length>()
+    for _ in 0..6 {
+      question = choose(missed, answer, proposals(missed, edit rng))
+      expect (question.start_inch == 0) == (missed.start_inch == 0)
+      seen.add(question.right_answer())
+    }
+
+    expect seen.size >= 3
+  }
 }
