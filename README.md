@@ -53,7 +53,7 @@ A miss is matched against one mistake at a time, so two made at once usually go 
 **Rule 3** (drill.stet, tiebreak.stet, slips.stet)
 
 - After a miss with two or more explanations, the next question is a tiebreak with no labels. Whichever of the listed mistakes was behind the miss, making it again gives a wrong answer that only its own trouble explains. No answer to it has two explanations. If it's answered right, practice goes on, or else the lessons that it interrupted start again. A right answer is never put down to a mistake.
-- *Only tested:* each question's right answer, and the answer that each mistake leads to. The proofs of rules 3 to 5 take those as given. The list of mistakes hasn't been tried on real learners.
+- *Only tested:* that tiebreaks vary, and start at the hook just when the miss did. So is each question's right answer, and the answer that each mistake leads to, which the proofs of rules 3 to 5 take as given. The list of mistakes hasn't been tried on real learners.
 
 **Rule 4** (drill.stet, lessons.stet)
 

@@ -1,7 +1,7 @@
 // When a miss has several explanations, this finds a question that tells them apart.
 import random { Rng }
 import ./length { Length, inch }
-import ./question { Question }
+import ./question { Question, Task }
 import ./slips { Skill, Slip }
 
 // Returns the first proposal that separates the explanations, or else a question that always does.
@@ -63,9 +63,13 @@ fn tempts_again(question: Question, missed: Question, answer: Length) -> Bool {
 }
 
 // Only the chain saw is wide enough that half of it can't be taken for a miscounted tick.
+fn task_after(missed: Question) -> Task {
+  if missed.task is :add_saw(_) { :add_saw(:chain) } else { missed.task }
+}
+
 fn standby(missed: Question) -> Question {
   Question {
-    task: if missed.task is :add_saw(_) { :add_saw(:chain) } else { missed.task },
+    task: task_after(missed),
     piece: 26 * inch + 4,
     start_inch: 3,
     is_in_feet: missed.is_in_feet,
@@ -76,11 +80,12 @@ fn standby(missed: Question) -> Question {
 pub fn proposals(missed: Question, edit rng: Rng) -> List<Question> {
   claim every proposal in result { tests_as_much(proposal, missed) }
 
+  // For some misses few are clear, so it takes this many to keep the standby rare.
   var found = List<Question>()
-  for _ in 0..40 {
+  for _ in 0..200 {
     start_inch = if missed.start_inch == 0 { 0 } else { rng.between(2, 4) }
     piece = rng.between(13, 45) * inch + rng.between(1, 15)
-    found.push(Question { ..missed, piece, start_inch })
+    found.push(Question { ..missed, task: task_after(missed), piece, start_inch })
   }
 
   found
