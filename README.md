@@ -13,9 +13,12 @@ It's written in Stet, whose pages are experimental. It has been tried only in Ch
 
 ## Open questions
 
-- **How far does "every equal way of writing" go?** Here it means feet and inches, in figures or English words. Yards and metric units are refused, at no cost, and so are "hundred", "point" and a unit with no number, as in "foot and a half".
+- **How far does "every equal way of writing" go?** Here it means feet and inches, in figures or English words. Yards and metric units are refused, at no cost, and so are "hundred", "point", "third" and a unit with no number, as in "foot and a half".
+- **Should the page ask about other words that can be read two ways?** Here it picks one, and a wrong pick is a miss. "14 half" is fourteen halves, "twenty-three-eighths" is 23/8, "fifty nine quarters" is 50 and 9/4, "15 - 1/8" is 15 1/8, and "1,000" is 1.
 - **Is a fraction after feet part of a foot?** Only in "three feet and a half". Other halves and quarters after "feet and", as in "three feet and a quarter" or "3 ft and 1/2", could be either, so the page asks, at no cost. Any other fraction is of an inch.
-- **Is the picture's description a helper label?** Here it isn't. A screen reader hears "5 ticks past 23", which does the counting, and the answer still earns its notch.
+- **Is the picture's description a helper label?** Here it isn't. A screen reader hears "5 ticks past 23", which does the counting, and the answer still earns its notch. Without that, a hand who can't see the tape could never be cleared.
+- **Should a mark that's made by counting presses earn a notch?** Here it does. The pencil starts at the board's end and moves by inches and ticks, so keys or buttons can place it without a look at the tape or its start. Practice alternates marks with readings.
+- **Should labels be refused when the browser can't save?** Here they aren't, and the page says that it couldn't save. A reload then goes back to the last save, so a question that had labels or a verdict can come back bare, and count. The same goes for the opening question, which is always the same, once the browser's storage has been cleared. Refusing would leave such a browser without **Show labels**.
 - **What does a miss waste?** Here a short piece is all scrap, and a long one loses only its trimming. Boards are 6 feet long, and cost a made-up $0.90 a foot.
 
 ## The rules
@@ -35,20 +38,20 @@ It's written in Stet, whose pages are experimental. It has been tried only in Ch
 | Feet and inches | 3' 5" marked at 35 | Give each inch both ways |
 | The saw's width | Left out, or taken off | Draw the cut, and count across it |
 
-A miss is matched against one mistake at a time, so two made at once usually go unexplained.
+A miss is matched against one mistake at a time, so two made at once usually go unexplained. About 3 in 100 such pairs are blamed on a third trouble, and 2 in 100 cancel out.
 
 ## What's proved, and where each proof stops
 
 **Rule 1** (written.stet, meaning.stet)
 
-- Once text is split into numbers and units, its feet, inches and fractions add up to exactly the length that was written, with no rounding. It's accepted just when it has one of the forms in meaning.stet, comes to whole sixteenths and is at most 100 feet. No text makes the reader panic.
-- *Only tested:* the splitting, with its words, decimal points and symbols; how the page writes a length; and that refused text isn't a miss. Every length up to 8 feet is read back in six spellings, every fraction in each of its terms down to sixty-fourths, and every number up to 99 in words.
+- Once text is split into numbers and units, its feet, inches and fractions add up to exactly the length that was written, with no rounding. It's accepted just when it has one of the forms in meaning.stet, comes to whole sixteenths and is at most 100 feet. Nothing after a leading number of feet or inches makes the length shorter, other than a slash, as in `1"/2`. No text makes the reader panic.
+- *Only tested:* the splitting, with its words, dashes, decimal points and symbols; how the page writes a length; and that refused text isn't a miss. Every length up to 8 feet is read back in six spellings, every fraction in each of its terms down to sixty-fourths, and every number up to 99 in words.
 
 **Rule 2** (drill.stet, labels.stet, lens.stet, wording.stet, app.stet)
 
-- Only an answer on a bare tape changes a drill's notches, and labels can't be taken off a question. That covers any method that's added later. An answer changes no notch if either its own tab or the saved drill had labels on, and no handler can go around that check.
+- Only an answer on a bare tape changes a drill's notches, and labels can't be taken off a question. That covers any method that's added later. An answer changes no notch if either the saved drill or the one that it's checked against had labels on, and no handler can submit one without that check.
 - While an answer would count, on any task and skill, the views are given no labels, no drawing of the saw's cut, no zoom, no tip and no verdict.
-- *Only tested:* that a reload doesn't shake off labels, and that the views pass on the present drill and draw no help of their own, since no claim says what a view draws. Each task is tried with each skill, in practice, a tiebreak and a recheck, against a list of all that a bare bench may show.
+- *Only tested:* that an answer is checked against the drill that its own tab was showing, that a reload doesn't shake off labels that were saved, and that the views pass on the present drill and draw no help of their own, since no claim says what a view draws. Each task is tried with each skill, in practice, a tiebreak and a recheck, against a list of all that a bare bench may show.
 
 **Rule 3** (drill.stet, tiebreak.stet, slips.stet)
 
@@ -64,9 +67,9 @@ A miss is matched against one mistake at a time, so two made at once usually go 
 
 - On a bare tape, a right answer earns one notch for the skill asked, up to three, and changes no other. A miss clears the skill asked, and the one to blame if there's just one. Every other skill keeps its notches.
 - A hand is cleared just when all six skills have three notches. He starts with none, and gains at most one for each right answer on a bare tape, so it takes at least eighteen.
-- Practice takes the skills in turn, and passes over none that isn't mastered. Every question can be missed through trouble with the skill that it's for, provided that the first one can.
-- The page's way to start over is only taken after a yes.
-- *Only tested:* that the banner and the notches on the page match the drill.
+- Practice goes on to the next skill in turn that isn't mastered. After lessons, the turns go on from the lessons' skill. Every question can be missed through trouble with the skill that it's for, provided that the first one can.
+- The page's way to start over is only taken after a yes. No claim stops other code in session.stet from replacing the saved drill.
+- *Only tested:* that the banner and the notches on the page match the drill, and that a question on the inch, the ticks or sixteenths has that skill's trap, since any question can be missed through those.
 
 **Scrap** (drill.stet, question.stet)
 
@@ -75,7 +78,7 @@ A miss is matched against one mistake at a time, so two made at once usually go 
 
 All else that the page draws, says and saves is only tested too: the tape, the pencil and the explanations.
 
-**Checked at run time:** a saved drill is checked as it's read, and one with a number out of range or a labeled tiebreak is replaced by a fresh one. Nothing stops a hand from editing notches into his own save. The proofs about the drill are about calls that return, and an overflow would end that click. The two claims about handlers rely on Stet's experimental model of a page.
+**Checked at run time:** a saved drill is checked as it's read, and one with a length or a count of notches out of range, or a labeled tiebreak, is replaced by a fresh one. Nothing stops a hand from editing notches into his own save. The proofs about the drill are about calls that return, and an overflow would end that click. The two claims about handlers rely on Stet's experimental model of a page.
 
 ## The code
 
