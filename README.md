@@ -44,7 +44,7 @@ A miss is matched against one mistake at a time, so two made at once usually go 
 
 **Rule 1** (written.stet, meaning.stet)
 
-- Once text is split into numbers and units, its feet, inches and fractions add up to exactly the length that was written, with no rounding. It's accepted just when it has one of the forms in meaning.stet, comes to whole sixteenths and is at most 100 feet. Nothing after a leading number of feet or inches makes the length shorter, other than a slash, as in `1"/2`. No text makes the reader panic.
+- Once text is split into numbers and units, its feet, inches and fractions add up to exactly the length that was written, with no rounding. It's accepted just when it has one of the forms in meaning.stet, comes to whole sixteenths and is at most 100 feet. Nothing after a leading whole number of feet or inches makes the length shorter, other than a slash, as in `1"/2`. No text makes the reader panic.
 - *Only tested:* the splitting, with its words, dashes, decimal points and symbols; how the page writes a length; and that refused text isn't a miss. Every length up to 8 feet is read back in six spellings, every fraction in each of its terms down to sixty-fourths, and every number up to 99 in words.
 
 **Rule 2** (drill.stet, labels.stet, lens.stet, wording.stet, app.stet)

@@ -44,6 +44,7 @@ pub proof fn no_miss_ends_lessons(drill: Drill, miss: Length, next: Length, seed
     }
   }
 
+  // One tiebreak never leads to another.
   prove if after(drill, miss, seeds.0) returns then and then.purpose == :tiebreak {
     slips.suspects(then.question, next).size <= 1
   }
