@@ -2,7 +2,9 @@
 import json
 import test_tabs { BrowserTab, css, open_blank_tab, wait }
 import ./drill { Drill }
-import ./question { Question }
+import ./helpers { job, size }
+import ./length
+import ./question { Question, Saw }
 import ./slips { Skill }
 
 pub fn open_on(question: Question, skill: Skill = :whole_inch) -> BrowserTab {
@@ -16,17 +18,41 @@ pub fn open_saved(saved: Str) -> BrowserTab {
   tab
 }
 
+// The question on the page, which isn't the saved one if the browser can't save.
 pub fn asked(tab: BrowserTab) -> Question {
-  saved = json.try_decode<Drill>(tab.stored(:local, "drill") else return Drill().question)
-  saved?.question else panic("the saved drill can't be read")
+  order = text_of(tab, "#order")
+  bench = css(".bench")
+  picture = tab.attribute(bench, "aria-valuetext") else tab.attribute(bench, "aria-label") else ""
+  start_inch = between(picture, "starts at the ", ".").to_int() else 0
+  if order.starts_with("Mark") {
+    return job(
+      :mark,
+      between(order, "piece ", " long"),
+      start: start_inch,
+      is_in_feet: order.has('\''),
+    )
+  }
+
+  saw = Saw.all.first_where(saw => order.contains("add {length.in_inches(saw.kerf)}"))
+  ticks = picture.cut(' ').0.to_int() else panic("a picture starts with its ticks")
+  Question {
+    task: if saw is some(named) { :add_saw(named) } else { :read },
+    piece: size(between(picture, "past ", ",")) + ticks - 16 * start_inch,
+    start_inch,
+    is_in_feet: picture.has('F'),
+  }
+}
+
+fn between(text: Str, before: Str, after: Str) -> Text {
+  (text.cut_text(before).1 else panic("no {before} in {text}")).cut_text(after).0
 }
 
 // Answers whatever is asked, with a length that's `error` sixteenths too long.
 pub fn cut(tab: BrowserTab, error: Int = 0) {
   question = asked(tab)
-  size = question.right_answer() + error
-  if question.task != :mark { return answer(tab, "{size}/16") }
-  for (key, presses) in [("pageup", size / 96), ("up", size % 96 / 16), ("right", size % 16)] {
+  ticks = question.right_answer() + error
+  if question.task != :mark { return answer(tab, "{ticks}/16") }
+  for (key, presses) in [("pageup", ticks / 96), ("up", ticks % 96 / 16), ("right", ticks % 16)] {
     for _ in 0..presses { tab.press_in("Pencil", key) }
   }
 
