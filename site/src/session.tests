@@ -1,5 +1,7 @@
-import test_tabs { css, open_tab }
-import ./driver { asked, text_of }
+import test_tabs { BrowserTab, css, open_tab }
+import ./drill { Purpose }
+import ./driver { asked, open_on, text_of }
+import ./helpers { job }
 
 with test_tabs
 
@@ -50,4 +52,61 @@ test "with storage working, a reload changes nothing" {
   if not is_answered { driver.cut(tab) }
   expect tab.count(css(".earned")) == notches + (if has_labels { 0 } else { 1 })
   expect tab.stored_keys(:local) == ["drill"]
+}
+
+// Plays on from a miss with two explanations, until a question is asked for this purpose.
+fn open_at(purpose: Purpose) -> BrowserTab {
+  tab = open_on(job(:read, "20 1/4", start: 1))
+  driver.answer(tab, "21 1/4")
+  for step in [Purpose.tiebreak, :first_lesson, :last_lesson, :recheck, :practice] {
+    tab.click("Next board")
+    if step == purpose { break }
+    driver.cut(tab, error: if step == :tiebreak { asked(tab).start() } else { 0 })
+  }
+
+  tab
+}
+
+type Help = labels | right_verdict | wrong_verdict
+
+// A tiebreak has no labels to ask for, but its verdict gives away the answer.
+fn get_help(tab: BrowserTab, help: Help) {
+  if help == :labels and tab.is_visible("Show labels") { return tab.click("Show labels") }
+  driver.cut(tab, error: if help == :wrong_verdict { 16 } else { 0 })
+}
+
+test "a page that can't save never counts a question that he may have had help with" {
+  set_time_limit(240s)
+  start = each(none, some(Purpose.practice), some(Purpose.tiebreak), some(Purpose.recheck))
+  tab = if start is some(purpose) { open_at(purpose) } else { open_tab("/") }
+  (heading, progress) = (text_of(tab, ".eyebrow"), text_of(tab, ".panels"))
+  tab.set_storage_full(true)
+  for help in Help.all {
+    helped = asked(tab)
+    get_help(tab, help)
+    tab.reload()
+    expect asked(tab).piece != helped.piece
+
+    // Only the board has changed.
+    expect text_of(tab, ".eyebrow") == heading and text_of(tab, ".panels") == progress
+  }
+}
+
+test "losing the save never brings back an opening question that he has had help with" {
+  set_time_limit(240s)
+  tab = open_tab("/")
+  (left, is_heard, reloads) = (each(none, some("damaged")), each(false, true), each(false, true))
+  for help in Help.all {
+    helped = asked(tab)
+    get_help(tab, help)
+    tab.store(:local, "drill", left, is_heard: is_heard)
+    if reloads {
+      tab.reload()
+    } else if not is_heard {
+      // He carries on, and so the page finds out.
+      if help == :labels { driver.cut(tab) } else { tab.click("Next board") }
+    }
+
+    expect asked(tab).piece != helped.piece and tab.count(css(".earned")) == 0
+  }
 }
