@@ -18,13 +18,12 @@ It's written in Stet, whose pages are experimental. It has been tried only in Ch
 - **Is a fraction after feet part of a foot?** Only in "three feet and a half". Other halves and quarters after "feet and", as in "three feet and a quarter" or "3 ft and 1/2", could be either, so the page asks, at no cost. Any other fraction is of an inch.
 - **Is the picture's description a helper label?** Here it isn't. A screen reader hears "5 ticks past 23", which does the counting, and the answer still earns its notch. Without that, a hand who can't see the tape could never be cleared.
 - **Should a mark that's made by counting presses earn a notch?** Here it does. The pencil starts at the board's end and moves by inches and ticks, so keys or buttons can place it without a look at the tape or its start. Practice alternates marks with readings.
-- **Should labels be refused when the browser can't save?** Here they aren't, and the page says that it couldn't save. A reload then goes back to the last save, so a question that had labels or a verdict can come back bare, and count. The same goes for the opening question, which is always the same, once the browser's storage has been cleared. Refusing would leave such a browser without **Show labels**.
 - **What does a miss waste?** Here a short piece is all scrap, and a long one loses only its trimming. Boards are 6 feet long, and cost a made-up $0.90 a foot.
 
 ## The rules
 
 1. **Lengths are whole sixteenths, and every equal way of writing one is accepted.** `41 3/8`, `41-6/16`, `331/8`, `41.375`, `41⅜`, `3' 5 3/8"` and `three foot five and three eighths` are one answer. Text that isn't a length, or falls between ticks, gets advice and isn't a miss.
-2. **An answer given with helper labels never counts toward mastery.** It neither earns a notch nor loses one.
+2. **An answer given with helper labels never counts toward mastery, reload or not.** It neither earns a notch nor loses one. A page that opens and can't save draws a new question in place of a bare one that's waiting, and says so. With no save, the opening question is newly drawn. Labels and lessons work either way.
 3. **A miss that fits two explanations prompts a question that separates them.** On a board held at the 1, an answer that's an inch long could come from the wrong inch or from ignoring the start, so the tiebreak starts further along. It can't have labels. If it's answered right, no new lesson follows.
 4. **A miss that fits one explanation brings labels for that trouble.** They stay for two right answers in a row, unless a miss points to some other trouble first. Then the skill is asked again on a bare tape. Any other miss on those three starts them again, after its tiebreak if it has one.
 5. **On a bare tape, a right answer earns a notch.** A miss clears the notches of the skill that was asked, and of the one to blame if there's just one.
@@ -38,6 +37,10 @@ It's written in Stet, whose pages are experimental. It has been tried only in Ch
 | Feet and inches | 3' 5" marked at 35 | Give each inch both ways |
 | The saw's width | Left out, or taken off | Draw the cut, and count across it |
 
+## Limits
+
+- **The page can't always tell that a save was lost.** If storage was full when labels or a verdict came up, and has room again before the reload, that question comes back bare and counts. So does one in a second tab that was already open, or one that a killed browser has rolled back to. Whatever wasn't saved is forgotten at a reload, misses as well as notches.
+
 A miss is matched against one mistake at a time, so two made at once usually go unexplained. About 3 in 100 such pairs are blamed on a third trouble, and 2 in 100 cancel out.
 
 ## What's proved, and where each proof stops
@@ -50,8 +53,9 @@ A miss is matched against one mistake at a time, so two made at once usually go 
 **Rule 2** (drill.stet, labels.stet, lens.stet, wording.stet, app.stet)
 
 - Only an answer on a bare tape changes a drill's notches, and labels can't be taken off a question. That covers any method that's added later. An answer changes no notch if either the saved drill or the one that it's checked against had labels on, and no handler can submit one without that check.
+- The one exception is redrawing, which puts another length in place of a bare, unanswered question and changes nothing else. The page only does that after storage has refused a write.
 - While an answer would count, on any task and skill, the views are given no labels, no drawing of the saw's cut, no zoom, no tip and no verdict.
-- *Only tested:* that an answer is checked against the drill that its own tab was showing, that a reload doesn't shake off labels that were saved, and that the views pass on the present drill and draw no help of their own, since no claim says what a view draws. Each task is tried with each skill, in practice, a tiebreak and a recheck, against a list of all that a bare bench may show.
+- *Only tested:* that an answer is checked against the drill that its own tab was showing, that a reload doesn't shake off labels that were saved, that a page which can't save does redraw, that a missing save brings a new opening question, and that the views pass on the present drill and draw no help of their own, since no claim says what a view draws. Each task is tried with each skill, in practice, a tiebreak and a recheck, against a list of all that a bare bench may show.
 
 **Rule 3** (drill.stet, tiebreak.stet, slips.stet)
 
@@ -73,12 +77,12 @@ A miss is matched against one mistake at a time, so two made at once usually go 
 
 **Scrap** (drill.stet, question.stet)
 
-- A question can't be skipped, and its answer is taken and its scrap tallied only once. A right cut wastes nothing, every miss wastes something, and none wastes more than a board.
+- A question can't be skipped, other than by redrawing, and its answer is taken and its scrap tallied only once. A right cut wastes nothing, every miss wastes something, and none wastes more than a board.
 - *Only tested:* the bin, the price and the cut list.
 
 All else that the page draws, says and saves is only tested too: the tape, the pencil and the explanations.
 
-**Checked at run time:** a saved drill is checked as it's read, and one with a length or a count of notches out of range, or a labeled tiebreak, is replaced by a fresh one. Nothing stops a hand from editing notches into his own save. The proofs about the drill are about calls that return, and an overflow would end that click. The two claims about handlers rely on Stet's experimental model of a page.
+**Checked at run time:** a saved drill is checked as it's read, and one with a length or a count of notches out of range, or a labeled tiebreak, is replaced by a fresh one. Nothing stops a hand from editing notches into his own save. The proofs about the drill are about calls that return, and an overflow would end that click. The three claims about handlers rely on Stet's experimental model of a page.
 
 ## The code
 

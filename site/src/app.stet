@@ -20,6 +20,9 @@ claim before session.start_over() { dialog.confirm returned true }
 // Every answer is checked against the labels that its tab was showing.
 claim never uses Drill.submit except [Drill.submit_from]
 
+// A question is only taken away unanswered by a page that can't save.
+claim before Drill.redraw { Storage.set returned false }
+
 view Page() {
   <main>
     <header class="masthead">
@@ -82,6 +85,11 @@ view Job() {
       <p class="eyebrow">"Cut {session.drill.number}"<Badge/></p>
       <h2 id="order">{wording.order(@question)}</h2>
       <p id="story" class="muted">{wording.story(session.drill)}</p>
+      if session.is_redrawn {
+        <p id="redrawn" class="muted">
+          "This browser can't save, so here's a new board in place of the one that was waiting."
+        </p>
+      }
     </header>
     <Bench question={@question} pencil={edit @pencil}/>
     <footer>

@@ -1,12 +1,12 @@
 import json
-import test_tabs { css, open_tab }
-import ./driver { open_on, text_of }
-import ./helpers { job }
+import test_tabs { css }
+import ./driver { open_new, open_on, text_of }
+import ./helpers { job, opening }
 
 with test_tabs
 
 test "a right reading earns a notch, however it's written" {
-  tab = open_tab("/")
+  tab = open_new()
   expect tab.is_visible("How long is this board?")
   driver.answer(tab, each("14 13/16", `1' 2-13/16"`, "14.8125"))
   expect text_of(tab, "#finding") == `Dead on: 14 13/16" The right inch: 1 of 3 notches.`
@@ -34,7 +34,7 @@ test "forgetting the saw scraps the whole piece" {
 }
 
 test "what isn't a length gets advice, and isn't counted as a miss" {
-  tab = open_tab("/")
+  tab = open_new()
   for (text, advice) in [
     ("", "Type a length"),
     ("14 3", "doesn't look"),
@@ -51,7 +51,7 @@ test "what isn't a length gets advice, and isn't counted as a miss" {
 }
 
 test "Enter answers and goes on, but holding it doesn't skip the verdict" {
-  tab = open_tab("/")
+  tab = open_new()
   tab.type("Length", "15 13/16")
   tab.key_down("enter")
   tab.key_repeat("enter")
@@ -62,7 +62,7 @@ test "Enter answers and goes on, but holding it doesn't skip the verdict" {
 }
 
 test "a reload doesn't give a second try" {
-  tab = open_tab("/")
+  tab = open_new()
   driver.answer(tab, "15 13/16")
   tab.reload()
   expect text_of(tab, ".verdict h3") == `1" too long`
@@ -113,7 +113,7 @@ test "a tiebreak in the middle of lessons goes back to them, even after a reload
 
 test "a double click neither skips a verdict nor turns on the labels" {
   set_time_limit(120s)
-  tab = open_tab("/")
+  tab = open_new()
   tab.resize(each(1280, 390), 800)
   tab.type("Length", "14 13/16")
   tab.double_click("Cut it")
@@ -122,7 +122,7 @@ test "a double click neither skips a verdict nor turns on the labels" {
 }
 
 test "an answer isn't given to a question that another tab has put in its place" {
-  tab = open_tab("/")
+  tab = open_new()
   tab.store(:local, "drill", json.encode(Drill(question: job(:read, "30 1/4"))), is_heard: false)
   driver.answer(tab, "14 13/16")
   expect text_of(tab, "#scrap") == `0"` and tab.value("Length") == ""
@@ -130,9 +130,9 @@ test "an answer isn't given to a question that another tab has put in its place"
 }
 
 test "an answer given with labels doesn't count when the save has lost them" {
-  tab = open_tab("/")
+  tab = open_new()
   tab.click("Show labels")
-  tab.store(:local, "drill", each(none, "damaged", json.encode(Drill())), is_heard: false)
+  tab.store(:local, "drill", each("damaged", json.encode(opening())), is_heard: false)
   expect tab.count(css(".strip")) == 1
   driver.answer(tab, "14 13/16")
   expect tab.count(css(".earned")) == 0
@@ -140,8 +140,8 @@ test "an answer given with labels doesn't count when the save has lost them" {
 }
 
 test "an answer doesn't count when a tab that hasn't been heard from has labels on" {
-  tab = open_tab("/")
-  var other = Drill()
+  tab = open_new()
+  var other = opening()
   other.show_labels()
   tab.store(:local, "drill", json.encode(other), is_heard: false)
   driver.answer(tab, "14 13/16")
@@ -149,15 +149,15 @@ test "an answer doesn't count when a tab that hasn't been heard from has labels 
 }
 
 test "a damaged save starts a fresh drill" {
-  tab = open_tab("/")
+  tab = open_new()
   tab.store(:local, "drill", `{"question":{"task":"read","piece":-4},"skill":"saw"}`)
   tab.reload()
-  driver.answer(tab, "14 13/16")
-  expect text_of(tab, ".verdict h3") == `Dead on: 14 13/16"`
+  driver.cut(tab)
+  expect text_of(tab, ".credit") == "The right inch: 1 of 3 notches."
 }
 
 test "the drill goes on when the browser can't save it" {
-  tab = open_tab("/")
+  tab = open_new()
   tab.set_storage_full(true)
   tab.click("Show labels")
   driver.answer(tab, "14 13/16")

@@ -2,7 +2,7 @@
 import json { Json }
 import random { Rng }
 import ./dealer
-import ./length { Length, inch }
+import ./length { Length }
 import ./mastery { Mastery, notches_needed }
 import ./question { Question }
 import ./slips { Skill }
@@ -44,8 +44,8 @@ pub type Drill {
       or (old @answer_would_count() and @answer is not none and not @has_labels)
   }
   // Labels that have been seen can't be taken back, and nor can an answer. They only go with the
-  // question, once it's been answered.
-  claim every method {
+  // question, once it's been answered, or when a bare one is redrawn.
+  claim every method except [redraw] {
     if @number == old @number {
       @question == old @question
         and @skill == old @skill
@@ -63,10 +63,7 @@ pub type Drill {
 
 pub Drill is Json
 
-pub fn Drill.new(
-  question: Question = Question { task: :read, piece: 14 * inch + 13 },
-  skill: Skill = :whole_inch,
-) -> Drill {
+pub fn Drill.new(question: Question, skill: Skill = :whole_inch) -> Drill {
   claim result.mastery.total() == 0 and result.scrap == 0 and result.answer_would_count()
 
   Drill { question, skill }
@@ -242,19 +239,44 @@ pub fn Drill.advance(edit self, seed: Int) {
   cut = @cut() else return
   var rng = random.new(seed)
   (purpose, skill) = @plan_after(cut)
-  @question = match purpose {
-    :tiebreak =>
-      tiebreak.choose(cut.question, cut.answer, tiebreak.proposals(cut.question, edit rng))
-    :practice => practice(skill, @mastery, edit rng)
-    else => dealer.deal(skill, cut.question.task == :mark, edit rng)
-  }
-
+  @question = @draw(purpose, skill, cut, edit rng)
   @number += 1
   @interrupts_lessons = purpose == :tiebreak and @purpose is :first_lesson | :last_lesson | :recheck
   @purpose = purpose
   @skill = skill
   @has_labels = purpose is :first_lesson | :last_lesson
   @answer = none
+}
+
+// Puts another question in place of a bare one that's waiting, and returns whether it did. It's for
+// when he may have seen that one's labels or its verdict, and the drill couldn't be told.
+pub fn Drill.redraw(edit self, seed: Int) -> Bool {
+  claim result == old @answer_would_count()
+  claim if result { @question.piece != (old @question).piece } else { identical(self, old self) }
+  claim identical(self, Drill { ..old self, question: @question })
+  claim if result and @purpose != :tiebreak { @skill.is_tested_by(@question) }
+  claim if result and @purpose == :tiebreak and @cuts.last() is some(miss) {
+    tiebreak.separates(@question, miss.question, miss.answer) and tiebreak.leaves_no_tie(@question)
+  }
+
+  if @answer is not none or @has_labels { return false }
+  var rng = random.new(seed)
+  loop {
+    question = @draw(@purpose, @skill, @cuts.last(), edit rng)
+    if question.piece == @question.piece { continue }
+    @question = question
+    return true
+  }
+}
+
+// A question to follow the latest cut. Lessons keep to reading or to marking, as that was.
+fn Drill.draw(self, purpose: Purpose, skill: Skill, latest: Cut?, edit rng: Rng) -> Question {
+  match (purpose, latest) {
+    (:tiebreak, some(miss)) =>
+      tiebreak.choose(miss.question, miss.answer, tiebreak.proposals(miss.question, edit rng))
+    (:practice, _) => practice(skill, @mastery, edit rng)
+    else => dealer.deal(skill, @question.task == :mark, edit rng)
+  }
 }
 
 fn Drill.plan_after(self, cut: Cut) -> (Purpose, Skill) {

@@ -1,4 +1,4 @@
-import ./helpers { job, size }
+import ./helpers { job, opening, size }
 import ./slips { Slip }
 
 fn answer_right(edit drill: Drill) {
@@ -6,13 +6,8 @@ fn answer_right(edit drill: Drill) {
   drill.advance(drill.number)
 }
 
-test "the first question can be missed through the skill that it's for" {
-  drill = Drill()
-  expect slips.suspects(drill.question, size("15 13/16")) == [drill.skill]
-}
-
 test "eighteen right answers master everything, and waste nothing" {
-  var drill = Drill()
+  var drill = opening()
   for _ in 0..18 {
     expect not drill.mastery.is_complete()
     answer_right(edit drill)
@@ -35,7 +30,7 @@ test "a trouble gets labels for two right answers, and only the bare one after t
 }
 
 test "a miss clears the skill that was asked and the one that's to blame" {
-  var drill = Drill()
+  var drill = opening()
   for _ in 0..6 { answer_right(edit drill) }
   drill.question = job(:read, "7 3/16")
   drill.submit(size("7 3/8"))
@@ -63,7 +58,7 @@ test "a tiebreak that's answered right blames nothing" {
 }
 
 test "a hand with one habit is never given lessons for another" (habit: Slip, seed: u16) {
-  var drill = Drill()
+  var drill = opening()
   for turn in 0..30 {
     drill.submit(habit.answer_to(drill.question) else drill.question.right_answer())
     drill.advance(Int(seed) * 30 + turn)
@@ -108,7 +103,7 @@ test "a tiebreak in the middle of lessons doesn't end them" {
 type Move = right | slip(Slip) | guess(Length) | show_labels | go_on
 
 test "a drill is saved and read back unchanged, wherever it stands" (moves: List<Move>) {
-  var drill = Drill()
+  var drill = opening()
   for turn, move in moves {
     right = drill.question.right_answer()
     match move {
@@ -125,7 +120,7 @@ test "a drill is saved and read back unchanged, wherever it stands" (moves: List
 }
 
 test "old cuts are dropped, but their scrap stays in the tally" {
-  var drill = Drill()
+  var drill = opening()
   for turn in 0..105 {
     drill.submit(drill.question.right_answer() + 1)
     drill.advance(turn)
@@ -133,4 +128,15 @@ test "old cuts are dropped, but their scrap stays in the tally" {
 
   expect (drill.cuts.size, drill.cuts[0].number, drill.scrap) == (100, 6, 105)
   expect json.try_decode<Drill>(json.encode(drill)) == drill
+}
+
+test "another question can be drawn in place of any tiebreak" (
+  missed: Question,
+  slip: Slip,
+  seed: u16,
+) {
+  var drill = Drill(missed)
+  drill.submit(slip.answer_to(missed) else return)
+  drill.advance(seed)
+  expect drill.redraw(seed) == (drill.purpose == :tiebreak)
 }

@@ -11,6 +11,9 @@ pub fn open_on(question: Question, skill: Skill = :whole_inch) -> BrowserTab {
   open_saved(json.encode(Drill(question: question, skill: skill)))
 }
 
+// Opens a new drill on a board of 14 13/16".
+pub fn open_new() -> BrowserTab { open_saved(json.encode(helpers.opening())) }
+
 pub fn open_saved(saved: Str) -> BrowserTab {
   tab = open_blank_tab()
   tab.store(:local, "drill", saved)

@@ -5,10 +5,41 @@ import storage
 import ./dealer
 import ./drill { Drill }
 import ./length { Length }
+import ./question { Question }
 
-live saved = storage.slot("drill", Drill())
+// This takes the place of a save that's missing. It's used just once, since he may then have help.
+var spare = first_drill()
+
+live saved = storage.slot("drill", @spare, on.outside_change: replace_lost_save())
 
 pub live drill = @saved.value
+
+// The question that was put in place of the waiting one, as the page opened.
+var redrawn: Question? = none
+
+pub live is_redrawn = @redrawn == @drill.question
+
+task open {
+  if @saved.found is none { return replace_lost_save() }
+
+  // If the page can't save now, then labels or a verdict on the waiting question may have been
+  // lost.
+  if can_save() { return }
+  seed = new_seed()
+  if @saved.change(it => it.redraw(seed)) { @redrawn = @drill.question }
+}
+
+fn replace_lost_save() {
+  if @saved.found is none { @saved.set(@spare) }
+  @spare = first_drill()
+}
+
+// A full browser will still save what takes no more room, so this asks for more than a cut needs.
+fn can_save() -> Bool {
+  has_room = Storage.set(:local, "drill.room", " ".repeat(1024))
+  _ = Storage.set(:local, "drill.room", none)
+  has_room
+}
 
 pub fn submit(answer: Length) {
   seen = @drill
@@ -16,13 +47,17 @@ pub fn submit(answer: Length) {
 }
 
 pub fn advance() {
-  seed = Random.below(1 << 30)
+  seed = new_seed()
   @saved.change(it => it.advance(seed))
 }
 
 pub fn show_labels() { @saved.change(it => it.show_labels()) }
 
-pub fn start_over() {
-  var rng = random.new(Random.below(1 << 30))
-  @saved.set(Drill(question: dealer.deal(:whole_inch, false, edit rng)))
+pub fn start_over() { @saved.set(first_drill()) }
+
+fn first_drill() -> Drill {
+  var rng = random.new(new_seed())
+  Drill(dealer.deal(:whole_inch, false, edit rng))
 }
+
+fn new_seed() -> Int { Random.below(1 << 30) }

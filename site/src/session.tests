@@ -2,6 +2,7 @@ import test_tabs { BrowserTab, css, open_tab }
 import ./drill { Purpose }
 import ./driver { asked, open_on, text_of }
 import ./helpers { job }
+import ./slips
 
 with test_tabs
 
@@ -13,12 +14,12 @@ test "a question whose labels couldn't be saved doesn't come back bare" {
   tab.click("Show labels")
   labeled = asked(tab)
   tab.reload()
-  expect asked(tab).piece != labeled.piece
+  expect asked(tab).piece != labeled.piece and tab.has_text(css("#redrawn"), "can't save")
   driver.cut(tab)
   expect text_of(tab, ".credit") == "Counting ticks: 1 of 3 notches."
   tab.click("Next board")
   tab.click("Show labels")
-  expect tab.count(css("#end .label")) > 0
+  expect tab.count(css("#end .label")) > 0 and tab.count(css("#redrawn")) == 0
 }
 
 test "with no save, the opening question is for the right inch, and varies" {
@@ -26,7 +27,9 @@ test "with no save, the opening question is for the right inch, and varies" {
   var pieces = Set<Int>()
   for visit in 0..20 {
     tab = open_tab("/", browser: "visit {visit}")
-    pieces.add(asked(tab).piece)
+    question = asked(tab)
+    pieces.add(question.piece)
+    expect slips.suspects(question, question.piece + 16) == [:whole_inch]
     driver.cut(tab)
     expect text_of(tab, ".credit") == "The right inch: 1 of 3 notches."
     tab.close()
@@ -87,6 +90,13 @@ test "a page that can't save never counts a question that he may have had help w
     tab.reload()
     expect asked(tab).piece != helped.piece
 
+    // Nor does the old one come back when he looks at another tab.
+    replacement = asked(tab)
+    tab.hide()
+    open_tab("/").close()
+    tab.show()
+    expect asked(tab) == replacement
+
     // Only the board has changed.
     expect text_of(tab, ".eyebrow") == heading and text_of(tab, ".panels") == progress
   }
@@ -95,7 +105,10 @@ test "a page that can't save never counts a question that he may have had help w
 test "losing the save never brings back an opening question that he has had help with" {
   set_time_limit(240s)
   tab = open_tab("/")
-  (left, is_heard, reloads) = (each(none, some("damaged")), each(false, true), each(false, true))
+  (is_heard, reloads) = (each(false, true), each(false, true))
+
+  // An open page takes no notice of a damaged save, and so keeps its labels, as app.tests shows.
+  left = if reloads { each(none, some("damaged")) } else { none }
   for help in Help.all {
     helped = asked(tab)
     get_help(tab, help)
@@ -109,4 +122,27 @@ test "losing the save never brings back an opening question that he has had help
 
     expect asked(tab).piece != helped.piece and tab.count(css(".earned")) == 0
   }
+}
+
+test "lessons work in a browser that has never been able to save" {
+  tab = test_tabs.open_blank_tab()
+  tab.set_storage_full(true)
+  tab.visit("/")
+  driver.cut(tab, error: 16)
+  for has_labels in [true, true, false] {
+    tab.click("Next board")
+    expect (tab.count(css(".strip")) > 0) == has_labels
+    driver.cut(tab)
+  }
+
+  expect text_of(tab, ".credit") == "The right inch: 1 of 3 notches."
+}
+
+test "a page that can't save keeps a question that was saved with its labels or its verdict" {
+  tab = open_tab("/")
+  get_help(tab, Help.all[each(0..3)])
+  tab.set_storage_full(true)
+  before = (asked(tab), text_of(tab, ".job > header, .job > footer"))
+  tab.reload()
+  expect (asked(tab), text_of(tab, ".job > header, .job > footer")) == before
 }

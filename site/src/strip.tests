@@ -91,6 +91,6 @@ test "labels still cost the notch after a reload, or in another tab" {
   other.click("Show labels")
   if each(false, true) { tab.reload() }
   expect tab.is_visible("Labels on: doesn't count toward mastery")
-  driver.answer(tab, "14 13/16")
+  driver.cut(tab)
   expect text_of(tab, ".credit") == "The labels were on, so that one doesn't count toward mastery."
 }
