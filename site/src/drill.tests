@@ -140,3 +140,38 @@ test "another question can be drawn in place of any tiebreak" (
   drill.advance(seed)
   expect drill.redraw(seed) == (drill.purpose == :tiebreak)
 }
+
+fn marks_even_ticks(question: Question) -> Bool {
+  question.task == :mark and question.piece % 2 == 0 and question.piece % 16 != 0
+}
+
+test "after 3/8 is marked at 3/16, the lessons and the recheck ask for even ticks" (seed: u16) {
+  var drill = Drill(job(:mark, "20 3/8"))
+  drill.submit(size("20 3/16"))
+  drill.advance(seed)
+  for purpose in [
+    Purpose.first_lesson,
+    :last_lesson,
+    :recheck,
+    :first_lesson,
+    :last_lesson,
+    :recheck,
+  ] {
+    expect drill.purpose == purpose and marks_even_ticks(drill.question)
+    drill.submit(drill.question.piece + (if purpose == :recheck { 5 * 16 } else { 0 }))
+    drill.advance(Int(seed) * 8 + drill.number)
+  }
+}
+
+test "a hand who halves the even ticks that he marks on a bare tape isn't cleared" (seed: u16) {
+  set_time_limit(120s)
+  var drill = opening()
+  for turn in 0..300 {
+    halves = marks_even_ticks(drill.question) and not drill.has_labels
+    drill.submit(
+      drill.question.right_answer() - (if halves { drill.question.piece % 16 / 2 } else { 0 })
+    )
+    expect not drill.mastery.is_complete()
+    drill.advance(Int(seed) * 300 + turn)
+  }
+}
