@@ -175,3 +175,80 @@ test "a hand who halves the even ticks that he marks on a bare tape isn't cleare
     drill.advance(Int(seed) * 300 + turn)
   }
 }
+
+type Reply = right | doubled | halved | wild | tie
+
+test "for as long as lessons on a mix-up go on, it would miss again" (
+  is_mark: Bool,
+  replies: List<Reply>,
+  seed: u16,
+) {
+  set_time_limit(120s)
+  var drill = Drill(job(if is_mark { :mark } else { :read }, "20 3/8"))
+  var mix_ups = Set<Slip>()
+  for reply in [each(Reply.doubled, Reply.halved)] + replies {
+    // An inch too long on a board held at the 1 has two explanations, on either task.
+    if reply == :tie and drill.purpose != :tiebreak { drill.question.start_inch = 1 }
+    slip: Slip? = match reply {
+      :doubled => :ticks_doubled
+      :halved => :ticks_halved
+      :tie if drill.purpose != :tiebreak => :inch_after
+      else => none
+    }
+
+    right = drill.question.right_answer()
+    answer = slip?.answer_to(drill.question)
+      else if reply == :wild { right + 5 * 16 } else { right }
+    drill.submit(answer)
+    if slips.suspects(drill.question, answer) == [:sixteenths] {
+      mix_ups.add(slip else panic("only a mix-up points to sixteenths"))
+    }
+
+    drill.advance(Int(seed) * 1000 + drill.number)
+    if drill.purpose == :practice or drill.skill != :sixteenths { return }
+    if drill.purpose == :tiebreak { continue }
+    expect (drill.question.task == :mark) == is_mark
+    for mix_up in mix_ups { expect mix_up.answer_to(drill.question) is not none }
+
+    // To take sixteenths for eighths, he needs a length in sixteenths whose top would do for both.
+    if not mix_ups.has(:ticks_halved) { expect drill.question.piece % 16 is 3 | 5 | 7 }
+  }
+}
+
+type Dodge = halve | miss_wildly | use_labels
+
+// His notches may come from anywhere, such as a save from before this was a rule.
+test "nobody is cleared without marking an eighth on a bare tape" (
+  notches: [mastery.Notches; 6],
+  dodge: Dodge,
+  moves: List<Move>,
+  seed: u16,
+) {
+  set_time_limit(120s)
+  var drill = opening()
+  for at, skill in Skill.all {
+    for _ in 0..(if seed % 2 == 0 { notches[at] } else { 3 }) { drill.mastery.add_notch(skill) }
+  }
+
+  if drill.mastery.is_complete() { drill.mastery.clear(Skill.all[seed / 2 % 6]) }
+  for turn, move in moves + List.filled(40, Move.right) {
+    question = drill.question
+    if move == :show_labels { drill.show_labels() }
+    var answer = match move {
+      :slip(slip) => slip.answer_to(question) else question.right_answer()
+      else => question.right_answer()
+    }
+
+    if question.task == :mark and question.piece % 16 is 2 | 6 | 10 | 14 and not drill.has_labels {
+      if dodge == :use_labels { drill.show_labels() }
+      if not drill.has_labels {
+        answer =
+          question.piece + (if dodge == :halve { -(question.piece % 16 / 2) } else { 5 * 16 })
+      }
+    }
+
+    drill.submit(answer)
+    expect not drill.mastery.is_complete()
+    drill.advance(Int(seed) * 1000 + turn)
+  }
+}
