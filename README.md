@@ -25,7 +25,7 @@ It's written in Stet, whose pages are experimental. It has been tried only in Ch
 1. **Lengths are whole sixteenths, and every equal way of writing one is accepted.** `41 3/8`, `41-6/16`, `331/8`, `41.375`, `41⅜`, `3' 5 3/8"` and `three foot five and three eighths` are one answer. Text that isn't a length, or falls between ticks, gets advice and isn't a miss.
 2. **An answer given with helper labels never counts toward mastery, reload or not.** It neither earns a notch nor loses one. A page that opens and can't save draws a new question in place of a bare one that's waiting, and says so. With no save, the opening question is newly drawn. Labels and lessons work either way.
 3. **A miss that fits two explanations prompts a question that separates them.** On a board held at the 1, an answer that's an inch long could come from the wrong inch or from ignoring the start, so the tiebreak starts further along. It can't have labels. If it's answered right, no new lesson follows.
-4. **A miss that fits one explanation brings labels for that trouble.** They stay for two right answers in a row, unless a miss points to some other trouble first. Then the skill is asked again on a bare tape. Any other miss on those three starts them again, after its tiebreak if it has one.
+4. **A miss that fits one explanation brings labels for that trouble.** They stay for two right answers in a row, unless a miss points to some other trouble first. Then the skill is asked again on a bare tape. Any other miss on those three starts them again, after its tiebreak if it has one. After a mix-up of sixteenths and eighths in counting the ticks, all three are questions on which it would miss again, however often they start: eighths if he halved the ticks, and odd sixteenths if he only doubled them.
 5. **On a bare tape, a right answer earns a notch.** A miss clears the notches of the skill that was asked, and of the one to blame if there's just one.
 
 | Trouble | For example | What the labels do |
@@ -65,7 +65,8 @@ A miss is matched against one mistake at a time, so two made at once usually go 
 **Rule 4** (drill.stet, lessons.stet)
 
 - From anywhere in the drill, a miss with one explanation brings labels for that trouble. They stay for two right answers, and then the same skill is asked on a bare tape, where a right answer earns its notch. No miss on those three ends the lessons. They start again at once or after one tiebreak, for the same trouble unless an answer pointed to another.
-- *Only tested:* what each trouble's labels say, and where they're drawn.
+- After the ticks are halved or doubled, that mix-up would miss every lesson and recheck, until they end or turn to another trouble.
+- *Only tested:* that those keep to reading or to marking, as the miss was; that doubling brings odd sixteenths; what each trouble's labels say, and where they're drawn.
 
 **Rule 5, and being cleared for the saw** (drill.stet, mastery.stet, dealer.stet, app.stet)
 

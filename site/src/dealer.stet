@@ -2,16 +2,29 @@
 import random { Rng }
 import ./length { foot, inch }
 import ./question { Question, Saw }
-import ./slips { Skill }
+import ./slips { Skill, Slip }
 
 const saws: List<Saw> = [:chop, :chop, :chop, :band, :beam]
 
 // Holding the board at the 1, or "burning an inch", is by far the most usual offset.
 const starts = [1, 1, 1, 2, 3, 10]
 
+// What a question on sixteenths ends in. Each mix-up can only be made on one kind of fraction.
+pub type Fractions = mixed | odd_sixteenths | eighths
+
 // With `may_offset`, a question on any skill might start past zero, so that he learns to look.
-pub fn deal(skill: Skill, is_mark: Bool, edit rng: Rng, may_offset: Bool = false) -> Question {
+pub fn deal(
+  skill: Skill,
+  is_mark: Bool,
+  edit rng: Rng,
+  may_offset: Bool = false,
+  fractions: Fractions = :mixed,
+) -> Question {
   claim skill.is_tested_by(result)
+  claim if skill == :sixteenths and fractions == :eighths {
+    result.piece % 4 == 2 and Slip.ticks_halved.answer_to(result) is not none
+  }
+
   claim never panics
 
   is_offset = skill == :offset or (may_offset and rng.chance(0.5))
@@ -23,7 +36,7 @@ pub fn deal(skill: Skill, is_mark: Bool, edit rng: Rng, may_offset: Bool = false
     } else {
       :read
     },
-    piece: whole_inches(skill, edit rng) + ticks(skill, edit rng),
+    piece: whole_inches(skill, edit rng) + ticks(skill, fractions, edit rng),
     start_inch: if is_offset { pick(starts, edit rng) } else { 0 },
     is_in_feet: skill == :feet,
   }
@@ -37,11 +50,16 @@ fn whole_inches(skill: Skill, edit rng: Rng) -> Int {
   }
 }
 
-fn ticks(skill: Skill, edit rng: Rng) -> Int {
+fn ticks(skill: Skill, fractions: Fractions, edit rng: Rng) -> Int {
   match skill {
-    :whole_inch => rng.between(11, 15)               // The nearest number is the wrong one.
-    :counting => pick([5, 7, 9, 11], edit rng)       // These are the furthest from a whole inch.
-    :sixteenths => pick([3, 5, 6, 7, 10], edit rng)  // These make sense with either bottom.
+    :whole_inch => rng.between(11, 15)          // The nearest number is the wrong one.
+    :counting => pick([5, 7, 9, 11], edit rng)  // These are the furthest from a whole inch.
+    // These make sense with either bottom.
+    :sixteenths => match fractions {
+      :mixed => pick([3, 5, 6, 7, 10], edit rng)
+      :odd_sixteenths => pick([3, 5, 7], edit rng)
+      :eighths => pick([6, 10, 14], edit rng)
+    }
     else => rng.between(1, 15)
   }
 }

@@ -1,5 +1,3 @@
-import ./slips { Slip }
-
 test "every question can be missed through the skill that it's for" (
   skill: Skill,
   is_mark: Bool,

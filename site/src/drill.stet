@@ -1,11 +1,11 @@
 // The whole drill: what's being asked, what an answer earns or costs, and what's asked next.
 import json { Json }
 import random { Rng }
-import ./dealer
+import ./dealer { Fractions }
 import ./length { Length }
 import ./mastery { Mastery, notches_needed }
 import ./question { Question }
-import ./slips { Skill }
+import ./slips { Skill, Slip }
 import ./tiebreak
 
 // Why a question is being asked. Once a trouble is found, there's a lesson with helper labels, then
@@ -29,6 +29,8 @@ pub type Drill {
   pub readonly purpose: Purpose = :practice,
   // This tiebreak came in the middle of lessons, which start again after it.
   pub readonly interrupts_lessons: Bool = false,
+  // After a mix-up of sixteenths and eighths, the lessons and the recheck keep to these.
+  pub readonly fractions: Fractions = :mixed,
   pub readonly has_labels: Bool = false,
   pub readonly answer: Length? = none,
   pub readonly mastery: Mastery = Mastery(),
@@ -239,6 +241,12 @@ pub fn Drill.advance(edit self, seed: Int) {
   cut = @cut() else return
   var rng = random.new(seed)
   (purpose, skill) = @plan_after(cut)
+  @fractions = if purpose != :practice and skill == :sixteenths {
+    @fractions_after(cut)
+  } else {
+    :mixed
+  }
+
   @question = @draw(purpose, skill, cut, edit rng)
   @number += 1
   @interrupts_lessons = purpose == :tiebreak and @purpose is :first_lesson | :last_lesson | :recheck
@@ -259,6 +267,11 @@ pub fn Drill.redraw(edit self, seed: Int) -> Bool {
     tiebreak.separates(@question, miss.question, miss.answer) and tiebreak.leaves_no_tie(@question)
   }
 
+  claim if result and @purpose is not :practice | :tiebreak and @skill == :sixteenths {
+    Slip.ticks_doubled.answer_to(@question) is not none
+      and (@fractions != :eighths or Slip.ticks_halved.answer_to(@question) is not none)
+  }
+
   if @answer is not none or @has_labels { return false }
   var rng = random.new(seed)
   loop {
@@ -275,7 +288,7 @@ fn Drill.draw(self, purpose: Purpose, skill: Skill, latest: Cut?, edit rng: Rng)
     (:tiebreak, some(miss)) =>
       tiebreak.choose(miss.question, miss.answer, tiebreak.proposals(miss.question, edit rng))
     (:practice, _) => practice(skill, @mastery, edit rng)
-    else => dealer.deal(skill, @question.task == :mark, edit rng)
+    else => dealer.deal(skill, @question.task == :mark, edit rng, fractions: @fractions)
   }
 }
 
@@ -289,6 +302,16 @@ fn Drill.plan_after(self, cut: Cut) -> (Purpose, Skill) {
     :first_lesson => (:last_lesson, @skill)
     :last_lesson => (:recheck, @skill)
     else => (:practice, @mastery.skill_after(@skill))
+  }
+}
+
+// Eighths can be halved or doubled, so lessons that have come to them stay on them.
+fn Drill.fractions_after(self, cut: Cut) -> Fractions {
+  if @fractions == :eighths or cut.suspects().size > 1 { return @fractions }
+  match Skill.sixteenths.slip_behind(cut.question, cut.answer) {
+    some(:ticks_halved) => :eighths
+    some(:ticks_doubled) => :odd_sixteenths
+    else => @fractions
   }
 }
 

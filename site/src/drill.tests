@@ -1,5 +1,4 @@
 import ./helpers { job, opening, size }
-import ./slips { Slip }
 
 fn answer_right(edit drill: Drill) {
   drill.submit(drill.question.right_answer())

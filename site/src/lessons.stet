@@ -1,7 +1,7 @@
 // What the drill promises over several questions in a row. Nothing here runs.
 import ./drill { Drill }
 import ./length { Length }
-import ./slips { Skill }
+import ./slips { Skill, Slip }
 
 // Wherever a hand is in the drill, a miss with one explanation brings labels for that trouble. They
 // stay for two right answers, which earn nothing. Then that skill is asked on a bare tape, where a
@@ -48,6 +48,43 @@ pub proof fn no_miss_ends_lessons(drill: Drill, miss: Length, next: Length, seed
   prove if after(drill, miss, seeds.0) returns then and then.purpose == :tiebreak {
     slips.suspects(then.question, next).size <= 1
   }
+}
+
+// A mix-up in counting the ticks brings lessons on which it would miss again. However he answers,
+// and however often they start again, that stays so until they end or turn to another trouble.
+pub proof fn lessons_keep_to_the_mix_up(drill: Drill, mix_up: Slip, answer: Length, seed: Int) {
+  require mix_up is :ticks_doubled | :ticks_halved
+  require drill.answer is none and drill.question.allows(answer)
+
+  claim if after(drill, answer, seed) returns next {
+    if mix_up.answer_to(drill.question) == answer
+        and Skill.sixteenths.alone_explains(drill.question, answer) {
+      next.purpose == :first_lesson and is_teaching(next, mix_up)
+    }
+  }
+
+  claim if is_teaching(drill, mix_up) and after(drill, answer, seed) returns next {
+    next.purpose == :practice or next.skill != :sixteenths or is_teaching(next, mix_up)
+  }
+
+  // A redrawn question is no easier.
+  claim if is_teaching(drill, mix_up) and redrawn(drill, seed) returns next {
+    is_teaching(next, mix_up)
+  }
+}
+
+// This is a lesson or a recheck that the mix-up would miss, or else a tiebreak among them.
+spec fn is_teaching(drill: Drill, mix_up: Slip) -> Bool {
+  drill.skill == :sixteenths
+    and drill.purpose != :practice
+    and (mix_up != :ticks_halved or drill.fractions == :eighths)
+    and (drill.purpose == :tiebreak or mix_up.answer_to(drill.question) is not none)
+}
+
+fn redrawn(drill: Drill, seed: Int) -> Drill {
+  var next = drill
+  _ = next.redraw(seed)
+  next
 }
 
 // The drill at its next question.
