@@ -2,7 +2,7 @@
 
 A drill for a new hand at a lumber yard. The page lays a tape on a board and asks him to read it, mark a cut or add a saw's width. From a wrong answer it works out what he did, zooms and relabels the tape for that trouble, and throws the wasted wood in a scrap bin.
 
-Type a length, or drag the pencil (the arrow keys move it too), and press **Cut it**. **Show labels** gives help, at the price of that question's notch. Three notches master a skill, and six skills clear him for the saw. Progress stays in the browser, and there's no server.
+Type a length, or drag the pencil (the arrow keys move it too), and press **Cut it**. **Show labels** gives help, at the price of that question's notch. Three notches master a skill, and six skills clear him for the saw, once he has marked a length in eighths. Progress stays in the browser, and there's no server.
 
 It's written in Stet, whose pages are experimental. It has been tried only in Chromium.
 
@@ -27,6 +27,7 @@ It's written in Stet, whose pages are experimental. It has been tried only in Ch
 3. **A miss that fits two explanations prompts a question that separates them.** On a board held at the 1, an answer that's an inch long could come from the wrong inch or from ignoring the start, so the tiebreak starts further along. It can't have labels. If it's answered right, no new lesson follows.
 4. **A miss that fits one explanation brings labels for that trouble.** They stay for two right answers in a row, unless a miss points to some other trouble first. Then the skill is asked again on a bare tape. Any other miss on those three starts them again, after its tiebreak if it has one. After a mix-up of sixteenths and eighths in counting the ticks, all three are questions on which it would miss again, however often they start: eighths if he halved the ticks, and odd sixteenths if he only doubled them.
 5. **On a bare tape, a right answer earns a notch.** A miss clears the notches of the skill that was asked, and of the one to blame if there's just one.
+6. **Nobody is cleared without having marked a length in eighths rightly on a bare tape.** After its first notch, Sixteenths asks for that mark until he has made one, so a hand who's always right is still cleared in 18. One who gets every notch without it is told so, and is asked for it next. A hand who's cleared stays cleared until he misses, even in a save from before this rule.
 
 | Trouble | For example | What the labels do |
 |-|-|-|
@@ -68,13 +69,14 @@ A miss is matched against one mistake at a time, so two made at once usually go 
 - After the ticks are halved or doubled, that mix-up would miss every lesson and recheck, until they end or turn to another trouble.
 - *Only tested:* that those keep to reading or to marking, as the miss was; that doubling brings odd sixteenths; what each trouble's labels say, and where they're drawn.
 
-**Rule 5, and being cleared for the saw** (drill.stet, mastery.stet, dealer.stet, app.stet)
+**Rules 5 and 6** (drill.stet, mastery.stet, dealer.stet, app.stet)
 
 - On a bare tape, a right answer earns one notch for the skill asked, up to three, and changes no other. A miss clears the skill asked, and the one to blame if there's just one. Every other skill keeps its notches.
-- A hand is cleared just when all six skills have three notches. He starts with none, and gains at most one for each right answer on a bare tape, so it takes at least eighteen.
-- Practice goes on to the next skill in turn that isn't mastered. After lessons, the turns go on from the lessons' skill. Every question can be missed through trouble with the skill that it's for, provided that the first one can.
+- A hand who's cleared has three notches in all six skills. He starts with none, and gains at most one for each right answer on a bare tape, so it takes at least eighteen.
+- Nobody becomes cleared without having marked a length in eighths rightly on a bare tape. With that mark and every notch he is cleared, and stays so until he misses.
+- Practice goes on to the next skill in turn that isn't mastered, or to that mark if it's all that he lacks. After lessons, the turns go on from the lessons' skill. Every question can be missed through trouble with the skill that it's for, provided that the first one can.
 - The page's way to start over is only taken after a yes. No claim stops other code in session.stet from replacing the saved drill.
-- *Only tested:* that the banner and the notches on the page match the drill, and that a question on the inch, the ticks or sixteenths has that skill's trap, since any question can be missed through those.
+- *Only tested:* that eighteen right answers are enough, that odd sixteenths still come up, that the banner and the notches on the page match the drill, and that a question on the inch, the ticks or sixteenths has that skill's trap, since any question can be missed through those.
 
 **Scrap** (drill.stet, question.stet)
 

@@ -36,7 +36,12 @@ view Page() {
         <div><dt>"Scrap"</dt><dd id="scrap">{length.in_feet(session.drill.scrap)}</dd></div>
       </dl>
     </header>
-    if session.drill.mastery.is_complete() { <Cleared/> }
+    if session.drill.is_cleared() { <Cleared/> }
+    if session.drill.is_held_back() {
+      <p id="held-back" class="alert warning" role="status">
+        "You have every notch. To be cleared for the saw, mark a length in eighths on a bare tape."
+      </p>
+    }
     <Job key="{session.drill.number} {session.drill.question.piece}"/>
     <div class="panels">
       <Skills mastery={session.drill.mastery}/>

@@ -20,6 +20,21 @@ pub fn Cut.waste(self) -> Length { @question.waste(@answer) }
 
 pub fn Cut.suspects(self) -> List<Skill> { slips.suspects(@question, @answer) }
 
+// He marked a length in eighths, such as 20 3/8, rightly and on a bare tape.
+pub fn Cut.passes_eighths(self) -> Bool {
+  claim result
+    == (@question.task == :mark
+      and @question.piece % 16 is 2 | 6 | 10 | 14
+      and @answer == @question.piece
+      and not @had_labels)
+
+  @question.task == :mark and @question.piece % 4 == 2 and @is_right() and not @had_labels
+}
+
+// Whether he has ever made such a cut. It's unknown until his first answer, and in an older save,
+// so that a hand who was cleared in one stays cleared until he misses.
+pub type Eighths = unknown | owed | passed
+
 pub const most_cuts_kept = 100
 
 pub type Drill {
@@ -34,6 +49,7 @@ pub type Drill {
   pub readonly has_labels: Bool = false,
   pub readonly answer: Length? = none,
   pub readonly mastery: Mastery = Mastery(),
+  pub readonly eighths: Eighths = :unknown,
   // The scrap from every cut, including those that are too old to be kept in `cuts`.
   pub readonly scrap: Size = 0,
   pub readonly cuts: List<Cut> = [],
@@ -62,6 +78,18 @@ pub type Drill {
     @mastery.total()
       <= (old @mastery).total() + (if @answer == (old @question).right_answer() { 1 } else { 0 })
   }
+  // Nobody is cleared without having marked a length in eighths rightly on a bare tape.
+  claim every method {
+    (old @is_cleared() or not @is_cleared() or @eighths == :passed)
+      and (old @eighths == :passed
+        or @eighths != :passed
+        or (@cut() is some(cut) and cut.passes_eighths())
+        or any cut in old @cuts { cut.passes_eighths() })
+  }
+  // A hand who's cleared stays cleared until he misses.
+  claim every method {
+    if old @is_cleared() and not @is_cleared() { @cut() is some(cut) and not cut.is_right() }
+  }
 
 pub Drill is Json
 
@@ -73,6 +101,15 @@ pub fn Drill.new(question: Question, skill: Skill = :whole_inch) -> Drill {
 
 // The question is still open, and its labels have never been on.
 pub spec fn Drill.answer_would_count(self) -> Bool { @answer is none and not @has_labels }
+
+pub fn Drill.is_cleared(self) -> Bool {
+  claim result == (@mastery.total() == 18 and @eighths != :owed)
+
+  @mastery.is_complete() and @eighths != :owed
+}
+
+// He has every notch, and only has to mark a length in eighths.
+pub fn Drill.is_held_back(self) -> Bool { @mastery.is_complete() and not @is_cleared() }
 
 // The cut that answered the present question.
 pub fn Drill.cut(self) -> Cut? {
@@ -146,6 +183,11 @@ pub fn Drill.submit(edit self, answer: Length) {
     identical(self, old self)
   }
 
+  // Marking a length in eighths once is enough.
+  claim if old @eighths == :passed or (is_taken and @cut() is some(cut) and cut.passes_eighths()) {
+    @eighths == :passed
+  }
+
   claim @question == old @question and @skill == old @skill and @has_labels == old @has_labels
   claim @purpose == old @purpose and @interrupts_lessons == old @interrupts_lessons
 
@@ -153,6 +195,12 @@ pub fn Drill.submit(edit self, answer: Length) {
   cut = Cut { number: @number, question: @question, answer, had_labels: @has_labels }
   @answer = answer
   @scrap += cut.waste()
+  if cut.passes_eighths() or @cuts.any(earlier => earlier.passes_eighths()) {
+    @eighths = :passed
+  } else if @eighths == :unknown and not @is_cleared() {
+    @eighths = :owed
+  }
+
   if not @has_labels { score(edit @mastery, @skill, cut) }
   @cuts.push(cut)
   if @cuts.size > most_cuts_kept { _ = @cuts.remove(0) }
@@ -220,8 +268,8 @@ pub fn Drill.advance(edit self, seed: Int) {
     match (old @purpose, answer == (old @question).right_answer()) {
       (:tiebreak, _) if old @interrupts_lessons =>
         @purpose == :first_lesson and @skill == old @skill
-      (:practice | :tiebreak, _) | (:recheck, true) =>
-        @purpose == :practice and @skill == @mastery.skill_after(old @skill)
+      (:practice | :tiebreak, _) | (:recheck, true) => @purpose == :practice
+        and @skill == (if @is_held_back() { :sixteenths } else { @mastery.skill_after(old @skill) })
       (:first_lesson, true) => @purpose == :last_lesson and @skill == old @skill
       (:last_lesson, true) => @purpose == :recheck and @skill == old @skill
       (_, false) => @purpose == :first_lesson and @skill == old @skill
@@ -230,6 +278,11 @@ pub fn Drill.advance(edit self, seed: Int) {
 
   // A question really tests the skill that it's for, so no notch is earned on some other kind.
   claim if (old @skill).is_tested_by(old @question) { @skill.is_tested_by(@question) }
+
+  // A hand who's held back is asked for just the mark that he needs.
+  claim if old @answer is not none and @purpose == :practice and @is_held_back() {
+    @question.task == :mark and @question.piece % 4 == 2
+  }
 
   // Only a lesson starts with its labels on.
   claim if old @answer is not none { @has_labels == (@purpose is :first_lesson | :last_lesson) }
@@ -287,7 +340,7 @@ fn Drill.draw(self, purpose: Purpose, skill: Skill, latest: Cut?, edit rng: Rng)
   match (purpose, latest) {
     (:tiebreak, some(miss)) =>
       tiebreak.choose(miss.question, miss.answer, tiebreak.proposals(miss.question, edit rng))
-    (:practice, _) => practice(skill, @mastery, edit rng)
+    (:practice, _) => @practice(skill, edit rng)
     else => dealer.deal(skill, @question.task == :mark, edit rng, fractions: @fractions)
   }
 }
@@ -301,6 +354,7 @@ fn Drill.plan_after(self, cut: Cut) -> (Purpose, Skill) {
     :tiebreak if @interrupts_lessons => (:first_lesson, @skill)
     :first_lesson => (:last_lesson, @skill)
     :last_lesson => (:recheck, @skill)
+    _ if @is_held_back() => (:practice, :sixteenths)
     else => (:practice, @mastery.skill_after(@skill))
   }
 }
@@ -316,8 +370,15 @@ fn Drill.fractions_after(self, cut: Cut) -> Fractions {
 }
 
 // Reading and marking alternate from notch to notch, so that each skill is practiced both ways.
-fn practice(skill: Skill, mastery: Mastery, edit rng: Rng) -> Question {
-  notches = mastery.notches(skill)
-  is_mark = if mastery.has(skill) { rng.chance(0.5) } else { (notches + Int(skill)) % 2 == 1 }
-  dealer.deal(skill, is_mark, edit rng, may_offset: notches >= notches_needed - 1)
+fn Drill.practice(self, skill: Skill, edit rng: Rng) -> Question {
+  notches = @mastery.notches(skill)
+  may_offset = notches >= notches_needed - 1
+
+  // After its first notch, this skill asks for the mark in eighths until he has made one.
+  if skill == :sixteenths and notches > 0 and @eighths != :passed {
+    return dealer.deal(skill, true, edit rng, may_offset: may_offset, fractions: :eighths)
+  }
+
+  is_mark = if @mastery.has(skill) { rng.chance(0.5) } else { (notches + Int(skill)) % 2 == 1 }
+  dealer.deal(skill, is_mark, edit rng, may_offset: may_offset)
 }

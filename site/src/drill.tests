@@ -5,14 +5,24 @@ fn answer_right(edit drill: Drill) {
   drill.advance(drill.number)
 }
 
-test "eighteen right answers master everything, and waste nothing" {
+test "eighteen right answers clear a hand, and waste nothing" (seed: u16) {
   var drill = opening()
-  for _ in 0..18 {
+  for turn in 0..18 {
     expect not drill.mastery.is_complete()
-    answer_right(edit drill)
+    drill.submit(drill.question.right_answer())
+    drill.advance(Int(seed) * 18 + turn)
   }
 
-  expect drill.mastery.is_complete() and drill.scrap == 0
+  expect drill.is_cleared() and drill.scrap == 0
+}
+
+test "odd sixteenths are still practiced for that skill, both read and marked" {
+  var drill = opening()
+  for _ in 0..120 { answer_right(edit drill) }
+
+  // The skills take turns, and the first is the right inch.
+  odd = drill.cuts.filter(cut => cut.number % 6 == 3 and cut.question.piece % 2 == 1)
+  expect odd.any(cut => cut.question.task == :read) and odd.any(cut => cut.question.task == :mark)
 }
 
 test "a trouble gets labels for two right answers, and only the bare one after them counts" {
@@ -170,7 +180,7 @@ test "a hand who halves the even ticks that he marks on a bare tape isn't cleare
     drill.submit(
       drill.question.right_answer() - (if halves { drill.question.piece % 16 / 2 } else { 0 })
     )
-    expect not drill.mastery.is_complete()
+    expect not drill.is_cleared()
     drill.advance(Int(seed) * 300 + turn)
   }
 }
@@ -247,7 +257,7 @@ test "nobody is cleared without marking an eighth on a bare tape" (
     }
 
     drill.submit(answer)
-    expect not drill.mastery.is_complete()
+    expect not drill.is_cleared()
     drill.advance(Int(seed) * 1000 + turn)
   }
 }

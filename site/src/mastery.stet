@@ -27,7 +27,7 @@ pub fn Mastery.count(self) -> Int {
 }
 
 pub fn Mastery.is_complete(self) -> Bool {
-  // A hand is cleared for the saw just when all six skills have three notches.
+  // It takes all six skills, with three notches each.
   claim result == every skill: Skill { @notches(skill) == 3 }
   claim result == (@total() == 18)
 

@@ -6,7 +6,7 @@ import ./helpers { job }
 
 with test_tabs
 
-// Asks for a reading of 7 3/16, from a hand who has these notches.
+// Asks for a reading of 7 3/16, from a hand who has these notches and has marked an eighth.
 fn open_with(notches: [Int], asked: Skill) -> BrowserTab {
   var earned = Mastery()
   for at, skill in Skill.all {
@@ -14,7 +14,9 @@ fn open_with(notches: [Int], asked: Skill) -> BrowserTab {
   }
 
   fresh = json.encode(Drill(question: job(:read, "7 3/16"), skill: asked))
-  open_saved(fresh.replace(json.encode(Mastery()), json.encode(earned)))
+  open_saved(
+    fresh.replace(json.encode(Mastery()), json.encode(earned)).replace("unknown", "passed")
+  )
 }
 
 fn notches_shown(tab: BrowserTab) -> List<Int> {
@@ -77,4 +79,50 @@ test "starting over asks first" {
   tab.click("Clear it all")
   expect tab.count(css(".earned")) == 0 and text_of(tab, ".eyebrow") == "Cut 1"
   expect tab.value("Length") == ""
+}
+
+// A save from before marks in eighths were recorded, which is waiting on a cut for the saw's width.
+fn open_older_save(saw_notches: Int, cuts: Str = "") -> BrowserTab {
+  saved = `{"number":40,"question":{"task":{"add_saw":"chop"},"piece":325},"skill":"saw",`
+    + `"mastery":{"earned":[["whole_inch",3],["counting",3],["sixteenths",3],["offset",3],`
+    + `["feet",3],["saw",NOTCHES]]},"cuts":[CUTS]}`
+  open_saved(saved.replace("NOTCHES", "{saw_notches}").replace("CUTS", cuts))
+}
+
+test "a hand who was cleared in an older save stays cleared until he misses" {
+  set_time_limit(120s)
+  tab = open_older_save(3)
+  for _ in 0..2 {
+    expect tab.is_visible("Cleared for the saw")
+    driver.cut(tab)
+    tab.click("Next board")
+  }
+
+  expect tab.is_visible("Cleared for the saw")
+  driver.cut(tab, error: 5 * 16)
+  expect not tab.is_visible("Cleared for the saw")
+}
+
+test "a hand with every notch is told that he owes a mark in eighths, and is asked for it" {
+  set_time_limit(120s)
+  tab = open_older_save(2)
+  driver.cut(tab)
+  for has_labels in [true, false] {
+    tab.reload()
+    expect text_of(tab, "#mastered") == "6 of 6" and not tab.is_visible("Cleared for the saw")
+    expect tab.has_text(css("#held-back"), "mark a length in eighths on a bare tape")
+    tab.click("Next board")
+    expect text_of(tab, "#order").starts_with("Mark") and text_of(tab, "#order").contains("/8")
+    if has_labels { tab.click("Show labels") }
+    driver.cut(tab)
+  }
+
+  expect tab.is_visible("Cleared for the saw") and tab.count(css("#held-back")) == 0
+}
+
+test "a mark in eighths that's in an older save's cut list counts" {
+  cut = `{"number":9,"question":{"task":"mark","piece":326},"answer":326,"had_labels":false}`
+  tab = open_older_save(2, cuts: cut)
+  driver.cut(tab)
+  expect tab.is_visible("Cleared for the saw")
 }
