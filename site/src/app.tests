@@ -50,6 +50,20 @@ test "what isn't a length gets advice, and isn't counted as a miss" {
   expect tab.has_text(css("#advice"), "Write it your way")
 }
 
+test "fourteen half is asked about, and costs no notch and no wood" {
+  fresh = json.encode(Drill(question: job(:read, "14 1/2")))
+  tab = driver.open_saved(fresh.replace(`"earned":[]`, `"earned":[["whole_inch",1]]`))
+  for text in ["fourteen half", "14 half", "14 quarter", "five quarter", "3 ft 5 half"] {
+    driver.answer(tab, text)
+    expect tab.count(css(".verdict")) == 0
+    expect tab.has_text(css("#advice"), "or the top of the fraction?")
+    expect tab.count(css(".earned")) == 1 and text_of(tab, "#scrap") == `0"`
+  }
+
+  driver.answer(tab, each("fourteen and a half", `14" half`, "29 halves"))
+  expect text_of(tab, "#finding") == `Dead on: 14 1/2" The right inch: 2 of 3 notches.`
+}
+
 test "Enter answers and goes on, but holding it doesn't skip the verdict" {
   tab = open_new()
   tab.type("Length", "15 13/16")

@@ -126,6 +126,14 @@ test "a number that has its unit isn't the top of the fraction after it" {
   expect parse("14 half inches") == 7 * 16
 }
 
+test "a singular fraction word is read as ever, if its top makes less than an inch" {
+  expect parse("three quarter") == 12
+  expect parse("14 three quarter") == 14 * 16 + 12
+  expect parse("14 sixteenth") == 14
+  expect parse(each("forty three eighths", "forty three eighth")) == 40 * 16 + 6
+  expect parse(each("three quarter foot", "a half foot 3")) == 9 * 16
+}
+
 test "8ths are read just as eighths are" {
   expect parse(each("5 and 16th", "5 and a 16th", "5 and sixteenth")) == 5 * 16 + 1
   expect parse(each("forty three 8ths", "forty three-8ths")) == 40 * 16 + 6
