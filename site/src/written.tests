@@ -204,6 +204,34 @@ test "every fraction is read in each of its terms, after each way of giving the 
   }
 }
 
+test "a number before a singular fraction word is never taken for a top that makes an inch" {
+  set_time_limit(240s)
+  (bottom, singular, plural) = each(
+    (2, "half", "halves"),
+    (4, "quarter", "quarters"),
+    (4, "Fourth", "Fourths"),
+    (8, "eighth", "eighths"),
+    (8, "8th", "8ths"),
+    (16, "sixteenth", "sixteenths"),
+    (16, "16th", "16ths"),
+    (32, "thirty-second", "thirty-seconds"),
+    (32, "32nd", "32nds"),
+    (64, "sixty fourth", "sixty fourths"),
+  )
+  (before, inches) = each(("", 0), ("14 ", 14), ("3 ft ", 36), ("3 ft 5 and ", 41))
+  for top in 1..100 {
+    if top * 16 % bottom != 0 { continue }
+    exact = inches * 16 + top * 16 / bottom
+    for number in ["{top} ", "{top}-", "{in_words(top, "-")} "] {
+      for unit in ["", " inches"] {
+        expect parse(before + number + plural + unit) == exact
+        text = before + number + singular + unit
+        if top < bottom { expect parse(text) == exact } else { expect parse(text) fails _ }
+      }
+    }
+  }
+}
+
 test "any of a length's spaces can be a dash" (dashes: u16) {
   set_time_limit(120s)
   wholes = [("", 0), ("fourteen and", 14), ("21 in and", 21), ("two foot one +", 25)]
