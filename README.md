@@ -14,15 +14,16 @@ It's written in Stet, whose pages are experimental. It has been tried only in Ch
 ## Open questions
 
 - **How far does "every equal way of writing" go?** Here it means feet and inches, in figures or English words. Yards and metric units are refused, at no cost, and so are "hundred", "point", "third" and a unit with no number, as in "foot and a half".
-- **Should the page ask about other words that can be read two ways?** Here it picks one, and a wrong pick is a miss. "14 half" is fourteen halves, "twenty-three-eighths" is 23/8, "fifty nine quarters" is 50 and 9/4, "15 - 1/8" is 15 1/8, and "1,000" is 1.
-- **Is a fraction after feet part of a foot?** Only in "three feet and a half". Other halves and quarters after "feet and", as in "three feet and a quarter" or "3 ft and 1/2", could be either, so the page asks, at no cost. Any other fraction is of an inch.
+- **Should the page ask about other words that can be read two ways?** Here it picks one, and a wrong pick is a miss. "twenty-three-eighths" is 23/8, "fifty nine quarters" is 50 and 9/4, "15 - 1/8" is 15 1/8, and "1,000" is 1.
 - **Is the picture's description a helper label?** Here it isn't. A screen reader hears "5 ticks past 23", which does the counting, and the answer still earns its notch. Without that, a hand who can't see the tape could never be cleared.
 - **Should a mark that's made by counting presses earn a notch?** Here it does. The pencil starts at the board's end and moves by inches and ticks, so keys or buttons can place it without a look at the tape or its start. Practice alternates marks with readings.
 - **What does a miss waste?** Here a short piece is all scrap, and a long one loses only its trimming. Boards are 6 feet long, and cost a made-up $0.90 a foot.
 
 ## The rules
 
-1. **Lengths are whole sixteenths, and every equal way of writing one is accepted.** `41 3/8`, `41-6/16`, `331/8`, `41.375`, `41⅜`, `3' 5 3/8"` and `three foot five and three eighths` are one answer. Text that isn't a length, or falls between ticks, gets advice and isn't a miss.
+1. **Lengths are whole sixteenths, and every equal way of writing one is accepted.** `41 3/8`, `41-6/16`, `331/8`, `41.375`, `41⅜`, `3' 5 3/8"` and `three foot five and three eighths` are one answer. Text that isn't a length, or falls between ticks, gets advice and isn't a miss. The page asks what he meant in two cases, at no cost in notches or wood:
+   - A number stands straight before a singular fraction word, and as its top would make one or more, as in `fourteen half`, `five quarter` or `20 16th`. Plurals and `three quarter` are fractions.
+   - Halves or quarters follow "feet and" with no unit, as in `three feet and a quarter` or `3 ft and 1/2`. The words "and a half" are half a foot, and any other fraction after feet is of an inch.
 2. **An answer given with helper labels never counts toward mastery, reload or not.** It neither earns a notch nor loses one. A page that opens and can't save draws a new question in place of a bare one that's waiting, and says so. With no save, the opening question is newly drawn. Labels and lessons work either way.
 3. **A miss that fits two explanations prompts a question that separates them.** On a board held at the 1, an answer that's an inch long could come from the wrong inch or from ignoring the start, so the tiebreak starts further along. It can't have labels. If it's answered right, no new lesson follows.
 4. **A miss that fits one explanation brings labels for that trouble.** They stay for two right answers in a row, unless a miss points to some other trouble first. Then the skill is asked again on a bare tape. Any other miss on those three starts them again, after its tiebreak if it has one. After a mix-up of sixteenths and eighths in counting the ticks, all three are questions on which it would miss again, however often they start: eighths if he halved the ticks, and odd sixteenths if he only doubled them.
@@ -48,8 +49,8 @@ A miss is matched against one mistake at a time, so two made at once usually go 
 
 **Rule 1** (written.stet, meaning.stet)
 
-- Once text is split into numbers and units, its feet, inches and fractions add up to exactly the length that was written, with no rounding. It's accepted just when it has one of the forms in meaning.stet, comes to whole sixteenths and is at most 100 feet. Nothing after a leading whole number of feet or inches makes the length shorter, other than a slash, as in `1"/2`. No text makes the reader panic.
-- *Only tested:* the splitting, with its words, dashes, decimal points and symbols; how the page writes a length; and that refused text isn't a miss. Every length up to 8 feet is read back in six spellings, every fraction in each of its terms down to sixty-fourths, and every number up to 99 in words.
+- Once text is split into numbers and units, its feet, inches and fractions add up to exactly the length that was written, with no rounding. It's accepted just when it has one of the forms in meaning.stet, comes to whole sixteenths, is at most 100 feet and isn't one that the page asks about. A lone number and singular fraction word are never taken as an inch or more. Nothing after a leading whole number of feet or inches makes the length shorter, other than a slash, as in `1"/2`. No text makes the reader panic.
+- *Only tested:* the splitting, with its words, plurals, dashes, decimal points and symbols; how the page writes a length; and that text which is refused or asked about costs nothing. Every length up to 8 feet is read back in six spellings, every fraction in each of its terms down to sixty-fourths, and every number up to 99 in words.
 
 **Rule 2** (drill.stet, labels.stet, lens.stet, wording.stet, app.stet)
 

@@ -16,7 +16,7 @@ pub spec fn in_inches(all: [Token]) -> Ratio? {
   feet = try number(all[..at])
   rest = match all[at + 1..] {
     [] => Ratio { top: 0 }
-    [:and_after_feet, :whole(1), :parts(2)] => Ratio { top: 6 }  // "And a half" is half a foot.
+    [:and_after_feet, :whole(1), :parts(2, _)] => Ratio { top: 6 }  // "And a half" is half a foot.
     [:and_after_feet, ..] if could_be_either_unit(all) => return none
     [:and_after_feet, ..] => try inches(all[at + 2..])
     else => try inches(all[at + 1..])
@@ -30,8 +30,16 @@ pub spec fn could_be_either_unit(all: [Token]) -> Bool {
   at = all.find(:unit(:feet)) else return false
   number(all[..at]) is not none
     and all[at + 1..] is [:and_after_feet, :whole(_), ..]
-    and all[at + 2..] is not [:whole(1), :parts(2)]
+    and all[at + 2..] is not [:whole(1), :parts(2, _)]
     and fraction(all[at + 2..])?.bottom is some(2 | 4)
+}
+
+// Somewhere a number stands straight before a singular fraction word, and as its top would make one
+// or more.
+pub spec fn could_be_whole_or_top(all: [Token]) -> Bool {
+  any at in 1..all.size {
+    all[at - 1] is :whole(top) and all[at] is :parts(bottom, true) and top >= bottom
+  }
 }
 
 pub spec fn together(feet: Ratio, rest: Ratio) -> Ratio {
@@ -43,7 +51,7 @@ pub spec fn together(feet: Ratio, rest: Ratio) -> Ratio {
 spec fn inches(part: [Token]) -> Ratio? {
   match (part, part.filter(token => token != :unit(:inches))) {
     ([:unit(:inches), ..], _) => none
-    ([_, :unit(:inches), ..], [:whole(whole), :parts(bottom)]) =>
+    ([_, :unit(:inches), ..], [:whole(whole), :parts(bottom, _)]) =>
       sum(Ratio { top: whole }, Ratio { top: 1, bottom })
     (_, unmarked) => number(unmarked)
   }
@@ -62,8 +70,8 @@ pub spec fn number(part: [Token]) -> Ratio? {
 
 spec fn fraction(part: [Token]) -> Ratio? {
   match part {
-    [:parts(bottom)] => Ratio { top: 1, bottom }
-    [:whole(top), :parts(bottom)] | [:whole(top), :slash, :whole(bottom)] => Ratio { top, bottom }
+    [:parts(bottom, _)] => Ratio { top: 1, bottom }
+    [:whole(top), :parts(bottom, _)] | [:whole(top), :slash, :whole(bottom)] => Ratio { top, bottom }
     else => none
   }
 }

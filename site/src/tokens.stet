@@ -10,7 +10,7 @@ pub type Token =
   | whole(Number)
   | decimal(top: Number, bottom: Number)
   | slash
-  | parts(Number)  // A word such as "eighths", with how many of them make one.
+  | parts(bottom: Number, is_singular: Bool)  // A word such as "eighth" or "eighths".
   | unit(Unit)
   | and_after_feet  // It's what tells "a foot and a half" from "one foot one half".
 
@@ -85,7 +85,7 @@ fn join_suffixes(all: [Text]) -> List<Text> {
     if word is not "th" | "ths" | "nd" | "nds" or joined.is_empty() {
       joined.push(word)
     } else if joined is not [.., "/", _] {
-      joined[joined.size - 1].add("ths")
+      joined[joined.size - 1].add(if word.ends_with("s") { "ths" } else { "th" })
     }
   }
 
@@ -129,7 +129,7 @@ fn add_word(edit tokens: List<Token>, word: Str, next: Str) -> Bool {
   if word is "and" | "&" and tokens is [.., :unit(:feet)] { tokens.push(:and_after_feet) }
   match word {
     // "Two and half" isn't two halves.
-    "and" | "plus" | "+" | "&" => if token_for(next) is some(:parts(_)) { tokens.push(:whole(1)) }
+    "and" | "plus" | "+" | "&" => if token_for(next) is some(:parts(_, _)) { tokens.push(:whole(1)) }
     "a" | "an" => if article_means_one(tokens, next) { tokens.push(:whole(1)) }
     "-" => {}
     else => tokens.push(token_for(word) else return false)
@@ -140,20 +140,22 @@ fn add_word(edit tokens: List<Token>, word: Str, next: Str) -> Bool {
 
 // It does in "a foot" and "five and a half", but not in "half an inch" or "a 1/2 inch".
 fn article_means_one(before: [Token], next: Str) -> Bool {
-  if before is [.., :parts(_)] | [.., :decimal(_, _)] | [.., :slash, _] { return false }
+  if before is [.., :parts(_, _)] | [.., :decimal(_, _)] | [.., :slash, _] { return false }
   token_for(next) is not some(:whole(_) | :decimal(_, _))
 }
 
 fn token_for(word: Str) -> Token? {
-  if digits(word.strip_suffix("ths") else "") is some(bottom) { return :parts(bottom) }
+  is_singular = not word.ends_with("s")
+  figures = word.strip_suffix(if is_singular { "th" } else { "ths" }) else ""
+  if digits(figures) is some(bottom) { return :parts(bottom, is_singular) }
   match word {
     "/" => :slash
     "'" | "f" | "ft" | "foot" | "feet" => :unit(:feet)
     "\"" | "in" | "ins" | "inch" | "inches" => :unit(:inches)
-    "half" | "halves" => :parts(2)
-    "quarter" | "quarters" | "fourth" | "fourths" => :parts(4)
-    "eighth" | "eighths" => :parts(8)
-    "sixteenth" | "sixteenths" => :parts(16)
+    "half" | "halves" => :parts(2, is_singular)
+    "quarter" | "quarters" | "fourth" | "fourths" => :parts(4, is_singular)
+    "eighth" | "eighths" => :parts(8, is_singular)
+    "sixteenth" | "sixteenths" => :parts(16, is_singular)
     else => if spelled_number(word) is some(number) { :whole(number) } else { numeral(word) }
   }
 }
@@ -189,7 +191,7 @@ fn compound_number(words: [Text]) -> Number? {
 
   // In "forty three eighths", the three belongs to the eighths.
   third = words.get(2) else ""
-  if token_for(third) is some(:parts(_)) { return none }
+  if token_for(third) is some(:parts(_, _)) { return none }
   last_digit = try ones[..10].find(if second == "-" { third } else { second })
   Number.of(try spelled_number(first) + last_digit)
 }

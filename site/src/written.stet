@@ -7,6 +7,7 @@ pub table Problem | advice: Str {
   blank           | "Type a length first."
   unreadable      | "That doesn't look like a length. Use feet and inches, as in 70 1/2 or 5' 10 1/2\"."
   foot_or_inch    | "Is that fraction of a foot or of an inch? Write it as in 5 1/4' or 5' 1/4\"."
+  whole_or_top    | "Is that a whole number, or the top of the fraction? Write it as in 5 1/4 or 5/4."
   between_ticks   | "That falls between two ticks. The tape goes in sixteenths of an inch."
   too_long        | "That's longer than any tape in the yard."
 }
@@ -32,12 +33,20 @@ fn add_up(all: [Token]) -> Length fails Problem {
   // A length is taken just when it comes to whole sixteenths and fits on a tape. Then its feet,
   // inches and fractions add up to exactly what was written, and it's never rounded.
   claim match meaning.in_inches(all) {
+    _ if meaning.could_be_whole_or_top(all) => fails :whole_or_top
     none if meaning.could_be_either_unit(all) => fails :foot_or_inch
     none => fails :unreadable
     some(exact) if exact.bottom == 0 => fails :unreadable
     some(exact) if not exact.is_on_a_tick() => fails :between_ticks
     some(exact) if not exact.fits_a_tape() => fails :too_long
     some(exact) => succeeds and exact.is_sixteenths(result)
+  }
+
+  // "Fourteen half" is most likely 14 1/2, but in a yard "five quarter" is 5/4.
+  for at in 1..all.size {
+    if (all[at - 1], all[at]) is (:whole(top), :parts(bottom, true)) and top >= bottom {
+      fail Problem.whole_or_top
+    }
   }
 
   match all.find(:unit(:feet)) {
@@ -48,15 +57,22 @@ fn add_up(all: [Token]) -> Length fails Problem {
 
 // Every length is read back from feet, inches and a fraction, however it's shared among the three
 // and whatever the fraction's bottom. This doesn't rely on meaning.stet being right.
-pub proof fn parts_add_up(size: Length, feet: Number, inches: Number, top: Number, bottom: Number) {
+pub proof fn parts_add_up(
+  size: Length,
+  feet: Number,
+  inches: Number,
+  top: Number,
+  bottom: Number,
+  is_singular: Bool,
+) {
   require bottom > 0 and (size - 192 * feet - 16 * inches) * bottom == 16 * top
 
   // As in 3' 5 3/8", and "three foot five and three eighths".
   spec wholes = [Token.whole(feet), :unit(:feet), :whole(inches)]
   spec in_figures = wholes + [:whole(top), :slash, :whole(bottom), :unit(:inches)]
-  spec spelled = wholes + [:whole(top), :parts(bottom)]
+  spec spelled = wholes + [:whole(top), :parts(bottom, is_singular)]
   claim add_up(in_figures) == size
-  claim add_up(spelled) == size
+  claim if top < bottom or not is_singular { add_up(spelled) == size }
 
   // As in 41 3/8, 331/8 and 41.375.
   claim if feet == 0 {
@@ -87,12 +103,18 @@ pub proof fn nothing_is_taken_back(all: [Token]) {
   }
 }
 
+// A number before a singular word such as "half" is never shrunk to a few inches, since it's only
+// taken as less than one. This doesn't rely on meaning.stet being right either.
+pub proof fn a_singular_is_a_part_of_an_inch(number: Number, bottom: Number) {
+  claim if add_up([:whole(number), :parts(bottom, true)]) returns total { total < 16 }
+}
+
 fn after_feet(rest: [Token]) -> Amount {
   match rest {
     [] => Amount {}
-    [:and_after_feet, :whole(1), :parts(2)] => Amount { whole: 6 }  // "Three feet and a half".
+    [:and_after_feet, :whole(1), :parts(2, _)] => Amount { whole: 6 }  // "Three feet and a half".
     // "Three feet and a quarter" is 39 inches to most people, but 36 1/4 to many a carpenter.
-    [:and_after_feet, :whole(_), :parts(2 | 4)] => fail Problem.foot_or_inch
+    [:and_after_feet, :whole(_), :parts(2 | 4, _)] => fail Problem.foot_or_inch
     [:and_after_feet, :whole(_), :slash, :whole(2 | 4)] => fail Problem.foot_or_inch
     [:and_after_feet, ..] => inches_in(rest[1..])
     else => inches_in(rest)
@@ -105,7 +127,7 @@ fn inches_in(rest: [Token]) -> Amount {
   number = rest.filter(token => token != :unit(:inches))
 
   // 14" half isn't fourteen halves.
-  if number is [:whole(whole), :parts(bottom)] and rest is [_, :unit(:inches), ..] {
+  if number is [:whole(whole), :parts(bottom, _)] and rest is [_, :unit(:inches), ..] {
     return Amount { whole, top: 1, bottom }
   }
 
@@ -121,12 +143,12 @@ fn amount_in(number: [Token]) -> Amount {
 
   match number {
     [:whole(whole)] => Amount { whole }
-    [:parts(bottom)] => Amount { top: 1, bottom }
+    [:parts(bottom, _)] => Amount { top: 1, bottom }
     [:decimal(top, bottom)] => Amount { top, bottom }
     [:whole(top), :slash, :whole(bottom)] => Amount { top, bottom }
-    [:whole(top), :parts(bottom)] => Amount { top, bottom }
+    [:whole(top), :parts(bottom, _)] => Amount { top, bottom }
     [:whole(whole), :whole(top), :slash, :whole(bottom)] => Amount { whole, top, bottom }
-    [:whole(whole), :whole(top), :parts(bottom)] => Amount { whole, top, bottom }
+    [:whole(whole), :whole(top), :parts(bottom, _)] => Amount { whole, top, bottom }
     else => fail Problem.unreadable
   }
 }

@@ -123,7 +123,8 @@ test "words can be joined by dashes" {
 
 test "a number that has its unit isn't the top of the fraction after it" {
   expect parse(each(`14" half`, "14 inches, half inch", "1' 2 in half")) == 14 * 16 + 8
-  expect parse("14 half inches") == 7 * 16
+  expect parse("14 halves of an inch") == 7 * 16
+  expect parse("14 half inches") fails Problem.whole_or_top
 }
 
 test "a singular fraction word is read as ever, if its top makes less than an inch" {
@@ -132,6 +133,7 @@ test "a singular fraction word is read as ever, if its top makes less than an in
   expect parse("14 sixteenth") == 14
   expect parse(each("forty three eighths", "forty three eighth")) == 40 * 16 + 6
   expect parse(each("three quarter foot", "a half foot 3")) == 9 * 16
+  expect parse("three half feet") fails Problem.whole_or_top
 }
 
 test "8ths are read just as eighths are" {
@@ -223,10 +225,15 @@ test "a number before a singular fraction word is never taken for a top that mak
     if top * 16 % bottom != 0 { continue }
     exact = inches * 16 + top * 16 / bottom
     for number in ["{top} ", "{top}-", "{in_words(top, "-")} "] {
+      if number + singular == "sixty Fourth" { continue }  // That's the name of a sixty-fourth.
       for unit in ["", " inches"] {
         expect parse(before + number + plural + unit) == exact
         text = before + number + singular + unit
-        if top < bottom { expect parse(text) == exact } else { expect parse(text) fails _ }
+        if top < bottom {
+          expect parse(text) == exact
+        } else {
+          expect parse(text) fails Problem.whole_or_top
+        }
       }
     }
   }
