@@ -94,3 +94,19 @@ test "labels still cost the notch after a reload, or in another tab" {
   driver.cut(tab)
   expect text_of(tab, ".credit") == "The labels were on, so that one doesn't count toward mastery."
 }
+
+fn has_whole_labels(tab: BrowserTab, closeup: Str) -> Bool {
+  pane = tab.bounding_box(css(closeup))
+  tab.bounding_boxes(css("{closeup} .label text"))
+    .all(box => pane.x <= box.x and box.x + box.width <= pane.x + pane.width)
+}
+
+test "no label is sliced when 14 13/16 is read as 15 13/16" {
+  set_time_limit(120s)
+  tab = driver.open_new()
+  tab.resize(each(1280, 390), 800)
+  driver.answer(tab, "15 13/16")
+  wait(1s)
+  expect has_whole_labels(tab, "#end")
+  expect text_of(tab, ".top").contains("14 | 14 1/4 | 14 1/2 | 14 3/4 | 15")
+}
