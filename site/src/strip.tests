@@ -110,3 +110,27 @@ test "no label is sliced when 14 13/16 is read as 15 13/16" {
   expect has_whole_labels(tab, "#end")
   expect text_of(tab, ".top").contains("14 | 14 1/4 | 14 1/2 | 14 3/4 | 15")
 }
+
+test "every trouble's labels are whole on any screen, and those that he needs are there" {
+  set_time_limit(240s)
+  (skill, needed) = each(
+    (Skill.whole_inch, "50 | 50 1/4 | 50 1/2 | 50 3/4 | 51"),
+    (Skill.counting, "0 | 1 | 2 | 3 | 4 | 5 | 6 | 7 | 8 | 9 | 10 | 11 | 12 | 13 | 14 | 15 | 0"),
+    (Skill.sixteenths, "1 | 2 | 3 | 4 | 5 | 6 | 7 | 8 | 9 | 10 | 11 | 12 | 13 | 14 | 15"),
+    (Skill.offset, `40" | 41"`),
+    (Skill.feet, `4' 2" | 4' 3"`),
+    (
+      Skill.saw,
+      "1 | 2 | 3 | 4 | 5 | 6 | 7 | 8 | 9 | 10 | 11 | 12 | 13 | 14 | 15 | 16 | 17 | 18 | 19 | 20 | 21",
+    ),
+  )
+  tab = labeled(job(:add_saw(:chain), "40 15/16", start: 10), skill)
+  for width in [1280, 1000, 820, 660, 600, 480, 390, 320] {
+    tab.resize(width, 800)
+    wait(1s)
+    expect has_whole_labels(tab, "#end") and text_of(tab, "#end .top").contains(needed)
+    if skill == :offset {
+      expect has_whole_labels(tab, "#start") and text_of(tab, "#start .top") == `0"`
+    }
+  }
+}
