@@ -68,7 +68,7 @@ A miss is matched against one mistake at a time, so two made at once usually go 
 
 - From anywhere in the drill, a miss with one explanation brings labels for that trouble. They stay for two right answers, and then the same skill is asked on a bare tape, where a right answer earns its notch. No miss on those three ends the lessons. They start again at once or after one tiebreak, for the same trouble unless an answer pointed to another.
 - After the ticks are halved or doubled, that mix-up would miss every lesson and recheck, until they end or turn to another trouble.
-- *Only tested:* that those keep to reading or to marking, as the miss was; that doubling brings odd sixteenths; what each trouble's labels say, and where they're drawn.
+- *Only tested:* that those keep to reading or to marking, as the miss was; that doubling brings odd sixteenths; what each trouble's labels say; and that they're drawn in the right place, whole or not at all.
 
 **Rules 5 and 6** (drill.stet, mastery.stet, dealer.stet, app.stet)
 

@@ -3,6 +3,7 @@ import ./drill { Drill }
 import ./labels
 import ./lens { Lens }
 import ./tape
+import ./slips { Skill }
 
 const top = tape.bottom + 3.0
 
@@ -11,30 +12,57 @@ pub view LabelStrip(drill: Drill, lens: Lens, point: Int) {
   live shown = labels.shown(drill, lens.ticks())
 
   trouble = drill.labels() else return
+  (size, note_size) = font_sizes(trouble, lens.width < 480.0)
 
-  <g class="strip for-{trouble.name}" class.narrow={lens.width < 480.0}>
+  <g class="strip for-{trouble.name}">
     <rect class="masking-tape" y={top} width={lens.width} height="61"/>
     <path class="guide" d="M {lens.x(point)} {tape.top} v 30 m 0 36 V {top}"/>
     for label in @shown {
-      <g
-        class="label"
-        class.pointed={label.tick == point}
-        transform="translate({lens.x(label.tick)} {top})"
-      >
+      x = lens.x(label.tick)
+      bottom = if label.bottom is some(number) { "{number}" } else { "" }
+      reach =
+        max(max(width(label.text, size), width(bottom, size)), width(label.note, note_size)) / 2.0
+
+      // A sliced 13 3/4 would read as 3 3/4, so a label is drawn whole or not at all.
+      if x - reach < 1.0 or x + reach > lens.width - 1.0 { continue }
+      <g class="label" class.pointed={label.tick == point} transform="translate({x} {top})">
         <path d="M 0 0 v 5"/>
-        <text class="top" y={if label.bottom is none { 27 } else { 19 }}>
-          {label.text}
-        </text>
-        if label.bottom is some(bottom) {
+        <Line class="top" y={if bottom == "" { 27 } else { 19 }} words={label.text} size={size}/>
+        if bottom != "" {
           <path d="M -5 23 h 10"/>
-          <text y="36">"{bottom}"</text>
+          <Line y="36" words={bottom} size={size}/>
         }
         if label.note != "" {
-          <text class="note" y={if label.bottom is none { 48 } else { 54 }}>
-            {label.note}
-          </text>
+          <Line
+            class="note"
+            y={if bottom == "" { 48 } else { 54 }}
+            words={label.note}
+            size={note_size}
+          />
         }
       </g>
     }
   </g>
+}
+
+// The words are fitted to their width, so that it's known whichever font the browser has.
+view Line(words: Str, size: F64, ...text) {
+  <text font-size={size} textLength={width(words, size)} lengthAdjust="spacingAndGlyphs" ...>
+    {words}
+  </text>
+}
+
+// About what a condensed font takes.
+fn width(words: Str, size: F64) -> F64 {
+  size * words.char_list()
+    .sum(char => if char is ' ' | '/' | '\'' | 'f' | 'r' | 't' { 0.25 } else { 0.48 })
+}
+
+// The sizes of a label and of its note, in pixels.
+table font_sizes(trouble: Skill, is_narrow: Bool) -> (F64, F64) {
+  :sixteenths or :saw | true  => (10.5, 11.0)
+  :sixteenths or :saw | false => (14.0, 15.0)
+  :counting           | true  => (10.5, 15.0)
+  :whole_inch         | true  => (13.0, 15.0)
+  _                   | _     => (20.0, 15.0)
 }

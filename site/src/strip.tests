@@ -33,7 +33,7 @@ test "an offset tape is renumbered from the board's start" {
 }
 
 test "feet and inches are labeled both ways" {
-  tab = labeled(job(:read, "38 1/4", is_in_feet: true), :feet)
+  tab = labeled(job(:read, "37 1/4", is_in_feet: true), :feet)
   expect text_of(tab, ".top").starts_with(`2' 11" | 3' | 3' 1"`)
   expect text_of(tab, ".note").starts_with(`24 + 11 = 35" | 36 + 0 = 36" | 36 + 1 = 37"`)
 }
