@@ -71,7 +71,10 @@ pub spec fn number(part: [Token]) -> Ratio? {
 spec fn fraction(part: [Token]) -> Ratio? {
   match part {
     [:parts(bottom, _)] => Ratio { top: 1, bottom }
-    [:whole(top), :parts(bottom, _)] | [:whole(top), :slash, :whole(bottom)] => Ratio { top, bottom }
+    [:whole(top), :parts(bottom, _)] | [:whole(top), :slash, :whole(bottom)] => Ratio {
+      top,
+      bottom,
+    }
     else => none
   }
 }

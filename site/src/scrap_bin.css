@@ -3,8 +3,15 @@
 #tally { color: var(--muted-foreground) }
 #tally b { margin-inline-end: 4px; font: 700 2.2rem var(--font-heading); color: var(--foreground) }
 
-.bin { display: grid; align-content: end; gap: 3px; min-height: 7rem; padding: 12px; border: 7px solid var(--pane); border-top: 0; border-radius: 3px 3px 14px 14px; background: var(--bench); color: #c6d0d3 }
-.bin:has(p) { place-content: center }
+/* The padding keeps what's in the bin inside the drawing of it. */
+.bin { position: relative; isolation: isolate; display: grid; align-content: end; gap: 2px; place-self: center; box-sizing: border-box; width: 280px; height: 163px; padding: 14px 33px 25px }
+.bin p { margin-bottom: 2.2rem; text-align: center; font-size: 0.9rem; color: var(--muted-foreground) }
 
-.offcut { display: flex; align-items: center; gap: 8px; font-size: 0.85rem; white-space: nowrap }
-.offcut i { flex: none; min-width: 2px; height: 26px; border-radius: 1px; background: repeating-linear-gradient(178deg, var(--wood) 0 7px, #d6ad77 8px, var(--wood) 9px) }
+svg { position: absolute; inset: 0; z-index: -1; color: light-dark(#66767a, #8b9b9f) }
+.sides { fill: currentColor; fill-opacity: 0.08; stroke: currentColor; stroke-width: 4 }
+.rib { stroke: currentColor; stroke-width: 2; opacity: 0.16 }
+.rim { fill: currentColor }
+.wheel { fill: var(--card); stroke: currentColor; stroke-width: 6 }
+
+.offcut { display: flex; align-items: center; gap: 6px; height: 17px; font-size: 0.8rem; white-space: nowrap }
+.offcut i { flex: none; min-width: 4px; height: 100%; border-radius: 1px; box-shadow: inset 0 0 0 1px var(--grain); background: repeating-linear-gradient(178deg, var(--wood) 0 7px, #d6ad77 8px, var(--wood) 9px) }

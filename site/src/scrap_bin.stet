@@ -19,6 +19,7 @@ pub view ScrapBin(scrap: Int, cuts: [Cut]) {
     <h2>"Scrap bin"</h2>
     <p id="tally"><b>{in_feet(scrap)}</b>" wasted, worth {price(scrap)} at {price(foot)} a foot"</p>
     <div class="bin">
+      <Cart/>
       if scrap == 0 { <p>"It's empty. Measure twice, cut once."</p> }
       for cut in @misses[..min(@misses.size, most_offcuts_shown)] {
         <div class="offcut">
@@ -28,4 +29,16 @@ pub view ScrapBin(scrap: Int, cuts: [Cut]) {
       }
     </div>
   </section>
+}
+
+// An open bin on wheels, with mesh sides that the offcuts show through.
+view Cart() {
+  <svg viewBox="0 0 320 186" aria-hidden="true">
+    <path class="sides" d="M 14 14 L 30 156 q 1 6 7 6 H 283 q 6 0 7 -6 L 306 14"/>
+    for rib in 1..8 {
+      <path class="rib" d="M {14.0 + 36.5 * F64(rib)} 14 L {30.0 + 32.5 * F64(rib)} 162"/>
+    }
+    <rect class="rim" x="2" y="4" width="316" height="11" rx="5"/>
+    for x in [66, 254] { <circle class="wheel" cx={x} cy="173" r="9"/> }
+  </svg>
 }

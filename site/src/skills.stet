@@ -11,7 +11,13 @@ pub view Skills(mastery: Mastery) {
         notches = mastery.notches(skill)
         <li class.mastered={mastery.has(skill)}>
           {skill.title}
-          if mastery.has(skill) { <Icon name={icons.check}/> }
+          <span class="standing" aria-hidden={not mastery.has(skill)}>
+            if mastery.has(skill) {
+              <Icon name={icons.check}/>"Mastered"
+            } else {
+              "{notches} of {notches_needed}"
+            }
+          </span>
           <span
             class="notches"
             role="img"

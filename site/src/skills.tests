@@ -32,6 +32,11 @@ test "one missing notch, on any skill, keeps a hand from the saw" {
   expect tab.is_visible("Cleared for the saw")
 }
 
+test "none, some and mastered are told apart in words" {
+  tab = open_with([0, 1, 2, 3, 0, 3], :counting)
+  expect text_of(tab, ".standing") == "0 of 3 | 1 of 3 | 2 of 3 | Mastered | 0 of 3 | Mastered"
+}
+
 test "a miss takes just the notches that it should" {
   (miss, left) = each(
     ("7 3/8", [3, 0, 0, 3, 3, 3]),  // Sixteenths are to blame.
@@ -66,7 +71,7 @@ test "a notch goes on the skill that was asked, and a labeled answer gets none" 
   tab.click("Next board")
   driver.cut(tab)
   expect tab.count(css(".earned")) == 1
-  expect text_of(tab, "li:has(.earned)") == "Counting ticks"
+  expect text_of(tab, "li:has(.earned)") == "Counting ticks 1 of 3"
 }
 
 test "starting over asks first" {

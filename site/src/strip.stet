@@ -2,8 +2,8 @@
 import ./drill { Drill }
 import ./labels
 import ./lens { Lens }
-import ./tape
 import ./slips { Skill }
+import ./tape
 
 const top = tape.bottom + 3.0
 

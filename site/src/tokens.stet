@@ -129,7 +129,9 @@ fn add_word(edit tokens: List<Token>, word: Str, next: Str) -> Bool {
   if word is "and" | "&" and tokens is [.., :unit(:feet)] { tokens.push(:and_after_feet) }
   match word {
     // "Two and half" isn't two halves.
-    "and" | "plus" | "+" | "&" => if token_for(next) is some(:parts(_, _)) { tokens.push(:whole(1)) }
+    "and" | "plus" | "+" | "&" => if token_for(next) is some(:parts(_, _)) {
+      tokens.push(:whole(1))
+    }
     "a" | "an" => if article_means_one(tokens, next) { tokens.push(:whole(1)) }
     "-" => {}
     else => tokens.push(token_for(word) else return false)
