@@ -9,7 +9,7 @@ const saws: List<Saw> = [:chop, :chop, :chop, :band, :beam]
 // Holding the board at the 1, or "burning an inch", is by far the most usual offset.
 const starts = [1, 1, 1, 2, 3, 10]
 
-// What a question on sixteenths ends in. Each mix-up can only be made on one kind of fraction.
+// What a question on sixteenths ends in. Only eighths can be taken for sixteenths.
 pub type Fractions = mixed | odd_sixteenths | eighths
 
 // With `may_offset`, a question on any skill might start past zero, so that he learns to look.

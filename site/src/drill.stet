@@ -80,11 +80,13 @@ pub type Drill {
   }
   // Nobody is cleared without having marked a length in eighths rightly on a bare tape.
   claim every method {
-    (old @is_cleared() or not @is_cleared() or @eighths == :passed)
-      and (old @eighths == :passed
-        or @eighths != :passed
-        or (@cut() is some(cut) and cut.passes_eighths())
-        or any cut in old @cuts { cut.passes_eighths() })
+    if @is_cleared() and not old @is_cleared() { @eighths == :passed }
+  }
+  claim every method {
+    if @eighths == :passed and old @eighths != :passed {
+      (@cut() is some(cut) and cut.passes_eighths())
+        or any earlier in old @cuts { earlier.passes_eighths() }
+    }
   }
   // A hand who's cleared stays cleared until he misses.
   claim every method {
@@ -195,6 +197,8 @@ pub fn Drill.submit(edit self, answer: Length) {
   cut = Cut { number: @number, question: @question, answer, had_labels: @has_labels }
   @answer = answer
   @scrap += cut.waste()
+
+  // An older save may have the mark among its cuts.
   if cut.passes_eighths() or @cuts.any(earlier => earlier.passes_eighths()) {
     @eighths = :passed
   } else if @eighths == :unknown and not @is_cleared() {
@@ -317,7 +321,9 @@ pub fn Drill.redraw(edit self, seed: Int) -> Bool {
   claim identical(self, Drill { ..old self, question: @question })
   claim if result and @purpose != :tiebreak { @skill.is_tested_by(@question) }
   claim if result and @purpose == :tiebreak and @cuts.last() is some(miss) {
-    tiebreak.separates(@question, miss.question, miss.answer) and tiebreak.leaves_no_tie(@question)
+    tiebreak.separates(@question, miss.question, miss.answer)
+      and tiebreak.leaves_no_tie(@question)
+      and tiebreak.tests_as_much(@question, miss.question)
   }
 
   claim if result and @purpose is not :practice | :tiebreak and @skill == :sixteenths {

@@ -22,8 +22,7 @@ pub live is_redrawn = @redrawn == @drill.question
 task open {
   if @saved.found is none { return replace_lost_save() }
 
-  // If the page can't save now, then labels or a verdict on the waiting question may have been
-  // lost.
+  // A page that can't save may have lost labels or a verdict on the waiting question.
   if can_save() { return }
   seed = new_seed()
   if @saved.change(it => it.redraw(seed)) { @redrawn = @drill.question }
