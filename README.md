@@ -11,14 +11,6 @@ It's written in Stet, whose pages are experimental. It has been tried only in Ch
     stet prove          # proves the claims
     stet release        # writes the site to site/dist
 
-## Open questions
-
-- **How far does "every equal way of writing" go?** Here it means feet and inches, in figures or English words. Yards and metric units are refused, at no cost, and so are "hundred", "point", "third" and a unit with no number, as in "foot and a half".
-- **Should the page ask about other words that can be read two ways?** Here it picks one, and a wrong pick is a miss. "twenty-three-eighths" is 23/8, "fifty nine quarters" is 50 and 9/4, "15 - 1/8" is 15 1/8, and "1,000" is 1.
-- **Is the picture's description a helper label?** Here it isn't. A screen reader hears "5 ticks past 23", which does the counting, and the answer still earns its notch. Without that, a hand who can't see the tape could never be cleared.
-- **Should a mark that's made by counting presses earn a notch?** Here it does. The pencil starts at the board's end and moves by inches and ticks, so keys or buttons can place it without a look at the tape or its start. Practice alternates marks with readings.
-- **What does a miss waste?** Here a short piece is all scrap, and a long one loses only its trimming. Boards are 6 feet long, and cost a made-up $0.90 a foot.
-
 ## The rules
 
 1. **Lengths are whole sixteenths, and every equal way of writing one is accepted.** `41 3/8`, `41-6/16`, `331/8`, `41.375`, `41⅜`, `3' 5 3/8"` and `three foot five and three eighths` are one answer. Text that isn't a length, or falls between ticks, gets advice and isn't a miss. The page asks what he meant in two cases, at no cost in notches or wood:
@@ -29,6 +21,7 @@ It's written in Stet, whose pages are experimental. It has been tried only in Ch
 4. **A miss that fits one explanation brings labels for that trouble.** They stay for two right answers in a row, unless a miss points to some other trouble first. Then the skill is asked again on a bare tape. Any other miss on those three starts them again, after its tiebreak if it has one. After a mix-up of sixteenths and eighths in counting the ticks, all three are questions on which it would miss again, however often they start: eighths if he halved the ticks, and odd sixteenths if he only doubled them.
 5. **On a bare tape, a right answer earns a notch.** A miss clears the notches of the skill that was asked, and of the one to blame if there's just one.
 6. **Nobody is cleared without having marked a length in eighths rightly on a bare tape.** After its first notch, Sixteenths asks for that mark until he has made one, so a hand who's always right is still cleared in 18. One who gets every notch without it is told so, and is asked for it next. A hand who's cleared stays cleared until he misses, even in a save from before this rule.
+7. **A short piece is all scrap, and a long one loses only its trimming.** Boards are 6 feet long, and cost a made-up $0.90 a foot.
 
 | Trouble | For example | What the labels do |
 |-|-|-|
@@ -41,9 +34,13 @@ It's written in Stet, whose pages are experimental. It has been tried only in Ch
 
 ## Limits
 
+- **Only feet and inches are taken,** in figures or English words. Yards and metric units are refused, at no cost, and so are "hundred", "point", "third" and a unit with no number, as in "foot and a half".
+- **Text with two readings gets one of them,** unless rule 1 asks about it, and a wrong pick is a miss. "twenty-three-eighths" is 23/8, "fifty nine quarters" is 50 and 9/4, "15 - 1/8" is 15 1/8, and "1,000" is 1.
+- **A screen reader's description isn't a helper label.** It says "5 ticks past 23", which does the counting, and the answer still earns its notch.
+- **A mark that's made with keys counts.** The pencil starts at the board's end and moves by inches and ticks, so keys or buttons can place it without a look at the tape or its start.
 - **The page can't always tell that a save was lost.** If storage was full when labels or a verdict came up, and has room again before the reload, that question comes back bare and counts. So does one in a second tab that was already open, or one that a killed browser has rolled back to. Whatever wasn't saved is forgotten at a reload, misses as well as notches.
-
-A miss is matched against one mistake at a time, so two made at once usually go unexplained. About 3 in 100 such pairs are blamed on a third trouble, and 2 in 100 cancel out.
+- **Lessons that were under way in an older save** don't know which mix-up brought them, until he makes it again. Rule 6 still holds for him.
+- **Two mistakes at once usually go unexplained,** since a miss is matched against one at a time. About 3 in 100 such pairs are blamed on a third trouble, and 2 in 100 cancel out.
 
 ## What's proved, and where each proof stops
 
@@ -55,14 +52,14 @@ A miss is matched against one mistake at a time, so two made at once usually go 
 **Rule 2** (drill.stet, labels.stet, lens.stet, wording.stet, app.stet)
 
 - Only an answer on a bare tape changes a drill's notches, and labels can't be taken off a question. That covers any method that's added later. An answer changes no notch if either the saved drill or the one that it's checked against had labels on, and no handler can submit one without that check.
-- The one exception is redrawing, which puts another length in place of a bare, unanswered question and changes nothing else. The page only does that after storage has refused a write.
+- Redrawing puts another length in place of a bare, unanswered question, and changes nothing else. The page only does it after storage has refused a write.
 - While an answer would count, on any task and skill, the views are given no labels, no drawing of the saw's cut, no zoom, no tip and no verdict.
 - *Only tested:* that an answer is checked against the drill that its own tab was showing, that a reload doesn't shake off labels that were saved, that a page which can't save does redraw, that a missing save brings a new opening question, and that the views pass on the present drill and draw no help of their own, since no claim says what a view draws. Each task is tried with each skill, in practice, a tiebreak and a recheck, against a list of all that a bare bench may show.
 
 **Rule 3** (drill.stet, tiebreak.stet, slips.stet)
 
 - After a miss with two or more explanations, the next question is a tiebreak with no labels. Whichever of the listed mistakes was behind the miss, making it again gives a wrong answer that only its own trouble explains. No answer to it has two explanations. If it's answered right, practice goes on, or else the lessons that it interrupted start again. A right answer is never put down to a mistake.
-- *Only tested:* that tiebreaks vary, and start at the hook just when the miss did. So is each question's right answer, and the answer that each mistake leads to, which the proofs of rules 3 to 5 take as given. The list of mistakes hasn't been tried on real learners.
+- *Only tested:* that tiebreaks vary, and start at the hook just when the miss did. So is each question's right answer, and the answer that each mistake leads to, which the proofs of rules 3 to 6 take as given. The list of mistakes hasn't been tried on real learners.
 
 **Rule 4** (drill.stet, lessons.stet)
 
@@ -79,14 +76,14 @@ A miss is matched against one mistake at a time, so two made at once usually go 
 - The page's way to start over is only taken after a yes. No claim stops other code in session.stet from replacing the saved drill.
 - *Only tested:* that eighteen right answers are enough, that odd sixteenths still come up, that the banner and the notches on the page match the drill, and that a question on the inch, the ticks or sixteenths has that skill's trap, since any question can be missed through those.
 
-**Scrap** (drill.stet, question.stet)
+**Rule 7** (drill.stet, question.stet)
 
 - A question can't be skipped, other than by redrawing, and its answer is taken and its scrap tallied only once. A right cut wastes nothing, every miss wastes something, and none wastes more than a board.
 - *Only tested:* the bin, the price and the cut list.
 
 All else that the page draws, says and saves is only tested too: the tape, the pencil and the explanations.
 
-**Checked at run time:** a saved drill is checked as it's read, and one with a length or a count of notches out of range, or a labeled tiebreak, is replaced by a fresh one. Nothing stops a hand from editing notches into his own save. The proofs about the drill are about calls that return, and an overflow would end that click. The three claims about handlers rely on Stet's experimental model of a page.
+**Checked at run time:** a saved drill is checked as it's read, and one with a length or a count of notches out of range, or a labeled tiebreak, is replaced by a newly drawn one. Nothing stops a hand from editing notches into his own save. The proofs about the drill are about calls that return, and an overflow would end that click. The three claims about handlers rely on Stet's experimental model of a page.
 
 ## The code
 
