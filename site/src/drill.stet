@@ -283,6 +283,8 @@ pub fn Drill.advance(edit self, seed: Int) {
   // A question really tests the skill that it's for, so no notch is earned on some other kind.
   claim if (old @skill).is_tested_by(old @question) { @skill.is_tested_by(@question) }
 
+  claim if old @answer is not none { @keeps_to_its_fractions() }
+
   // A hand who's held back is asked for just the mark that he needs.
   claim if old @answer is not none and @purpose == :practice and @is_held_back() {
     @question.task == :mark and @question.piece % 4 == 2
@@ -326,10 +328,7 @@ pub fn Drill.redraw(edit self, seed: Int) -> Bool {
       and tiebreak.tests_as_much(@question, miss.question)
   }
 
-  claim if result and @purpose is not :practice | :tiebreak and @skill == :sixteenths {
-    Slip.ticks_doubled.answer_to(@question) is not none
-      and (@fractions != :eighths or Slip.ticks_halved.answer_to(@question) is not none)
-  }
+  claim if result { @keeps_to_its_fractions() }
 
   if @answer is not none or @has_labels { return false }
   var rng = random.new(seed)
@@ -338,6 +337,14 @@ pub fn Drill.redraw(edit self, seed: Int) -> Bool {
     if question.piece == @question.piece { continue }
     @question = question
     return true
+  }
+}
+
+// A lesson or a recheck on sixteenths can be missed by doubling, and on eighths by halving too.
+pub spec fn Drill.keeps_to_its_fractions(self) -> Bool {
+  if @purpose is not :practice | :tiebreak and @skill == :sixteenths {
+    Slip.ticks_doubled.answer_to(@question) is not none
+      and (@fractions != :eighths or Slip.ticks_halved.answer_to(@question) is not none)
   }
 }
 
