@@ -7,7 +7,7 @@
 .bin { position: relative; isolation: isolate; display: grid; align-content: end; gap: 2px; place-self: center; box-sizing: border-box; width: 280px; height: 163px; padding: 14px 33px 25px }
 .bin p { margin-bottom: 2.2rem; text-align: center; font-size: 0.9rem; color: var(--muted-foreground) }
 
-svg { position: absolute; inset: 0; z-index: -1; color: light-dark(#66767a, #8b9b9f) }
+svg { position: absolute; inset: 0; z-index: -1; color: #75868a }
 .sides { fill: currentColor; fill-opacity: 0.08; stroke: currentColor; stroke-width: 4 }
 .rib { stroke: currentColor; stroke-width: 2; opacity: 0.16 }
 .rim { fill: currentColor }
