@@ -1,8 +1,8 @@
 # Reading the Tape Measure
 
-A drill for a new hand at a lumber yard. The page lays a tape on a board and asks him to read it, mark a cut or add a saw's width. From a wrong answer it works out what he did, zooms and relabels the tape for that trouble, and throws the wasted wood in a scrap bin.
+A drill for a new hand at a lumber yard. The page lays a tape on a board and asks him to read it, mark a cut, add a saw's width or fill an order of several pieces. From a wrong answer it works out what he did, zooms and relabels the tape for that trouble, and throws the wasted wood in a scrap bin.
 
-Type a length, or drag the pencil (the arrow keys move it too), and press **Cut it**. **Show labels** gives help, at the price of that question's notch. Three notches master a skill, and six skills clear him for the saw, once he has marked a length in eighths. Progress stays in the browser, and there's no server.
+Type a length, or drag the pencil (the arrow keys move it too), and press **Cut it**. For an order, set a line for each piece and press **Cut them**. **Show labels** gives help, at the price of that question's notch. Three notches master a skill, and six skills clear him for the saw, once he has marked a length in eighths and filled an order. Progress stays in the browser, and there's no server.
 
 It's written in Stet, whose pages are experimental. It has been tried only in Chromium.
 
@@ -20,8 +20,13 @@ It's written in Stet, whose pages are experimental. It has been tried only in Ch
 3. **A miss that fits two explanations prompts a question that separates them.** On a board held at the 1, an answer that's an inch long could come from the wrong inch or from ignoring the start, so the tiebreak starts further along. It can't have labels. If it's answered right, no new lesson follows.
 4. **A miss that fits one explanation brings labels for that trouble.** They stay for two right answers in a row, unless a miss points to some other trouble first. Then the skill is asked again on a bare tape. Any other miss on those three starts them again, after its tiebreak if it has one. After a mix-up of sixteenths and eighths in counting the ticks, all three are questions on which it would miss again, however often they start: eighths if he halved the ticks, and odd sixteenths if he only doubled them.
 5. **On a bare tape, a right answer earns a notch.** A miss clears the notches of the skill that was asked, and of the one to blame if there's just one.
-6. **Nobody is cleared without having marked a length in eighths rightly on a bare tape.** After its first notch, Sixteenths asks for that mark until he has made one, so a hand who's always right is still cleared in 18. One who gets every notch without it is told so, and is asked for it next. A hand who's cleared stays cleared until he misses, even in a save from before this rule.
+6. **Nobody is cleared without having marked a length in eighths, and filled an order, rightly on a bare tape.** After its first notch, Sixteenths asks for that mark until he has made one. After its second, The saw's width asks for an order until he has filled one. So a hand who's always right is still cleared in 18, and one who never leaves room for the saw between pieces is never cleared. A tiebreak or a recheck can be that order, but no piece of an order is the mark. One who gets every notch without them is told so, and practice asks for what he owes, the mark first. A hand who's cleared stays cleared until he misses, even in a save from before this rule.
 7. **A short piece is all scrap, and a long one loses only its trimming.** Boards are 6 feet long, and cost a made-up $0.90 a foot.
+8. **An order is two to four pieces from one board, and the saw takes its width just past each line.** A piece runs from the board's start, or the far side of the cut before it, to its own line, and is judged by its own length wherever it lies. Good wood, scrap, sawdust and what's left add up to exactly 6 feet, and only the scrap goes in the bin. A line that isn't set, a piece with no length or a last cut that runs off the board gets advice, at no cost. A bare tape shows his lines, and labels draw and count the cut past each one. A reload keeps the order, its labels and its verdict, but not uncut lines.
+9. **An order is one question, which is right only if every piece is, and only its first wrong piece is explained.** Rules 2 to 5 hold for it, and it's asked for The saw's width.
+   - Its first piece is explained as a single mark. A later one is explained as a mark of its length from the hook, or by a mistake with the saw's width. Leaving that out or taking it off is trouble with the saw, and doubling or halving it is trouble with sixteenths, as on a single question.
+   - A tiebreak after an order is a two-piece order. So are the lessons and the recheck when the saw is to blame for an order, however often they start. Its other lessons are single marks.
+   - **Take an order** is offered whenever practice would come next. The skills' turns then go on from The saw's width.
 
 | Trouble | For example | What the labels do |
 |-|-|-|
