@@ -1,6 +1,7 @@
 import ./drill { Drill }
 import ./length { Length }
-import ./question { Question, Task }
+import ./order { Item, Order, Place }
+import ./question { Question, Saw, Task }
 import ./written
 
 pub fn size(text: Str) -> Length {
@@ -13,3 +14,22 @@ pub fn job(task: Task, piece: Str, start: Int = 0, is_in_feet: Bool = false) -> 
 
 // One of the ways that a drill can open.
 pub fn opening() -> Drill { Drill(job(:read, "14 13/16")) }
+
+pub fn order_of(saw: Saw, pieces: [Str], start: Int = 0) -> Order {
+  items = pieces.map(piece => Item { piece: size(piece), is_in_feet: piece.has('\'') })
+  Order { saw, items, start_inch: start }
+}
+
+pub fn order_a() -> Order { order_of(:chop, ["14 3/8", "1' 8 1/2", "11 5/16"]) }
+
+pub fn band_order() -> Order { order_of(:band, ["12 1/4", "16 5/8"], start: 2) }
+
+// Lines at these places on the tape, such as "14 3/8, 35". Any further ones aren't set.
+pub fn lines_at(order: Order, places: Str) -> List<Place?> {
+  given = places.split(',').list()
+  List.filled_by(order.items.size, at => Place.of(size(try given.get(at)) - 16 * order.start_inch))
+}
+
+pub fn cut_at(order: Order, places: Str) -> List<Length> {
+  order.cut(lines_at(order, places)) catch _ { panic("those lines can't be cut") }
+}
