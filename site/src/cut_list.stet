@@ -13,7 +13,7 @@ pub Row is fields.Fields
 fn row_for(cut: Cut) -> Row {
   job = match cut.question.task {
     :read => "Read"
-    :mark => "Mark"
+    :mark | :mark_next(_) => "Mark"
     :add_saw(_) => "Add the saw"
   }
 

@@ -1,7 +1,7 @@
 // An order for several pieces from one board, and what the saw makes of the lines that are set.
 import json { Json }
 import ./length { Length }
-import ./question { Piece, Saw, Start, stock }
+import ./question { Piece, Question, Saw, Start, stock }
 
 pub data Item { piece: Piece, is_in_feet: Bool = false }
 
@@ -10,6 +10,19 @@ pub data Order { saw: Saw, items: List<Item>, start_inch: Start = 0 }
   where 2 <= items.size <= 4 and items.sum(item => Int(item.piece)) + items.size * saw.kerf <= stock
 
 pub Order is Json
+
+// One piece, as the single mark that explains a miss on it. A later one is taken from the hook,
+// since the tape's start makes no difference to its length.
+pub fn Order.question(self, at: Int) -> Question {
+  require 0 <= at < @items.size
+
+  Question {
+    task: if at == 0 { :mark } else { :mark_next(@saw) },
+    piece: @items[at].piece,
+    start_inch: if at == 0 { @start_inch } else { 0 },
+    is_in_feet: @items[at].is_in_feet,
+  }
+}
 
 // How far a line is from the start of the board.
 pub type Place = Int where 0 <= it <= stock

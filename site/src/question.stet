@@ -14,7 +14,8 @@ pub table Saw | kerf: Kerf | title: Str {
   chain       | 6          | "chain saw"
 }
 
-pub type Task = read | mark | add_saw(Saw)
+// `mark_next` is for the later pieces of an order, each of which begins past a cut of that saw.
+pub type Task = read | mark | add_saw(Saw) | mark_next(Saw)
 
 pub type Start = Int where 0 <= it <= 10
 pub type Piece = Int where inch <= it <= 5 * foot
@@ -35,10 +36,12 @@ pub fn Question.start(self) -> Length { @start_inch * inch }
 // Where the piece ends on the tape.
 pub fn Question.end(self) -> Length { @start() + @piece }
 
-pub fn Question.has_feet_tape(self) -> Bool { @is_in_feet and @task != :mark }
+pub fn Question.is_mark(self) -> Bool { @task is :mark | :mark_next(_) }
+
+pub fn Question.has_feet_tape(self) -> Bool { @is_in_feet and not @is_mark() }
 
 pub fn Question.kerf(self) -> Kerf {
-  if @task is :add_saw(saw) { saw.kerf } else { 0 }
+  if @task is :add_saw(saw) | :mark_next(saw) { saw.kerf } else { 0 }
 }
 
 // Every answer is a length of board. For a mark, that's from the board's end to the pencil.
@@ -46,12 +49,12 @@ pub fn Question.right_answer(self) -> Length {
   // No question is impossible to get right.
   claim @allows(result)
 
-  @piece + @kerf()
+  if @is_mark() { @piece } else { @piece + @kerf() }
 }
 
 // No piece has a length of nothing, and a pencil can't leave the board.
 pub fn Question.allows(self, answer: Int) -> Bool {
-  0 < answer <= if @task == :mark { stock } else { length.longest }
+  0 < answer <= if @is_mark() { stock } else { length.longest }
 }
 
 // A short piece can't be stretched, so it's all scrap. A long one only loses what's trimmed off.

@@ -46,7 +46,7 @@ pub fn Slip.answer_to(self, question: Question) -> Length? {
 
 // How many sixteenths too long this slip makes the answer.
 fn Slip.error(self, question: Question) -> Int {
-  is_mark = question.task == :mark
+  is_mark = question.is_mark()
   shown = figure(question)
   (whole, ticks, kerf) = (shown / inch, shown % inch, question.kerf())
   start = if is_mark { -question.start() } else { question.start() }
@@ -76,7 +76,7 @@ fn Slip.error(self, question: Question) -> Int {
 
 // The number that a person starts from, which is on the order for a mark and otherwise on the tape.
 pub fn figure(question: Question) -> Length {
-  if question.task == :mark { question.piece } else { question.end() }
+  if question.is_mark() { question.piece } else { question.end() }
 }
 
 // Whether trouble with this skill would account for the answer.

@@ -1,4 +1,4 @@
-import ./helpers { job, size }
+import ./helpers { band_order, job, order_a, size }
 
 fn slips_for(question: Question, answer: Str) -> List<Slip> {
   Slip.all.filter(slip => slip.answer_to(question) == size(answer))
@@ -52,4 +52,24 @@ test "a miss can have one explanation, two or none" {
 
 test "a slip that would put the pencil off the board predicts nothing" {
   expect Slip.start_ignored.answer_to(job(:mark, "7 3/16", start: 10)) is none
+}
+
+test "an order's first piece is explained as a single mark" {
+  expect suspects(order_a().question(0), size("15 3/8")) == [:whole_inch]
+  expect suspects(order_a().question(0), size("14 1/4")) == []
+  expect suspects(band_order().question(0), size("10 1/4")) == [:offset]
+}
+
+test "a later piece is explained as a mark from the hook, or by the saw's width" {
+  second = order_a().question(1)
+  expect slips_for(second, "20 3/8") == [:kerf_forgotten]
+  expect slips_for(second, "20 1/4") == [:ticks_halved, :kerf_subtracted]
+  expect slips_for(second, "20 5/8") == [:kerf_doubled]
+  expect slips_for(second, "20 7/16") == [:tick_under, :kerf_halved]
+  expect slips_for(second, "18 1/2") == [:feet_joined]
+  expect slips_for(order_a().question(2), "36 3/4") == []
+  expect suspects(band_order().question(1), size("16 9/16")) == [:counting, :saw]
+
+  // The board starts at the 2, which only matters to the first piece.
+  expect slips_for(band_order().question(1), "14 5/8") == []
 }

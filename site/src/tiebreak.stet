@@ -64,7 +64,11 @@ fn tempts_again(question: Question, missed: Question, answer: Length) -> Bool {
 
 // Only the chain saw is wide enough that half of it can't be taken for a miscounted tick.
 fn task_after(missed: Question) -> Task {
-  if missed.task is :add_saw(_) { :add_saw(:chain) } else { missed.task }
+  match missed.task {
+    :add_saw(_) => :add_saw(:chain)
+    :mark_next(_) => :mark_next(:chain)
+    else => missed.task
+  }
 }
 
 fn standby(missed: Question) -> Question {

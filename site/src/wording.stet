@@ -12,7 +12,7 @@ pub fn amount(question: Question, size: Int) -> Text {
 pub fn order(question: Question) -> Text {
   match question.task {
     :read => "How long is this board?"
-    :mark => "Mark a piece {amount(question, question.piece)} long."
+    :mark | :mark_next(_) => "Mark a piece {amount(question, question.piece)} long."
     :add_saw(saw) => "Measure to the line, and add {in_inches(saw.kerf)} for the saw."
   }
 }
@@ -39,7 +39,7 @@ fn setting(question: Question) -> Text {
   match question.task {
     :read if question.is_in_feet => "This tape counts in feet and inches. A red 2F means two feet."
     :read => "A customer wants another just like it. It'll be cut to the length that you give."
-    :mark => "Drag the pencil along the whole board, then set it on a tick in the close-up."
+    :mark | :mark_next(_) => "Drag the pencil along the whole board, then set it on a tick in the close-up."
     :add_saw(saw) =>
       "The {saw.title} cuts just past the line. How much board do the piece and the cut use up?"
   }
