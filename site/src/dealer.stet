@@ -1,6 +1,7 @@
 // Makes up questions, each with a trap for one skill.
 import random { Rng }
 import ./length { foot, inch }
+import ./order { Item, Order }
 import ./question { Question, Saw }
 import ./slips { Skill, Slip }
 
@@ -39,6 +40,28 @@ pub fn deal(
     piece: whole_inches(skill, edit rng) + ticks(skill, fractions, edit rng),
     start_inch: if is_offset { pick(starts, edit rng) } else { 0 },
     is_in_feet: skill == :feet,
+  }
+}
+
+pub fn deal_order(pieces: Int, edit rng: Rng, may_offset: Bool = false) -> Order {
+  require 2 <= pieces <= 4
+
+  claim result.items.size == pieces
+  claim never panics
+
+  // These leave some of the board, so that a piece that's too long can still be cut.
+  most_inches = if pieces == 2 { 30 } else if pieces == 3 { 20 } else { 15 }
+  var items = List<Item>()
+  for _ in 0..pieces {
+    piece = rng.between(11, most_inches) * inch + rng.between(1, 15)
+    items.push(Item { piece, is_in_feet: piece > foot + inch and rng.chance(0.4) })
+  }
+
+  is_offset = may_offset and rng.chance(0.5)
+  Order {
+    saw: pick(saws, edit rng),
+    items,
+    start_inch: if is_offset { pick(starts, edit rng) } else { 0 },
   }
 }
 

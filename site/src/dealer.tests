@@ -29,3 +29,14 @@ test "a question on the inch, the ticks or sixteenths has that skill's trap" (
     else => past > 2 and (past < 8 or past % 2 == 0)
   }
 }
+
+test "orders vary in their saw, their start and how their pieces are written" {
+  var rng = random.new(1)
+  pieces = each(2, 3, 4)
+  var orders = List<Order>()
+  for _ in 0..100 { orders.push(deal_order(pieces, edit rng, may_offset: true)) }
+  expect orders.all(order => order.items.size == pieces)
+  expect Set.of(orders.map(order => order.saw)).size == 3
+  expect 20 < orders.count(order => order.start_inch == 0) < 80
+  expect 10 < orders.count(order => order.items[1].is_in_feet) < 80
+}

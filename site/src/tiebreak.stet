@@ -1,7 +1,8 @@
 // When a miss has several explanations, this finds a question that tells them apart.
 import random { Rng }
 import ./length { Length, inch }
-import ./question { Question, Task }
+import ./order { Item, Order }
+import ./question { Piece, Question, Start, Task }
 import ./slips { Skill, Slip }
 
 // Returns the first proposal that separates the explanations, or else a question that always does.
@@ -90,6 +91,64 @@ pub fn proposals(missed: Question, edit rng: Rng) -> List<Question> {
     start_inch = if missed.start_inch == 0 { 0 } else { rng.between(2, 4) }
     piece = rng.between(13, 45) * inch + rng.between(1, 15)
     found.push(Question { ..missed, task: task_after(missed), piece, start_inch })
+  }
+
+  found
+}
+
+// After a miss on one piece of an order, finds a two-piece order that separates its explanations.
+// A habit may show on either piece, so neither can leave a tie.
+pub fn choose_order(missed: Question, answer: Length, proposals: [Order]) -> Order {
+  require missed.task == :mark or (missed.task is :mark_next(_) and missed.start_inch == 0)
+
+  claim order_separates(result, missed, answer)
+
+  for proposal in proposals {
+    if proposal.items.size == 2
+        and is_clear(proposal.question(0))
+        and is_clear(proposal.question(1))
+        and tempts_again(proposal.question(counterpart(missed)), missed, answer) {
+      return proposal
+    }
+  }
+
+  order = two_pieces(missed, 25 * inch + 4, 26 * inch + 4, 3)
+  prove is_clear(order.question(0))
+  prove is_clear(order.question(1))
+  prove tempts_again(order.question(counterpart(missed)), missed, answer)
+  order
+}
+
+pub spec fn order_separates(order: Order, missed: Question, answer: Length) -> Bool {
+  order.items.size == 2
+    and separates(order.question(counterpart(missed)), missed, answer)
+    and leaves_no_tie(order.question(0))
+    and leaves_no_tie(order.question(1))
+}
+
+// The piece of a tiebreak that's like the missed one, in being first or in following a cut.
+fn counterpart(missed: Question) -> Int {
+  if missed.task == :mark { 0 } else { 1 }
+}
+
+fn two_pieces(missed: Question, first: Piece, second: Piece, start_inch: Start) -> Order {
+  require first < 29 * inch and second < 29 * inch
+
+  items: List<Item> = [
+    Item { piece: first, is_in_feet: missed.is_in_feet },
+    Item { piece: second, is_in_feet: missed.is_in_feet },
+  ]
+  Order { saw: :chain, items, start_inch }
+}
+
+// The pieces are short enough that the board can still be cut, whichever slips he makes.
+pub fn order_proposals(order: Order, missed: Question, edit rng: Rng) -> List<Order> {
+  var found = List<Order>()
+  for _ in 0..400 {
+    start_inch = if order.start_inch == 0 { 0 } else { rng.between(2, 4) }
+    first = rng.between(13, 28) * inch + rng.between(1, 15)
+    second = rng.between(13, 28) * inch + rng.between(1, 15)
+    found.push(two_pieces(missed, first, second, start_inch))
   }
 
   found

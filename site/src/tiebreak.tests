@@ -54,3 +54,30 @@ test "every tie can bring many tiebreaks, which start at the hook just when the 
     expect seen.size >= 3
   }
 }
+
+test "after an order, each habit gives a miss that can be cut and has one explanation" (seed: u32) {
+  set_time_limit(120s)
+  var rng = random.new(seed)
+  order = dealer.deal_order(3, edit rng, may_offset: true)
+  missed = order.question(rng.below(3))
+  for slip in Slip.all {
+    answer = slip.answer_to(missed) else continue
+    if slips.suspects(missed, answer).size < 2 { continue }
+    var seen = Set<Order>()
+    for _ in 0..4 {
+      next = choose_order(missed, answer, order_proposals(order, missed, edit rng))
+      expect next.items.size == 2 and (next.start_inch == 0) == (order.start_inch == 0)
+      seen.add(next)
+
+      // He has the habit on both pieces, wherever it can be made.
+      pieces = [next.question(0), next.question(1)]
+      expect next.allows(pieces.map(piece => slip.answer_to(piece) else piece.right_answer()))
+      expect pieces.any(piece => slip.answer_to(piece) is not none)
+      for piece in pieces {
+        expect slips.suspects(piece, slip.answer_to(piece) else continue) == [slip.skill]
+      }
+    }
+
+    expect seen.size >= 3
+  }
+}
