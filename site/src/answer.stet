@@ -17,7 +17,7 @@ pub view TypedAnswer(question: Question) {
     }
 
     if question.allows(answer) {
-      session.submit(answer)
+      session.submit([answer])
     } else {
       @advice = "A board has to be longer than nothing."
     }
@@ -50,7 +50,7 @@ pub view TypedAnswer(question: Question) {
 }
 
 pub view MarkedAnswer(question: Question, edit pencil: Pencil) {
-  <form on.submit={session.submit(@pencil.place)}>
+  <form on.submit={session.submit([@pencil.place])}>
     <div class="nudges">
       <button type="button" aria-label="Back an inch" on.click={@pencil.nudge(-inch)}>
         <Icon name={icons.chevrons_left}/>

@@ -42,7 +42,7 @@ view Page() {
         "You have every notch. To be cleared for the saw, mark a length in eighths on a bare tape."
       </p>
     }
-    <Job key="{session.drill.number} {session.drill.question.piece}"/>
+    <Job key="{session.drill.number} {session.drill.work.first().piece}"/>
     <div class="panels">
       <Skills mastery={session.drill.mastery}/>
       <ScrapBin scrap={session.drill.scrap} cuts={session.drill.cuts}/>
@@ -83,7 +83,7 @@ view Cleared() {
 view Job() {
   var pencil = Pencil()
 
-  live question = session.drill.question
+  live question = session.drill.work.first()
 
   <section class="job" aria-labelledby="order">
     <header>

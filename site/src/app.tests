@@ -51,7 +51,7 @@ test "what isn't a length gets advice, and isn't counted as a miss" {
 }
 
 test "fourteen half is asked about, and costs no notch and no wood" {
-  fresh = json.encode(Drill(question: job(:read, "14 1/2")))
+  fresh = json.encode(Drill(:single(job(:read, "14 1/2"))))
   tab = driver.open_saved(fresh.replace(`"earned":[]`, `"earned":[["whole_inch",1]]`))
   for text in ["fourteen half", "14 half", "14 quarter", "five quarter", "3 ft 5 half"] {
     driver.answer(tab, text)
@@ -114,7 +114,7 @@ test "a tiebreak that's answered right leads to no lesson" {
 }
 
 test "a tiebreak in the middle of lessons goes back to them, even after a reload" {
-  lesson = json.encode(Drill(question: job(:read, "20 1/4", start: 1), skill: :offset))
+  lesson = json.encode(Drill(:single(job(:read, "20 1/4", start: 1)), skill: :offset))
   tab = driver.open_saved(lesson.replace("practice", "recheck"))
   driver.answer(tab, "21 1/4")
   tab.click("Next board")
@@ -137,7 +137,7 @@ test "a double click neither skips a verdict nor turns on the labels" {
 
 test "an answer isn't given to a question that another tab has put in its place" {
   tab = open_new()
-  tab.store(:local, "drill", json.encode(Drill(question: job(:read, "30 1/4"))), is_heard: false)
+  tab.store(:local, "drill", json.encode(Drill(:single(job(:read, "30 1/4")))), is_heard: false)
   driver.answer(tab, "14 13/16")
   expect text_of(tab, "#scrap") == `0"` and tab.value("Length") == ""
   expect tab.texts(css("#end .numeral")).has("30")

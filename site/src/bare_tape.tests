@@ -60,7 +60,7 @@ test "on every task and skill, a question that counts shows only the order and a
     (Purpose.tiebreak, "Tiebreak {order} {tie}", "Cut it"),
   )
   for skill in Skill.all {
-    saved = json.encode(Drill(question: question, skill: skill))
+    saved = json.encode(Drill(:single(question), skill: skill))
     tab = open_saved(saved.replace("practice", purpose.name))
     wait(1s)
     expect not has_help(tab) and not is_zoomed(tab)

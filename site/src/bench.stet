@@ -72,7 +72,7 @@ pub view Bench(question: Question, edit pencil: Pencil) {
     if event.key != "Enter" {
       @pencil.nudge(ticks_for_key(event.key) else return)
     } else if not event.repeat {
-      session.submit(@pencil.place)
+      session.submit([@pencil.place])
     }
 
     event.prevent_default()

@@ -2,15 +2,17 @@
 import fields
 import icons { Icon }
 import extra/data_table { column }
-import ./drill { Cut }
+import ./drill { Entry }
 import ./length { in_feet }
 import ./wording { amount }
+import ./work { Cut }
 
 data Row { number: Int, job: Text, right: Text, given: Text, finding: Text, scrap: Text }
 
 pub Row is fields.Fields
 
-fn row_for(cut: Cut) -> Row {
+fn row_for(entry: Entry) -> Row {
+  cut = entry.deciding()
   job = match cut.question.task {
     :read => "Read"
     :mark | :mark_next(_) => "Mark"
@@ -18,8 +20,8 @@ fn row_for(cut: Cut) -> Row {
   }
 
   Row {
-    number: cut.number,
-    job: if cut.had_labels { "{job}, with labels" } else { job },
+    number: entry.number,
+    job: if entry.had_labels { "{job}, with labels" } else { job },
     right: amount(cut.question, cut.question.right_answer()),
     given: amount(cut.question, cut.answer),
     finding: finding(cut),
@@ -35,7 +37,7 @@ fn finding(cut: Cut) -> Text {
   }
 }
 
-pub view CutList(cuts: [Cut]) {
+pub view CutList(cuts: [Entry]) {
   var is_open = false
 
   <section class="panel">
@@ -48,8 +50,8 @@ pub view CutList(cuts: [Cut]) {
   </section>
 }
 
-view Cuts(cuts: [Cut]) {
-  live rows = cuts.reversed().map(cut => row_for(cut))
+view Cuts(cuts: [Entry]) {
+  live rows = cuts.reversed().map(entry => row_for(entry))
   live columns = [
     column("number", "Cut"),
     column("job", "Job"),

@@ -4,31 +4,39 @@ import random { Rng }
 import ./dealer { Fractions }
 import ./length { Length }
 import ./mastery { Mastery, notches_needed }
+import ./older_save { DrillV1 }
 import ./question { Question }
 import ./slips { Skill, Slip }
 import ./tiebreak
+import ./work { Cut, Work }
 
 // Why a question is being asked. Once a trouble is found, there's a lesson with helper labels, then
 // another, and then a recheck without them.
 pub type Purpose = practice | tiebreak | first_lesson | last_lesson | recheck
 
-pub data Cut { key number: Int, question: Question, answer: Length, had_labels: Bool }
+// A question that has been answered, as it's kept in the cut list.
+pub data Entry { key number: Int, work: Work, answer: List<Length>, had_labels: Bool }
+  where work.fits(answer)
 
-pub fn Cut.is_right(self) -> Bool { @answer == @question.right_answer() }
+pub fn Entry.cuts(self) -> List<Cut> { List.filled_by(@work.size(), at => @work.cut(@answer, at)) }
 
-pub fn Cut.waste(self) -> Length { @question.waste(@answer) }
+pub fn Entry.deciding(self) -> Cut { @work.deciding(@answer) }
 
-pub fn Cut.suspects(self) -> List<Skill> { slips.suspects(@question, @answer) }
+pub fn Entry.is_right(self) -> Bool { @deciding().is_right() }
 
-// He marked a length in eighths, such as 20 3/8, rightly and on a bare tape.
-pub fn Cut.passes_eighths(self) -> Bool {
+pub fn Entry.suspects(self) -> List<Skill> { @deciding().suspects() }
+
+// He marked a length in eighths, such as 20 3/8, rightly and on a bare tape. An order won't do.
+pub fn Entry.passes_eighths(self) -> Bool {
   claim result
-    == (@question.task == :mark
-      and @question.piece % 16 is 2 | 6 | 10 | 14
-      and @answer == @question.piece
+    == (@work is :single(question)
+      and question.task == :mark
+      and question.piece % 16 is 2 | 6 | 10 | 14
+      and @answer[0] == question.piece
       and not @had_labels)
 
-  @question.task == :mark and @question.piece % 4 == 2 and @is_right() and not @had_labels
+  :single(question) = @work else return false
+  question.task == :mark and question.piece % 4 == 2 and @is_right() and not @had_labels
 }
 
 // Whether he has ever made such a cut. It's unknown until his first answer, and in an older save,
@@ -39,7 +47,7 @@ pub const most_cuts_kept = 100
 
 pub type Drill {
   pub readonly number: Int = 1,
-  pub readonly question: Question,
+  pub readonly work: Work,
   pub readonly skill: Skill,
   pub readonly purpose: Purpose = :practice,
   // This tiebreak came in the middle of lessons, which start again after it.
@@ -47,13 +55,14 @@ pub type Drill {
   // After a mix-up of sixteenths and eighths, the lessons and the recheck keep to these.
   pub readonly fractions: Fractions = :mixed,
   pub readonly has_labels: Bool = false,
-  pub readonly answer: Length? = none,
+  pub readonly answer: List<Length>? = none,
   pub readonly mastery: Mastery = Mastery(),
   pub readonly eighths: Eighths = :unknown,
   // The scrap from every cut, including those that are too old to be kept in `cuts`.
   pub readonly scrap: Size = 0,
-  pub readonly cuts: List<Cut> = [],
+  pub readonly cuts: List<Entry> = [],
 }
+  claim if @answer is some(answer) { @work.fits(answer) }
   // Labels would hide the very habit that a tiebreak is looking for.
   claim if @purpose == :tiebreak { not @has_labels }
   // Whatever is done to a drill, only an answer on a bare tape changes the notches.
@@ -65,7 +74,7 @@ pub type Drill {
   // question, once it's been answered, or when a bare one is redrawn.
   claim every method except [redraw] {
     if @number == old @number {
-      @question == old @question
+      @work == old @work
         and @skill == old @skill
         and (@has_labels or not old @has_labels)
         and (old @answer is none or @answer == old @answer)
@@ -76,7 +85,7 @@ pub type Drill {
   // There's no shortcut to the saw: notches come one at a time, each for a right answer.
   claim every method {
     @mastery.total()
-      <= (old @mastery).total() + (if @answer == (old @question).right_answer() { 1 } else { 0 })
+      <= (old @mastery).total() + (if @answer == (old @work).right_answer() { 1 } else { 0 })
   }
   // Nobody is cleared without having marked a length in eighths rightly on a bare tape.
   claim every method {
@@ -84,21 +93,46 @@ pub type Drill {
   }
   claim every method {
     if @eighths == :passed and old @eighths != :passed {
-      (@cut() is some(cut) and cut.passes_eighths())
+      (@entry() is some(entry) and entry.passes_eighths())
         or any earlier in old @cuts { earlier.passes_eighths() }
     }
   }
   // A hand who's cleared stays cleared until he misses.
   claim every method {
-    if old @is_cleared() and not @is_cleared() { @cut() is some(cut) and not cut.is_right() }
+    if old @is_cleared() and not @is_cleared() { @entry() is some(entry) and not entry.is_right() }
   }
 
-pub Drill is Json
+pub Drill is Json {
+  is_saved = true
+  version = 2
 
-pub fn Drill.new(question: Question, skill: Skill = :whole_inch) -> Drill {
+  fn upgrade(take old: DrillV1) -> Drill {
+    Drill {
+      number: old.number,
+      work: :single(old.question),
+      skill: old.skill,
+      purpose: old.purpose,
+      interrupts_lessons: old.interrupts_lessons,
+      fractions: old.fractions,
+      has_labels: old.has_labels,
+      answer: if old.answer is some(answer) { [answer] } else { none },
+      mastery: old.mastery,
+      eighths: old.eighths,
+      scrap: old.scrap,
+      cuts: old.cuts.map(cut => Entry {
+        number: cut.number,
+        work: :single(cut.question),
+        answer: [cut.answer],
+        had_labels: cut.had_labels,
+      }),
+    }
+  }
+}
+
+pub fn Drill.new(work: Work, skill: Skill = :whole_inch) -> Drill {
   claim result.mastery.total() == 0 and result.scrap == 0 and result.answer_would_count()
 
-  Drill { question, skill }
+  Drill { work, skill }
 }
 
 // The question is still open, and its labels have never been on.
@@ -113,12 +147,19 @@ pub fn Drill.is_cleared(self) -> Bool {
 // He has every notch, and only has to mark a length in eighths.
 pub fn Drill.is_held_back(self) -> Bool { @mastery.is_complete() and not @is_cleared() }
 
-// The cut that answered the present question.
-pub fn Drill.cut(self) -> Cut? {
+// The present question, once it has been answered.
+pub fn Drill.entry(self) -> Entry? {
   // The verdict, the working and the flags are drawn from this, so they can't come too early.
   claim (result is none) == (@answer is none)
 
-  Cut { number: @number, question: @question, answer: try @answer, had_labels: @has_labels }
+  Entry { number: @number, work: @work, answer: try @answer, had_labels: @has_labels }
+}
+
+// The cut that the present answer is explained by.
+pub fn Drill.cut(self) -> Cut? {
+  claim (result is none) == (@answer is none)
+
+  @work.deciding(try @answer)
 }
 
 // The trouble that the tape is labeled for. A miss with one explanation is labeled for that one.
@@ -127,7 +168,7 @@ pub fn Drill.labels(self) -> Skill? {
   claim if @answer is none { (result is not none) == @has_labels }
   claim if @answer is none and @has_labels { result == @skill }
   claim every skill: Skill {
-    if @answer is some(answer) and skill.alone_explains(@question, answer) { result == skill }
+    if @cut() is some(cut) and skill.alone_explains(cut.question, cut.answer) { result == skill }
   }
 
   if @cut() is some(cut) and cut.suspects() is [culprit] { return culprit }
@@ -146,9 +187,9 @@ pub fn Drill.show_labels(edit self) {
   if @can_show_labels() { @has_labels = true }
 }
 
-pub fn Drill.submit(edit self, answer: Length) {
-  spec is_taken = old @answer is none and (old @question).allows(answer)
-  spec is_right = answer == (old @question).right_answer()
+pub fn Drill.submit(edit self, answer: [Length]) {
+  spec is_taken = old @answer is none and (old @work).allows(answer)
+  spec is_right = answer == (old @work).right_answer()
   spec before = old @mastery
 
   // An answer given with helper labels never counts toward mastery.
@@ -169,8 +210,9 @@ pub fn Drill.submit(edit self, answer: Length) {
   // A miss on a bare tape clears the skill that was asked, and the one to blame if there's just
   // one. All the others keep their notches.
   claim if is_taken and not is_right and not old @has_labels {
+    cut = @work.deciding(answer)
     every skill: Skill {
-      if skill == @skill or skill.alone_explains(@question, answer) {
+      if skill == @skill or skill.alone_explains(cut.question, cut.answer) {
         @mastery.notches(skill) == 0
       } else {
         @mastery.notches(skill) == before.notches(skill)
@@ -180,54 +222,55 @@ pub fn Drill.submit(edit self, answer: Length) {
 
   // A question is answered, and its scrap tallied, just once.
   claim if is_taken {
-    @answer == answer and @scrap == old @scrap + @question.waste(answer)
+    @answer is some(given) and given == answer and @scrap == old @scrap + @work.waste(answer)
   } else {
     identical(self, old self)
   }
 
   // Marking a length in eighths once is enough.
-  claim if old @eighths == :passed or (is_taken and @cut() is some(cut) and cut.passes_eighths()) {
+  claim if old @eighths == :passed
+      or (is_taken and @entry() is some(entry) and entry.passes_eighths()) {
     @eighths == :passed
   }
 
-  claim @question == old @question and @skill == old @skill and @has_labels == old @has_labels
+  claim @work == old @work and @skill == old @skill and @has_labels == old @has_labels
   claim @purpose == old @purpose and @interrupts_lessons == old @interrupts_lessons
 
-  if @answer is not none or not @question.allows(answer) { return }
-  cut = Cut { number: @number, question: @question, answer, had_labels: @has_labels }
-  @answer = answer
-  @scrap += cut.waste()
+  if @answer is not none or not @work.allows(answer) { return }
+  entry = Entry { number: @number, work: @work, answer, had_labels: @has_labels }
+  @answer = entry.answer
+  @scrap += @work.waste(answer)
 
   // An older save may have the mark among its cuts.
-  if cut.passes_eighths() or @cuts.any(earlier => earlier.passes_eighths()) {
+  if entry.passes_eighths() or @cuts.any(earlier => earlier.passes_eighths()) {
     @eighths = :passed
   } else if @eighths == :unknown and not @is_cleared() {
     @eighths = :owed
   }
 
-  if not @has_labels { score(edit @mastery, @skill, cut) }
-  @cuts.push(cut)
+  if not @has_labels { score(edit @mastery, @skill, entry.deciding()) }
+  @cuts.push(entry)
   if @cuts.size > most_cuts_kept { _ = @cuts.remove(0) }
 }
 
 // Takes an answer from a tab that was showing `seen`. The saved drill may have changed since then,
 // and gone on to another question, or lost the labels that he was looking at.
-pub fn Drill.submit_from(edit self, seen: Drill, answer: Length) {
+pub fn Drill.submit_from(edit self, seen: Drill, answer: [Length]) {
   claim if not seen.answer_would_count() { identical(@mastery, old @mastery) }
-  claim if seen.question != old @question { identical(self, old self) }
+  claim if seen.work != old @work { identical(self, old self) }
 
   // A tab that's up to date just submits its answer.
   claim if identical(seen, old self) and submitted(seen, answer) returns expected {
     identical(self, expected)
   }
 
-  if seen.question != @question or seen.answer is not none { return }
+  if seen.work != @work or seen.answer is not none { return }
   if seen.has_labels { @show_labels() }
   if @has_labels or not seen.has_labels { @submit(answer) }
 }
 
 // A claim can't call a method that edits.
-fn submitted(drill: Drill, answer: Length) -> Drill {
+fn submitted(drill: Drill, answer: [Length]) -> Drill {
   var next = drill
   next.submit(answer)
   next
@@ -242,13 +285,13 @@ fn score(edit mastery: Mastery, asked: Skill, cut: Cut) {
 // Goes on to the next question, once this one has been answered.
 pub fn Drill.advance(edit self, seed: Int) {
   // A miss that fits two explanations prompts a question that separates them.
-  claim if old @answer is some(answer) {
+  claim if old @cut() is some(cut) {
     every one: Skill {
       every other: Skill {
         if one != other
-            and one.explains(old @question, answer)
-            and other.explains(old @question, answer) {
-          @purpose == :tiebreak and tiebreak.separates(@question, old @question, answer)
+            and one.explains(cut.question, cut.answer)
+            and other.explains(cut.question, cut.answer) {
+          @purpose == :tiebreak and separates(@work, old @work, cut)
         }
       }
     }
@@ -256,20 +299,20 @@ pub fn Drill.advance(edit self, seed: Int) {
 
   // One tiebreak is enough, however it's answered.
   claim if old @answer is not none and @purpose == :tiebreak {
-    tiebreak.leaves_no_tie(@question)
+    leaves_no_tie(@work)
       and @skill == old @skill
       and @interrupts_lessons == (old @purpose is :first_lesson | :last_lesson | :recheck)
   }
 
   // A miss that fits just one is followed by labels for that trouble.
-  claim if old @answer is some(answer) and slips.suspects(old @question, answer) is [culprit] {
+  claim if old @cut() is some(cut) and cut.suspects() is [culprit] {
     @has_labels and @skill == culprit and @purpose == :first_lesson
   }
 
   // When there's nothing to blame, a right answer moves the lessons on and a miss restarts them.
   // They also restart after a tiebreak that interrupted them. Outside of lessons, practice goes on.
-  claim if old @answer is some(answer) and slips.suspects(old @question, answer).is_empty() {
-    match (old @purpose, answer == (old @question).right_answer()) {
+  claim if old @cut() is some(cut) and cut.suspects().is_empty() {
+    match (old @purpose, cut.is_right()) {
       (:tiebreak, _) if old @interrupts_lessons =>
         @purpose == :first_lesson and @skill == old @skill
       (:practice | :tiebreak, _) | (:recheck, true) => @purpose == :practice
@@ -281,13 +324,25 @@ pub fn Drill.advance(edit self, seed: Int) {
   }
 
   // A question really tests the skill that it's for, so no notch is earned on some other kind.
-  claim if (old @skill).is_tested_by(old @question) { @skill.is_tested_by(@question) }
+  claim if (old @work).tests(old @skill) { @work.tests(@skill) }
+
+  // After an order, a tiebreak is a two-piece order, and so is a lesson or a recheck on the saw's
+  // width. Its other lessons are single marks. After a single question, none of those is an order.
+  claim if old @answer is not none and @purpose != :practice {
+    if old @work is :single(_) {
+      @work is :single(_)
+    } else if @purpose == :tiebreak or @skill == :saw {
+      @work is :order(order) and order.items.size == 2
+    } else {
+      @work is :single(question) and question.task == :mark
+    }
+  }
 
   claim if old @answer is not none { @keeps_to_its_fractions() }
 
   // A hand who's held back is asked for just the mark that he needs.
   claim if old @answer is not none and @purpose == :practice and @is_held_back() {
-    @question.task == :mark and @question.piece % 4 == 2
+    @work is :single(question) and question.task == :mark and question.piece % 4 == 2
   }
 
   // Only a lesson starts with its labels on.
@@ -297,7 +352,8 @@ pub fn Drill.advance(edit self, seed: Int) {
   claim if old @answer is none { identical(self, old self) }
   claim @answer is none and identical(@mastery, old @mastery) and @scrap == old @scrap
 
-  cut = @cut() else return
+  entry = @entry() else return
+  cut = entry.deciding()
   var rng = random.new(seed)
   (purpose, skill) = @plan_after(cut)
   @fractions = if purpose != :practice and skill == :sixteenths {
@@ -306,26 +362,32 @@ pub fn Drill.advance(edit self, seed: Int) {
     :mixed
   }
 
-  @question = @draw(purpose, skill, cut, edit rng)
+  work = @draw(purpose, skill, entry, edit rng)
+  @answer = none
+  @work = work
   @number += 1
   @interrupts_lessons = purpose == :tiebreak and @purpose is :first_lesson | :last_lesson | :recheck
   @purpose = purpose
   @skill = skill
   @has_labels = purpose is :first_lesson | :last_lesson
-  @answer = none
 }
 
 // Puts another question in place of a bare one that's waiting, and returns whether it did. It's for
 // when he may have seen that one's labels or its verdict, and the drill couldn't be told.
 pub fn Drill.redraw(edit self, seed: Int) -> Bool {
   claim result == old @answer_would_count()
-  claim if result { @question.piece != (old @question).piece } else { identical(self, old self) }
-  claim identical(self, Drill { ..old self, question: @question })
-  claim if result and @purpose != :tiebreak { @skill.is_tested_by(@question) }
+  claim if result {
+    @work.first().piece != (old @work).first().piece
+  } else {
+    identical(self, old self)
+  }
+
+  claim identical(self, Drill { ..old self, work: @work })
+  claim if result and @purpose != :tiebreak { @work.tests(@skill) }
   claim if result and @purpose == :tiebreak and @cuts.last() is some(miss) {
-    tiebreak.separates(@question, miss.question, miss.answer)
-      and tiebreak.leaves_no_tie(@question)
-      and tiebreak.tests_as_much(@question, miss.question)
+    separates(@work, miss.work, miss.deciding()) and leaves_no_tie(@work) and every skill: Skill {
+      if miss.work.tests(skill) { @work.tests(skill) }
+    }
   }
 
   claim if result { @keeps_to_its_fractions() }
@@ -333,9 +395,9 @@ pub fn Drill.redraw(edit self, seed: Int) -> Bool {
   if @answer is not none or @has_labels { return false }
   var rng = random.new(seed)
   loop {
-    question = @draw(@purpose, @skill, @cuts.last(), edit rng)
-    if question.piece == @question.piece { continue }
-    @question = question
+    work = @draw(@purpose, @skill, @cuts.last(), edit rng)
+    if work.first().piece == @work.first().piece { continue }
+    @work = work
     return true
   }
 }
@@ -343,18 +405,43 @@ pub fn Drill.redraw(edit self, seed: Int) -> Bool {
 // A lesson or a recheck on sixteenths can be missed by doubling, and on eighths by halving too.
 pub spec fn Drill.keeps_to_its_fractions(self) -> Bool {
   if @purpose is not :practice | :tiebreak and @skill == :sixteenths {
-    Slip.ticks_doubled.answer_to(@question) is not none
-      and (@fractions != :eighths or Slip.ticks_halved.answer_to(@question) is not none)
+    @work is :single(question)
+      and Slip.ticks_doubled.answer_to(question) is not none
+      and (@fractions != :eighths or Slip.ticks_halved.answer_to(question) is not none)
   }
 }
 
+// This tiebreak is of the same kind as the missed work, and tells the cut's explanations apart.
+spec fn separates(next: Work, missed: Work, cut: Cut) -> Bool {
+  match next {
+    :single(question) =>
+      missed is :single(_) and tiebreak.separates(question, cut.question, cut.answer)
+    :order(order) =>
+      missed is :order(_) and tiebreak.order_separates(order, cut.question, cut.answer)
+  }
+}
+
+pub spec fn leaves_no_tie(work: Work) -> Bool {
+  every at in 0..work.size() { tiebreak.leaves_no_tie(work.question(at)) }
+}
+
 // A question to follow the latest cut. Lessons keep to reading or to marking, as that was.
-fn Drill.draw(self, purpose: Purpose, skill: Skill, latest: Cut?, edit rng: Rng) -> Question {
+fn Drill.draw(self, purpose: Purpose, skill: Skill, latest: read Entry?, edit rng: Rng) -> Work {
   match (purpose, latest) {
-    (:tiebreak, some(miss)) =>
-      tiebreak.choose(miss.question, miss.answer, tiebreak.proposals(miss.question, edit rng))
-    (:practice, _) => @practice(skill, edit rng)
-    else => dealer.deal(skill, @question.task == :mark, edit rng, fractions: @fractions)
+    (:tiebreak, some(miss)) => tiebreak_after(miss, edit rng)
+    (:practice, _) => :single(@practice(skill, edit rng))
+    _ if skill == :saw and @work is :order(_) => :order(dealer.deal_order(2, edit rng))
+    else => :single(dealer.deal(skill, @work.first().is_mark(), edit rng, fractions: @fractions))
+  }
+}
+
+fn tiebreak_after(miss: Entry, edit rng: Rng) -> Work {
+  Cut { question, answer } = miss.deciding()
+  match miss.work {
+    :single(_) => :single(tiebreak.choose(question, answer, tiebreak.proposals(question, edit rng)))
+    :order(order) => :order(
+      tiebreak.choose_order(question, answer, tiebreak.order_proposals(order, question, edit rng))
+    )
   }
 }
 

@@ -1,7 +1,7 @@
-import ./helpers { job, opening, size }
+import ./helpers { each_piece, job, opening, size, with_habit }
 
 fn answer_right(edit drill: Drill) {
-  drill.submit(drill.question.right_answer())
+  drill.submit(drill.work.right_answer())
   drill.advance(drill.number)
 }
 
@@ -9,7 +9,7 @@ test "eighteen right answers clear a hand, and waste nothing" (seed: u16) {
   var drill = opening()
   for turn in 0..18 {
     expect not drill.mastery.is_complete()
-    drill.submit(drill.question.right_answer())
+    drill.submit(drill.work.right_answer())
     drill.advance(Int(seed) * 18 + turn)
   }
 
@@ -21,13 +21,14 @@ test "odd sixteenths are still practiced for that skill, both read and marked" {
   for _ in 0..120 { answer_right(edit drill) }
 
   // The skills take turns, and the first is the right inch.
-  odd = drill.cuts.filter(cut => cut.number % 6 == 3 and cut.question.piece % 2 == 1)
-  expect odd.any(cut => cut.question.task == :read) and odd.any(cut => cut.question.task == :mark)
+  asked = drill.cuts.filter(entry => entry.number % 6 == 3).map(entry => entry.work.first())
+  odd = asked.filter(question => question.piece % 2 == 1)
+  expect odd.any(question => question.task == :read) and odd.any(question => question.task == :mark)
 }
 
 test "a trouble gets labels for two right answers, and only the bare one after them counts" {
-  var drill = Drill(question: job(:read, "7 3/16"))
-  drill.submit(size("7 3/8"))
+  var drill = Drill(:single(job(:read, "7 3/16")))
+  drill.submit([size("7 3/8")])
   drill.advance(1)
   for has_labels in [true, true, false] {
     expect (drill.skill, drill.has_labels) == (:sixteenths, has_labels)
@@ -41,26 +42,26 @@ test "a trouble gets labels for two right answers, and only the bare one after t
 test "a miss clears the skill that was asked and the one that's to blame" {
   var drill = opening()
   for _ in 0..6 { answer_right(edit drill) }
-  drill.question = job(:read, "7 3/16")
-  drill.submit(size("7 3/8"))
+  drill.work = :single(job(:read, "7 3/16"))
+  drill.submit([size("7 3/8")])
   expect Skill.all.map(skill => drill.mastery.notches(skill)) == [0, 1, 0, 1, 1, 1]
 }
 
 test "a tiebreak finds whichever habit was behind the miss" {
   habit = each(Slip.inch_after, Slip.start_ignored)
-  var drill = Drill(question: job(:read, "7 1/4", start: 1))
-  drill.submit(size("8 1/4"))
+  var drill = Drill(:single(job(:read, "7 1/4", start: 1)))
+  drill.submit([size("8 1/4")])
   drill.advance(1)
   drill.show_labels()
   expect drill.purpose == :tiebreak and not drill.has_labels
-  drill.submit(habit.answer_to(drill.question) else panic("the habit does no harm"))
+  drill.submit([habit.answer_to(drill.work.first()) else panic("the habit does no harm")])
   drill.advance(2)
   expect (drill.purpose, drill.skill) == (:first_lesson, habit.skill)
 }
 
 test "a tiebreak that's answered right blames nothing" {
-  var drill = Drill(question: job(:read, "7 1/4", start: 1))
-  drill.submit(size("8 1/4"))
+  var drill = Drill(:single(job(:read, "7 1/4", start: 1)))
+  drill.submit([size("8 1/4")])
   drill.advance(1)
   answer_right(edit drill)
   expect drill.purpose == :practice and not drill.has_labels
@@ -69,18 +70,18 @@ test "a tiebreak that's answered right blames nothing" {
 test "a hand with one habit is never given lessons for another" (habit: Slip, seed: u16) {
   var drill = opening()
   for turn in 0..30 {
-    drill.submit(habit.answer_to(drill.question) else drill.question.right_answer())
+    drill.submit(with_habit(drill.work, habit))
     drill.advance(Int(seed) * 30 + turn)
     if drill.has_labels { expect drill.skill == habit.skill }
   }
 }
 
 test "a miss starts the lessons again, even one that nothing explains" {
-  var drill = Drill(question: job(:read, "7 3/16"))
-  drill.submit(size("7 3/8"))
+  var drill = Drill(:single(job(:read, "7 3/16")))
+  drill.submit([size("7 3/8")])
   drill.advance(1)
   for _ in 0..each(0, 1, 2) { answer_right(edit drill) }
-  drill.submit(size("99'"))
+  drill.submit([size("99'")])
   drill.advance(2)
   for has_labels in [true, true, false] {
     expect (drill.skill, drill.has_labels) == (:sixteenths, has_labels)
@@ -89,17 +90,17 @@ test "a miss starts the lessons again, even one that nothing explains" {
 }
 
 test "a tiebreak in the middle of lessons doesn't end them" {
-  var drill = Drill(question: job(:read, "7 1/4", start: 3))
-  drill.submit(size("10 1/4"))
+  var drill = Drill(:single(job(:read, "7 1/4", start: 3)))
+  drill.submit([size("10 1/4")])
   drill.advance(1)
   for _ in 0..each(0, 1, 2) { answer_right(edit drill) }
 
   // He ignores the start again, but at the 1 that could be the wrong inch too.
-  drill.question = job(:read, "7 1/4", start: 1)
-  drill.submit(size("8 1/4"))
+  drill.work = :single(job(:read, "7 1/4", start: 1))
+  drill.submit([size("8 1/4")])
   drill.advance(2)
   expect drill.purpose == :tiebreak
-  drill.submit(if each(true, false) { drill.question.right_answer() } else { size("99'") })
+  drill.submit(if each(true, false) { drill.work.right_answer() } else { [size("99'")] })
   drill.advance(3)
   for has_labels in [true, true, false] {
     expect (drill.skill, drill.has_labels) == (:offset, has_labels)
@@ -114,24 +115,24 @@ type Move = right | slip(Slip) | guess(Length) | show_labels | go_on
 test "a drill is saved and read back unchanged, wherever it stands" (moves: List<Move>) {
   var drill = opening()
   for turn, move in moves {
-    right = drill.question.right_answer()
     match move {
-      :right => drill.submit(right)
-      :slip(slip) => drill.submit(slip.answer_to(drill.question) else right)
-      :guess(answer) => drill.submit(answer)
+      :right => drill.submit(drill.work.right_answer())
+      :slip(slip) => drill.submit(with_habit(drill.work, slip))
+      :guess(answer) => drill.submit(each_piece(drill.work, _ => answer))
       :show_labels => drill.show_labels()
       :go_on => drill.advance(turn)
     }
 
     expect json.try_decode<Drill>(json.encode(drill)) == drill
-    expect drill.scrap == drill.cuts.sum(cut => Int(cut.waste())) or drill.number > 100
+    expect drill.scrap == drill.cuts.flat_map(entry => entry.cuts()).sum(cut => Int(cut.waste()))
+      or drill.number > 100
   }
 }
 
 test "old cuts are dropped, but their scrap stays in the tally" {
   var drill = opening()
   for turn in 0..105 {
-    drill.submit(drill.question.right_answer() + 1)
+    drill.submit([drill.work.first().right_answer() + 1])
     drill.advance(turn)
   }
 
@@ -144,8 +145,8 @@ test "another question can be drawn in place of any tiebreak" (
   slip: Slip,
   seed: u16,
 ) {
-  var drill = Drill(missed)
-  drill.submit(slip.answer_to(missed) else return)
+  var drill = Drill(:single(missed))
+  drill.submit([slip.answer_to(missed) else return])
   drill.advance(seed)
   expect drill.redraw(seed) == (drill.purpose == :tiebreak)
 }
@@ -155,8 +156,8 @@ fn marks_even_ticks(question: Question) -> Bool {
 }
 
 test "after 3/8 is marked at 3/16, the lessons and the recheck ask for even ticks" (seed: u16) {
-  var drill = Drill(job(:mark, "20 3/8"))
-  drill.submit(size("20 3/16"))
+  var drill = Drill(:single(job(:mark, "20 3/8")))
+  drill.submit([size("20 3/16")])
   drill.advance(seed)
   for purpose in [
     Purpose.first_lesson,
@@ -166,8 +167,8 @@ test "after 3/8 is marked at 3/16, the lessons and the recheck ask for even tick
     :last_lesson,
     :recheck,
   ] {
-    expect drill.purpose == purpose and marks_even_ticks(drill.question)
-    drill.submit(drill.question.piece + (if purpose == :recheck { 5 * 16 } else { 0 }))
+    expect drill.purpose == purpose and marks_even_ticks(drill.work.first())
+    drill.submit([drill.work.first().piece + (if purpose == :recheck { 5 * 16 } else { 0 })])
     drill.advance(Int(seed) * 8 + drill.number)
   }
 }
@@ -176,10 +177,12 @@ test "a hand who halves the even ticks that he marks on a bare tape isn't cleare
   set_time_limit(120s)
   var drill = opening()
   for turn in 0..300 {
-    halves = marks_even_ticks(drill.question) and not drill.has_labels
-    drill.submit(
-      drill.question.right_answer() - (if halves { drill.question.piece % 16 / 2 } else { 0 })
-    )
+    answer = each_piece(drill.work, question => {
+      halves = marks_even_ticks(question) and not drill.has_labels
+      question.right_answer() - (if halves { question.piece % 16 / 2 } else { 0 })
+    })
+
+    drill.submit(answer)
     expect not drill.is_cleared()
     drill.advance(Int(seed) * 300 + turn)
   }
@@ -193,11 +196,14 @@ test "for as long as lessons on a mix-up go on, it would miss again" (
   seed: u16,
 ) {
   set_time_limit(120s)
-  var drill = Drill(job(if is_mark { :mark } else { :read }, "20 3/8"))
+  var drill = Drill(:single(job(if is_mark { :mark } else { :read }, "20 3/8")))
   var mix_ups = Set<Slip>()
   for reply in [each(Reply.doubled, Reply.halved)] + replies {
     // An inch too long on a board held at the 1 has two explanations, on either task.
-    if reply == :tie and drill.purpose != :tiebreak { drill.question.start_inch = 1 }
+    if reply == :tie and drill.purpose != :tiebreak {
+      drill.work = :single(Question { ..drill.work.first(), start_inch: 1 })
+    }
+
     slip: Slip? = match reply {
       :doubled => :ticks_doubled
       :halved => :ticks_halved
@@ -205,22 +211,22 @@ test "for as long as lessons on a mix-up go on, it would miss again" (
       else => none
     }
 
-    right = drill.question.right_answer()
-    answer = slip?.answer_to(drill.question)
+    right = drill.work.first().right_answer()
+    answer = slip?.answer_to(drill.work.first())
       else if reply == :wild { right + 5 * 16 } else { right }
-    drill.submit(answer)
-    if slips.suspects(drill.question, answer) == [:sixteenths] {
+    drill.submit([answer])
+    if slips.suspects(drill.work.first(), answer) == [:sixteenths] {
       mix_ups.add(slip else panic("only a mix-up points to sixteenths"))
     }
 
     drill.advance(Int(seed) * 1000 + drill.number)
     if drill.purpose == :practice or drill.skill != :sixteenths { return }
     if drill.purpose == :tiebreak { continue }
-    expect (drill.question.task == :mark) == is_mark
-    for mix_up in mix_ups { expect mix_up.answer_to(drill.question) is not none }
+    expect (drill.work.first().task == :mark) == is_mark
+    for mix_up in mix_ups { expect mix_up.answer_to(drill.work.first()) is not none }
 
     // To take sixteenths for eighths, he needs a length in sixteenths whose top would do for both.
-    if not mix_ups.has(:ticks_halved) { expect drill.question.piece % 16 is 3 | 5 | 7 }
+    if not mix_ups.has(:ticks_halved) { expect drill.work.first().piece % 16 is 3 | 5 | 7 }
   }
 }
 
@@ -241,17 +247,18 @@ test "nobody is cleared without marking an eighth on a bare tape" (
 
   if drill.mastery.is_complete() { drill.mastery.clear(Skill.all[seed / 2 % 6]) }
   for turn, move in moves + List.filled(40, Move.right) {
-    question = drill.question
+    question = drill.work.first()
     if move == :show_labels { drill.show_labels() }
     var answer = match move {
-      :slip(slip) => slip.answer_to(question) else question.right_answer()
-      else => question.right_answer()
+      :slip(slip) => with_habit(drill.work, slip)
+      else => drill.work.right_answer()
     }
 
-    if question.task == :mark and question.piece % 16 is 2 | 6 | 10 | 14 and not drill.has_labels {
+    is_eighth = question.task == :mark and question.piece % 16 is 2 | 6 | 10 | 14
+    if drill.work is :single(_) and is_eighth and not drill.has_labels {
       if dodge == :use_labels { drill.show_labels() }
       if not drill.has_labels {
-        answer =
+        answer[0] =
           question.piece + (if dodge == :halve { -(question.piece % 16 / 2) } else { 5 * 16 })
       }
     }
@@ -259,5 +266,35 @@ test "nobody is cleared without marking an eighth on a bare tape" (
     drill.submit(answer)
     expect not drill.is_cleared()
     drill.advance(Int(seed) * 1000 + turn)
+  }
+}
+
+test "a save from before orders keeps all that it had" {
+  saved = `{"number":7,"question":{"task":"read","piece":326,"start_inch":1,"is_in_feet":true},`
+    + `"skill":"sixteenths","purpose":"tiebreak","interrupts_lessons":true,"fractions":"eighths",`
+    + `"has_labels":false,"answer":342,"mastery":{"earned":[["feet",2]]},"eighths":"passed",`
+    + `"scrap":16,"cuts":[{"number":6,"question":{"task":{"add_saw":"chop"},"piece":325},`
+    + `"answer":327,"had_labels":true}]}`
+  var mastery = Mastery()
+  for _ in 0..2 { mastery.add_notch(:feet) }
+  expect json.decode_saved<Drill>(saved) == Drill {
+    number: 7,
+    work: :single(job(:read, "20 3/8", start: 1, is_in_feet: true)),
+    skill: :sixteenths,
+    purpose: :tiebreak,
+    interrupts_lessons: true,
+    fractions: :eighths,
+    answer: [342],
+    mastery,
+    eighths: :passed,
+    scrap: 16,
+    cuts: [
+      Entry {
+        number: 6,
+        work: :single(job(:add_saw(:chop), "20 5/16")),
+        answer: [327],
+        had_labels: true,
+      },
+    ],
   }
 }

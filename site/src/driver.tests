@@ -8,7 +8,7 @@ import ./question { Question, Saw }
 import ./slips { Skill }
 
 pub fn open_on(question: Question, skill: Skill = :whole_inch) -> BrowserTab {
-  open_saved(json.encode(Drill(question: question, skill: skill)))
+  open_saved(json.encode(Drill(:single(question), skill: skill)))
 }
 
 // Opens a new drill on a board of 14 13/16".

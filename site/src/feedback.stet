@@ -1,9 +1,9 @@
 // What the page says about an answer.
-import ./drill { Cut }
 import ./length { foot, in_feet, in_inches, inch }
 import ./question { Question, stock }
 import ./slips { Slip }
 import ./wording { amount, printed }
+import ./work { Cut }
 
 pub fn headline(cut: Cut) -> Text {
   error = cut.answer - cut.question.right_answer()

@@ -2,6 +2,8 @@ import ./drill { Drill }
 import ./length { Length }
 import ./order { Item, Order, Place }
 import ./question { Question, Saw, Task }
+import ./slips { Slip }
+import ./work { Work }
 import ./written
 
 pub fn size(text: Str) -> Length {
@@ -13,7 +15,7 @@ pub fn job(task: Task, piece: Str, start: Int = 0, is_in_feet: Bool = false) -> 
 }
 
 // One of the ways that a drill can open.
-pub fn opening() -> Drill { Drill(job(:read, "14 13/16")) }
+pub fn opening() -> Drill { Drill(:single(job(:read, "14 13/16"))) }
 
 pub fn order_of(saw: Saw, pieces: [Str], start: Int = 0) -> Order {
   items = pieces.map(piece => Item { piece: size(piece), is_in_feet: piece.has('\'') })
@@ -32,4 +34,14 @@ pub fn lines_at(order: Order, places: Str) -> List<Place?> {
 
 pub fn cut_at(order: Order, places: Str) -> List<Length> {
   order.cut(lines_at(order, places)) catch _ { panic("those lines can't be cut") }
+}
+
+// An answer that gives each piece this length.
+pub fn each_piece(work: Work, length_for: fn(Question) -> Length) -> List<Length> {
+  List.filled_by(work.size(), at => length_for(work.question(at)))
+}
+
+// An answer from a hand who makes this slip wherever he can.
+pub fn with_habit(work: Work, habit: Slip) -> List<Length> {
+  each_piece(work, piece => habit.answer_to(piece) else piece.right_answer())
 }

@@ -11,11 +11,11 @@ pub data Label { key tick: Int, text: Text, bottom: Int? = none, note: Text = ""
 pub fn shown(drill: Drill, ticks: [Int]) -> List<Label> {
   claim if drill.answer_would_count() { result.is_empty() }
   claim if drill.answer is none and drill.has_labels {
-    result == ticks.filter_map(tick => label(drill.skill, drill.question, tick))
+    result == ticks.filter_map(tick => label(drill.skill, drill.work.first(), tick))
   }
 
   trouble = drill.labels() else return []
-  ticks.filter_map(tick => label(trouble, drill.question, tick))
+  ticks.filter_map(tick => label(trouble, drill.work.first(), tick))
 }
 
 // Whether the wood that the saw takes out is drawn on the board.

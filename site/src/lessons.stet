@@ -2,22 +2,23 @@
 import ./drill { Drill }
 import ./length { Length }
 import ./slips { Skill, Slip }
+import ./work { Work }
 
 // Wherever a hand is in the drill, a miss with one explanation brings labels for that trouble. They
 // stay for two right answers, which earn nothing. Then that skill is asked on a bare tape, where a
 // right answer earns its notch.
 pub proof fn two_lessons_then_a_bare_tape(
   drill: Drill,
-  miss: Length,
+  miss: [Length],
   trouble: Skill,
   seeds: (Int, Int, Int, Int),
 ) {
-  require drill.answer is none and trouble.alone_explains(drill.question, miss)
+  require drill.answer is none and drill.work.allows(miss) and blames(drill.work, miss, trouble)
 
   claim if after(drill, miss, seeds.0) returns first
-      and after(first, first.question.right_answer(), seeds.1) returns second
-      and after(second, second.question.right_answer(), seeds.2) returns bare
-      and after(bare, bare.question.right_answer(), seeds.3) returns done {
+      and after(first, first.work.right_answer(), seeds.1) returns second
+      and after(second, second.work.right_answer(), seeds.2) returns bare
+      and after(bare, bare.work.right_answer(), seeds.3) returns done {
     first.labels() == trouble
       and second.labels() == trouble
       and identical(bare.mastery, first.mastery)
@@ -30,35 +31,37 @@ pub proof fn two_lessons_then_a_bare_tape(
 
 // No miss gets a hand out of his lessons. They start again at once, or else after one tiebreak,
 // however that's answered. They're for the same trouble, unless an answer pointed to another.
-pub proof fn no_miss_ends_lessons(drill: Drill, miss: Length, next: Length, seeds: (Int, Int)) {
+pub proof fn no_miss_ends_lessons(drill: Drill, miss: [Length], next: [Length], seeds: (Int, Int)) {
   require drill.purpose is :first_lesson | :last_lesson | :recheck and drill.answer is none
-  require drill.question.allows(miss) and miss != drill.question.right_answer()
+  require drill.work.allows(miss) and miss != drill.work.right_answer()
 
   claim if after(drill, miss, seeds.0) returns then {
     if then.purpose != :tiebreak {
       then.purpose == :first_lesson
-        and (then.skill == drill.skill or then.skill.alone_explains(drill.question, miss))
-    } else if then.question.allows(next) and after(then, next, seeds.1) returns last {
+        and (then.skill == drill.skill or blames(drill.work, miss, then.skill))
+    } else if then.work.allows(next) and after(then, next, seeds.1) returns last {
       last.purpose == :first_lesson
-        and (last.skill == drill.skill or last.skill.alone_explains(then.question, next))
+        and (last.skill == drill.skill or blames(then.work, next, last.skill))
     }
   }
 
   // One tiebreak never leads to another.
-  prove if after(drill, miss, seeds.0) returns then and then.purpose == :tiebreak {
-    slips.suspects(then.question, next).size <= 1
+  prove if after(drill, miss, seeds.0) returns then
+      and then.purpose == :tiebreak
+      and then.work.allows(next) {
+    then.work.deciding(next).suspects().size <= 1
   }
 }
 
 // A mix-up in counting the ticks brings lessons on which it would miss again. However he answers,
 // and however often they start again, that stays so until they end or turn to another trouble.
-pub proof fn lessons_keep_to_the_mix_up(drill: Drill, mix_up: Slip, answer: Length, seed: Int) {
+pub proof fn lessons_keep_to_the_mix_up(drill: Drill, mix_up: Slip, answer: [Length], seed: Int) {
   require mix_up is :ticks_doubled | :ticks_halved
-  require drill.answer is none and drill.question.allows(answer)
+  require drill.answer is none and drill.work.allows(answer)
 
   claim if after(drill, answer, seed) returns next {
-    if mix_up.answer_to(drill.question) == answer
-        and Skill.sixteenths.alone_explains(drill.question, answer) {
+    cut = drill.work.deciding(answer)
+    if mix_up.answer_to(cut.question) == cut.answer and blames(drill.work, answer, :sixteenths) {
       next.purpose == :first_lesson and is_teaching(next, mix_up)
     }
   }
@@ -78,7 +81,13 @@ spec fn is_teaching(drill: Drill, mix_up: Slip) -> Bool {
   drill.skill == :sixteenths
     and drill.purpose != :practice
     and (mix_up != :ticks_halved or drill.fractions == :eighths)
-    and (drill.purpose == :tiebreak or mix_up.answer_to(drill.question) is not none)
+    and (drill.purpose == :tiebreak or mix_up.answer_to(drill.work.first()) is not none)
+}
+
+// The first wrong piece has this explanation, and no other.
+spec fn blames(work: Work, answer: [Length], trouble: Skill) -> Bool {
+  cut = work.deciding(answer)
+  trouble.alone_explains(cut.question, cut.answer)
 }
 
 fn redrawn(drill: Drill, seed: Int) -> Drill {
@@ -88,7 +97,7 @@ fn redrawn(drill: Drill, seed: Int) -> Drill {
 }
 
 // The drill at its next question.
-fn after(drill: Drill, answer: Length, seed: Int) -> Drill {
+fn after(drill: Drill, answer: [Length], seed: Int) -> Drill {
   var next = drill
   next.submit(answer)
   next.advance(seed)

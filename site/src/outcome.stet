@@ -1,10 +1,10 @@
 // What a cut leaves on the bench: the scrap, and flags at the given length and the right one.
 import ./closeup { board_top }
-import ./drill { Cut }
 import ./lens { Lens }
 import ./question { Question }
 import ./tape
 import ./wording
+import ./work { Cut }
 
 // A short piece is scrap from its start, and a long one from where it should have ended.
 pub view Scrap(cut: Cut, lens: Lens, top: F64, bottom: F64) {

@@ -1,5 +1,5 @@
 // The tally of wasted wood, with the latest offcuts drawn to scale.
-import ./drill { Cut }
+import ./drill { Entry }
 import ./length { foot, in_feet }
 import ./question { stock }
 
@@ -12,8 +12,8 @@ fn price(size: Int) -> Text {
   "${cents / 100}.{(cents % 100).zero_pad(2)}"
 }
 
-pub view ScrapBin(scrap: Int, cuts: [Cut]) {
-  live misses = cuts.filter(cut => not cut.is_right()).reversed()
+pub view ScrapBin(scrap: Int, cuts: [Entry]) {
+  live misses = cuts.flat_map(entry => entry.cuts()).filter(cut => not cut.is_right()).reversed()
 
   <section class="panel">
     <h2>"Scrap bin"</h2>
@@ -21,7 +21,7 @@ pub view ScrapBin(scrap: Int, cuts: [Cut]) {
     <div class="bin">
       <Cart/>
       if scrap == 0 { <p>"It's empty. Measure twice, cut once."</p> }
-      for cut in @misses[..min(@misses.size, most_offcuts_shown)] {
+      for at, cut in @misses[..min(@misses.size, most_offcuts_shown)] key at {
         <div class="offcut">
           <i style.width="{75.0 * F64(cut.waste()) / F64(stock)}%"></i>
           {in_feet(cut.waste())}

@@ -5,7 +5,7 @@ import storage
 import ./dealer
 import ./drill { Drill }
 import ./length { Length }
-import ./question { Question }
+import ./work { Work }
 
 // This takes the place of a save that's missing. It's used just once, since he may then have help.
 var spare = first_drill()
@@ -15,9 +15,9 @@ live saved = storage.slot("drill", @spare, on.outside_change: replace_lost_save(
 pub live drill = @saved.value
 
 // The question that was put in place of the waiting one, as the page opened.
-var redrawn: Question? = none
+var redrawn: Work? = none
 
-pub live is_redrawn = @redrawn == @drill.question
+pub live is_redrawn = @redrawn == @drill.work
 
 task open {
   if @saved.found is none { return replace_lost_save() }
@@ -25,7 +25,7 @@ task open {
   // A page that can't save may have lost labels or a verdict on the waiting question.
   if can_save() { return }
   seed = new_seed()
-  if @saved.change(it => it.redraw(seed)) { @redrawn = @drill.question }
+  if @saved.change(it => it.redraw(seed)) { @redrawn = @drill.work }
 }
 
 fn replace_lost_save() {
@@ -40,7 +40,7 @@ fn can_save() -> Bool {
   has_room
 }
 
-pub fn submit(answer: Length) {
+pub fn submit(answer: List<Length>) {
   seen = @drill
   @saved.change(it => it.submit_from(seen, answer))
 }
@@ -56,7 +56,7 @@ pub fn start_over() { @saved.set(first_drill()) }
 
 fn first_drill() -> Drill {
   var rng = random.new(new_seed())
-  Drill(dealer.deal(:whole_inch, false, edit rng))
+  Drill(:single(dealer.deal(:whole_inch, false, edit rng)))
 }
 
 fn new_seed() -> Int { Random.below(1 << 30) }

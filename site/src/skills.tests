@@ -13,7 +13,7 @@ fn open_with(notches: [Int], asked: Skill) -> BrowserTab {
     for _ in 0..notches[at] { earned.add_notch(skill) }
   }
 
-  fresh = json.encode(Drill(question: job(:read, "7 3/16"), skill: asked))
+  fresh = json.encode(Drill(:single(job(:read, "7 3/16")), skill: asked))
   open_saved(
     fresh.replace(json.encode(Mastery()), json.encode(earned)).replace("unknown", "passed")
   )

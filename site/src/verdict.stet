@@ -1,9 +1,9 @@
 // What became of an answer.
 import icons { Icon }
-import ./drill { Cut }
 import ./feedback
 import ./mastery { notches_needed }
 import ./session
+import ./work { Cut }
 
 pub view Verdict(cut: Cut) {
   <div class="verdict" class.missed={not cut.is_right()}>
@@ -13,7 +13,7 @@ pub view Verdict(cut: Cut) {
         {feedback.headline(cut)}
       </h3>
       if cut.is_right() {
-        <p class="credit">{credit(cut)}</p>
+        <p class="credit">{credit()}</p>
         if session.drill.interrupts_lessons {
           <p class="muted">"No habit showed this time, so it's back to the lessons."</p>
         } else if session.drill.purpose == :tiebreak {
@@ -48,8 +48,8 @@ pub view Verdict(cut: Cut) {
   </div>
 }
 
-fn credit(cut: Cut) -> Text {
-  if cut.had_labels {
+fn credit() -> Text {
+  if session.drill.has_labels {
     return "The labels were on, so that one doesn't count toward mastery."
   }
 

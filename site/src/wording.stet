@@ -28,18 +28,19 @@ pub fn story(drill: Drill) -> Text {
   }
 
   claim if drill.answer_would_count() {
-    result == tiebreak_story or result == setting(drill.question)
+    result == tiebreak_story or result == setting(drill.work.first())
   }
 
   if drill.has_labels { return tip(drill.skill) }
-  if drill.purpose == :tiebreak { tiebreak_story } else { setting(drill.question) }
+  if drill.purpose == :tiebreak { tiebreak_story } else { setting(drill.work.first()) }
 }
 
 fn setting(question: Question) -> Text {
   match question.task {
     :read if question.is_in_feet => "This tape counts in feet and inches. A red 2F means two feet."
     :read => "A customer wants another just like it. It'll be cut to the length that you give."
-    :mark | :mark_next(_) => "Drag the pencil along the whole board, then set it on a tick in the close-up."
+    :mark | :mark_next(_) =>
+      "Drag the pencil along the whole board, then set it on a tick in the close-up."
     :add_saw(saw) =>
       "The {saw.title} cuts just past the line. How much board do the piece and the cut use up?"
   }

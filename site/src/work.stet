@@ -1,0 +1,106 @@
+// What's asked at the bench, which is a single question or an order. An answer to either has a
+// length for each piece.
+import ./length { Length }
+import ./order { Order }
+import ./question { Question }
+import ./slips { Skill }
+
+// One piece, and the length that he gave it.
+pub data Cut { question: Question, answer: Length }
+
+pub fn Cut.is_right(self) -> Bool { @answer == @question.right_answer() }
+
+pub fn Cut.waste(self) -> Length { @question.waste(@answer) }
+
+pub fn Cut.suspects(self) -> List<Skill> { slips.suspects(@question, @answer) }
+
+pub type Work = single(Question) | order(Order)
+
+pub fn Work.size(self) -> Int {
+  match self {
+    :single(_) => 1
+    :order(order) => order.items.size
+  }
+}
+
+pub fn Work.question(self, at: Int) -> Question {
+  require 0 <= at < @size()
+
+  match self {
+    :single(question) => question
+    :order(order) => order.question(at)
+  }
+}
+
+// This is the only piece, unless it's an order.
+pub fn Work.first(self) -> Question { @question(0) }
+
+pub fn Work.right_answer(self) -> List<Length> {
+  // No order is impossible to fill.
+  claim @allows(result)
+
+  List.filled_by(@size(), at => @question(at).right_answer())
+}
+
+pub fn Work.allows(self, answer: [Length]) -> Bool {
+  match self {
+    :single(question) => answer.size == 1 and question.allows(answer[0])
+    :order(order) => order.allows(answer)
+  }
+}
+
+// All that's asked of a saved answer, since a single one never had to be on the board.
+pub fn Work.fits(self, answer: [Length]) -> Bool {
+  if self is :single(_) { answer.size == 1 } else { @allows(answer) }
+}
+
+pub fn Work.cut(self, answer: [Length], at: Int) -> Cut {
+  require answer.size == @size() and 0 <= at < @size()
+
+  Cut { question: @question(at), answer: answer[at] }
+}
+
+// Which piece is the first that's wrong.
+pub fn Work.first_miss(self, answer: [Length]) -> Int? {
+  require answer.size == @size()
+
+  claim (result is none) == (answer == @right_answer())
+  claim if result is some(at) {
+    0 <= at < @size()
+      and answer[at] != @question(at).right_answer()
+      and every earlier in 0..at { answer[earlier] == @question(earlier).right_answer() }
+  }
+
+  for at in 0..@size() {
+    if not @cut(answer, at).is_right() { return at }
+  }
+
+  none
+}
+
+// The cut that an answer is explained by. One bad line can spoil two pieces, so that's the first
+// wrong one.
+pub fn Work.deciding(self, answer: [Length]) -> Cut {
+  require answer.size == @size()
+
+  claim result.is_right() == (answer == @right_answer())
+
+  @cut(answer, @first_miss(answer) else 0)
+}
+
+pub fn Work.waste(self, answer: [Length]) -> Size {
+  require @fits(answer)
+
+  match self {
+    :single(question) => question.waste(answer[0])
+    :order(order) => order.totals(answer).scrap
+  }
+}
+
+// Trouble with this skill could make someone miss it. An order is only asked for the saw's width.
+pub spec fn Work.tests(self, skill: Skill) -> Bool {
+  match self {
+    :single(question) => skill.is_tested_by(question)
+    :order(order) => skill == :saw and skill.is_tested_by(order.question(1))
+  }
+}
