@@ -1,8 +1,10 @@
+import json
 import ./drill { Drill }
 import ./length { Length }
+import ./mastery { Mastery }
 import ./order { Item, Order, Place }
 import ./question { Question, Saw, Task }
-import ./slips { Slip }
+import ./slips { Skill, Slip }
 import ./work { Work }
 import ./written
 
@@ -44,4 +46,16 @@ pub fn each_piece(work: Work, length_for: fn(Question) -> Length) -> List<Length
 // An answer from a hand who makes this slip wherever he can.
 pub fn with_habit(work: Work, habit: Slip) -> List<Length> {
   each_piece(work, piece => habit.answer_to(piece) else piece.right_answer())
+}
+
+// A drill that's waiting on this order, for a hand who has these notches in every skill.
+pub fn on_order(order: Order, notches: Int = 0) -> Drill {
+  var mastery = Mastery()
+  for skill in Skill.all {
+    for _ in 0..notches { mastery.add_notch(skill) }
+  }
+
+  fresh = json.encode(Drill(:order(order), skill: :saw))
+  json.try_decode<Drill>(fresh.replace(json.encode(Mastery()), json.encode(mastery)))
+    else panic("a drill reads back")
 }
