@@ -1,9 +1,11 @@
 // The controls for giving an answer.
 import icons { Icon }
 import ./length { inch }
+import ./order { Order, Place, Snag }
 import ./pencil { Pencil }
 import ./question { Question }
 import ./session
+import ./wording
 import ./written
 
 pub view TypedAnswer(question: Question) {
@@ -50,27 +52,65 @@ pub view TypedAnswer(question: Question) {
 }
 
 pub view MarkedAnswer(question: Question, edit pencil: Pencil) {
-  <form on.submit={session.submit([@pencil.place])}>
-    <div class="nudges">
-      <button type="button" aria-label="Back an inch" on.click={@pencil.nudge(-inch)}>
-        <Icon name={icons.chevrons_left}/>
-      </button>
-      <button type="button" aria-label="Back a tick" on.click={@pencil.nudge(-1)}>
-        <Icon name={icons.chevron_left}/>
-      </button>
-      <button type="button" aria-label="Forward a tick" on.click={@pencil.nudge(1)}>
-        <Icon name={icons.chevron_right}/>
-      </button>
-      <button type="button" aria-label="Forward an inch" on.click={@pencil.nudge(inch)}>
-        <Icon name={icons.chevrons_right}/>
-      </button>
-    </div>
-    <button class="primary" disabled={not question.allows(@pencil.place)}>"Cut it"</button>
+  <form on.submit={session.submit([@pencil.place()])}>
+    <Nudges pencil={edit @pencil}/>
+    <button class="primary" disabled={not question.allows(@pencil.place())}>"Cut it"</button>
     <LabelsButton focus_id="bench"/>
     <p class="muted wide-only">
       "With keys: left and right move a tick, up and down move an inch, and Enter cuts."
     </p>
   </form>
+}
+
+pub view OrderAnswer(order: Order, edit pencil: Pencil) {
+  // Advice stays until he moves a line.
+  var refused: (List<Place?>, Snag)? = none
+
+  fn submit() {
+    lengths = order.cut(@pencil.lines) catch snag {
+      @refused = (@pencil.lines, snag)
+      return
+    }
+
+    session.submit(lengths)
+  }
+
+  <form on.submit={submit()}>
+    <Nudges pencil={edit @pencil}/>
+    // An Enter that's still held from the last line mustn't cut the board.
+    <button
+      id="cut-them"
+      class="primary"
+      aria-describedby="advice"
+      on.keydown={if event.repeat and event.key == "Enter" { event.prevent_default() }}
+    >
+      "Cut them"
+    </button>
+    <LabelsButton focus_id="bench"/>
+    <p id="advice" role="status" class="danger">
+      if @refused is some((lines, snag)) and lines == @pencil.lines { {wording.advice(snag)} }
+    </p>
+    <p class="muted wide-only">
+      "With keys: left and right move a tick, up and down move an inch, Enter goes on, and 1 to {order.items.size} pick a piece."
+    </p>
+  </form>
+}
+
+view Nudges(edit pencil: Pencil) {
+  <div class="nudges">
+    <button type="button" aria-label="Back an inch" on.click={@pencil.nudge(-inch)}>
+      <Icon name={icons.chevrons_left}/>
+    </button>
+    <button type="button" aria-label="Back a tick" on.click={@pencil.nudge(-1)}>
+      <Icon name={icons.chevron_left}/>
+    </button>
+    <button type="button" aria-label="Forward a tick" on.click={@pencil.nudge(1)}>
+      <Icon name={icons.chevron_right}/>
+    </button>
+    <button type="button" aria-label="Forward an inch" on.click={@pencil.nudge(inch)}>
+      <Icon name={icons.chevrons_right}/>
+    </button>
+  </div>
 }
 
 view LabelsButton(focus_id: Str) {

@@ -1,18 +1,20 @@
 // A drill in reading a tape measure, for new hands at a lumber yard.
 import icons { Icon }
 import widgets/dialog
-import ./answer { MarkedAnswer, TypedAnswer }
+import ./answer { MarkedAnswer, OrderAnswer, TypedAnswer }
 import ./bench { Bench }
 import ./cut_list { CutList }
 import ./drill { Drill }
 import ./length
 import ./pencil { Pencil }
+import ./pieces { Pieces }
 import ./scrap_bin { ScrapBin }
 import ./session
 import ./skills { Skills }
 import ./slips { Skill }
 import ./verdict { Verdict }
 import ./wording
+import ./work { Work }
 
 // Nobody's notches are wiped without a yes.
 claim before session.start_over() { dialog.confirm returned true }
@@ -42,7 +44,10 @@ view Page() {
         "You have every notch. To be cleared for the saw, mark a length in eighths on a bare tape."
       </p>
     }
-    <Job key="{session.drill.number} {session.drill.work.first().piece}"/>
+    <Job
+      key="{session.drill.number} {session.drill.work.right_answer().map(size => "{size}").join(" ")}"
+      work={session.drill.work}
+    />
     <div class="panels">
       <Skills mastery={session.drill.mastery}/>
       <ScrapBin scrap={session.drill.scrap} cuts={session.drill.cuts}/>
@@ -80,15 +85,15 @@ view Cleared() {
   </section>
 }
 
-view Job() {
-  var pencil = Pencil()
+view Job(work: Work) {
+  var pencil = Pencil(work.size())
 
-  live question = session.drill.work.first()
+  live question = work.first()
 
   <section class="job" aria-labelledby="order">
     <header>
       <p class="eyebrow">"Cut {session.drill.number}"<Badge/></p>
-      <h2 id="order">{wording.order(@question)}</h2>
+      <h2 id="order">{wording.heading(work)}</h2>
       <p id="story" class="muted">{wording.story(session.drill)}</p>
       if session.is_redrawn {
         <p id="redrawn" class="muted">
@@ -96,11 +101,19 @@ view Job() {
         </p>
       }
     </header>
-    <Bench question={@question} pencil={edit @pencil}/>
+    if work is :order(order) and session.drill.answer is none {
+      <Pieces order={order} pencil={edit @pencil}>
+        <Bench work={work} pencil={edit @pencil}/>
+      </Pieces>
+    } else {
+      <Bench work={work} pencil={edit @pencil}/>
+    }
     <footer>
       if session.drill.cut() is some(cut) {
         <Verdict cut={cut}/>
-      } else if @question.task == :mark {
+      } else if work is :order(order) {
+        <OrderAnswer order={order} pencil={edit @pencil}/>
+      } else if @question.is_mark() {
         <MarkedAnswer question={@question} pencil={edit @pencil}/>
       } else {
         <TypedAnswer question={@question}/>

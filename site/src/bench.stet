@@ -5,10 +5,11 @@ import ./lens { Lens, Panes }
 import ./outcome { Outcome }
 import ./overview { Overview }
 import ./pencil { Pencil, ticks_for_key }
-import ./question { Question, stock }
+import ./question { stock }
 import ./session
 import ./strip { LabelStrip }
 import ./wording
+import ./work { Work }
 
 var window_width = Window.size().0
 
@@ -21,19 +22,25 @@ task follow_window {
   }
 }
 
-pub view Bench(question: Question, edit pencil: Pencil) {
+pub view Bench(work: Work, edit pencil: Pencil) {
+  // An order's board and tape lie as they would for its first piece.
+  live question = work.first()
+
   // The position that the large close-up looks at while a cut is being marked.
-  var aim: Int = question.start()
+  var aim: Int = @question.start()
 
   // This is on its way to `goal`, so that he sees the tape being zoomed.
-  var end = @panes.on_end(if question.task == :mark { question.start() } else { question.end() })
+  var end = @panes.on_end(if @question.is_mark() { @question.start() } else { @question.end() })
 
-  live is_marking = question.task == :mark and session.drill.answer is none
-  live point = question.start() + @pencil.place
-  live whole = @panes.overview(question)
-  live start = @panes.on_start(question)
-  live focus = if @is_marking { @aim } else { question.end() }
+  live is_marking = @question.is_mark() and session.drill.answer is none
+  live point = @question.start() + @pencil.place()
+  live is_laying_out = @is_marking and work is :order(_)
+  live lines = @pencil.lines.filter_map(line => @question.start() + try line)
+  live whole = @panes.overview(@question)
+  live start = @panes.on_start(@question)
+  live focus = if @is_marking { @aim } else { @question.end() }
   live goal = @panes.zoomed_for(session.drill, @focus)
+  live knobs = overview.knobs(@pencil, @question, @whole)
 
   task glide {
     run while @end != @goal
@@ -58,7 +65,7 @@ pub view Bench(question: Question, edit pencil: Pencil) {
     @is_marking
       and @pencil.drag(
         event.id,
-        lens.tick_at(event.x * lens.width / event.width) - question.start(),
+        lens.tick_at(event.x * lens.width / event.width) - @question.start(),
       )
   }
 
@@ -67,12 +74,38 @@ pub view Bench(question: Question, edit pencil: Pencil) {
     drag(event, lens)
   }
 
+  // A press on another line's knob takes hold of that line, and leaves it where it is.
+  fn press_overview(event: PointerEvent) {
+    scale = @whole.width / event.width
+    knob = @knobs.first_where(knob => knob.is_under(event.x * scale, event.y * scale))
+    if @is_laying_out and knob is some(other) and other.piece != @pencil.current {
+      if @pencil.is_held() or event.button != 0 { return }
+      @pencil.turn_to(other.piece)
+      @pencil.pick_up(event.id)
+      @aim = @point
+    } else if press(event, @whole) {
+      @aim = @point
+    }
+  }
+
+  fn go_on() {
+    if not @is_laying_out {
+      session.submit([@pencil.place()])
+    } else if @pencil.current + 1 < work.size() {
+      @pencil.turn_to(@pencil.current + 1)
+    } else {
+      Window.focus("cut-them")
+    }
+  }
+
   fn press_key(event: KeyEvent) {
     if not @is_marking or event.alt or event.ctrl or event.meta { return }
-    if event.key != "Enter" {
+    if @is_laying_out and event.key.to_int() is some(number) and 1 <= number <= work.size() {
+      @pencil.turn_to(number - 1)
+    } else if event.key != "Enter" {
       @pencil.nudge(ticks_for_key(event.key) else return)
     } else if not event.repeat {
-      session.submit([@pencil.place])
+      go_on()
     }
 
     event.prevent_default()
@@ -85,38 +118,54 @@ pub view Bench(question: Question, edit pencil: Pencil) {
     role={if @is_marking { "slider" } else { "img" }}
     tabindex={if @is_marking { 0 } else { none }}
     autofocus={@is_marking}
-    aria-label={if @is_marking { "Pencil" } else { wording.picture(question, question.end()) }}
+    aria-label={
+      if @is_laying_out {
+        "Pencil for piece {@pencil.current + 1}"
+      } else if @is_marking {
+        "Pencil"
+      } else {
+        wording.picture(@question, @focus)
+      }
+    }
     aria-valuemax={if @is_marking { stock } else { none }}
-    aria-valuenow={if @is_marking { @pencil.place } else { none }}
-    aria-valuetext={if @is_marking { wording.picture(question, @point) } else { none }}
+    aria-valuenow={if @is_marking { @pencil.place() } else { none }}
+    aria-valuetext={if @is_marking { wording.picture(@question, @point) } else { none }}
     on.pointerup={@pencil.put_down(event.id)}
     on.pointercancel={@pencil.put_back(event.id)}
     on.keydown={press_key(event)}
   >
     <Overview
       id="overview"
-      question={question}
+      question={@question}
       lens={@whole}
       start={@start}
       end={@end}
-      on.pointerdown={if press(event, @whole) { @aim = @point }}
+      on.pointerdown={press_overview(event)}
       on.pointermove={if drag(event, @whole) { @aim = @point }}
     >
       if session.drill.cut() is some(cut) {
         <outcome.Scrap cut={cut} lens={@whole} top={20.0} bottom={44.0}/>
       }
-      if @is_marking { <overview.Handle x={@whole.x(@point)}/> }
+      if @is_laying_out {
+        <overview.Lines
+          places={@lines.map(line => @whole.x(line))}
+          knobs={@knobs}
+          current={@pencil.current}
+        />
+      } else if @is_marking {
+        <overview.Handle x={@whole.x(@point)}/>
+      }
     </Overview>
     <div class="closeups">
-      <CloseUp id="start" caption="Start" question={question} lens={@start}>
+      <CloseUp id="start" caption="Start" question={@question} lens={@start}>
         if session.drill.labels() == :offset {
-          <LabelStrip drill={session.drill} lens={@start} point={question.start()}/>
+          <LabelStrip drill={session.drill} lens={@start} point={@question.start()}/>
         }
       </CloseUp>
       <CloseUp
         id="end"
-        caption="End"
-        question={question}
+        caption={if @is_laying_out { "Line {@pencil.current + 1}" } else { "End" }}
+        question={@question}
         lens={@end}
         on.pointerdown={_ = press(event, @end)}
         on.pointermove={_ = drag(event, @end)}
@@ -124,11 +173,16 @@ pub view Bench(question: Question, edit pencil: Pencil) {
         <LabelStrip
           drill={session.drill}
           lens={@end}
-          point={if @is_marking { @point } else { question.end() }}
+          point={if @is_marking { @point } else { @question.end() }}
         />
-        if labels.shows_kerf(session.drill) { <closeup.Kerf question={question} lens={@end}/> }
-        if question.task is :add_saw(_) { <PencilLine x={@end.x(question.end())}/> }
+        if labels.shows_kerf(session.drill) { <closeup.Kerf question={@question} lens={@end}/> }
+        if @question.task is :add_saw(_) { <PencilLine x={@end.x(@question.end())}/> }
         if session.drill.cut() is some(cut) { <Outcome cut={cut} lens={@end}/> }
+        if @is_laying_out {
+          for at, line in @lines key at {
+            if line != @point { <PencilLine x={@end.x(line)}/> }
+          }
+        }
         if @is_marking { <PencilLine x={@end.x(@point)} has_pencil={true}/> }
       </CloseUp>
     </div>

@@ -4,6 +4,7 @@ import test_tabs { BrowserTab, css, open_blank_tab, wait }
 import ./drill { Drill }
 import ./helpers { job, size }
 import ./length
+import ./order { Item, Order }
 import ./question { Question, Saw }
 import ./slips { Skill }
 
@@ -80,4 +81,49 @@ pub fn ticks_past(tab: BrowserTab, number: Int, x: F64) -> F64 {
   from = middle_of(tab, css("#end .numeral", text: "{number}"))
   to = middle_of(tab, css("#end .numeral", text: "{number + 1}"))
   ((x - from) / (to - from) * 160.0).round() / 10.0
+}
+
+pub fn open_order(order: Order, notches: Int = 0) -> BrowserTab {
+  open_saved(json.encode(helpers.on_order(order, notches: notches)))
+}
+
+// The order that's waiting on the page, if there is one.
+pub fn ordered(tab: BrowserTab) -> Order? {
+  pieces = tab.texts(css(".pieces b"))
+  if pieces.is_empty() { return none }
+  heading = text_of(tab, "#order")
+  picture = tab.attribute(css(".bench"), "aria-valuetext") else panic("a pencil has a place")
+  Order {
+    saw: Saw.all.first_where(saw => heading.contains(saw.title)) else panic("an order names a saw"),
+    items: pieces.map(piece => Item { piece: size(piece), is_in_feet: piece.has('\'') }),
+    start_inch: between(picture, "starts at the ", ".").to_int() else 0,
+  }
+}
+
+// Moves the pencil by keys, to this far from the board's start.
+pub fn move_pencil(tab: BrowserTab, place: Int) {
+  now = (tab.attribute(css(".bench"), "aria-valuenow") else "").to_int() else panic("no pencil")
+  ticks = (place - now).abs()
+  keys = if place > now { ["pageup", "up", "right"] } else { ["pagedown", "down", "left"] }
+  for at, presses in [ticks / 96, ticks % 96 / 16, ticks % 16] {
+    for _ in 0..presses { tab.press_in(css(".bench"), keys[at]) }
+  }
+}
+
+// Sets lines at these places on the tape, such as "14 3/8, 35".
+pub fn set_lines(tab: BrowserTab, places: Str) {
+  for at, line in helpers.lines_at(ordered(tab) else panic("no order"), places) {
+    place = line else return
+    tab.press_in(css(".bench"), "{at + 1}")
+    move_pencil(tab, place)
+  }
+}
+
+pub fn cut_at(tab: BrowserTab, places: Str) {
+  set_lines(tab, places)
+  tab.click("Cut them")
+}
+
+pub fn four_pieces() -> Order {
+  helpers.order_of(:beam, ["1' 2 15/16", "11 13/16", "1' 3 11/16", "15 15/16"], start: 10)
 }

@@ -13,5 +13,9 @@ text { font: 700 12px var(--font-heading); text-anchor: middle; fill: var(--ink)
 .beam { fill: var(--pane); opacity: 0.5 }
 .frame { fill: #fff1; stroke: #fff9; stroke-width: 1.2 }
 
+.line { stroke: #33302c; stroke-width: 1.5 }
+.knob { fill: #33302c }
+.knob:not(.handle) circle { stroke: #c6d0d3 }
+.knob text { font-size: 15px; fill: #fff; stroke: none }
 .handle { fill: #e2571e; stroke: #e2571e; stroke-width: 2 }
 .arrows { fill: none; stroke: #fff; stroke-linecap: round; stroke-linejoin: round }

@@ -3,6 +3,7 @@ import ./closeup
 import ./length { inch }
 import ./lens { Lens, board_end }
 import ./outcome
+import ./pencil { Pencil }
 import ./question { Question }
 
 const height = 104
@@ -75,4 +76,35 @@ pub view Handle(x: F64) {
     <circle r="13"/>
     <path class="arrows" d="M -3 -4 l -4 4 l 4 4 M 3 -4 l 4 4 l -4 4"/>
   </g>
+}
+
+// The number on one of an order's lines.
+pub data Knob { key piece: Int, x: F64 }
+
+pub fn Knob.is_under(self, x: F64, y: F64) -> Bool {
+  (x - @x).abs() <= 13.0 and (y - 22.0).abs() <= 13.0
+}
+
+// The pencil's own knob comes first, and any that would be under another is left out.
+pub fn knobs(pencil: Pencil, question: Question, lens: Lens) -> List<Knob> {
+  var found: List<Knob> = [
+    Knob { piece: pencil.current, x: lens.x(question.start() + pencil.place()) },
+  ]
+  for piece, line in pencil.lines {
+    x = lens.x(question.start() + (line else continue))
+    if found.all(knob => (knob.x - x).abs() >= 26.0) { found.push(Knob { piece, x }) }
+  }
+
+  found
+}
+
+pub view Lines(places: [F64], knobs: [Knob], current: Int) {
+  for at, x in places key at { <path class="line" d="M {x} 20 v 24"/> }
+  for knob in knobs {
+    <g class="knob" class.handle={knob.piece == current} transform="translate({knob.x} 22)">
+      <path d="M 0 0 v 22"/>
+      <circle r={if knob.piece == current { 13 } else { 10 }}/>
+      <text y="5">"{knob.piece + 1}"</text>
+    </g>
+  }
 }

@@ -1,29 +1,50 @@
 // The pencil that marks a cut, and how pointers and keys move it.
 import ./length { inch }
+import ./order { Place }
 import ./question { stock }
 
-// How far the pencil is from the start of the board.
-pub type Place = Int where 0 <= it <= stock
+type Grip { pointer: Int, line_before: Place? }
 
-type Grip { pointer: Int, picked_up_at: Place }
+// There's a line for each piece, which is set once he has moved the pencil for that piece.
+pub type Pencil {
+  pub readonly lines: List<Place?>,
+  pub readonly current: Int = 0,
+  grip: Grip? = none,
+}
+  claim 0 <= @current < @lines.size
 
-pub type Pencil { pub readonly place: Place = 0, grip: Grip? = none }
+pub fn Pencil.new(pieces: Int) -> Pencil {
+  require pieces > 0
 
-pub fn Pencil.new() -> Pencil { Pencil {} }
+  Pencil { lines: List.filled(pieces, none) }
+}
+
+// Until its line is set, the pencil waits at the one before, or at the start of the board.
+pub fn Pencil.place(self) -> Place {
+  @lines[..@current + 1].filter_map(line => line).last() else 0
+}
 
 pub fn Pencil.is_held(self) -> Bool { @grip is not none }
 
-pub fn Pencil.nudge(edit self, ticks: Int) { @place = (@place + ticks).clamp(0, stock) }
+// The pencil is let go, so that a drag of one line doesn't carry on with another.
+pub fn Pencil.turn_to(edit self, piece: Int) {
+  require 0 <= piece < @lines.size
+
+  @current = piece
+  @grip = none
+}
+
+pub fn Pencil.nudge(edit self, ticks: Int) { @lines[@current] = (@place() + ticks).clamp(0, stock) }
 
 // A second finger is ignored while the first has the pencil.
 pub fn Pencil.pick_up(edit self, pointer: Int) {
-  if @grip is none { @grip = Grip { pointer, picked_up_at: @place } }
+  if @grip is none { @grip = Grip { pointer, line_before: @lines[@current] } }
 }
 
 // Returns false if this pointer isn't holding the pencil.
 pub fn Pencil.drag(edit self, pointer: Int, to: Int) -> Bool {
   if @grip?.pointer != pointer { return false }
-  @place = to.clamp(0, stock)
+  @lines[@current] = to.clamp(0, stock)
   true
 }
 
@@ -33,7 +54,7 @@ pub fn Pencil.put_down(edit self, pointer: Int) {
 
 // A touch that turns into a scroll leaves the pencil where it was.
 pub fn Pencil.put_back(edit self, pointer: Int) {
-  if @grip is some(grip) and grip.pointer == pointer { @place = grip.picked_up_at }
+  if @grip is some(grip) and grip.pointer == pointer { @lines[@current] = grip.line_before }
   @put_down(pointer)
 }
 

@@ -1,15 +1,23 @@
 // What the page says about a question.
 import ./drill { Drill }
 import ./length { in_feet, in_inches, inch }
+import ./order { Snag }
 import ./question { Question }
 import ./slips { Skill }
+import ./work { Work }
 
 // A length in the units that this question uses.
 pub fn amount(question: Question, size: Int) -> Text {
   if question.is_in_feet { in_feet(size) } else { in_inches(size) }
 }
 
-pub fn order(question: Question) -> Text {
+pub fn heading(work: Work) -> Text {
+  if work is :order(order) {
+    saw = order.saw
+    return "Cut {order.items.size} pieces with the {saw.title}, which takes {in_inches(saw.kerf)}."
+  }
+
+  question = work.first()
   match question.task {
     :read => "How long is this board?"
     :mark | :mark_next(_) => "Mark a piece {amount(question, question.piece)} long."
@@ -27,15 +35,15 @@ pub fn story(drill: Drill) -> Text {
     (result == tip(skill)) == (drill.has_labels and skill == drill.skill)
   }
 
-  claim if drill.answer_would_count() {
-    result == tiebreak_story or result == setting(drill.work.first())
-  }
+  claim if drill.answer_would_count() { result == tiebreak_story or result == setting(drill.work) }
 
   if drill.has_labels { return tip(drill.skill) }
-  if drill.purpose == :tiebreak { tiebreak_story } else { setting(drill.work.first()) }
+  if drill.purpose == :tiebreak { tiebreak_story } else { setting(drill.work) }
 }
 
-fn setting(question: Question) -> Text {
+fn setting(work: Work) -> Text {
+  :single(question) = work
+    else return "Set a line for each piece, in the order listed. The saw cuts just past each line."
   match question.task {
     :read if question.is_in_feet => "This tape counts in feet and inches. A red 2F means two feet."
     :read => "A customer wants another just like it. It'll be cut to the length that you give."
@@ -53,6 +61,16 @@ table tip(trouble: Skill) -> Str {
   :offset     => "Look at where the board starts. The tape before that isn't measuring any wood."
   :feet       => "A foot is 12 inches and not 10. Turn the feet into inches, and then add the rest."
   :saw        => "The saw turns its own width into dust. Count on past the line by that many ticks."
+}
+
+pub fn advice(snag: Snag) -> Text {
+  match snag {
+    :unset(at) => "Piece {at + 1} has no line yet. Pick it, and move the pencil."
+    :no_length(0) => "Piece 1 would have no length. Move its line along the board."
+    :no_length(at) =>
+      "Piece {at + 1} would have no length. Its line has to be past the cut before it."
+    :off_the_board => "The last cut would run off the end of the board. Move its line back."
+  }
 }
 
 // A whole inch as it's printed on this question's tape.

@@ -1,0 +1,122 @@
+// Setting an order's lines.
+import test_tabs { BrowserTab, css, wait }
+import ./driver { four_pieces, middle_of, open_order, set_lines, text_of }
+import ./helpers { order_a }
+
+with test_tabs
+
+// Where each line is, going by the pencil as he picks each piece.
+fn lines_shown(tab: BrowserTab) -> Text {
+  var places = List<Text>()
+  for at in 0..tab.count(css("[role=tab]")) {
+    tab.press_in(css(".bench"), "{at + 1}")
+    places.push((tab.attribute(css(".bench"), "aria-valuetext") else "").cut(',').0)
+  }
+
+  places.join(", ")
+}
+
+fn is_setting(tab: BrowserTab, number: Int) -> Bool {
+  text_of(tab, "[aria-selected=true] small").starts_with("Piece {number}")
+    and text_of(tab, "#overview .handle, #end .caption") == "{number} | Line {number}"
+}
+
+test "an order names its saw and lists its pieces" {
+  tab = open_order(order_a())
+  expect text_of(tab, "#order") == `Cut 3 pieces with the chop saw, which takes 1/8".`
+  expect text_of(tab, ".pieces b") == `14 3/8" | 1' 8 1/2" | 11 5/16"` and is_setting(tab, 1)
+}
+
+test "lines that can't be cut get advice, which costs nothing and leaves them be" {
+  (places, advice) = each(
+    ("14 3/8, 35", "Piece 3 has no line yet."),
+    ("14 3/8, 14 1/2, 46 7/16", "Piece 2 would have no length."),
+    ("14 3/8, 35, 71 15/16", "The last cut would run off the end of the board."),
+  )
+  tab = open_order(order_a(), notches: 1)
+  set_lines(tab, places)
+  lines = lines_shown(tab)
+  tab.click("Cut them")
+  expect text_of(tab, "#advice").starts_with(advice) and tab.count(css(".verdict")) == 0
+  expect tab.count(css(".earned")) == 6 and text_of(tab, "#scrap") == `0"`
+  expect lines_shown(tab) == lines
+  set_lines(tab, "14 3/8, 35, 46 7/16")
+  expect text_of(tab, "#advice") == ""
+  tab.click("Cut them")
+  expect tab.count(css(".earned")) == 7
+}
+
+// The lines of `four_pieces`, as inches and ticks on the tape.
+const four_lines = [(24, 15), (36, 15), (52, 13), (68, 15)]
+
+test "four pieces are filled by keys alone, going back to move the first line" {
+  set_time_limit(120s)
+  tab = open_order(four_pieces())
+  tab.resize(each(1280, 390), 800)
+  var at_tick = 160
+  for at, (whole, ticks) in four_lines {
+    expect is_setting(tab, at + 1)
+    goal = whole * 16 + ticks + (if at == 0 { 1 } else { 0 })
+    for _ in 0..(goal - at_tick) / 16 { tab.press("up") }
+    for _ in 0..(goal - at_tick) % 16 { tab.press("right") }
+    at_tick = goal
+    if at < 3 { tab.press("enter") }
+  }
+
+  for key in ["1", "left"] { tab.press(key) }
+  expect is_setting(tab, 1)
+  tab.press("4")
+
+  // Enter on the last line only goes to the button, however long it's held.
+  tab.key_down("enter")
+  tab.key_repeat("enter")
+  tab.key_up("enter")
+  expect tab.is_focused("Cut them") and tab.count(css(".verdict")) == 0
+  tab.press("enter")
+  expect text_of(tab, ".credit") == "The saw's width: 1 of 3 notches."
+}
+
+fn press_at(tab: BrowserTab, picture: Str, x: F64, y: F64) {
+  tab.point_at(css(picture), x - tab.bounding_box(css(picture)).x, y)
+  tab.pointer_down()
+  tab.pointer_up()
+  wait(1s)
+}
+
+// Goes by the numbers on the tape, first along the whole board and then in the close-up.
+fn point_line(tab: BrowserTab, whole: Int, ticks: Int) {
+  twelve = middle_of(tab, css("#overview > text", text: "12"))
+  inch_width = (middle_of(tab, css("#overview > text", text: "24")) - twelve) / 12.0
+  press_at(tab, "#overview", twelve + (F64(whole) - 11.5) * inch_width, 50.0)
+  from = middle_of(tab, css("#end .numeral", text: "{whole}"))
+  to = middle_of(tab, css("#end .numeral", text: "{whole + 1}"))
+  press_at(tab, "#end", from + (to - from) * F64(ticks) / 16.0, 100.0)
+}
+
+test "four pieces are filled by pointer alone, going back to move the first line" {
+  set_time_limit(240s)
+  tab = open_order(four_pieces())
+  tab.resize(each(1280, 390), 800)
+  for at, (whole, ticks) in four_lines {
+    tab.click(css("[role=tab]:nth-child({at + 1})"))
+    expect is_setting(tab, at + 1)
+    point_line(tab, whole, if at == 0 { 3 } else { ticks })
+  }
+
+  // Its knob picks the first line without moving it.
+  press_at(tab, "#overview", middle_of(tab, css(".knob text", text: "1")) + 8.0, 22.0)
+  expect is_setting(tab, 1)
+  expect (tab.attribute(css(".bench"), "aria-valuetext") else "").starts_with("3 ticks past 24")
+  point_line(tab, 24, 15)
+  tab.click("Cut them")
+  expect text_of(tab, ".credit") == "The saw's width: 1 of 3 notches."
+}
+
+test "a touch that turns into a scroll doesn't set a line" {
+  set_time_limit(120s)
+  tab = open_order(order_a())
+  tab.finger_down(css("#overview"), 300.0, 50.0)
+  expect tab.count(css("#overview .line")) == 1
+  tab.cancel_touch()
+  expect tab.count(css("#overview .line")) == 0
+}
