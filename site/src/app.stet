@@ -109,8 +109,8 @@ view Job(work: Work) {
       <Bench work={work} pencil={edit @pencil}/>
     }
     <footer>
-      if session.drill.cut() is some(cut) {
-        <Verdict cut={cut}/>
+      if session.drill.entry() is some(entry) {
+        <Verdict entry={entry}/>
       } else if work is :order(order) {
         <OrderAnswer order={order} pencil={edit @pencil}/>
       } else if @question.is_mark() {

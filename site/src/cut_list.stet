@@ -3,17 +3,28 @@ import fields
 import icons { Icon }
 import extra/data_table { column }
 import ./drill { Entry }
+import ./feedback
 import ./length { in_feet }
 import ./wording { amount }
 import ./work { Cut }
 
-data Row { number: Int, job: Text, right: Text, given: Text, finding: Text, scrap: Text }
+data Row {
+  number: Int,
+  piece: Int,
+  job: Text,
+  right: Text,
+  given: Text,
+  finding: Text,
+  scrap: Text,
+}
 
 pub Row is fields.Fields
 
-fn row_for(entry: Entry) -> Row {
-  cut = entry.deciding()
+// An order has a row for each piece, and only its first wrong one is explained.
+fn row_for(entry: Entry, at: Int) -> Row {
+  cut = entry.work.cut(entry.answer, at)
   job = match cut.question.task {
+    _ if entry.work is :order(_) => "Order, piece {at + 1} of {entry.work.size()}"
     :read => "Read"
     :mark | :mark_next(_) => "Mark"
     :add_saw(_) => "Add the saw"
@@ -21,16 +32,22 @@ fn row_for(entry: Entry) -> Row {
 
   Row {
     number: entry.number,
+    piece: at,
     job: if entry.had_labels { "{job}, with labels" } else { job },
     right: amount(cut.question, cut.question.right_answer()),
     given: amount(cut.question, cut.answer),
-    finding: finding(cut),
+    finding: if cut.is_right() {
+      "Dead on"
+    } else if entry.work.first_miss(entry.answer) == at {
+      finding(cut)
+    } else {
+      feedback.how_far_off(cut)
+    },
     scrap: if cut.is_right() { "None" } else { in_feet(cut.waste()) },
   }
 }
 
 fn finding(cut: Cut) -> Text {
-  if cut.is_right() { return "Dead on" }
   match cut.suspects() {
     [] => "An unusual miss"
     suspects => "Looks like {suspects.map(skill => skill.trouble).join(", or ")}"
@@ -51,7 +68,8 @@ pub view CutList(cuts: [Entry]) {
 }
 
 view Cuts(cuts: [Entry]) {
-  live rows = cuts.reversed().map(entry => row_for(entry))
+  live rows =
+    cuts.reversed().flat_map(entry => List.filled_by(entry.work.size(), at => row_for(entry, at)))
   live columns = [
     column("number", "Cut"),
     column("job", "Job"),
@@ -60,7 +78,7 @@ view Cuts(cuts: [Entry]) {
     column("finding", "Result", cell_class: "finding"),
     column("scrap", "Scrap", sortable: false),
   ]
-  live table = data_table.table(@rows, row => "{row.number}", @columns)
+  live table = data_table.table(@rows, row => "{row.number} {row.piece}", @columns)
 
   <data_table.Table table={@table} label="Cuts"/>
   <data_table.Footer table={@table}/>

@@ -1,14 +1,30 @@
 // What the page says about an answer.
-import ./length { foot, in_feet, in_inches, inch }
+import ./drill { Entry }
+import ./length { Length, foot, in_feet, in_inches, inch }
+import ./order { Order }
 import ./question { Question, stock }
 import ./slips { Slip }
 import ./wording { amount, printed }
 import ./work { Cut }
 
 pub fn headline(cut: Cut) -> Text {
+  if cut.is_right() { "Dead on: {amount(cut.question, cut.answer)}" } else { how_far_off(cut) }
+}
+
+pub fn order_headline(entry: Entry) -> Text {
+  at = entry.work.first_miss(entry.answer) else return "Dead on: all {entry.work.size()} pieces"
+  "Piece {at + 1} is {how_far_off(entry.deciding())}"
+}
+
+pub fn how_far_off(cut: Cut) -> Text {
   error = cut.answer - cut.question.right_answer()
-  if error == 0 { return "Dead on: {amount(cut.question, cut.answer)}" }
   "{in_feet(error.abs())} too {if error > 0 { "long" } else { "short" }}"
+}
+
+// What became of one piece of an order.
+pub fn result(cut: Cut) -> Text {
+  if cut.is_right() { return "Dead on" }
+  "{how_far_off(cut)}, so it's {if cut.answer < cut.question.piece { "all scrap" } else { "trimmed" }}"
 }
 
 pub fn cost(cut: Cut) -> Text {
@@ -28,7 +44,13 @@ pub fn diagnosis(cut: Cut) -> (Text, Text) {
     [] => ("That's none of the usual mistakes.", "Follow the working along the tape.")
     [culprit] => {
       slip = culprit.slip_behind(cut.question, cut.answer) else panic("a suspect has a slip")
-      ("That looks like {culprit.trouble}.", explain(slip, cut.question))
+      origin = if cut.question.task is :mark_next(_) {
+        "This piece is measured from the far side of the cut before it. "
+      } else {
+        ""
+      }
+
+      ("That looks like {culprit.trouble}.", origin + explain(slip, cut.question))
     }
     several => (
       "That could be {several.map(skill => skill.trouble).join(", or ")}.",
@@ -88,6 +110,33 @@ fn marking(question: Question) -> List<Term> {
   }
 
   terms + on_tape("=", question)
+}
+
+// The sum that places a piece's line on the tape, when those before it are right.
+pub fn placing(order: Order, at: Int) -> List<Term> {
+  pieces = order.items.map(item => Length(item.piece))
+  question = order.question(at)
+  piece = amount(question, question.piece)
+  before: List<Term> = if at == 0 {
+    [term("", in_inches(question.start()), "the start")]
+  } else {
+    [
+      term("", in_inches(order.line(pieces, at - 1)), "line {at}"),
+      term("+", in_inches(order.saw.kerf), "the saw"),
+    ]
+  }
+
+  before
+    + [term("+", piece, "the piece"), term("=", in_inches(order.line(pieces, at)), "line {at + 1}")]
+}
+
+// After a line that's out of place, the next piece is only right if its own line moves too.
+pub fn displaced(order: Order, lengths: [Length], at: Int) -> Text? {
+  pieces = order.items.map(item => Length(item.piece))
+  if order.begins(lengths, at) == order.begins(pieces, at) { return none }
+  before = order.line(lengths, at - 1)
+  needed = before + order.saw.kerf + pieces[at]
+  "Your line {at} was at {in_inches(before)}, and from there it's {in_inches(needed)}."
 }
 
 fn reading(question: Question) -> List<Term> {

@@ -1,6 +1,6 @@
 // An order for several pieces from one board, and what the saw makes of the lines that are set.
 import json { Json }
-import ./length { Length }
+import ./length { Length, inch }
 import ./question { Piece, Question, Saw, Start, stock }
 
 pub data Item { piece: Piece, is_in_feet: Bool = false }
@@ -73,6 +73,13 @@ pub fn Order.begins(self, lengths: [Length], at: Int) -> Int {
   require 0 <= at <= lengths.size
 
   lengths[..at].sum(size => Int(size)) + at * @saw.kerf
+}
+
+// Where a piece's line is on the tape, when the pieces have these lengths.
+pub fn Order.line(self, lengths: [Length], at: Int) -> Int {
+  require 0 <= at < lengths.size
+
+  @start_inch * inch + @begins(lengths, at) + lengths[at]
 }
 
 // What became of a board.

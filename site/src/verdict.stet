@@ -1,18 +1,22 @@
 // What became of an answer.
 import icons { Icon }
-import ./feedback
+import ./cut_board { CutBoard }
+import ./drill { Entry }
+import ./feedback { Term }
 import ./mastery { notches_needed }
 import ./session
-import ./work { Cut }
 
-pub view Verdict(cut: Cut) {
-  <div class="verdict" class.missed={not cut.is_right()}>
+pub view Verdict(entry: Entry) {
+  live cut = entry.deciding()
+  live is_single = entry.work is :single(_)
+
+  <div class="verdict" class.missed={not @cut.is_right()}>
     <div id="finding">
       <h3>
-        <Icon name={if cut.is_right() { icons.circle_check } else { icons.circle_x }}/>
-        {feedback.headline(cut)}
+        <Icon name={if @cut.is_right() { icons.circle_check } else { icons.circle_x }}/>
+        {if @is_single { feedback.headline(@cut) } else { feedback.order_headline(entry) }}
       </h3>
-      if cut.is_right() {
+      if @cut.is_right() {
         <p class="credit">{credit()}</p>
         if session.drill.interrupts_lessons {
           <p class="muted">"No habit showed this time, so it's back to the lessons."</p>
@@ -20,20 +24,13 @@ pub view Verdict(cut: Cut) {
           <p class="muted">"No habit showed, so we'll call that miss a one-off."</p>
         }
       } else {
-        (kind, how) = feedback.diagnosis(cut)
+        (kind, how) = feedback.diagnosis(@cut)
         <p class="diagnosis"><strong>{kind}</strong>" {how}"</p>
-        <p class="cost muted">{feedback.cost(cut)}</p>
+        if @is_single { <p class="cost muted">{feedback.cost(@cut)}</p> }
       }
     </div>
     <div class="onward">
-      <p class="working">
-        for term in feedback.working(cut.question) {
-          <span class="step">
-            if term.sign != "" { <span class="sign">{term.sign}</span> }
-            <span class="term"><b>{term.value}</b><small>{term.meaning}</small></span>
-          </span>
-        }
-      </p>
+      if @is_single { <Working terms={feedback.working(@cut.question)}/> }
       // An Enter that's still held from the answer mustn't skip the verdict.
       <button
         class="primary"
@@ -46,6 +43,18 @@ pub view Verdict(cut: Cut) {
       </button>
     </div>
   </div>
+  if entry.work is :order(order) { <CutBoard order={order} lengths={entry.answer}/> }
+}
+
+pub view Working(terms: [Term]) {
+  <p class="working">
+    for term in terms {
+      <span class="step">
+        if term.sign != "" { <span class="sign">{term.sign}</span> }
+        <span class="term"><b>{term.value}</b><small>{term.meaning}</small></span>
+      </span>
+    }
+  </p>
 }
 
 fn credit() -> Text {

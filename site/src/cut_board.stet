@@ -1,0 +1,83 @@
+// What became of an order: the board as it was cut, its totals, and each piece.
+import fields
+import extra/data_table { column }
+import ./feedback
+import ./length { Length, in_inches }
+import ./order { Order }
+import ./question { stock }
+import ./verdict { Working }
+import ./wording { amount }
+import ./work { Cut }
+
+pub view CutBoard(order: Order, lengths: [Length]) {
+  live totals = order.totals(lengths)
+
+  <div class="cut-board" role="img" aria-label="The board, as it was cut">
+    for at, size in lengths key at {
+      wasted = order.question(at).waste(size)
+      <span class="piece" style.width="{share(size)}%">
+        <i class="good" style.flex-grow="{size - wasted}"></i>
+        if wasted > 0 { <i class="scrap" style.flex-grow="{wasted}"></i> }
+        // A sliver has no room for its number.
+        if share(size) >= 6.0 { <b>"{at + 1}"</b> }
+      </span>
+      <i class="sawdust"></i>
+    }
+    <i class="left" style.width="{share(@totals.left)}%"></i>
+  </div>
+  <dl id="totals">
+    <div><dt><i class="good"></i>"Good wood"</dt><dd>{total(@totals.good)}</dd></div>
+    <div><dt><i class="scrap"></i>"Scrap"</dt><dd>{total(@totals.scrap)}</dd></div>
+    <div><dt><i class="sawdust"></i>"Sawdust"</dt><dd>{total(@totals.sawdust)}</dd></div>
+    <div><dt><i class="left"></i>"Left"</dt><dd>{total(@totals.left)}</dd></div>
+  </dl>
+  <PieceTable order={order} lengths={lengths}/>
+}
+
+fn share(size: Int) -> F64 { 100.0 * F64(size) / F64(stock) }
+
+fn total(size: Int) -> Text {
+  if size == 0 { "None" } else { in_inches(size) }
+}
+
+data Row { number: Int, ordered: Text, given: Text, result: Text }
+
+pub Row is fields.Fields
+
+fn row_for(at: Int, cut: Cut) -> Row {
+  Row {
+    number: at + 1,
+    ordered: amount(cut.question, cut.question.piece),
+    given: amount(cut.question, cut.answer),
+    result: feedback.result(cut),
+  }
+}
+
+view PieceTable(order: Order, lengths: [Length]) {
+  live rows = List.filled_by(lengths.size, at => row_for(at, Cut {
+    question: order.question(at),
+    answer: lengths[at],
+  }))
+
+  live columns = [
+    column("number", "Piece", sortable: false),
+    column("ordered", "Ordered", sortable: false),
+    column("given", "As cut", sortable: false),
+    column("result", "Result", sortable: false, cell_class: "wraps"),
+    column("sum", "Its line", sortable: false, cell_class: "wraps", has_data: false),
+  ]
+  live table = data_table.table(@rows, row => "{row.number}", @columns)
+
+  <data_table.Table table={@table} label="Pieces as cut" class="piece-table in-pane">
+    view cell(row, field) {
+      if field == "sum" {
+        <Working terms={feedback.placing(order, row.number - 1)}/>
+        if feedback.displaced(order, lengths, row.number - 1) is some(note) {
+          <p class="displaced muted">{note}</p>
+        }
+      } else {
+        "{@table.cell_text(row, field)}"
+      }
+    }
+  </data_table.Table>
+}
