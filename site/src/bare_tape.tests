@@ -107,3 +107,17 @@ test "the bench doesn't give away where a mark belongs, even for a frame" {
 
   expect benches.all(bench => bench == benches[0])
 }
+
+test "an order that counts shows his lines, and no lengths, totals or cuts" {
+  set_time_limit(120s)
+  saved = json.encode(helpers.on_order(helpers.order_a()))
+  tab = open_saved(saved.replace("practice", each("practice", "recheck", "tiebreak")))
+  driver.set_lines(tab, "14 3/8, 35, 46 7/16")
+  wait(1s)
+  expect tab.count(css(".bench :not({bare_parts}, .line, .knob *)")) == 0 and not is_zoomed(tab)
+  expect tab.count(css(".line")) == 3 and text_of(tab, ".knob") == "3 | 1 | 2"
+
+  // The only measures are those of the order itself.
+  expect text_of(tab, ".job").split('"').list().size == 5
+  expect text_of(tab, ".caption") == "Start | Line 3"
+}

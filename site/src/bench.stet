@@ -1,5 +1,6 @@
 // The workbench, which has an overview of the board and a close-up of each end of the piece.
 import ./closeup { CloseUp, PencilLine }
+import ./drill { Drill }
 import ./labels
 import ./lens { Lens, Panes }
 import ./outcome { Outcome }
@@ -22,6 +23,20 @@ task follow_window {
   }
 }
 
+// The lines that a saw would cut past. An order's are his own, so they give nothing away.
+fn lines_on_tape(drill: Drill, pencil: Pencil) -> List<Int> {
+  :order(order) = drill.work else return [drill.work.first().end()]
+  lengths =
+    drill.answer else return pencil.lines.filter_map(line => drill.work.first().start() + try line)
+  List.filled_by(lengths.size, at => order.line(lengths, at))
+}
+
+// Where the piece ends on the tape. For an order, that's where its first wrong one should have.
+fn right_end(drill: Drill) -> Int {
+  entry = drill.entry() else return drill.work.first().end()
+  entry.begins(entry.work.first_miss(entry.answer) else 0) + entry.deciding().question.piece
+}
+
 pub view Bench(work: Work, edit pencil: Pencil) {
   // An order's board and tape lie as they would for its first piece.
   live question = work.first()
@@ -35,11 +50,22 @@ pub view Bench(work: Work, edit pencil: Pencil) {
   live is_marking = @question.is_mark() and session.drill.answer is none
   live point = @question.start() + @pencil.place()
   live is_laying_out = @is_marking and work is :order(_)
-  live lines = @pencil.lines.filter_map(line => @question.start() + try line)
+  live lines = lines_on_tape(session.drill, @pencil)
+  live places = @lines.map(line => @whole.x(line))
   live whole = @panes.overview(@question)
   live start = @panes.on_start(@question)
-  live focus = if @is_marking { @aim } else { @question.end() }
+  live focus = if @is_marking { @aim } else { right_end(session.drill) }
   live goal = @panes.zoomed_for(session.drill, @focus)
+
+  // Once an order has been cut, its flag names the line.
+  live caption = if work is :single(_) {
+    "End"
+  } else if @is_marking {
+    "Line {@pencil.current + 1}"
+  } else {
+    ""
+  }
+
   live knobs = overview.knobs(@pencil, @question, @whole)
 
   task glide {
@@ -143,15 +169,18 @@ pub view Bench(work: Work, edit pencil: Pencil) {
       on.pointerdown={press_overview(event)}
       on.pointermove={if drag(event, @whole) { @aim = @point }}
     >
-      if session.drill.cut() is some(cut) {
-        <outcome.Scrap cut={cut} lens={@whole} top={20.0} bottom={44.0}/>
+      if session.drill.entry() is some(entry) {
+        <outcome.Scrap entry={entry} lens={@whole} top={20.0} bottom={44.0}/>
+      }
+      if work is :order(_) and labels.shows_kerf(session.drill) {
+        <overview.Kerfs
+          places={@places}
+          ticks={work.kerf()}
+          is_counted={session.drill.labels() == :saw}
+        />
       }
       if @is_laying_out {
-        <overview.Lines
-          places={@lines.map(line => @whole.x(line))}
-          knobs={@knobs}
-          current={@pencil.current}
-        />
+        <overview.Lines places={@places} knobs={@knobs} current={@pencil.current}/>
       } else if @is_marking {
         <overview.Handle x={@whole.x(@point)}/>
       }
@@ -159,12 +188,12 @@ pub view Bench(work: Work, edit pencil: Pencil) {
     <div class="closeups">
       <CloseUp id="start" caption="Start" question={@question} lens={@start}>
         if session.drill.labels() == :offset {
-          <LabelStrip drill={session.drill} lens={@start} point={@question.start()}/>
+          <LabelStrip drill={session.drill} lens={@start} lines={@lines} point={@question.start()}/>
         }
       </CloseUp>
       <CloseUp
         id="end"
-        caption={if @is_laying_out { "Line {@pencil.current + 1}" } else { "End" }}
+        caption={@caption}
         question={@question}
         lens={@end}
         on.pointerdown={_ = press(event, @end)}
@@ -173,11 +202,16 @@ pub view Bench(work: Work, edit pencil: Pencil) {
         <LabelStrip
           drill={session.drill}
           lens={@end}
-          point={if @is_marking { @point } else { @question.end() }}
+          lines={@lines}
+          point={if @is_marking { @point } else { @focus }}
         />
-        if labels.shows_kerf(session.drill) { <closeup.Kerf question={@question} lens={@end}/> }
+        if labels.shows_kerf(session.drill) {
+          for at, line in @lines key at {
+            <closeup.Kerf line={line} ticks={work.kerf()} lens={@end}/>
+          }
+        }
         if @question.task is :add_saw(_) { <PencilLine x={@end.x(@question.end())}/> }
-        if session.drill.cut() is some(cut) { <Outcome cut={cut} lens={@end}/> }
+        if session.drill.entry() is some(entry) { <Outcome entry={entry} lens={@end}/> }
         if @is_laying_out {
           for at, line in @lines key at {
             if line != @point { <PencilLine x={@end.x(line)}/> }

@@ -1,6 +1,6 @@
 import test_tabs { css, wait }
-import ./driver { middle_of, open_on, text_of, ticks_past }
-import ./helpers { job }
+import ./driver { middle_of, open_on, open_order, text_of, ticks_past }
+import ./helpers { job, order_a }
 
 with test_tabs
 
@@ -69,4 +69,17 @@ test "the longest flag is drawn on a small phone" {
   tab.resize(360, 640)
   driver.answer(tab, "50' 10 13/16")
   expect tab.texts(css(".flag.wrong text")) == [`Yours: 50' 10 13/16" from the 10 →`]
+}
+
+test "an order is flagged at its first wrong line, and each piece's scrap is hatched" {
+  set_time_limit(120s)
+  tab = open_order(order_a())
+  driver.cut_at(tab, "14 3/8, 34 7/8, 46 3/16")
+  wait(1s)
+  expect text_of(tab, ".flag text") == `Line 2 goes at 35" | Yours is at 34 7/8"`
+  expect ticks_past(tab, 34, middle_of(tab, css(".flag.right path"))) == 16.0
+  expect ticks_past(tab, 34, middle_of(tab, css(".flag.wrong path"))) == 14.0
+  [first, second, third] = tab.bounding_boxes(css("#end .scrap")) else panic("three pieces")
+  expect first.width == 0.0 and ticks_past(tab, 34, second.x + second.width) == 14.0
+  expect ticks_past(tab, 34, third.x) == 16.0
 }

@@ -13,7 +13,7 @@ pub view CloseUp(caption: Str, question: Question, lens: Lens, children: view(),
   live width = lens.x(board_end(question)) - @left
 
   <svg viewBox="0 0 {lens.width} 256" ...>
-    <text class="caption" x="12" y="20">{caption}</text>
+    if caption != "" { <text class="caption" x="12" y="20">{caption}</text> }
     <rect class="board" x={@left} y={board_top} width={@width} height={board_height}/>
     <g transform="translate({@left} {board_top}) scale({lens.tick_width()} 1)">
       <rect
@@ -41,13 +41,13 @@ pub view PencilLine(x: F64, has_pencil: Bool = false) {
   }
 }
 
-// The wood that the saw takes out.
-pub view Kerf(question: Question, lens: Lens) {
+// The wood that the saw takes out, just past a line.
+pub view Kerf(line: Int, ticks: Int, lens: Lens) {
   <rect
     class="kerf"
-    x={lens.x(question.end())}
+    x={lens.x(line)}
     y={board_top}
-    width={F64(question.kerf()) * lens.tick_width()}
+    width={F64(ticks) * lens.tick_width()}
     height={tape.top - board_top}
   />
 }

@@ -20,6 +20,11 @@ pub data Entry { key number: Int, work: Work, answer: List<Length>, had_labels: 
 
 pub fn Entry.cuts(self) -> List<Cut> { List.filled_by(@work.size(), at => @work.cut(@answer, at)) }
 
+// Where on the tape a piece began.
+pub fn Entry.begins(self, at: Int) -> Int {
+  @work.first().start() + (if @work is :order(order) { order.begins(@answer, at) } else { 0 })
+}
+
 pub fn Entry.deciding(self) -> Cut { @work.deciding(@answer) }
 
 pub fn Entry.is_right(self) -> Bool { @deciding().is_right() }

@@ -1,33 +1,34 @@
 // The temporary labels that help with each trouble.
 import ./drill { Drill }
 import ./length { foot, fraction, in_feet, in_inches, inch }
-import ./question { Question }
 import ./slips { Skill }
+import ./work { Work }
 
 // With a `bottom`, the text is the top of a fraction. The note goes on a line below.
 pub data Label { key tick: Int, text: Text, bottom: Int? = none, note: Text = "" }
 
 // This is the only way to get a label, so no view can show one that the drill hasn't allowed.
-pub fn shown(drill: Drill, ticks: [Int]) -> List<Label> {
+pub fn shown(drill: Drill, lines: [Int], ticks: [Int]) -> List<Label> {
   claim if drill.answer_would_count() { result.is_empty() }
   claim if drill.answer is none and drill.has_labels {
-    result == ticks.filter_map(tick => label(drill.skill, drill.work.first(), tick))
+    result == ticks.filter_map(tick => label(drill.skill, drill.work, lines, tick))
   }
 
   trouble = drill.labels() else return []
-  ticks.filter_map(tick => label(trouble, drill.work.first(), tick))
+  ticks.filter_map(tick => label(trouble, drill.work, lines, tick))
 }
 
-// Whether the wood that the saw takes out is drawn on the board.
+// Whether the wood that the saw takes out is drawn on the board. It is once an order has been cut.
 pub fn shows_kerf(drill: Drill) -> Bool {
   claim if drill.answer is none { result == (drill.has_labels and drill.skill == :saw) }
 
-  drill.labels() == :saw
+  drill.labels() == :saw or (drill.work is :order(_) and drill.answer is not none)
 }
 
-fn label(trouble: Skill, question: Question, tick: Int) -> Label? {
+// The saw cuts just past each of the `lines`, which are places on the tape.
+fn label(trouble: Skill, work: Work, lines: [Int], tick: Int) -> Label? {
+  question = work.first()
   (whole, past) = (tick / inch, tick % inch)
-  inch_before = question.end() / inch * inch
   match trouble {
     :whole_inch if past % 4 == 0 => Label {
       tick,
@@ -51,8 +52,11 @@ fn label(trouble: Skill, question: Question, tick: Int) -> Label? {
       text: in_feet(tick),
       note: if tick < foot { "" } else { "{whole / 12 * 12} + {whole % 12} = {in_inches(tick)}" },
     }
-    :saw if inch_before < tick <= question.end() + question.kerf() => {
-      into_cut = tick - question.end()
+    :saw => {
+      // A tick that's in a cut is counted from that cut's line.
+      line = try (lines.first_where(line => line < tick <= line + work.kerf())
+        else lines.first_where(line => line / inch * inch < tick <= line))
+      (inch_before, into_cut) = (line / inch * inch, tick - line)
       note = if into_cut > 0 { "+{into_cut}" } else { "" }
       Label { tick, text: "{tick - inch_before}", bottom: inch, note }
     }

@@ -1,24 +1,26 @@
 // What a cut leaves on the bench: the scrap, and flags at the given length and the right one.
 import ./closeup { board_top }
+import ./drill { Entry }
+import ./length { in_inches }
 import ./lens { Lens }
 import ./question { Question }
 import ./tape
 import ./wording
-import ./work { Cut }
 
-// A short piece is scrap from its start, and a long one from where it should have ended.
-pub view Scrap(cut: Cut, lens: Lens, top: F64, bottom: F64) {
-  live right_answer = cut.question.right_answer()
-  live from = cut.question.start() + (if cut.answer < @right_answer { 0 } else { @right_answer })
-
-  <rect
-    class="scrap"
-    fill="url(#hatching)"
-    x={lens.x(@from)}
-    y={top}
-    width={F64(cut.waste()) * lens.tick_width()}
-    height={bottom - top}
-  />
+pub view Scrap(entry: Entry, lens: Lens, top: F64, bottom: F64) {
+  for at, cut in entry.cuts() key at {
+    // A short piece is scrap from its start, and a long one from where it should have ended.
+    right_answer = cut.question.right_answer()
+    from = entry.begins(at) + (if cut.answer < right_answer { 0 } else { right_answer })
+    <rect
+      class="scrap"
+      fill="url(#hatching)"
+      x={lens.x(from)}
+      y={top}
+      width={F64(cut.waste()) * lens.tick_width()}
+      height={bottom - top}
+    />
+  }
 }
 
 pub view Hatching() {
@@ -34,25 +36,26 @@ pub view Hatching() {
   </pattern>
 }
 
-pub view Outcome(cut: Cut, lens: Lens) {
-  <Scrap cut={cut} lens={lens} top={board_top} bottom={tape.top}/>
-  <g class="flag right">
-    <Flag
-      lens={lens}
-      at={cut.question.start() + cut.question.right_answer()}
-      y={4.0}
-      text="Right: {reach(cut.question, cut.question.right_answer())}"
-    />
-  </g>
-  if not cut.is_right() {
-    <g class="flag wrong">
-      <Flag
-        lens={lens}
-        at={cut.question.start() + cut.answer}
-        y={42.0}
-        text="Yours: {reach(cut.question, cut.answer)}"
-      />
-    </g>
+// An order's flags are on its first wrong piece, and give places on the tape.
+pub view Outcome(entry: Entry, lens: Lens) {
+  live cut = entry.deciding()
+  live piece = entry.work.first_miss(entry.answer) else 0
+  live right = entry.begins(@piece) + @cut.question.right_answer()
+  live given = entry.begins(@piece) + @cut.answer
+
+  (right_text, given_text) = if entry.work is :order(_) {
+    ("Line {@piece + 1} goes at {in_inches(@right)}", "Yours is at {in_inches(@given)}")
+  } else {
+    (
+      "Right: {reach(@cut.question, @cut.question.right_answer())}",
+      "Yours: {reach(@cut.question, @cut.answer)}",
+    )
+  }
+
+  <Scrap entry={entry} lens={lens} top={board_top} bottom={tape.top}/>
+  <g class="flag right"><Flag lens={lens} at={@right} y={4.0} text={right_text}/></g>
+  if not @cut.is_right() {
+    <g class="flag wrong"><Flag lens={lens} at={@given} y={42.0} text={given_text}/></g>
   }
 }
 

@@ -13,6 +13,10 @@ text { font: 700 12px var(--font-heading); text-anchor: middle; fill: var(--ink)
 .beam { fill: var(--pane); opacity: 0.5 }
 .frame { fill: #fff1; stroke: #fff9; stroke-width: 1.2 }
 
+.kerf { fill: var(--bench) }
+.kerf.counted, .count { fill: var(--masking-tape) }
+.count text { fill: #fff }
+
 .line { stroke: #33302c; stroke-width: 1.5 }
 .knob { fill: #33302c }
 .knob:not(.handle) circle { stroke: #c6d0d3 }

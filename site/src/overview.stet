@@ -98,6 +98,19 @@ pub fn knobs(pencil: Pencil, question: Question, lens: Lens) -> List<Knob> {
   found
 }
 
+// The cut past each line, with its count of ticks wherever there's room for that.
+pub view Kerfs(places: [F64], ticks: Int, is_counted: Bool) {
+  for at, x in places key at {
+    <rect class="kerf" class.counted={is_counted} x={x} y="20" width="3" height="24"/>
+    if is_counted and places[..at].all(other => (other - x).abs() >= 26.0) {
+      <g class="count" transform="translate({x} 74)">
+        <rect x="-12" width="24" height="18" rx="4"/>
+        <text y="13.5">"+{ticks}"</text>
+      </g>
+    }
+  }
+}
+
 pub view Lines(places: [F64], knobs: [Knob], current: Int) {
   for at, x in places key at { <path class="line" d="M {x} 20 v 24"/> }
   for knob in knobs {

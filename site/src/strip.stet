@@ -8,8 +8,8 @@ import ./tape
 const top = tape.bottom + 3.0
 
 // A guide line runs down across the tape at `point`, to lead the eye to its label.
-pub view LabelStrip(drill: Drill, lens: Lens, point: Int) {
-  live shown = labels.shown(drill, lens.ticks())
+pub view LabelStrip(drill: Drill, lens: Lens, lines: [Int], point: Int) {
+  live shown = labels.shown(drill, lines, lens.ticks())
 
   trouble = drill.labels() else return
   (size, note_size) = font_sizes(trouble, lens.width < 480.0)

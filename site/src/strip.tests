@@ -134,3 +134,21 @@ test "every trouble's labels are whole on any screen, and those that he needs ar
     }
   }
 }
+
+test "an order's labels draw and count the cut past each of his lines" {
+  set_time_limit(120s)
+  tab = driver.open_order(helpers.order_a())
+  driver.set_lines(tab, "14 3/8, 34 15/16")
+  tab.click("Show labels")
+  wait(1s)
+  expect text_of(tab, "#overview .count") == "+2 | +2" and tab.count(css("#overview .kerf")) == 2
+  for (piece, whole, ticks) in [(0, 14, 6.0), (1, 34, 15.0)] {
+    tab.press("{piece + 1}")
+    wait(1s)
+    kerf = tab.bounding_boxes(css("#end .kerf"))[piece]
+    expect ticks_past(tab, whole, kerf.x) == ticks
+    expect ticks_past(tab, whole, kerf.x + kerf.width) == ticks + 2.0
+    expect text_of(tab, ".note") == "+1 | +2"
+    expect ticks_past(tab, whole, middle_of(tab, css(".note", text: "+2"))) == ticks + 2.0
+  }
+}

@@ -2,7 +2,7 @@
 // length for each piece.
 import ./length { Length }
 import ./order { Order }
-import ./question { Question }
+import ./question { Kerf, Question }
 import ./slips { Skill }
 
 // One piece, and the length that he gave it.
@@ -34,6 +34,8 @@ pub fn Work.question(self, at: Int) -> Question {
 
 // This is the only piece, unless it's an order.
 pub fn Work.first(self) -> Question { @question(0) }
+
+pub fn Work.kerf(self) -> Kerf { @question(@size() - 1).kerf() }
 
 pub fn Work.right_answer(self) -> List<Length> {
   // No order is impossible to fill.
