@@ -186,7 +186,7 @@ pub view Bench(work: Work, edit pencil: Pencil) {
       }
     </Overview>
     <div class="closeups">
-      <CloseUp id="start" caption="Start" question={@question} lens={@start}>
+      <CloseUp id="start" caption="Start" work={work} lens={@start}>
         if session.drill.labels() == :offset {
           <LabelStrip drill={session.drill} lens={@start} lines={@lines} point={@question.start()}/>
         }
@@ -194,7 +194,7 @@ pub view Bench(work: Work, edit pencil: Pencil) {
       <CloseUp
         id="end"
         caption={@caption}
-        question={@question}
+        work={work}
         lens={@end}
         on.pointerdown={_ = press(event, @end)}
         on.pointermove={_ = drag(event, @end)}

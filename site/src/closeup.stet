@@ -1,16 +1,17 @@
 // A magnified stretch of the board and the tape.
 import ./lens { Lens, board_end }
-import ./question { Question }
 import ./tape { Tape }
+import ./work { Work }
 
 pub const board_top = 30.0
 
 const board_height = 112.0
 
 // Whatever is passed as children is drawn over the tape.
-pub view CloseUp(caption: Str, question: Question, lens: Lens, children: view(), ...svg) {
-  live left = lens.x(question.start())
-  live width = lens.x(board_end(question)) - @left
+pub view CloseUp(caption: Str, work: Work, lens: Lens, children: view(), ...svg) {
+  live question = work.first()
+  live left = lens.x(@question.start())
+  live width = lens.x(board_end(@question)) - @left
 
   <svg viewBox="0 0 {lens.width} 256" ...>
     if caption != "" { <text class="caption" x="12" y="20">{caption}</text> }
@@ -18,11 +19,11 @@ pub view CloseUp(caption: Str, question: Question, lens: Lens, children: view(),
     <g transform="translate({@left} {board_top}) scale({lens.tick_width()} 1)">
       <rect
         fill="url(#grain)"
-        width={board_end(question) - question.start()}
+        width={board_end(@question) - @question.start()}
         height={board_height}
       />
     </g>
-    <Tape lens={lens} is_in_feet={question.has_feet_tape()}/>
+    <Tape lens={lens} is_in_feet={@question.has_feet_tape()} has_whole_print={work is :order(_)}/>
     children()
   </svg>
 }

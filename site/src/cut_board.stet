@@ -40,13 +40,14 @@ fn total(size: Int) -> Text {
   if size == 0 { "None" } else { in_inches(size) }
 }
 
-data Row { number: Int, ordered: Text, given: Text, result: Text }
+data Row { at: Int, name: Text, ordered: Text, given: Text, result: Text }
 
 pub Row is fields.Fields
 
 fn row_for(at: Int, cut: Cut) -> Row {
   Row {
-    number: at + 1,
+    at,
+    name: "Piece {at + 1}",
     ordered: amount(cut.question, cut.question.piece),
     given: amount(cut.question, cut.answer),
     result: feedback.result(cut),
@@ -60,19 +61,19 @@ view PieceTable(order: Order, lengths: [Length]) {
   }))
 
   live columns = [
-    column("number", "Piece", sortable: false),
+    column("name", "Piece", sortable: false),
     column("ordered", "Ordered", sortable: false),
     column("given", "As cut", sortable: false),
     column("result", "Result", sortable: false, cell_class: "wraps"),
     column("sum", "Its line", sortable: false, cell_class: "wraps", has_data: false),
   ]
-  live table = data_table.table(@rows, row => "{row.number}", @columns)
+  live table = data_table.table(@rows, row => row.name, @columns)
 
   <data_table.Table table={@table} label="Pieces as cut" class="piece-table in-pane">
     view cell(row, field) {
       if field == "sum" {
-        <Working terms={feedback.placing(order, row.number - 1)}/>
-        if feedback.displaced(order, lengths, row.number - 1) is some(note) {
+        <Working terms={feedback.placing(order, row.at)}/>
+        if feedback.displaced(order, lengths, row.at) is some(note) {
           <p class="displaced muted">{note}</p>
         }
       } else {

@@ -17,9 +17,9 @@ test "a right order is totaled, and has the sum for each line" {
   expect text_of(tab, "#finding") == "Dead on: all 3 pieces The saw's width: 1 of 3 notches."
   expect text_of(tab, "#totals") == `Good wood 46 3/16" Scrap None Sawdust 3/8" Left 25 7/16"`
   expect tab.texts(css(".job tbody tr")) == [
-    `1 14 3/8" 14 3/8" Dead on 0" the start + 14 3/8" the piece = 14 3/8" line 1`,
-    `2 1' 8 1/2" 1' 8 1/2" Dead on 14 3/8" line 1 + 1/8" the saw + 1' 8 1/2" the piece = 35" line 2`,
-    `3 11 5/16" 11 5/16" Dead on 35" line 2 + 1/8" the saw + 11 5/16" the piece = 46 7/16" line 3`,
+    `Piece 1 14 3/8" 14 3/8" Dead on 0" the start + 14 3/8" the piece = 14 3/8" line 1`,
+    `Piece 2 1' 8 1/2" 1' 8 1/2" Dead on 14 3/8" line 1 + 1/8" the saw + 1' 8 1/2" the piece = 35" line 2`,
+    `Piece 3 11 5/16" 11 5/16" Dead on 35" line 2 + 1/8" the saw + 11 5/16" the piece = 46 7/16" line 3`,
   ]
   expect text_of(tab, ".cut-board b") == "1 | 2 | 3" and tab.count(css(".cut-board .scrap")) == 0
   expect text_of(tab, "#scrap") == `0"` and tab.count(css(".offcut")) == 0
@@ -39,7 +39,7 @@ test "an order that's laid end to end is blamed on the saw, and only its scrap i
       + `before it. The saw turns 1/8" of board into dust, on top of the piece.`
   expect text_of(tab, "#totals") == `Good wood 14 3/8" Scrap 31 9/16" Sawdust 3/8" Left 25 11/16"`
   expect tab.texts(css(".job tbody tr"))[2]
-    .starts_with(`3 11 5/16" 11 3/16" 1/8" too short, so it's all scrap 35" line 2`)
+    .starts_with(`Piece 3 11 5/16" 11 3/16" 1/8" too short, so it's all scrap 35" line 2`)
   expect text_of(tab, "#scrap") == `2' 7 9/16"`
     and text_of(tab, ".offcut") == `11 3/16" | 1' 8 3/8"`
   expect cut_list(tab)[1..] == [

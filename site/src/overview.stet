@@ -28,9 +28,10 @@ pub view Overview(
       height="34"
       rx="1"
     />
-    <Blade lens={lens} is_in_feet={question.has_feet_tape()}/>
-    <Beam lens={lens} part={start} left={0.0}/>
-    <Beam lens={lens} part={end} left={lens.width - end.width}/>
+    <Blade lens={lens} is_in_feet={question.has_feet_tape()}>
+      <Beam lens={lens} part={start} left={0.0}/>
+      <Beam lens={lens} part={end} left={lens.width - end.width}/>
+    </Blade>
     children()
     <g transform="translate({lens.width - 52.0} 20)">
       <path class="case" d="M 0 46 V 22 a 22 22 0 0 1 44 0 v 14 a 10 10 0 0 1 -10 10 z"/>
@@ -39,12 +40,14 @@ pub view Overview(
   </svg>
 }
 
-view Blade(lens: Lens, is_in_feet: Bool) {
+// The children go under the numbers, so that they don't strike one out.
+view Blade(lens: Lens, is_in_feet: Bool, children: view()) {
   live step =
     [1, 2, 3, 6].first_where(inches => F64(inches * inch) * lens.tick_width() >= 24.0) else 12
 
   <rect class="blade" x={lens.x(0)} y="44" width={lens.width - 40.0 - lens.x(0)} height="20"/>
   <rect class="hook" x={lens.x(0) - 3.0} y="36" width="3" height="29"/>
+  children()
   for whole in 1..=lens.tick_at(lens.width - 60.0) / inch {
     x = lens.x(whole * inch)
     <path class="inch" d="M {x} 44 v 4"/>

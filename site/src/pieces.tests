@@ -1,4 +1,5 @@
 // Setting an order's lines.
+import json
 import test_tabs { BrowserTab, css, wait }
 import ./driver { four_pieces, middle_of, open_order, set_lines, text_of }
 import ./helpers { order_a }
@@ -119,4 +120,70 @@ test "a touch that turns into a scroll doesn't set a line" {
   expect tab.count(css("#overview .line")) == 1
   tab.cancel_touch()
   expect tab.count(css("#overview .line")) == 0
+}
+
+// Nothing that's written in these parts of the page reaches outside them, or over anything else.
+fn is_legible(tab: BrowserTab, parts: [(Str, Str)]) -> Bool {
+  parts.all(((part, words)) => {
+    pane = tab.bounding_box(css(part))
+    boxes = tab.bounding_boxes(css("{part} :is({words})"))
+    for at, box in boxes {
+      if box.x < pane.x or box.x + box.width > pane.x + pane.width { return false }
+      for other in boxes[..at] {
+        across = min(box.x + box.width, other.x + other.width) - max(box.x, other.x)
+        down = min(box.y + box.height, other.y + other.height) - max(box.y, other.y)
+        if across > 0.5 and down > 2.0 { return false }
+      }
+    }
+
+    true
+  })
+}
+
+const on_the_bench: List<(Str, Str)> = [("#overview", "text"), ("#start", "text"), ("#end", "text")]
+
+test "no text is sliced or overlaps while four lines are set, even on top of each other" {
+  set_time_limit(240s)
+  tab = open_order(four_pieces())
+  set_lines(tab, "24 15/16, 25 1/16, 36 1/2, 81 13/16")
+  if each(false, true) { tab.click("Show labels") }
+  for width in [1280, 390] {
+    tab.resize(width, 800)
+    for piece in 1..=4 {
+      tab.press("{piece}")
+      wait(1s)
+      expect is_legible(tab, on_the_bench + [(".pieces", "small, b")])
+      expect not tab.overflows_horizontally(css("html, .job, [role=tab]"))
+    }
+  }
+}
+
+test "no text is sliced or overlaps in the verdict on four pieces, whatever the trouble" {
+  set_time_limit(240s)
+  var drill = helpers.on_order(four_pieces())
+  drill.submit(
+    helpers.cut_at(
+      four_pieces(),
+      each(
+        "24 15/16, 36 15/16, 52 13/16, 68 15/16",  // Dead on.
+        "24 15/16, 36 3/4, 52 7/16, 68 3/8",       // The saw.
+        "25 15/16, 36 15/16, 52 13/16, 68 15/16",  // The inch.
+        "24 15/16, 37, 52 13/16, 68 15/16",        // A tick.
+        "24 15/16, 37 3/4, 52 13/16, 68 15/16",    // Sixteenths.
+        "14 15/16, 36 15/16, 52 13/16, 68 15/16",  // The start.
+        "22 15/16, 36 15/16, 52 13/16, 68 15/16",  // Feet.
+        "10 1/16, 10 5/16, 10 9/16, 81 13/16",     // Slivers.
+      ),
+    )
+  )
+  tab = driver.open_saved(json.encode(drill))
+  for width in [1280, 390] {
+    tab.resize(width, 800)
+    wait(1s)
+    words = "h3, .diagnosis, button, .cut-board b, dt, dd, .sign, .term, .displaced"
+    expect is_legible(tab, on_the_bench + [(".job > footer", words)])
+    expect not tab.overflows_horizontally(
+      css("html, .job, .job td, .piece-table, .piece-table > *")
+    )
+  }
 }

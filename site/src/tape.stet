@@ -7,7 +7,8 @@ pub const bottom = 192.0
 
 const middle = (top + bottom) / 2.0
 
-pub view Tape(lens: Lens, is_in_feet: Bool) {
+// With `has_whole_print`, a number that the edge of the picture would slice is left out.
+pub view Tape(lens: Lens, is_in_feet: Bool, has_whole_print: Bool) {
   live left = max(lens.x(0), 0.0)
 
   <rect class="shadow" x={@left} y={bottom} width={lens.width} height="4"/>
@@ -22,8 +23,13 @@ pub view Tape(lens: Lens, is_in_feet: Bool) {
     />
   }
   for whole in lens.inches() {
-    <g transform="translate({lens.x(whole * inch)} {middle})">
-      if whole == 0 { <Hook/> } else { <Number whole={whole} is_in_feet={is_in_feet}/> }
+    x = lens.x(whole * inch)
+    <g transform="translate({x} {middle})">
+      if whole == 0 {
+        <Hook/>
+      } else if not has_whole_print or 20.0 <= x <= lens.width - 20.0 {
+        <Number whole={whole} is_in_feet={is_in_feet} has_room={not has_whole_print or x >= 42.0}/>
+      }
     </g>
   }
 }
@@ -37,7 +43,8 @@ table tick_size(tick: Int) -> Int {
 }
 
 // A tape in feet and inches starts its numbers again at each foot. Other tapes run straight on.
-view Number(whole: Int, is_in_feet: Bool) {
+// The small count of feet needs room to the left of the number.
+view Number(whole: Int, is_in_feet: Bool, has_room: Bool) {
   live feet = whole / 12
   live is_foot = whole % 12 == 0
 
@@ -47,7 +54,7 @@ view Number(whole: Int, is_in_feet: Bool) {
     <text class="numeral" class.foot={@is_foot}>
       "{if is_in_feet { whole % 12 } else { whole }}"
     </text>
-    if @feet > 0 and (is_in_feet or @is_foot) {
+    if has_room and @feet > 0 and (is_in_feet or @is_foot) {
       <text class="feet" x={if @is_foot or whole % 12 >= 10 { -19 } else { -12 }}>
         "{@feet}F"
       </text>
