@@ -193,3 +193,53 @@ test "random use never breaks the page" {
   tab = open_on(job(each(:read, :mark), "20 1/4", start: 1))
   tab.run_random_steps(40)
 }
+
+test "an order can be taken after any verdict that practice would follow" {
+  tab = open_new()
+  expect not tab.is_visible("Take an order")
+  driver.cut(tab, error: each(0, 5 * 16))
+  for notches in 1..=2 {
+    tab.click("Take an order")
+    expect text_of(tab, ".eyebrow") == "Cut {notches + 1}" and driver.ordered(tab) is not none
+    driver.cut(tab)
+    expect text_of(tab, ".credit") == "The saw's width: {notches} of 3 notches."
+  }
+}
+
+test "an order laid end to end brings two labeled orders and a bare one, with no way round" {
+  set_time_limit(120s)
+  tab = driver.open_order(helpers.order_a())
+  driver.cut_at(tab, "14 3/8, 34 7/8, 46 3/16")
+  for has_labels in [true, true, false] {
+    expect not tab.is_visible("Take an order")
+    tab.click("Next board")
+    expect tab.count(css(".pieces b")) == 2 and (tab.count(css(".for-saw")) == 1) == has_labels
+    driver.cut(tab)
+  }
+
+  expect text_of(tab, ".credit") == "The saw's width: 1 of 3 notches."
+  expect tab.is_visible("Take an order")
+}
+
+test "a tiebreak after an order has two pieces, no labels and no way round" {
+  tab = driver.open_order(helpers.band_order())
+  driver.cut_at(tab, "14 1/4, 30 7/8")
+  expect not tab.is_visible("Take an order")
+  tab.click("Next board")
+  expect text_of(tab, ".eyebrow .badge") == "Tiebreak" and not tab.is_visible("Show labels")
+  order = driver.ordered(tab) else panic("it's an order")
+  (error, trouble) =
+    each((-1, "miscounting the ticks"), (-order.saw.kerf, "losing the saw's width"))
+  driver.cut(tab, error: error)
+  expect order.items.size == 2 and text_of(tab, ".diagnosis strong") == "That looks like {trouble}."
+}
+
+test "a tab that's behind can't take an order in place of another tab's lesson" {
+  tab = open_new()
+  driver.cut(tab)
+  var other = opening()
+  other.submit([helpers.size("15 13/16")])
+  tab.store(:local, "drill", json.encode(other), is_heard: false)
+  tab.click("Take an order")
+  expect driver.ordered(tab) is none and text_of(tab, ".verdict h3") == `1" too long`
+}

@@ -377,6 +377,39 @@ pub fn Drill.advance(edit self, seed: Int) {
   @has_labels = purpose is :first_lesson | :last_lesson
 }
 
+// He has answered, and no tiebreak, lesson or recheck is due.
+pub fn Drill.can_take_order(self) -> Bool {
+  @cut() is some(cut) and @plan_after(cut).0 == :practice
+}
+
+// Goes on to an order, in place of whatever practice would have asked.
+pub fn Drill.take_order(edit self, seed: Int) {
+  // It's no way out of a tiebreak, a lesson or a recheck.
+  claim if advanced(old self, seed) returns next {
+    old @can_take_order() == (old @answer is not none and next.purpose == :practice)
+  }
+
+  claim if old @can_take_order() {
+    @work is :order(_) and @skill == :saw and @purpose == :practice and @answer_would_count()
+  } else {
+    identical(self, old self)
+  }
+
+  claim identical(@mastery, old @mastery) and @scrap == old @scrap
+
+  if not @can_take_order() { return }
+  @advance(seed)
+  var rng = random.new(seed)
+  @work = @practice_order(edit rng)
+  @skill = :saw
+}
+
+fn advanced(drill: Drill, seed: Int) -> Drill {
+  var next = drill
+  next.advance(seed)
+  next
+}
+
 // Puts another question in place of a bare one that's waiting, and returns whether it did. It's for
 // when he may have seen that one's labels or its verdict, and the drill couldn't be told.
 pub fn Drill.redraw(edit self, seed: Int) -> Bool {
@@ -396,11 +429,19 @@ pub fn Drill.redraw(edit self, seed: Int) -> Bool {
   }
 
   claim if result { @keeps_to_its_fractions() }
+  claim if result and old @work is :order(_) and @skill == :saw and @purpose != :tiebreak {
+    @work is :order(order) and (@purpose == :practice or order.items.size == 2)
+  }
 
   if @answer is not none or @has_labels { return false }
   var rng = random.new(seed)
   loop {
-    work = @draw(@purpose, @skill, @cuts.last(), edit rng)
+    work = if @purpose == :practice and @skill == :saw and @work is :order(_) {
+      @practice_order(edit rng)
+    } else {
+      @draw(@purpose, @skill, @cuts.last(), edit rng)
+    }
+
     if work.first().piece == @work.first().piece { continue }
     @work = work
     return true
@@ -486,4 +527,10 @@ fn Drill.practice(self, skill: Skill, edit rng: Rng) -> Question {
 
   is_mark = if @mastery.has(skill) { rng.chance(0.5) } else { (notches + Int(skill)) % 2 == 1 }
   dealer.deal(skill, is_mark, edit rng, may_offset: may_offset)
+}
+
+fn Drill.practice_order(self, edit rng: Rng) -> Work {
+  pieces = rng.between(2, 4)
+  may_offset = @mastery.notches(:saw) >= notches_needed - 1
+  :order(dealer.deal_order(pieces, edit rng, may_offset: may_offset))
 }

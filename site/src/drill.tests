@@ -110,7 +110,7 @@ test "a tiebreak in the middle of lessons doesn't end them" {
   expect drill.purpose == :practice
 }
 
-type Move = right | slip(Slip) | guess(Length) | show_labels | go_on
+type Move = right | slip(Slip) | guess(Length) | show_labels | go_on | take_order
 
 test "a drill is saved and read back unchanged, wherever it stands" (moves: List<Move>) {
   var drill = opening()
@@ -121,6 +121,7 @@ test "a drill is saved and read back unchanged, wherever it stands" (moves: List
       :guess(answer) => drill.submit(each_piece(drill.work, _ => answer))
       :show_labels => drill.show_labels()
       :go_on => drill.advance(turn)
+      :take_order => drill.take_order(turn)
     }
 
     expect json.try_decode<Drill>(json.encode(drill)) == drill

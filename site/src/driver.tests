@@ -51,8 +51,10 @@ fn between(text: Str, before: Str, after: Str) -> Text {
   (text.cut_text(before).1 else panic("no {before} in {text}")).cut_text(after).0
 }
 
-// Answers whatever is asked, with a length that's `error` sixteenths too long.
+// Answers whatever is asked, with a length that's `error` sixteenths too long. On an order, that's
+// the last piece.
 pub fn cut(tab: BrowserTab, error: Int = 0) {
+  if ordered(tab) is some(order) { return fill(tab, order, error) }
   question = asked(tab)
   ticks = question.right_answer() + error
   if question.task != :mark { return answer(tab, "{ticks}/16") }
@@ -117,6 +119,17 @@ pub fn set_lines(tab: BrowserTab, places: Str) {
     tab.press_in(css(".bench"), "{at + 1}")
     move_pencil(tab, place)
   }
+}
+
+fn fill(tab: BrowserTab, order: Order, error: Int) {
+  var from = 0
+  for at, item in order.items {
+    tab.press_in(css(".bench"), "{at + 1}")
+    move_pencil(tab, from + item.piece + (if at == order.items.size - 1 { error } else { 0 }))
+    from += item.piece + order.saw.kerf
+  }
+
+  tab.click("Cut them")
 }
 
 pub fn cut_at(tab: BrowserTab, places: Str) {

@@ -7,6 +7,8 @@ import ./drill { Drill }
 import ./length { Length }
 import ./work { Work }
 
+const room_needed = 1024
+
 // This takes the place of a save that's missing. It's used just once, since he may then have help.
 var spare = first_drill()
 
@@ -35,7 +37,7 @@ fn replace_lost_save() {
 
 // A full browser will still save what takes no more room, so this asks for more than a cut needs.
 fn can_save() -> Bool {
-  has_room = Storage.set(:local, "drill.room", " ".repeat(1024))
+  has_room = Storage.set(:local, "drill.room", " ".repeat(room_needed))
   _ = Storage.set(:local, "drill.room", none)
   has_room
 }
@@ -48,6 +50,11 @@ pub fn submit(answer: List<Length>) {
 pub fn advance() {
   seed = new_seed()
   @saved.change(it => it.advance(seed))
+}
+
+pub fn take_order() {
+  seed = new_seed()
+  @saved.change(it => it.take_order(seed))
 }
 
 pub fn show_labels() { @saved.change(it => it.show_labels()) }

@@ -1,3 +1,4 @@
+import json
 import test_tabs { BrowserTab, css, open_tab }
 import ./drill { Purpose }
 import ./driver { asked, open_on, text_of }
@@ -145,4 +146,54 @@ test "a page that can't save keeps a question that was saved with its labels or 
   before = (asked(tab), text_of(tab, ".job > header, .job > footer"))
   tab.reload()
   expect (asked(tab), text_of(tab, ".job > header, .job > footer")) == before
+}
+
+test "a reload keeps an order and its labels, which cost its notch" {
+  tab = driver.open_order(helpers.order_a())
+  driver.set_lines(tab, "14 3/8, 35")
+  tab.click("Show labels")
+  tab.reload()
+  expect driver.ordered(tab) == helpers.order_a() and tab.count(css(".for-saw")) == 1
+  driver.cut_at(tab, "14 3/8, 35, 46 7/16")
+  expect text_of(tab, ".credit") == "The labels were on, so that one doesn't count toward mastery."
+  expect tab.count(css(".earned")) == 0
+}
+
+test "labels in another tab cost an order its notch, and leave his lines" {
+  (tab, other) = (driver.open_order(helpers.order_a()), open_tab("/"))
+  driver.set_lines(tab, "14 3/8, 35, 46 7/16")
+  other.click("Show labels")
+  tab.click("Cut them")
+  expect text_of(tab, ".credit") == "The labels were on, so that one doesn't count toward mastery."
+  expect text_of(other, ".verdict h3") == "Dead on: all 3 pieces"
+}
+
+test "a page that can't save puts another order in place of a bare one" {
+  set_time_limit(240s)
+  tab = driver.open_order(helpers.band_order())
+
+  // This goes on to a tiebreak, and then through the lessons to their recheck.
+  errors = [-1, -6, 0, 0][..each(0, 1, 4)]
+  for error in errors {
+    driver.cut(tab, error: error)
+    tab.click("Next board")
+  }
+
+  (heading, progress) = (text_of(tab, ".eyebrow"), text_of(tab, ".panels"))
+  tab.set_storage_full(true)
+  helped = driver.ordered(tab) else panic("an order is waiting")
+  get_help(tab, each(Help.labels, Help.wrong_verdict))
+  tab.reload()
+  order = driver.ordered(tab) else panic("it's still an order")
+  expect order.items[0].piece != helped.items[0].piece
+    and tab.has_text(css("#redrawn"), "can't save")
+  expect errors.is_empty() or order.items.size == 2
+  expect text_of(tab, ".eyebrow") == heading and text_of(tab, ".panels") == progress
+}
+
+// Otherwise a page might find room as it opens, and still lose an order's verdict.
+test "the largest order, with its answer, takes less room than the page asks for" {
+  var filled = helpers.on_order(driver.four_pieces())
+  filled.submit(filled.work.right_answer())
+  expect json.encode(filled).size - json.encode(helpers.opening()).size < room_needed
 }

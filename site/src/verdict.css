@@ -7,6 +7,9 @@ h3 { display: flex; align-items: center; gap: 8px; font-size: 1.35rem; font-weig
 .onward { display: flex; flex-wrap: wrap; align-items: center; gap: 12px 20px }
 .missed .onward { flex-direction: column; align-items: end }
 
+.choices { display: flex; gap: 8px }
+.choices button { flex: 1 1 auto; min-height: 46px }
+
 .working { display: flex; flex-wrap: wrap; justify-content: center; gap: 4px 10px; padding: 8px 14px; border-radius: var(--radius); background: var(--muted) }
 .step { display: flex; gap: inherit }
 .term { display: grid; justify-items: center; line-height: 1.25; white-space: nowrap }

@@ -31,16 +31,21 @@ pub view Verdict(entry: Entry) {
     </div>
     <div class="onward">
       if @is_single { <Working terms={feedback.working(@cut.question)}/> }
-      // An Enter that's still held from the answer mustn't skip the verdict.
-      <button
-        class="primary"
-        autofocus
-        aria-describedby="finding"
-        on.keydown={if event.repeat and event.key == "Enter" { event.prevent_default() }}
-        on.click={session.advance()}
-      >
-        "Next board"<Icon name={icons.arrow_right}/>
-      </button>
+      <div class="choices">
+        // An Enter that's still held from the answer mustn't skip the verdict.
+        <button
+          class="primary"
+          autofocus
+          aria-describedby="finding"
+          on.keydown={if event.repeat and event.key == "Enter" { event.prevent_default() }}
+          on.click={session.advance()}
+        >
+          "Next board"<Icon name={icons.arrow_right}/>
+        </button>
+        if session.drill.can_take_order() {
+          <button on.click={session.take_order()}>"Take an order"</button>
+        }
+      </div>
     </div>
   </div>
   if entry.work is :order(order) { <CutBoard order={order} lengths={entry.answer}/> }
