@@ -41,7 +41,7 @@ view Page() {
     if session.drill.is_cleared() { <Cleared/> }
     if session.drill.is_held_back() {
       <p id="held-back" class="alert warning" role="status">
-        "You have every notch. To be cleared for the saw, mark a length in eighths on a bare tape."
+        "You have every notch. To be cleared for the saw, {wording.owed(session.drill)}."
       </p>
     }
     <Job

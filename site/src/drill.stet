@@ -44,9 +44,19 @@ pub fn Entry.passes_eighths(self) -> Bool {
   question.task == :mark and question.piece % 4 == 2 and @is_right() and not @had_labels
 }
 
-// Whether he has ever made such a cut. It's unknown until his first answer, and in an older save,
+// He filled an order rightly and on a bare tape.
+pub fn Entry.passes_order(self) -> Bool {
+  claim result
+    == (@work is :order(order)
+      and not @had_labels
+      and every at in 0..order.items.size { @answer[at] == order.items[at].piece })
+
+  @work is :order(_) and @is_right() and not @had_labels
+}
+
+// Whether he has ever done one of those. It's unknown until his first answer, and in an older save,
 // so that a hand who was cleared in one stays cleared until he misses.
-pub type Eighths = unknown | owed | passed
+pub type Requirement = unknown | owed | passed
 
 pub const most_cuts_kept = 100
 
@@ -62,7 +72,8 @@ pub type Drill {
   pub readonly has_labels: Bool = false,
   pub readonly answer: List<Length>? = none,
   pub readonly mastery: Mastery = Mastery(),
-  pub readonly eighths: Eighths = :unknown,
+  pub readonly eighths: Requirement = :unknown,
+  pub readonly orders: Requirement = :unknown,
   // The scrap from every cut, including those that are too old to be kept in `cuts`.
   pub readonly scrap: Size = 0,
   pub readonly cuts: List<Entry> = [],
@@ -102,6 +113,15 @@ pub type Drill {
         or any earlier in old @cuts { earlier.passes_eighths() }
     }
   }
+  // Nor without having filled an order rightly on one.
+  claim every method {
+    if @is_cleared() and not old @is_cleared() { @orders == :passed }
+  }
+  claim every method {
+    if @orders == :passed and old @orders != :passed {
+      old @answer_would_count() and @entry() is some(entry) and entry.passes_order()
+    }
+  }
   // A hand who's cleared stays cleared until he misses.
   claim every method {
     if old @is_cleared() and not @is_cleared() { @entry() is some(entry) and not entry.is_right() }
@@ -136,6 +156,7 @@ pub Drill is Json {
 
 pub fn Drill.new(work: Work, skill: Skill = :whole_inch) -> Drill {
   claim result.mastery.total() == 0 and result.scrap == 0 and result.answer_would_count()
+  claim result.orders != :passed
 
   Drill { work, skill }
 }
@@ -144,12 +165,12 @@ pub fn Drill.new(work: Work, skill: Skill = :whole_inch) -> Drill {
 pub spec fn Drill.answer_would_count(self) -> Bool { @answer is none and not @has_labels }
 
 pub fn Drill.is_cleared(self) -> Bool {
-  claim result == (@mastery.total() == 18 and @eighths != :owed)
+  claim result == (@mastery.total() == 18 and @eighths != :owed and @orders != :owed)
 
-  @mastery.is_complete() and @eighths != :owed
+  @mastery.is_complete() and @eighths != :owed and @orders != :owed
 }
 
-// He has every notch, and only has to mark a length in eighths.
+// He has every notch, and only has to mark a length in eighths, or fill an order, or both.
 pub fn Drill.is_held_back(self) -> Bool { @mastery.is_complete() and not @is_cleared() }
 
 // The present question, once it has been answered.
@@ -238,20 +259,25 @@ pub fn Drill.submit(edit self, answer: [Length]) {
     @eighths == :passed
   }
 
+  // So is filling one order.
+  claim if old @orders == :passed
+      or (is_taken and is_right and @work is :order(_) and not @has_labels) {
+    @orders == :passed
+  }
+
   claim @work == old @work and @skill == old @skill and @has_labels == old @has_labels
   claim @purpose == old @purpose and @interrupts_lessons == old @interrupts_lessons
 
   if @answer is not none or not @work.allows(answer) { return }
   entry = Entry { number: @number, work: @work, answer, had_labels: @has_labels }
+  was_cleared = @is_cleared()
   @answer = entry.answer
   @scrap += @work.waste(answer)
 
   // An older save may have the mark among its cuts.
-  if entry.passes_eighths() or @cuts.any(earlier => earlier.passes_eighths()) {
-    @eighths = :passed
-  } else if @eighths == :unknown and not @is_cleared() {
-    @eighths = :owed
-  }
+  has_marked = entry.passes_eighths() or @cuts.any(earlier => earlier.passes_eighths())
+  @eighths = standing(@eighths, has_marked, was_cleared)
+  @orders = standing(@orders, entry.passes_order(), was_cleared)
 
   if not @has_labels { score(edit @mastery, @skill, entry.deciding()) }
   @cuts.push(entry)
@@ -279,6 +305,13 @@ fn submitted(drill: Drill, answer: [Length]) -> Drill {
   var next = drill
   next.submit(answer)
   next
+}
+
+table standing(before: Requirement, is_met: Bool, was_cleared: Bool) -> Requirement {
+  :passed  | _    | _    => :passed
+  _        | true | _    => :passed
+  :unknown | _    | true => :unknown
+  _        | _    | _    => :owed
 }
 
 fn score(edit mastery: Mastery, asked: Skill, cut: Cut) {
@@ -321,7 +354,14 @@ pub fn Drill.advance(edit self, seed: Int) {
       (:tiebreak, _) if old @interrupts_lessons =>
         @purpose == :first_lesson and @skill == old @skill
       (:practice | :tiebreak, _) | (:recheck, true) => @purpose == :practice
-        and @skill == (if @is_held_back() { :sixteenths } else { @mastery.skill_after(old @skill) })
+        and @skill
+          == (if not @is_held_back() {
+            @mastery.skill_after(old @skill)
+          } else if @eighths == :passed {
+            :saw
+          } else {
+            :sixteenths
+          })
       (:first_lesson, true) => @purpose == :last_lesson and @skill == old @skill
       (:last_lesson, true) => @purpose == :recheck and @skill == old @skill
       (_, false) => @purpose == :first_lesson and @skill == old @skill
@@ -345,9 +385,18 @@ pub fn Drill.advance(edit self, seed: Int) {
 
   claim if old @answer is not none { @keeps_to_its_fractions() }
 
-  // A hand who's held back is asked for just the mark that he needs.
+  // A hand who's held back is asked for just what he needs, which is the mark and then an order.
   claim if old @answer is not none and @purpose == :practice and @is_held_back() {
-    @work is :single(question) and question.task == :mark and question.piece % 4 == 2
+    if @eighths == :passed {
+      @work is :order(_)
+    } else {
+      @work is :single(question) and question.task == :mark and question.piece % 4 == 2
+    }
+  }
+
+  // Once it has two notches, the saw's width asks for an order until he has filled one.
+  claim if old @answer is not none and @purpose == :practice {
+    (@work is :order(_)) == (@skill == :saw and @mastery.notches(:saw) >= 2 and @orders != :passed)
   }
 
   // Only a lesson starts with its labels on.
@@ -475,6 +524,7 @@ pub spec fn leaves_no_tie(work: Work) -> Bool {
 fn Drill.draw(self, purpose: Purpose, skill: Skill, latest: read Entry?, edit rng: Rng) -> Work {
   match (purpose, latest) {
     (:tiebreak, some(miss)) => tiebreak_after(miss, edit rng)
+    (:practice, _) if skill == :saw and @is_order_due() => @practice_order(edit rng)
     (:practice, _) => :single(@practice(skill, edit rng))
     _ if skill == :saw and @work is :order(_) => :order(dealer.deal_order(2, edit rng))
     else => :single(dealer.deal(skill, @work.first().is_mark(), edit rng, fractions: @fractions))
@@ -500,7 +550,7 @@ fn Drill.plan_after(self, cut: Cut) -> (Purpose, Skill) {
     :tiebreak if @interrupts_lessons => (:first_lesson, @skill)
     :first_lesson => (:last_lesson, @skill)
     :last_lesson => (:recheck, @skill)
-    _ if @is_held_back() => (:practice, :sixteenths)
+    _ if @is_held_back() => (:practice, if @eighths == :passed { :saw } else { :sixteenths })
     else => (:practice, @mastery.skill_after(@skill))
   }
 }
@@ -528,6 +578,9 @@ fn Drill.practice(self, skill: Skill, edit rng: Rng) -> Question {
   is_mark = if @mastery.has(skill) { rng.chance(0.5) } else { (notches + Int(skill)) % 2 == 1 }
   dealer.deal(skill, is_mark, edit rng, may_offset: may_offset)
 }
+
+// After its second notch, the saw's width asks for an order until he has filled one.
+fn Drill.is_order_due(self) -> Bool { @mastery.notches(:saw) >= 2 and @orders != :passed }
 
 fn Drill.practice_order(self, edit rng: Rng) -> Work {
   pieces = rng.between(2, 4)

@@ -1,4 +1,5 @@
 import ./helpers { each_piece, job, opening, size, with_habit }
+import ./order { Place }
 
 fn answer_right(edit drill: Drill) {
   drill.submit(drill.work.right_answer())
@@ -14,6 +15,7 @@ test "eighteen right answers clear a hand, and waste nothing" (seed: u16) {
   }
 
   expect drill.is_cleared() and drill.scrap == 0
+  expect drill.cuts.count(entry => entry.work is :order(_)) == 1
 }
 
 test "odd sixteenths are still practiced for that skill, both read and marked" {
@@ -298,4 +300,37 @@ test "a save from before orders keeps all that it had" {
       },
     ],
   }
+}
+
+test "a hand who leaves no room for the saw on a bare tape isn't cleared" (
+  takes_orders: Bool,
+  seed: u16,
+) {
+  set_time_limit(120s)
+  var drill = opening()
+  for turn in 0..300 {
+    var answer = drill.work.right_answer()
+    if drill.work is :order(order) and not drill.has_labels {
+      end_to_end =
+        List.filled_by(answer.size, at => Place.of(answer[..at + 1].sum(size => Int(size))))
+      answer = order.cut(end_to_end)
+    }
+
+    drill.submit(answer)
+    expect not drill.is_cleared()
+    if takes_orders and turn % 7 == 0 { drill.take_order(Int(seed) * 300 + turn) }
+    drill.advance(Int(seed) * 300 + turn)
+  }
+
+  expect drill.cuts.any(entry => entry.work is :order(_))
+}
+
+test "an order that's filled early is the only one that he has to fill" (seed: u16) {
+  var drill = opening()
+  for turn in 0..18 {
+    drill.submit(drill.work.right_answer())
+    if turn == 0 { drill.take_order(seed) } else { drill.advance(Int(seed) * 18 + turn) }
+  }
+
+  expect drill.is_cleared() and drill.cuts.count(entry => entry.work is :order(_)) == 1
 }

@@ -1,7 +1,7 @@
 // A drill as it was saved before there were orders.
 import json { Json }
 import ./dealer { Fractions }
-import ./drill { Eighths, Purpose }
+import ./drill { Purpose, Requirement }
 import ./length { Length }
 import ./mastery { Mastery }
 import ./question { Question }
@@ -19,7 +19,7 @@ pub data DrillV1 {
   has_labels: Bool = false,
   answer: Length? = none,
   mastery: Mastery = Mastery(),
-  eighths: Eighths = :unknown,
+  eighths: Requirement = :unknown,
   scrap: Size = 0,
   cuts: List<CutV1> = [],
 } where purpose != :tiebreak or not has_labels

@@ -157,6 +157,7 @@ test "a reload keeps an order and its labels, which cost its notch" {
   driver.cut_at(tab, "14 3/8, 35, 46 7/16")
   expect text_of(tab, ".credit") == "The labels were on, so that one doesn't count toward mastery."
   expect tab.count(css(".earned")) == 0
+  expect (tab.stored(:local, "drill") else "").contains(`"orders":"owed"`)
 }
 
 test "labels in another tab cost an order its notch, and leave his lines" {

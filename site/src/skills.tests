@@ -6,7 +6,7 @@ import ./helpers { job }
 
 with test_tabs
 
-// Asks for a reading of 7 3/16, from a hand who has these notches and has marked an eighth.
+// Asks for a reading of 7 3/16, from a hand who has these notches and owes no mark or order.
 fn open_with(notches: [Int], asked: Skill) -> BrowserTab {
   var earned = Mastery()
   for at, skill in Skill.all {
@@ -122,6 +122,22 @@ test "a hand with every notch is told that he owes a mark in eighths, and is ask
     driver.cut(tab)
   }
 
+  fills_the_order_that_he_owes(tab)
+}
+
+// An order with labels won't do, so he's asked for another.
+fn fills_the_order_that_he_owes(tab: BrowserTab) {
+  for has_labels in [true, false] {
+    tab.reload()
+    expect text_of(tab, "#mastered") == "6 of 6" and not tab.is_visible("Cleared for the saw")
+    expect text_of(tab, "#held-back")
+      == "You have every notch. To be cleared for the saw, fill an order on a bare tape."
+    tab.click("Next board")
+    expect driver.ordered(tab) is not none
+    if has_labels { tab.click("Show labels") }
+    driver.cut(tab)
+  }
+
   expect tab.is_visible("Cleared for the saw") and tab.count(css("#held-back")) == 0
 }
 
@@ -129,5 +145,47 @@ test "a mark in eighths that's in an older save's cut list counts" {
   cut = `{"number":9,"question":{"task":"mark","piece":326},"answer":326,"had_labels":false}`
   tab = open_older_save(2, cuts: cut)
   driver.cut(tab)
+  fills_the_order_that_he_owes(tab)
+}
+
+// A save in the form that it had just before orders.
+const cleared_before_orders =
+  `{"number":21,"question":{"task":"read","piece":325,"start_inch":0,"is_in_feet":false},`
+    + `"skill":"feet","purpose":"practice","interrupts_lessons":false,"fractions":"mixed",`
+    + `"has_labels":false,"answer":325,"mastery":{"earned":[["whole_inch",3],["counting",3],`
+    + `["sixteenths",3],["offset",3],["feet",3],["saw",3]]},"eighths":"passed","scrap":40,"cuts":[`
+    + `{"number":20,"question":{"task":"mark","piece":326},"answer":366,"had_labels":true},`
+    + `{"number":21,"question":{"task":"read","piece":325},"answer":325,"had_labels":false}]}`
+
+test "a save that was cleared before orders opens cleared, and he owes one once he misses" {
+  set_time_limit(120s)
+  tab = open_saved(cleared_before_orders)
+  expect tab.is_visible("Cleared for the saw") and text_of(tab, "#scrap") == `2 1/2"`
+  tab.click("Cut list")
+  expect tab.texts(css("tbody tr")) == [
+    `21 Read 20 5/16" 20 5/16" Dead on None`,
+    `20 Mark, with labels 20 3/8" 22 7/8" An unusual miss 2 1/2"`,
+  ]
+
+  // It's the saw's turn, and he gets through its order with labels.
+  tab.click("Next board")
+  tab.click("Show labels")
+  driver.cut(tab)
+  tab.reload()
   expect tab.is_visible("Cleared for the saw")
+  for error in [5 * 16, 0, 0, 0] {
+    tab.click("Next board")
+    driver.cut(tab, error: error)
+    expect not tab.is_visible("Cleared for the saw")
+  }
+
+  fills_the_order_that_he_owes(tab)
+}
+
+test "a hand who was only held back by the mark in an older save owes an order too" {
+  tab = open_saved(cleared_before_orders.replace("passed", "owed"))
+  expect tab.has_text(css("#held-back"), "eighths on a bare tape, and then fill an order on one.")
+  tab.click("Next board")
+  driver.cut(tab)
+  fills_the_order_that_he_owes(tab)
 }

@@ -63,6 +63,13 @@ table tip(trouble: Skill) -> Str {
   :saw        => "The saw turns its own width into dust. Count on past the line by that many ticks."
 }
 
+// What a hand with every notch still has to do.
+pub fn owed(drill: Drill) -> Text {
+  mark = "mark a length in eighths on a bare tape"
+  if drill.eighths == :passed { return "fill an order on a bare tape" }
+  if drill.orders == :passed { mark } else { "{mark}, and then fill an order on one" }
+}
+
 pub fn advice(snag: Snag) -> Text {
   match snag {
     :unset(at) => "Piece {at + 1} has no line yet. Pick it, and move the pencil."
