@@ -335,6 +335,9 @@ pub fn Drill.advance(edit self, seed: Int) {
     }
   }
 
+  // An order is on offer just when practice comes next, so it's no way out of anything else.
+  claim old @can_take_order() == (old @answer is not none and @purpose == :practice)
+
   // One tiebreak is enough, however it's answered.
   claim if old @answer is not none and @purpose == :tiebreak {
     leaves_no_tie(@work)
@@ -433,11 +436,6 @@ pub fn Drill.can_take_order(self) -> Bool {
 
 // Goes on to an order, in place of whatever practice would have asked.
 pub fn Drill.take_order(edit self, seed: Int) {
-  // It's no way out of a tiebreak, a lesson or a recheck.
-  claim if advanced(old self, seed) returns next {
-    old @can_take_order() == (old @answer is not none and next.purpose == :practice)
-  }
-
   claim if old @can_take_order() {
     @work is :order(_) and @skill == :saw and @purpose == :practice and @answer_would_count()
   } else {
@@ -451,12 +449,6 @@ pub fn Drill.take_order(edit self, seed: Int) {
   var rng = random.new(seed)
   @work = @practice_order(edit rng)
   @skill = :saw
-}
-
-fn advanced(drill: Drill, seed: Int) -> Drill {
-  var next = drill
-  next.advance(seed)
-  next
 }
 
 // Puts another question in place of a bare one that's waiting, and returns whether it did. It's for
@@ -516,7 +508,7 @@ spec fn separates(next: Work, missed: Work, cut: Cut) -> Bool {
   }
 }
 
-pub spec fn leaves_no_tie(work: Work) -> Bool {
+spec fn leaves_no_tie(work: Work) -> Bool {
   every at in 0..work.size() { tiebreak.leaves_no_tie(work.question(at)) }
 }
 

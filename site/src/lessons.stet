@@ -1,8 +1,10 @@
 // What the drill promises over several questions in a row. Nothing here runs.
 import ./drill { Drill }
 import ./length { Length }
+import ./order { Order, Place }
 import ./slips { Skill, Slip }
-import ./work { Work }
+import ./tiebreak
+import ./work { Cut, Work }
 
 // Wherever a hand is in the drill, a miss with one explanation brings labels for that trouble. They
 // stay for two right answers, which earn nothing. Then that skill is asked on a bare tape, where a
@@ -50,7 +52,19 @@ pub proof fn no_miss_ends_lessons(drill: Drill, miss: [Length], next: [Length], 
       and then.purpose == :tiebreak
       and then.work.allows(next) {
     then.work.deciding(next).suspects().size <= 1
+  } by {
+    if after(drill, miss, seeds.0) returns then
+        and then.purpose == :tiebreak
+        and then.work.allows(next) {
+      one_suspect_at_most(then.work.deciding(next))
+    }
   }
+}
+
+proof fn one_suspect_at_most(cut: Cut) {
+  require tiebreak.leaves_no_tie(cut.question)
+
+  claim cut.suspects().size <= 1
 }
 
 // A mix-up in counting the ticks brings lessons on which it would miss again. However he answers,
@@ -73,6 +87,22 @@ pub proof fn lessons_keep_to_the_mix_up(drill: Drill, mix_up: Slip, answer: [Len
   // A redrawn question is no easier.
   claim if is_teaching(drill, mix_up) and redrawn(drill, seed) returns next {
     is_teaching(next, mix_up)
+  }
+}
+
+// However the rest of an order is laid out, one line that leaves no room for the saw spoils it. So
+// that answer doesn't clear him, and since no single question stands in for an order, nothing does.
+pub proof fn no_room_never_clears(drill: Drill, lines: [Place?], at: Int, seed: Int) {
+  require drill.orders != :passed and not drill.is_cleared()
+
+  claim if drill.work is :order(order)
+      and 0 < at < lines.size == order.items.size
+      and lines[at - 1] is some(before)
+      and lines[at] is some(line)
+      and line - before <= order.items[at].piece
+      and order.cut(lines) returns lengths
+      and after(drill, lengths, seed) returns next {
+    next.orders != :passed and not next.is_cleared()
   }
 }
 

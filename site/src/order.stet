@@ -93,9 +93,11 @@ pub fn Order.totals(self, lengths: [Length]) -> Totals {
   claim result.good >= 0 and result.scrap >= 0 and result.left >= 0
   claim result.sawdust == lengths.size * @saw.kerf
 
-  // Only the pieces that are long enough are good, and only a right order has no scrap.
+  // A short piece is all scrap, and a long one loses its trimming.
   claim result.good == range_list(0, lengths.size)
     .sum(at => if lengths[at] < @items[at].piece { 0 } else { Int(@items[at].piece) })
+  claim result.scrap == range_list(0, lengths.size)
+    .sum(at => lengths[at] - (if lengths[at] < @items[at].piece { 0 } else { @items[at].piece }))
   claim (result.scrap == 0) == every at in 0..lengths.size { lengths[at] == @items[at].piece }
 
   var good = 0, scrap = 0

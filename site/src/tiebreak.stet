@@ -103,8 +103,15 @@ pub fn choose_order(missed: Question, answer: Length, proposals: [Order]) -> Ord
 
   claim order_separates(result, missed, answer)
 
+  // Whichever slips he makes, he gets a verdict and not advice.
+  claim every one: Slip {
+    every other: Slip {
+      result.allows([cut_with(one, result.question(0)), cut_with(other, result.question(1))])
+    }
+  }
+
   for proposal in proposals {
-    if proposal.items.size == 2
+    if is_short(proposal)
         and is_clear(proposal.question(0))
         and is_clear(proposal.question(1))
         and tempts_again(proposal.question(counterpart(missed)), missed, answer) {
@@ -126,6 +133,14 @@ pub spec fn order_separates(order: Order, missed: Question, answer: Length) -> B
     and leaves_no_tie(order.question(1))
 }
 
+spec fn cut_with(slip: Slip, question: Question) -> Length {
+  slip.answer_to(question) else question.right_answer()
+}
+
+fn is_short(order: Order) -> Bool {
+  order.items is [first, second] and first.piece < 29 * inch and second.piece < 29 * inch
+}
+
 // The piece of a tiebreak that's like the missed one, in being first or in following a cut.
 fn counterpart(missed: Question) -> Int {
   if missed.task == :mark { 0 } else { 1 }
@@ -141,7 +156,7 @@ fn two_pieces(missed: Question, first: Piece, second: Piece, start_inch: Start) 
   Order { saw: :chain, items, start_inch }
 }
 
-// The pieces are short enough that the board can still be cut, whichever slips he makes.
+// Orders that are written like the missed piece, and start at the hook just when its order did.
 pub fn order_proposals(order: Order, missed: Question, edit rng: Rng) -> List<Order> {
   var found = List<Order>()
   for _ in 0..400 {

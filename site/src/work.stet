@@ -2,7 +2,7 @@
 // length for each piece.
 import ./length { Length }
 import ./order { Order }
-import ./question { Kerf, Question }
+import ./question { Kerf, Question, stock }
 import ./slips { Skill }
 
 // One piece, and the length that he gave it.
@@ -92,6 +92,16 @@ pub fn Work.deciding(self, answer: [Length]) -> Cut {
 
 pub fn Work.waste(self, answer: [Length]) -> Size {
   require @fits(answer)
+
+  // A right answer wastes nothing, no miss is free, and no miss costs more than its board.
+  claim if @allows(answer) { (result == 0) == (answer == @right_answer()) }
+  claim result <= stock
+
+  // Of an order, only the scrap goes in the bin, and not the sawdust or what's left.
+  claim match self {
+    :single(question) => result == question.waste(answer[0])
+    :order(order) => result == order.totals(answer).scrap
+  }
 
   match self {
     :single(question) => question.waste(answer[0])
