@@ -14,7 +14,7 @@ pub fn choose(missed: Question, answer: Length, proposals: [Question]) -> Questi
   }
 
   for proposal in proposals {
-    if is_clear(proposal) and tempts_again(proposal, missed, answer) { return proposal }
+    if tells_apart(proposal, missed, answer) { return proposal }
   }
 
   standby(missed)
@@ -51,6 +51,8 @@ pub spec fn tests_as_much(question: Question, missed: Question) -> Bool {
 
 // No answer to a clear question has two explanations.
 fn is_clear(question: Question) -> Bool {
+  claim if result { leaves_no_tie(question) }
+
   Slip.all.all(slip => Slip.all.all(other => not are_confused(question, slip, other)))
 }
 
@@ -111,19 +113,33 @@ pub fn choose_order(missed: Question, answer: Length, proposals: [Order]) -> Ord
   }
 
   for proposal in proposals {
-    if is_short(proposal)
-        and is_clear(proposal.question(0))
-        and is_clear(proposal.question(1))
-        and tempts_again(proposal.question(counterpart(missed)), missed, answer) {
-      return proposal
-    }
+    if will_do(proposal, missed, answer) { return proposal }
   }
 
-  order = two_pieces(missed, 25 * inch + 4, 26 * inch + 4, 3)
-  prove is_clear(order.question(0))
-  prove is_clear(order.question(1))
-  prove tempts_again(order.question(counterpart(missed)), missed, answer)
+  order = standby_order(missed)
+  prove will_do(order, missed, answer)
   order
+}
+
+fn will_do(order: Order, missed: Question, answer: Length) -> Bool {
+  claim if result { order_separates(order, missed, answer) }
+
+  is_short(order)
+    and is_clear(order.question(0))
+    and is_clear(order.question(1))
+    and tells_apart(order.question(counterpart(missed)), missed, answer)
+}
+
+fn tells_apart(question: Question, missed: Question, answer: Length) -> Bool {
+  claim if result { separates(question, missed, answer) }
+
+  is_clear(question) and tempts_again(question, missed, answer)
+}
+
+fn standby_order(missed: Question) -> Order {
+  claim is_short(result) and is_clear(result.question(0)) and is_clear(result.question(1))
+
+  two_pieces(missed, 25 * inch + 4, 26 * inch + 4, 3)
 }
 
 pub spec fn order_separates(order: Order, missed: Question, answer: Length) -> Bool {
