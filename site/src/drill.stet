@@ -288,6 +288,7 @@ pub fn Drill.submit(edit self, answer: [Length]) {
 // and gone on to another question, or lost the labels that he was looking at.
 pub fn Drill.submit_from(edit self, seen: Drill, answer: [Length]) {
   claim if not seen.answer_would_count() { identical(@mastery, old @mastery) }
+  claim if not seen.answer_would_count() and @orders == :passed { old @orders == :passed }
   claim if seen.work != old @work { identical(self, old self) }
 
   // A tab that's up to date just submits its answer.
