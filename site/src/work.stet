@@ -86,6 +86,9 @@ pub fn Work.deciding(self, answer: [Length]) -> Cut {
   require answer.size == @size()
 
   claim result.is_right() == (answer == @right_answer())
+  claim if @first_miss(answer) is some(at) {
+    result.question == @question(at) and result.answer == answer[at]
+  }
 
   @cut(answer, @first_miss(answer) else 0)
 }
