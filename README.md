@@ -22,7 +22,7 @@ It's written in Stet, whose pages are experimental. It has been tried only in Ch
 5. **On a bare tape, a right answer earns a notch.** A miss clears the notches of the skill that was asked, and of the one to blame if there's just one.
 6. **Nobody is cleared without having marked a length in eighths, and filled an order, rightly on a bare tape.** After its first notch, Sixteenths asks for that mark until he has made one. After its second, The saw's width asks for an order until he has filled one. So a hand who's always right is still cleared in 18, and one who never leaves room for the saw between pieces is never cleared. A tiebreak or a recheck can be that order, but no piece of an order is the mark. One who gets every notch without them is told so, and practice asks for what he owes, the mark first. A hand who's cleared stays cleared until he misses, even in a save from before this rule.
 7. **A short piece is all scrap, and a long one loses only its trimming.** Boards are 6 feet long, and cost a made-up $0.90 a foot.
-8. **An order is two to four pieces from one board, and the saw takes its width just past each line.** A piece runs from the board's start, or the far side of the cut before it, to its own line, and is judged by its own length wherever it lies. Good wood, scrap, sawdust and what's left add up to exactly 6 feet, and only the scrap goes in the bin. A line that isn't set, a piece with no length or a last cut that runs off the board gets advice, at no cost. A bare tape shows his lines, and labels draw and count the cut past each one. A reload keeps the order, its labels and its verdict, but not uncut lines.
+8. **An order is two to four pieces from one board, and the saw takes its width just past each line.** A piece runs from the board's start, or the far side of the cut before it, to its own line, and is judged by its own length wherever it lies. Good wood, scrap, sawdust and what's left add up to exactly 6 feet, and only the scrap goes in the bin. A line that isn't set, a piece with no length or a last cut that runs off the board gets advice, at no cost. A bare tape shows his lines, and labels draw and count the cut past each one. The verdict's sum for a line takes those before it as right, and where they weren't, it also says where the line goes from his. A reload keeps the order, its labels and its verdict, but not uncut lines.
 9. **An order is one question, which is right only if every piece is, and only its first wrong piece is explained.** Rules 2 to 5 hold for it, and it's asked for The saw's width.
    - Its first piece is explained as a single mark. A later one is explained as a mark of its length from the hook, or by a mistake with the saw's width. Leaving that out or taking it off is trouble with the saw, and doubling or halving it is trouble with sixteenths, as on a single question.
    - A tiebreak after an order is a two-piece order. So are the lessons and the recheck when the saw is to blame for an order, however often they start. Its other lessons are single marks.
@@ -42,9 +42,11 @@ It's written in Stet, whose pages are experimental. It has been tried only in Ch
 - **Only feet and inches are taken,** in figures or English words. Yards and metric units are refused, at no cost, and so are "hundred", "point", "third" and a unit with no number, as in "foot and a half".
 - **Text with two readings gets one of them,** unless rule 1 asks about it, and a wrong pick is a miss. "twenty-three-eighths" is 23/8, "fifty nine quarters" is 50 and 9/4, "15 - 1/8" is 15 1/8, and "1,000" is 1.
 - **A screen reader's description isn't a helper label.** It says "5 ticks past 23", which does the counting, and the answer still earns its notch.
-- **A mark that's made with keys counts.** The pencil starts at the board's end and moves by inches and ticks, so keys or buttons can place it without a look at the tape or its start.
+- **A mark that's made with keys counts.** The pencil starts at the board's end and moves by inches and ticks, so keys or buttons can place it without a look at the tape or its start. On an order, it starts each later line from the one before, so he still has to allow for the saw.
 - **The page can't always tell that a save was lost.** If storage was full when labels or a verdict came up, and has room again before the reload, that question comes back bare and counts. So does one in a second tab that was already open, or one that a killed browser has rolled back to. Whatever wasn't saved is forgotten at a reload, misses as well as notches.
 - **Lessons that were under way in an older save** don't know which mix-up brought them, until he makes it again. Rule 6 still holds for him.
+- **A build from before orders can't read a newer save.** After a rollback it starts a new drill, and keeps the old text under `drill.unread`.
+- **A later piece is explained in its own inches.** "The piece ends between 20 and 21" counts from the cut before it, as the verdict says, while the flags and the sums give places on the tape.
 - **Two mistakes at once usually go unexplained,** since a miss is matched against one at a time. About 3 in 100 such pairs are blamed on a third trouble, and 2 in 100 cancel out.
 
 ## What's proved, and where each proof stops
@@ -56,14 +58,14 @@ It's written in Stet, whose pages are experimental. It has been tried only in Ch
 
 **Rule 2** (drill.stet, labels.stet, lens.stet, wording.stet, app.stet)
 
-- Only an answer on a bare tape changes a drill's notches, and labels can't be taken off a question. That covers any method that's added later. An answer changes no notch if either the saved drill or the one that it's checked against had labels on, and no handler can submit one without that check.
-- Redrawing puts another length in place of a bare, unanswered question, and changes nothing else. The page only does it after storage has refused a write.
+- Only an answer on a bare tape changes a drill's notches, and labels can't be taken off a question. That covers any method that's added later. An answer changes no notch, and isn't the order that he owes, if either the saved drill or the one that it's checked against had labels on, and no handler can submit one without that check.
+- Redrawing puts another length, or an order with another first piece, in place of a bare, unanswered question, and changes nothing else. The page only does it after storage has refused a write.
 - While an answer would count, on any task and skill, the views are given no labels, no drawing of the saw's cut, no zoom, no tip and no verdict.
-- *Only tested:* that an answer is checked against the drill that its own tab was showing, that a reload doesn't shake off labels that were saved, that a page which can't save does redraw, that a missing save brings a new opening question, and that the views pass on the present drill and draw no help of their own, since no claim says what a view draws. Each task is tried with each skill, in practice, a tiebreak and a recheck, against a list of all that a bare bench may show.
+- *Only tested:* that an answer is checked against the drill that its own tab was showing, that a reload doesn't shake off labels that were saved, that a page which can't save does redraw, that a missing save brings a new opening question, and that the views pass on the present drill and draw no help of their own, since no claim says what a view draws. Each task is tried with each skill, in practice, a tiebreak and a recheck, against a list of all that a bare bench may show, and so is an order.
 
 **Rule 3** (drill.stet, tiebreak.stet, slips.stet)
 
-- After a miss with two or more explanations, the next question is a tiebreak with no labels. Whichever of the listed mistakes was behind the miss, making it again gives a wrong answer that only its own trouble explains. No answer to it has two explanations. If it's answered right, practice goes on, or else the lessons that it interrupted start again. A right answer is never put down to a mistake.
+- After a miss with two or more explanations, the next question is a tiebreak with no labels. Whichever of the listed mistakes was behind the miss, making it again gives a wrong answer that only its own trouble explains. No answer to it has two explanations. If it's answered right, practice goes on, or else the lessons that it interrupted start again. A right answer is never put down to a mistake. After an order, that holds of the matching piece of a two-piece order, neither piece can leave a tie, and the board can be cut whichever listed mistakes he makes.
 - *Only tested:* that tiebreaks vary, and start at the hook just when the miss did. So is each question's right answer, and the answer that each mistake leads to, which the proofs of rules 3 to 6 take as given. The list of mistakes hasn't been tried on real learners.
 
 **Rule 4** (drill.stet, lessons.stet)
@@ -72,32 +74,41 @@ It's written in Stet, whose pages are experimental. It has been tried only in Ch
 - After the ticks are halved or doubled, that mix-up would miss every lesson and recheck, until they end or turn to another trouble.
 - *Only tested:* that those keep to reading or to marking, as the miss was; that doubling brings odd sixteenths; what each trouble's labels say; and that they're drawn in the right place, whole or not at all.
 
-**Rules 5 and 6** (drill.stet, mastery.stet, dealer.stet, app.stet)
+**Rules 5 and 6** (drill.stet, mastery.stet, dealer.stet, lessons.stet, app.stet)
 
 - On a bare tape, a right answer earns one notch for the skill asked, up to three, and changes no other. A miss clears the skill asked, and the one to blame if there's just one. Every other skill keeps its notches.
 - A hand who's cleared has three notches in all six skills. He starts with none, and gains at most one for each right answer on a bare tape, so it takes at least eighteen.
-- Nobody becomes cleared without having marked a length in eighths rightly on a bare tape. With that mark and every notch he is cleared, and stays so until he misses.
-- Practice goes on to the next skill in turn that isn't mastered, or to that mark if it's all that he lacks. After lessons, the turns go on from the lessons' skill. Every question can be missed through trouble with the skill that it's for, provided that the first one can.
+- Nobody becomes cleared without having marked a length in eighths on a single question, and filled an order, each rightly and on a bare tape. With those and every notch he is cleared, and stays so until he misses.
+- An order in which any line leaves no room for the saw never counts as filled, and doesn't clear a hand who owes one.
+- Practice goes on to the next skill in turn that isn't mastered, or once he has every notch, to the mark and then the order that he owes. Unless he takes one, it asks for an order just when it's the saw's turn, that has two notches or more, and he has filled none. After lessons, the turns go on from the lessons' skill. Every question can be missed through trouble with the skill that it's for, provided that the first one can.
 - The page's way to start over is only taken after a yes. No claim stops other code in session.stet from replacing the saved drill.
-- *Only tested:* that eighteen right answers are enough, that odd sixteenths still come up, that the banner and the notches on the page match the drill, and that a question on the inch, the ticks or sixteenths has that skill's trap, since any question can be missed through those.
+- *Only tested:* that eighteen right answers are enough, that an older save keeps its progress and its clearance, that odd sixteenths still come up, that the banner and the notches on the page match the drill, and that a question on the inch, the ticks or sixteenths has that skill's trap, since any question can be missed through those.
 
 **Rule 7** (drill.stet, question.stet)
 
 - A question can't be skipped, other than by redrawing, and its answer is taken and its scrap tallied only once. A right cut wastes nothing, every miss wastes something, and none wastes more than a board.
 - *Only tested:* the bin, the price and the cut list.
 
+**Rules 8 and 9** (order.stet, work.stet, drill.stet)
+
+- Lines are cut just when all are set, each piece has some length and the last cut is on the board. Each piece then runs from the start, or the far side of the cut before it, to its own line.
+- Good wood, scrap, sawdust and what's left add up to exactly 6 feet, and none is negative. A short piece is all scrap and a long one loses its trimming, the sawdust is one cut for each piece, and only the scrap is tallied.
+- An order is right just when every piece is, and every order can be filled rightly. The claims of rules 2 to 7 cover orders too, going by the first wrong piece.
+- After an order, a tiebreak, or a lesson or a recheck on the saw, is a two-piece order, and any other lesson is a single mark. An order can be taken just when practice would come next, and it's bare and for the saw's width.
+- *Only tested:* which mistakes explain each piece; that the page cuts the lines that he set, and that advice costs nothing; the verdict's sums and its drawing; that orders vary; and that at 1280 and 390 pixels wide an order can be filled by pointer or by keys, with no text sliced or overlapping.
+
 All else that the page draws, says and saves is only tested too: the tape, the pencil and the explanations.
 
-**Checked at run time:** a saved drill is checked as it's read, and one with a length or a count of notches out of range, or a labeled tiebreak, is replaced by a newly drawn one. Nothing stops a hand from editing notches into his own save. The proofs about the drill are about calls that return, and an overflow would end that click. The three claims about handlers rely on Stet's experimental model of a page.
+**Checked at run time:** a saved drill is checked as it's read, and one with a length or a count of notches out of range, a labeled tiebreak, or an order or its answer that doesn't fit the board, is replaced by a newly drawn one. Nothing stops a hand from editing notches into his own save. The proofs about the drill are about calls that return, and an overflow would end that click. The three claims about handlers rely on Stet's experimental model of a page.
 
 ## The code
 
 It's all in site/src.
 
-- **Rules:** `length`, `tokens`, `written`, `question`, `slips`, `tiebreak`, `mastery`, `dealer` and `drill`.
+- **Rules:** `length`, `tokens`, `written`, `question`, `order`, `work`, `slips`, `tiebreak`, `mastery`, `dealer` and `drill`.
 - **Only for proofs:** `meaning` and `lessons`.
 - **Geometry and words:** `lens`, `pencil`, `labels`, `wording` and `feedback`.
-- **Saved state:** `session`.
+- **Saved state:** `session`, and `older_save` for saves from before orders.
 - **Views:** the rest, starting from `app`.
 
-The page uses Stet's look, icons, dialog and data table. It leaves out extra/zoomable, which magnifies a finished picture that's dragged to pan. Here the drill chooses the zoom, the tape stretches only lengthwise so that its print stays one size, and dragging moves the pencil. It also leaves out shortcuts, since the only keys are the pencil's own, and toasts, since a verdict should stay until it's been read.
+The page uses Stet's look, icons, dialog, tabs and data table. It leaves out extra/zoomable, which magnifies a finished picture that's dragged to pan. Here the drill chooses the zoom, the tape stretches only lengthwise so that its print stays one size, and dragging moves the pencil. It also leaves out shortcuts, since the only keys are the pencil's own, and toasts, since a verdict should stay until it's been read.
