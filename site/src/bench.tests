@@ -77,9 +77,9 @@ test "an order is flagged at its first wrong line, and each piece's scrap is hat
   driver.cut_at(tab, "14 3/8, 34 7/8, 46 3/16")
   wait(1s)
   expect text_of(tab, ".flag text") == `Line 2 goes at 35" | Yours is at 34 7/8"`
-  expect ticks_past(tab, 34, middle_of(tab, css(".flag.right path"))) == 16.0
-  expect ticks_past(tab, 34, middle_of(tab, css(".flag.wrong path"))) == 14.0
+  expect ticks_past(tab, 35, middle_of(tab, css(".flag.right path"))) == 0.0
+  expect ticks_past(tab, 35, middle_of(tab, css(".flag.wrong path"))) == -2.0
   [first, second, third] = tab.bounding_boxes(css("#end .scrap")) else panic("three pieces")
-  expect first.width == 0.0 and ticks_past(tab, 34, second.x + second.width) == 14.0
-  expect ticks_past(tab, 34, third.x) == 16.0
+  expect first.width == 0.0 and ticks_past(tab, 35, second.x + second.width) == -2.0
+  expect ticks_past(tab, 35, third.x) == 0.0
 }
