@@ -421,6 +421,7 @@ pub fn Drill.advance(edit self, seed: Int) {
   }
 
   work = @draw(purpose, skill, entry, edit rng)
+  prove if @work.tests(@skill) { work.tests(skill) }
   @answer = none
   @work = work
   @number += 1
@@ -515,6 +516,10 @@ spec fn leaves_no_tie(work: Work) -> Bool {
 
 // A question to follow the latest cut. Lessons keep to reading or to marking, as that was.
 fn Drill.draw(self, purpose: Purpose, skill: Skill, latest: read Entry?, edit rng: Rng) -> Work {
+  claim if purpose != :tiebreak or (latest is some(miss) and miss.work.tests(skill)) {
+    result.tests(skill)
+  }
+
   match (purpose, latest) {
     (:tiebreak, some(miss)) => tiebreak_after(miss, edit rng)
     (:practice, _) if skill == :saw and @is_order_due() => @practice_order(edit rng)
@@ -525,6 +530,11 @@ fn Drill.draw(self, purpose: Purpose, skill: Skill, latest: read Entry?, edit rn
 }
 
 fn tiebreak_after(miss: Entry, edit rng: Rng) -> Work {
+  claim separates(result, miss.work, miss.deciding()) and leaves_no_tie(result)
+  claim every skill: Skill {
+    if miss.work.tests(skill) { result.tests(skill) }
+  }
+
   Cut { question, answer } = miss.deciding()
   match miss.work {
     :single(_) => :single(tiebreak.choose(question, answer, tiebreak.proposals(question, edit rng)))
