@@ -421,7 +421,6 @@ pub fn Drill.advance(edit self, seed: Int) {
   }
 
   work = @draw(purpose, skill, entry, edit rng)
-  prove if @work.tests(@skill) { work.tests(skill) }
   @answer = none
   @work = work
   @number += 1
