@@ -2,7 +2,7 @@
 
 A drill for a new hand at a lumber yard. The page lays a tape on a board and asks him to read it, mark a cut, add a saw's width or fill an order of several pieces. From a wrong answer it works out what he did, zooms and relabels the tape for that trouble, and throws the wasted wood in a scrap bin.
 
-Type a length, or drag the pencil (the arrow keys move it too), and press **Cut it**. For an order, set a line for each piece and press **Cut them**. **Show labels** gives help, at the price of that question's notch. Three notches master a skill, and six skills clear him for the saw, once he has marked a length in eighths and filled an order. Progress stays in the browser, and there's no server.
+Type a length, or drag the pencil (the arrow keys move it too), and press **Cut it**. For an order, set a line for each piece and press **Cut them**. **Show labels** gives help, at the price of that question's notch. After a miss, **Try it again** puts the same question back, for practice. Three notches master a skill, and six skills clear him for the saw, once he has marked a length in eighths and filled an order. Progress stays in the browser, and there's no server.
 
 It's written in Stet, whose pages are experimental. It has been tried only in Chromium.
 
@@ -19,7 +19,7 @@ It's written in Stet, whose pages are experimental. It has been tried only in Ch
 2. **An answer given with helper labels never counts toward mastery, reload or not.** It neither earns a notch nor loses one. A page that opens and can't save draws a new question in place of a bare one that's waiting, and says so. With no save, the opening question is newly drawn. Labels and lessons work either way.
 3. **A miss that fits two explanations prompts a question that separates them.** On a board held at the 1, an answer that's an inch long could come from the wrong inch or from ignoring the start, so the tiebreak starts further along. It can't have labels. If it's answered right, no new lesson follows.
 4. **A miss that fits one explanation brings labels for that trouble.** They stay for two right answers in a row, unless a miss points to some other trouble first. Then the skill is asked again on a bare tape. Any other miss on those three starts them again, after its tiebreak if it has one. After a mix-up of sixteenths and eighths in counting the ticks, all three are questions on which it would miss again, however often they start: eighths if he halved the ticks, and odd sixteenths if he only doubled them.
-5. **On a bare tape, a right answer earns a notch.** A miss clears the notches of the skill that was asked, and of the one to blame if there's just one.
+5. **On a bare tape, a right answer at the first try earns a notch.** A miss clears the notches of the skill that was asked, and of the one to blame if there's just one.
 6. **Nobody is cleared without having marked a length in eighths, and filled an order, rightly on a bare tape.** After its first notch, Sixteenths asks for that mark until he has made one. After its second, The saw's width asks for an order until he has filled one. So a hand who's always right is still cleared in 18, and one who never leaves room for the saw between pieces is never cleared. A tiebreak or a recheck can be that order, but no piece of an order is the mark. One who gets every notch without them is told so, and practice asks for what he owes, the mark first. A hand who's cleared stays cleared until he misses, even in a save from before this rule.
 7. **A short piece is all scrap, and a long one loses only its trimming.** Boards are 6 feet long, and cost a made-up $0.90 a foot.
 8. **An order is two to four pieces from one board, and the saw takes its width just past each line.** A piece runs from the board's start, or the far side of the cut before it, to its own line, and is judged by its own length wherever it lies. Good wood, scrap, sawdust and what's left add up to exactly 6 feet, and only the scrap goes in the bin. A line that isn't set, a piece with no length or a last cut that runs off the board gets advice, at no cost. A bare tape shows his lines, and labels draw and count the cut past each one. The verdict's sum for a line takes those before it as right, and where they weren't, it also says where the line goes from his. A reload keeps the order, its labels and its verdict, but not uncut lines.
@@ -27,6 +27,10 @@ It's written in Stet, whose pages are experimental. It has been tried only in Ch
    - Its first piece is explained as a single mark. A later one is explained as a mark of its length from the hook, or by a mistake with the saw's width. Leaving that out or taking it off is trouble with the saw, and doubling or halving it is trouble with sixteenths, as on a single question.
    - A tiebreak after an order is a two-piece order. So are the lessons and the recheck when the saw is to blame for an order, however often they start. Its other lessons are single marks.
    - **Take an order** is offered whenever practice would come next. The skills' turns then go on from The saw's width.
+10. **After any miss he can try the very same question again, on fresh wood, as often as he misses.** Each missed try adds its own scrap, once, and no try takes any out of the bin. Each has its own rows in the cut list, where those after the first are marked "again". A reload keeps a try that's waiting, or its verdict.
+    - **Another try never counts toward mastery,** since the verdict has shown him the answer. As with labels, it neither earns a notch nor loses one, and it isn't the mark or the order of rule 6. Labels that were on for the question stay on, and those that only came with the verdict go with it.
+    - **Trying again gets him out of nothing.** Rules 3 and 4 hold for a miss on any try, even if a later one is right, and a lesson or a recheck that was missed still starts the lessons again.
+    - **If his tries call for several things, the tiebreaks come first.** There's one for each different miss with two explanations, the latest first. Lessons then follow for the latest miss that had just one.
 
 | Trouble | For example | What the labels do |
 |-|-|-|
@@ -36,6 +40,8 @@ It's written in Stet, whose pages are experimental. It has been tried only in Ch
 | A start past zero | 3 to 10 read as 10 | Renumber the tape from the board's start |
 | Feet and inches | 3' 5" marked at 35 | Give each inch both ways |
 | The saw's width | Left out, or taken off | Draw the cut, and count across it |
+
+A close-up shows the tape's print whole or not at all. On a tape in feet and inches, it always says which foot he's in.
 
 ## Limits
 
