@@ -1,6 +1,7 @@
-import test_tabs { css, wait }
+import test_tabs { BrowserTab, css, wait }
 import ./driver { middle_of, open_on, open_order, text_of, ticks_past }
 import ./helpers { job, order_a }
+import ./slips { Skill }
 
 with test_tabs
 
@@ -31,8 +32,8 @@ test "an inch has sixteen evenly spaced ticks" {
 
 test "a tape in feet starts its numbers again at each foot" {
   tab = open_on(job(:read, "3' 1/2", is_in_feet: true))
-  expect tab.texts(css("#end .numeral")) == ["10", "11", "3F", "1", "2", "3"]
-  expect tab.texts(css("#end .feet")) == ["2F", "2F", "3F", "3F", "3F"]
+  expect tab.texts(css("#end .numeral")) == ["11", "3F", "1", "2"]
+  expect tab.texts(css("#end .feet")) == ["2F", "3F", "3F"]
 }
 
 test "the line for a saw is at the end of the piece" {
@@ -82,4 +83,44 @@ test "an order is flagged at its first wrong line, and each piece's scrap is hat
   [first, second, third] = tab.bounding_boxes(css("#end .scrap")) else panic("three pieces")
   expect first.width == 0.0 and ticks_past(tab, 35, second.x + second.width) == -2.0
   expect ticks_past(tab, 35, third.x) == 0.0
+}
+
+// All that's printed on this close-up is inside it.
+fn has_whole_print(tab: BrowserTab, closeup: Str) -> Bool {
+  pane = tab.bounding_box(css(closeup))
+  tab.bounding_boxes(css("{closeup} text"))
+    .all(box => pane.x <= box.x and box.x + box.width <= pane.x + pane.width)
+}
+
+test "a phone slices no print under the labels for counting ticks" {
+  set_time_limit(240s)
+  (piece, print) = each(
+    ("36 7/16", "36 | 37"),
+    ("2' 5 7/16", "5 | 6 | 2F"),
+    ("2' 11 7/16", "11 | 2F | 3F"),
+    ("3' 7/16", "3F | 1 | 3F"),
+  )
+  tab = open_on(job(:read, piece, is_in_feet: piece.has('\'')), skill: :counting)
+  tab.click("Show labels")
+  for width in [390, 360, 320] {
+    tab.resize(width, 800)
+    wait(1s)
+    expect has_whole_print(tab, "#start") and has_whole_print(tab, "#end")
+    expect text_of(tab, "#end :is(.numeral, .feet)") == print
+  }
+}
+
+test "on a tape in feet and inches, every zoom shows the inch and the foot that he's in" {
+  set_time_limit(240s)
+  inches = each(0, 1, 10, 11)
+  tab = open_on(job(:read, "2' {inches} 7/16", is_in_feet: true), skill: Skill.all[each(0..6)])
+  for has_labels in [false, true] {
+    if has_labels { tab.click("Show labels") }
+    for width in [1280, 600, 390, 320] {
+      tab.resize(width, 800)
+      wait(1s)
+      print = tab.texts(css("#end :is(.numeral, .feet)"))
+      expect print.has("2F") and (inches == 0 or print.has("{inches}"))
+    }
+  }
 }

@@ -23,7 +23,7 @@ pub view CloseUp(caption: Str, work: Work, lens: Lens, children: view(), ...svg)
         height={board_height}
       />
     </g>
-    <Tape lens={lens} is_in_feet={@question.has_feet_tape()} has_whole_print={work is :order(_)}/>
+    <Tape lens={lens} is_in_feet={@question.has_feet_tape()}/>
     children()
   </svg>
 }

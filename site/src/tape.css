@@ -8,6 +8,7 @@
 text { font-family: var(--font-heading); font-weight: 700; dominant-baseline: central }
 .numeral { font-size: 34px; text-anchor: middle; fill: var(--ink) }
 .feet { font-size: 17px; text-anchor: end }
+.feet.after { text-anchor: start }
 .foot, .feet { fill: var(--tape-red) }
 
 .hook { fill: #c3cacd; stroke: #6d777b }

@@ -7,8 +7,8 @@ pub const bottom = 192.0
 
 const middle = (top + bottom) / 2.0
 
-// With `has_whole_print`, a number that the edge of the picture would slice is left out.
-pub view Tape(lens: Lens, is_in_feet: Bool, has_whole_print: Bool) {
+// A number that the edge of the picture would slice is left out.
+pub view Tape(lens: Lens, is_in_feet: Bool) {
   live left = max(lens.x(0), 0.0)
 
   <rect class="shadow" x={@left} y={bottom} width={lens.width} height="4"/>
@@ -27,8 +27,8 @@ pub view Tape(lens: Lens, is_in_feet: Bool, has_whole_print: Bool) {
     <g transform="translate({x} {middle})">
       if whole == 0 {
         <Hook/>
-      } else if not has_whole_print or 20.0 <= x <= lens.width - 20.0 {
-        <Number whole={whole} is_in_feet={is_in_feet} has_room={not has_whole_print or x >= 42.0}/>
+      } else if 20.0 <= x <= lens.width - 20.0 {
+        <Number whole={whole} is_in_feet={is_in_feet} has_room={x >= 42.0}/>
       }
     </g>
   }
@@ -43,7 +43,8 @@ table tick_size(tick: Int) -> Int {
 }
 
 // A tape in feet and inches starts its numbers again at each foot. Other tapes run straight on.
-// The small count of feet needs room to the left of the number.
+// The small count of feet needs room to the left of the number. An 11 with none has it on the
+// right, since the only other foot in view would be the next one.
 view Number(whole: Int, is_in_feet: Bool, has_room: Bool) {
   live feet = whole / 12
   live is_foot = whole % 12 == 0
@@ -58,6 +59,8 @@ view Number(whole: Int, is_in_feet: Bool, has_room: Bool) {
       <text class="feet" x={if @is_foot or whole % 12 >= 10 { -19 } else { -12 }}>
         "{@feet}F"
       </text>
+    } else if @feet > 0 and is_in_feet and whole % 12 == 11 {
+      <text class="feet after" x="19">"{@feet}F"</text>
     }
   }
 }
