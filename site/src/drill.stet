@@ -14,9 +14,17 @@ import ./work { Cut, Work }
 // another, and then a recheck without them.
 pub type Purpose = practice | tiebreak | first_lesson | last_lesson | recheck
 
-// A question that has been answered, as it's kept in the cut list.
-pub data Entry { key number: Int, work: Work, answer: List<Length>, had_labels: Bool }
-  where work.fits(answer)
+// Which try at a question this is.
+pub type Attempt = Int where it >= 1
+
+// A try that has been answered, as it's kept in the cut list.
+pub data Entry {
+  number: Int,
+  work: Work,
+  answer: List<Length>,
+  had_labels: Bool,
+  attempt: Attempt = 1,
+} where work.fits(answer)
 
 pub fn Entry.cuts(self) -> List<Cut> { List.filled_by(@work.size(), at => @work.cut(@answer, at)) }
 
@@ -31,27 +39,32 @@ pub fn Entry.is_right(self) -> Bool { @deciding().is_right() }
 
 pub fn Entry.suspects(self) -> List<Skill> { @deciding().suspects() }
 
-// He marked a length in eighths, such as 20 3/8, rightly and on a bare tape. An order won't do.
+// He had seen neither the labels nor a verdict, which gives away the answer.
+fn Entry.counts(self) -> Bool { not @had_labels and @attempt == 1 }
+
+// He marked a length in eighths, such as 20 3/8, rightly and unaided. An order won't do.
 pub fn Entry.passes_eighths(self) -> Bool {
   claim result
     == (@work is :single(question)
       and question.task == :mark
       and question.piece % 16 is 2 | 6 | 10 | 14
       and @answer[0] == question.piece
-      and not @had_labels)
+      and not @had_labels
+      and @attempt == 1)
 
   :single(question) = @work else return false
-  question.task == :mark and question.piece % 4 == 2 and @is_right() and not @had_labels
+  question.task == :mark and question.piece % 4 == 2 and @is_right() and @counts()
 }
 
-// He filled an order rightly and on a bare tape.
+// He filled an order rightly and unaided.
 pub fn Entry.passes_order(self) -> Bool {
   claim result
     == (@work is :order(order)
       and not @had_labels
+      and @attempt == 1
       and every at in 0..order.items.size { @answer[at] == order.items[at].piece })
 
-  @work is :order(_) and @is_right() and not @had_labels
+  @work is :order(_) and @is_right() and @counts()
 }
 
 // Whether he has ever done one of those. It's unknown until his first answer, and in an older save,
@@ -62,6 +75,7 @@ pub const most_cuts_kept = 100
 
 pub type Drill {
   pub readonly number: Int = 1,
+  pub readonly attempt: Attempt = 1,
   pub readonly work: Work,
   pub readonly skill: Skill,
   pub readonly purpose: Purpose = :practice,
@@ -81,21 +95,37 @@ pub type Drill {
   claim if @answer is some(answer) { @work.fits(answer) }
   // Labels would hide the very habit that a tiebreak is looking for.
   claim if @purpose == :tiebreak { not @has_labels }
-  // Whatever is done to a drill, only an answer on a bare tape changes the notches.
+  // Whatever is done to a drill, only a first try on a bare tape changes the notches.
   claim every method {
     identical(@mastery, old @mastery)
       or (old @answer_would_count() and @answer is not none and not @has_labels)
   }
   // Labels that have been seen can't be taken back, and nor can an answer. They only go with the
-  // question, once it's been answered, or when a bare one is redrawn.
+  // question, once it's been answered, or when a bare one is redrawn. A miss may be tried again.
   claim every method except [redraw] {
     if @number == old @number {
       @work == old @work
         and @skill == old @skill
         and (@has_labels or not old @has_labels)
-        and (old @answer is none or @answer == old @answer)
+        and (if @attempt == old @attempt {
+          old @answer is none or @answer == old @answer
+        } else {
+          @attempt == old @attempt + 1 and old @can_try_again() and @answer is none
+        })
     } else {
-      @number == old @number + 1 and old @answer is not none
+      @number == old @number + 1 and @attempt == 1 and old @answer is not none
+    }
+  }
+  // Another try is the very question that he missed.
+  claim every method {
+    if @attempt > 1 { @number == old @number and @work == old @work }
+  }
+  // A try's scrap is tallied as it's answered. Nothing else adds to the bin, or takes from it.
+  claim every method {
+    if old @answer is none and @answer is some(answer) {
+      @scrap == old @scrap + @work.waste(answer)
+    } else {
+      @scrap == old @scrap
     }
   }
   // There's no shortcut to the saw: notches come one at a time, each for a right answer.
@@ -161,8 +191,12 @@ pub fn Drill.new(work: Work, skill: Skill = :whole_inch) -> Drill {
   Drill { work, skill }
 }
 
-// The question is still open, and its labels have never been on.
-pub spec fn Drill.answer_would_count(self) -> Bool { @answer is none and not @has_labels }
+// The question has never been answered, and its labels have never been on.
+pub spec fn Drill.answer_would_count(self) -> Bool {
+  @answer is none and not @has_labels and @attempt == 1
+}
+
+pub fn Drill.is_another_try(self) -> Bool { @attempt > 1 }
 
 pub fn Drill.is_cleared(self) -> Bool {
   claim result == (@mastery.total() == 18 and @eighths != :owed and @orders != :owed)
@@ -178,7 +212,13 @@ pub fn Drill.entry(self) -> Entry? {
   // The verdict, the working and the flags are drawn from this, so they can't come too early.
   claim (result is none) == (@answer is none)
 
-  Entry { number: @number, work: @work, answer: try @answer, had_labels: @has_labels }
+  Entry {
+    number: @number,
+    work: @work,
+    answer: try @answer,
+    had_labels: @has_labels,
+    attempt: @attempt,
+  }
 }
 
 // The cut that the present answer is explained by.
@@ -218,9 +258,9 @@ pub fn Drill.submit(edit self, answer: [Length]) {
   spec is_right = answer == (old @work).right_answer()
   spec before = old @mastery
 
-  // An answer given with helper labels never counts toward mastery.
-  claim if old @has_labels { identical(@mastery, before) }
-  claim if is_taken and is_right and not old @has_labels {
+  // An answer given with helper labels never counts toward mastery, and nor does another try.
+  claim if old @has_labels or old @attempt > 1 { identical(@mastery, before) }
+  claim if is_taken and is_right and old @answer_would_count() {
     @mastery.notches(@skill) == min(before.notches(@skill) + 1, 3)
   }
 
@@ -235,7 +275,7 @@ pub fn Drill.submit(edit self, answer: [Length]) {
 
   // A miss on a bare tape clears the skill that was asked, and the one to blame if there's just
   // one. All the others keep their notches.
-  claim if is_taken and not is_right and not old @has_labels {
+  claim if is_taken and not is_right and old @answer_would_count() {
     cut = @work.deciding(answer)
     every skill: Skill {
       if skill == @skill or skill.alone_explains(cut.question, cut.answer) {
@@ -246,7 +286,7 @@ pub fn Drill.submit(edit self, answer: [Length]) {
     }
   }
 
-  // A question is answered, and its scrap tallied, just once.
+  // A try is answered, and its scrap tallied, just once.
   claim if is_taken {
     @answer is some(given) and given == answer and @scrap == old @scrap + @work.waste(answer)
   } else {
@@ -261,7 +301,7 @@ pub fn Drill.submit(edit self, answer: [Length]) {
 
   // So is filling one order.
   claim if old @orders == :passed
-      or (is_taken and is_right and @work is :order(_) and not @has_labels) {
+      or (is_taken and is_right and @work is :order(_) and old @answer_would_count()) {
     @orders == :passed
   }
 
@@ -269,7 +309,7 @@ pub fn Drill.submit(edit self, answer: [Length]) {
   claim @purpose == old @purpose and @interrupts_lessons == old @interrupts_lessons
 
   if @answer is not none or not @work.allows(answer) { return }
-  entry = Entry { number: @number, work: @work, answer, had_labels: @has_labels }
+  entry = Entry { number: @number, work: @work, answer, had_labels: @has_labels, attempt: @attempt }
   was_cleared = @is_cleared()
   @answer = entry.answer
   @scrap += @work.waste(answer)
@@ -279,24 +319,24 @@ pub fn Drill.submit(edit self, answer: [Length]) {
   @eighths = standing(@eighths, has_marked, was_cleared)
   @orders = standing(@orders, entry.passes_order(), was_cleared)
 
-  if not @has_labels { score(edit @mastery, @skill, entry.deciding()) }
+  if entry.counts() { score(edit @mastery, @skill, entry.deciding()) }
   @cuts.push(entry)
   if @cuts.size > most_cuts_kept { _ = @cuts.remove(0) }
 }
 
 // Takes an answer from a tab that was showing `seen`. The saved drill may have changed since then,
-// and gone on to another question, or lost the labels that he was looking at.
+// and gone on to another question or try, or lost the labels that he was looking at.
 pub fn Drill.submit_from(edit self, seen: Drill, answer: [Length]) {
   claim if not seen.answer_would_count() { identical(@mastery, old @mastery) }
   claim if not seen.answer_would_count() and @orders == :passed { old @orders == :passed }
-  claim if seen.work != old @work { identical(self, old self) }
+  claim if seen.work != old @work or seen.attempt != old @attempt { identical(self, old self) }
 
   // A tab that's up to date just submits its answer.
   claim if identical(seen, old self) and submitted(seen, answer) returns expected {
     identical(self, expected)
   }
 
-  if seen.work != @work or seen.answer is not none { return }
+  if seen.work != @work or seen.attempt != @attempt or seen.answer is not none { return }
   if seen.has_labels { @show_labels() }
   if @has_labels or not seen.has_labels { @submit(answer) }
 }
@@ -319,6 +359,25 @@ fn score(edit mastery: Mastery, asked: Skill, cut: Cut) {
   if cut.is_right() { return mastery.add_notch(asked) }
   mastery.clear(asked)
   if cut.suspects() is [culprit] { mastery.clear(culprit) }
+}
+
+pub fn Drill.can_try_again(self) -> Bool {
+  claim result == (@answer is some(answer) and answer != @work.right_answer())
+
+  @cut() is some(cut) and not cut.is_right()
+}
+
+// Puts back the question of a miss that a tab was showing, unless the drill has gone on since then.
+pub fn Drill.try_again(edit self, miss: Entry) {
+  claim if old @can_try_again() and old @entry() == miss {
+    @work == miss.work and identical(self, Drill { ..old self, attempt: @attempt, answer: none })
+  } else {
+    identical(self, old self)
+  }
+
+  if not @can_try_again() or @entry() != miss { return }
+  @answer = none
+  @attempt += 1
 }
 
 // Goes on to the next question, once this one has been answered.
@@ -424,6 +483,7 @@ pub fn Drill.advance(edit self, seed: Int) {
   @answer = none
   @work = work
   @number += 1
+  @attempt = 1
   @interrupts_lessons = purpose == :tiebreak and @purpose is :first_lesson | :last_lesson | :recheck
   @purpose = purpose
   @skill = skill
@@ -475,7 +535,7 @@ pub fn Drill.redraw(edit self, seed: Int) -> Bool {
     @work is :order(order) and (@purpose == :practice or order.items.size == 2)
   }
 
-  if @answer is not none or @has_labels { return false }
+  if @answer is not none or @has_labels or @is_another_try() { return false }
   var rng = random.new(seed)
   loop {
     work = if @purpose == :practice and @skill == :saw and @work is :order(_) {

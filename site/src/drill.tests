@@ -112,7 +112,7 @@ test "a tiebreak in the middle of lessons doesn't end them" {
   expect drill.purpose == :practice
 }
 
-type Move = right | slip(Slip) | guess(Length) | show_labels | go_on | take_order
+type Move = right | slip(Slip) | guess(Length) | show_labels | go_on | take_order | try_again
 
 test "a drill is saved and read back unchanged, wherever it stands" (moves: List<Move>) {
   var drill = opening()
@@ -124,11 +124,12 @@ test "a drill is saved and read back unchanged, wherever it stands" (moves: List
       :show_labels => drill.show_labels()
       :go_on => drill.advance(turn)
       :take_order => drill.take_order(turn)
+      :try_again => drill.try_again(drill.entry() else continue)
     }
 
     expect json.try_decode<Drill>(json.encode(drill)) == drill
     expect drill.scrap == drill.cuts.flat_map(entry => entry.cuts()).sum(cut => Int(cut.waste()))
-      or drill.number > 100
+      or (drill.cuts[0].number, drill.cuts[0].attempt) != (1, 1)
   }
 }
 
@@ -333,4 +334,46 @@ test "an order that's filled early is the only one that he has to fill" (seed: u
   }
 
   expect drill.is_cleared() and drill.cuts.count(entry => entry.work is :order(_)) == 1
+}
+
+// Answers each try in turn, and leaves the last verdict showing.
+fn answer_tries(edit drill: Drill, answers: [Str]) {
+  for answer in answers {
+    if drill.entry() is some(miss) { drill.try_again(miss) }
+    expect drill.answer is none
+    drill.submit([size(answer)])
+  }
+}
+
+test "another try neither earns a notch nor loses one, and isn't the mark in eighths" {
+  var drill = Drill(:single(job(:mark, "20 3/8")))
+  for skill in Skill.all { drill.mastery.add_notch(skill) }
+  answer_tries(edit drill, ["30", "20 3/16", "20 3/8"])
+  expect Skill.all.map(skill => drill.mastery.notches(skill)) == [0, 1, 1, 1, 1, 1]
+  expect drill.eighths == :owed and not drill.can_try_again()
+
+  // Nor is it taken for that later, from the cut list.
+  drill.advance(1)
+  drill.submit([1])
+  expect drill.eighths == :owed
+}
+
+test "an order that's filled at the second try isn't the one that he owes" {
+  var drill = helpers.on_order(helpers.order_a(), notches: 2)
+  drill.submit(helpers.cut_at(helpers.order_a(), "14 3/8, 35, 71 7/8"))
+  drill.try_again(drill.entry() else panic("it was cut"))
+  drill.submit(drill.work.right_answer())
+  expect drill.orders == :owed and drill.mastery.notches(:saw) == 0
+}
+
+test "a hand who copies each answer from its verdict earns nothing" (seed: u16) {
+  var drill = opening()
+  for turn in 0..30 {
+    drill.submit(each_piece(drill.work, _ => 1))
+    drill.try_again(drill.entry() else panic("it was cut"))
+    drill.submit(drill.work.right_answer())
+    drill.advance(Int(seed) * 30 + turn)
+  }
+
+  expect drill.number == 31 and Skill.all.all(skill => drill.mastery.notches(skill) == 0)
 }
