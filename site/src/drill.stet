@@ -39,6 +39,8 @@ pub fn Entry.is_right(self) -> Bool { @deciding().is_right() }
 
 pub fn Entry.suspects(self) -> List<Skill> { @deciding().suspects() }
 
+pub fn Entry.is_tie(self) -> Bool { @suspects().size > 1 }
+
 // He had seen neither the labels nor a verdict, which gives away the answer.
 fn Entry.counts(self) -> Bool { not @had_labels and @attempt == 1 }
 
@@ -81,6 +83,10 @@ pub type Drill {
   pub readonly purpose: Purpose = :practice,
   // This tiebreak came in the middle of lessons, which start again after it.
   pub readonly interrupts_lessons: Bool = false,
+  // The miss that this tiebreak is for. An older save has it only as its last cut.
+  pub readonly tie: Entry? = none,
+  // Misses that he has tried again, and whose tiebreak or lessons are still to come, oldest first.
+  pub readonly misses: List<Entry> = [],
   // After a mix-up of sixteenths and eighths, the lessons and the recheck keep to these.
   pub readonly fractions: Fractions = :mixed,
   pub readonly has_labels: Bool = false,
@@ -370,14 +376,33 @@ pub fn Drill.can_try_again(self) -> Bool {
 // Puts back the question of a miss that a tab was showing, unless the drill has gone on since then.
 pub fn Drill.try_again(edit self, miss: Entry) {
   claim if old @can_try_again() and old @entry() == miss {
-    @work == miss.work and identical(self, Drill { ..old self, attempt: @attempt, answer: none })
+    @work == miss.work
+      and identical(self, Drill { ..old self, attempt: @attempt, answer: none, misses: @misses })
   } else {
     identical(self, old self)
   }
 
   if not @can_try_again() or @entry() != miss { return }
+  @misses = @open_misses()
   @answer = none
   @attempt += 1
+}
+
+// All the misses that call for a tiebreak or lessons, with the present one. One that he has made
+// twice is there once.
+fn Drill.open_misses(self) -> List<Entry> {
+  entry = @entry() else return @misses
+  if entry.suspects().is_empty() { return @misses }
+  @misses.filter(miss => miss.deciding() != entry.deciding()) + [entry]
+}
+
+// The answer that the next question follows from. That's the latest miss with two explanations, or
+// else the latest with one, or else the present answer.
+fn Drill.cause(self) -> Entry? {
+  entry = try @entry()
+  if entry.is_tie() { return entry }
+  if @misses.last_where(miss => miss.is_tie()) is some(tie) { return tie }
+  if entry.suspects().is_empty() { @misses.last() else entry } else { entry }
 }
 
 // Goes on to the next question, once this one has been answered.
@@ -469,8 +494,8 @@ pub fn Drill.advance(edit self, seed: Int) {
   claim if old @answer is none { identical(self, old self) }
   claim @answer is none and identical(@mastery, old @mastery) and @scrap == old @scrap
 
-  entry = @entry() else return
-  cut = entry.deciding()
+  cause = @cause() else return
+  cut = cause.deciding()
   var rng = random.new(seed)
   (purpose, skill) = @plan_after(cut)
   @fractions = if purpose != :practice and skill == :sixteenths {
@@ -479,20 +504,29 @@ pub fn Drill.advance(edit self, seed: Int) {
     :mixed
   }
 
-  work = @draw(purpose, skill, entry, edit rng)
+  work = @draw(purpose, skill, cause, edit rng)
+
+  // The other misses wait for a tiebreak to be over. Lessons are only for the latest.
+  is_tiebreak = purpose == :tiebreak
+  @misses = if is_tiebreak { @open_misses().filter(miss => miss.deciding() != cut) } else { [] }
+  @tie = if is_tiebreak { cause } else { none }
   @answer = none
   @work = work
   @number += 1
   @attempt = 1
-  @interrupts_lessons = purpose == :tiebreak and @purpose is :first_lesson | :last_lesson | :recheck
+  @interrupts_lessons = is_tiebreak and @is_in_lessons()
   @purpose = purpose
   @skill = skill
   @has_labels = purpose is :first_lesson | :last_lesson
 }
 
+fn Drill.is_in_lessons(self) -> Bool {
+  if @purpose == :tiebreak { @interrupts_lessons } else { @purpose != :practice }
+}
+
 // He has answered, and no tiebreak, lesson or recheck is due.
 pub fn Drill.can_take_order(self) -> Bool {
-  @cut() is some(cut) and @plan_after(cut).0 == :practice
+  @cause() is some(cause) and @plan_after(cause.deciding()).0 == :practice
 }
 
 // Goes on to an order, in place of whatever practice would have asked.
@@ -524,7 +558,7 @@ pub fn Drill.redraw(edit self, seed: Int) -> Bool {
 
   claim identical(self, Drill { ..old self, work: @work })
   claim if result and @purpose != :tiebreak { @work.tests(@skill) }
-  claim if result and @purpose == :tiebreak and @cuts.last() is some(miss) {
+  claim if result and @purpose == :tiebreak and (@tie else @cuts.last()) is some(miss) {
     separates(@work, miss.work, miss.deciding()) and leaves_no_tie(@work) and every skill: Skill {
       if miss.work.tests(skill) { @work.tests(skill) }
     }
@@ -541,7 +575,7 @@ pub fn Drill.redraw(edit self, seed: Int) -> Bool {
     work = if @purpose == :practice and @skill == :saw and @work is :order(_) {
       @practice_order(edit rng)
     } else {
-      @draw(@purpose, @skill, @cuts.last(), edit rng)
+      @draw(@purpose, @skill, @tie else @cuts.last(), edit rng)
     }
 
     if work.first().piece == @work.first().piece { continue }
@@ -573,13 +607,13 @@ spec fn leaves_no_tie(work: Work) -> Bool {
   every at in 0..work.size() { tiebreak.leaves_no_tie(work.question(at)) }
 }
 
-// A question to follow the latest cut. Lessons keep to reading or to marking, as that was.
-fn Drill.draw(self, purpose: Purpose, skill: Skill, latest: read Entry?, edit rng: Rng) -> Work {
-  claim if purpose != :tiebreak or (latest is some(miss) and miss.work.tests(skill)) {
+// A question to follow a cut. Lessons keep to reading or to marking, as that was.
+fn Drill.draw(self, purpose: Purpose, skill: Skill, cause: read Entry?, edit rng: Rng) -> Work {
+  claim if purpose != :tiebreak or (cause is some(miss) and miss.work.tests(skill)) {
     result.tests(skill)
   }
 
-  match (purpose, latest) {
+  match (purpose, cause) {
     (:tiebreak, some(miss)) => tiebreak_after(miss, edit rng)
     (:practice, _) if skill == :saw and @is_order_due() => @practice_order(edit rng)
     (:practice, _) => :single(@practice(skill, edit rng))
@@ -607,8 +641,9 @@ fn Drill.plan_after(self, cut: Cut) -> (Purpose, Skill) {
   suspects = cut.suspects()
   if suspects.size > 1 { return (:tiebreak, @skill) }
   if suspects is [culprit] { return (:first_lesson, culprit) }
+  has_missed = not cut.is_right() or @is_another_try()
   match @purpose {
-    :first_lesson | :last_lesson | :recheck if not cut.is_right() => (:first_lesson, @skill)
+    :first_lesson | :last_lesson | :recheck if has_missed => (:first_lesson, @skill)
     :tiebreak if @interrupts_lessons => (:first_lesson, @skill)
     :first_lesson => (:last_lesson, @skill)
     :last_lesson => (:recheck, @skill)
@@ -620,12 +655,15 @@ fn Drill.plan_after(self, cut: Cut) -> (Purpose, Skill) {
 // Eighths can be halved or doubled, so lessons that have come to them stay on them.
 fn Drill.fractions_after(self, cut: Cut) -> Fractions {
   if @fractions == :eighths or cut.suspects().size > 1 { return @fractions }
-  match Skill.sixteenths.slip_behind(cut.question, cut.answer) {
+  if @misses.any(miss => mix_up(miss.deciding()) == :ticks_halved) { return :eighths }
+  match mix_up(cut) {
     some(:ticks_halved) => :eighths
     some(:ticks_doubled) => :odd_sixteenths
     else => @fractions
   }
 }
+
+fn mix_up(cut: Cut) -> Slip? { Skill.sixteenths.slip_behind(cut.question, cut.answer) }
 
 // Reading and marking alternate from notch to notch, so that each skill is practiced both ways.
 fn Drill.practice(self, skill: Skill, edit rng: Rng) -> Question {
