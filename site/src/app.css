@@ -18,7 +18,7 @@ h1 { font-size: 1.45rem; font-weight: 700; text-transform: uppercase; letter-spa
 .job > footer { padding: 16px 24px }
 .job h2 { font-size: 2rem; font-weight: 700; line-height: 1.15; letter-spacing: 0 }
 
-.eyebrow { display: flex; align-items: center; gap: 10px; min-height: 24px; font-size: 0.85rem; font-weight: 600; color: var(--muted-foreground) }
+.eyebrow { display: flex; flex-wrap: wrap; align-items: center; gap: 4px 10px; min-height: 24px; font-size: 0.85rem; font-weight: 600; color: var(--muted-foreground) }
 .badge.labeled { background: var(--masking-tape); color: #fff }
 
 @media (max-width: 600px) {

@@ -45,7 +45,7 @@ view Page() {
       </p>
     }
     <Job
-      key="{session.drill.number} {session.drill.work.right_answer().map(size => "{size}").join(" ")}"
+      key="{session.drill.number} {session.drill.attempt} {session.drill.work.right_answer().map(size => "{size}").join(" ")}"
       work={session.drill.work}
     />
     <div class="panels">
@@ -124,7 +124,10 @@ view Job(work: Work) {
 
 view Badge() {
   if session.drill.has_labels {
+    if session.drill.is_another_try() { <span class="badge">"Another try"</span> }
     <span class="badge labeled">"Labels on: doesn't count toward mastery"</span>
+  } else if session.drill.is_another_try() {
+    <span class="badge">"Another try: doesn't count toward mastery"</span>
   } else if session.drill.purpose == :tiebreak {
     <span class="badge warning">"Tiebreak"</span>
   } else if session.drill.purpose == :recheck {

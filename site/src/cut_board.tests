@@ -1,14 +1,9 @@
 // The verdict on an order.
-import test_tabs { BrowserTab, css }
-import ./driver { cut_at, open_order, text_of }
+import test_tabs { css }
+import ./driver { cut_at, cut_list, open_order, text_of }
 import ./helpers { band_order, order_a }
 
 with test_tabs
-
-fn cut_list(tab: BrowserTab) -> List<Text> {
-  tab.click("Cut list")
-  tab.texts(css(".panel tbody tr"))
-}
 
 test "a right order is totaled, and has the sum for each line" {
   tab = open_order(order_a())

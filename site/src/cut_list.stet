@@ -10,6 +10,7 @@ import ./work { Cut }
 
 data Row {
   number: Int,
+  attempt: Int,
   piece: Int,
   job: Text,
   right: Text,
@@ -23,17 +24,21 @@ pub Row is fields.Fields
 // An order has a row for each piece, and only its first wrong one is explained.
 fn row_for(entry: Entry, at: Int) -> Row {
   cut = entry.work.cut(entry.answer, at)
-  job = match cut.question.task {
+  var job: Text = match cut.question.task {
     _ if entry.work is :order(_) => "Order, piece {at + 1} of {entry.work.size()}"
     :read => "Read"
     :mark | :mark_next(_) => "Mark"
     :add_saw(_) => "Add the saw"
   }
 
+  if entry.had_labels { job += ", with labels" }
+  if entry.attempt > 1 { job += ", again" }
+
   Row {
     number: entry.number,
+    attempt: entry.attempt,
     piece: at,
-    job: if entry.had_labels { "{job}, with labels" } else { job },
+    job,
     right: amount(cut.question, cut.question.right_answer()),
     given: amount(cut.question, cut.answer),
     finding: if cut.is_right() {
@@ -78,7 +83,7 @@ view Cuts(cuts: [Entry]) {
     column("finding", "Result", cell_class: "finding"),
     column("scrap", "Scrap", sortable: false),
   ]
-  live table = data_table.table(@rows, row => "{row.number} {row.piece}", @columns)
+  live table = data_table.table(@rows, row => "{row.number} {row.attempt} {row.piece}", @columns)
 
   <data_table.Table table={@table} label="Cuts"/>
   <data_table.Footer table={@table}/>

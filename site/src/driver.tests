@@ -72,6 +72,12 @@ pub fn answer(tab: BrowserTab, text: Str) {
 
 pub fn text_of(tab: BrowserTab, selector: Str) -> Text { tab.texts(css(selector)).join(" | ") }
 
+// Opens the cut list, and reads its rows.
+pub fn cut_list(tab: BrowserTab) -> List<Text> {
+  tab.click("Cut list")
+  tab.texts(css(".panel tbody tr"))
+}
+
 pub fn middle_of(tab: BrowserTab, target: Str) -> F64 {
   box = tab.bounding_box(target)
   box.x + box.width / 2.0

@@ -3,7 +3,7 @@
 import random
 import storage
 import ./dealer
-import ./drill { Drill }
+import ./drill { Drill, Entry }
 import ./length { Length }
 import ./work { Work }
 
@@ -19,7 +19,7 @@ pub live drill = @saved.value
 // The question that was put in place of the waiting one, as the page opened.
 var redrawn: Work? = none
 
-pub live is_redrawn = @redrawn == @drill.work
+pub live is_redrawn = @redrawn == @drill.work and not @drill.is_another_try()
 
 task open {
   if @saved.found is none { return replace_lost_save() }
@@ -46,6 +46,8 @@ pub fn submit(answer: List<Length>) {
   seen = @drill
   @saved.change(it => it.submit_from(seen, answer))
 }
+
+pub fn try_again(miss: Entry) { @saved.change(it => it.try_again(miss)) }
 
 pub fn advance() {
   seed = new_seed()

@@ -29,7 +29,7 @@ pub view Skills(mastery: Mastery) {
       }
     </ul>
     <p class="muted">
-      "A right answer earns a notch, and three master a skill. A miss clears them. With labels on, neither happens."
+      "A right answer earns a notch, and three master a skill. A miss clears them. With labels on, or on another try, neither happens."
     </p>
   </section>
 }

@@ -5,9 +5,9 @@
 h3 { display: flex; align-items: center; gap: 8px; font-size: 1.35rem; font-weight: 700; color: var(--tone) }
 
 .onward { display: flex; flex-wrap: wrap; align-items: center; gap: 12px 20px }
-.missed .onward { flex-direction: column; align-items: end }
+.missed .onward { flex-direction: column; align-items: end; margin-inline-start: auto }
 
-.choices { display: flex; gap: 8px }
+.choices { display: flex; flex-wrap: wrap; gap: 8px }
 .choices button { flex: 1 1 auto; min-height: 46px }
 
 .working { display: flex; flex-wrap: wrap; justify-content: center; gap: 4px 10px; padding: 8px 14px; border-radius: var(--radius); background: var(--muted) }

@@ -18,7 +18,11 @@ pub view Verdict(entry: Entry) {
       </h3>
       if @cut.is_right() {
         <p class="credit">{credit()}</p>
-        if session.drill.interrupts_lessons {
+        if session.drill.is_another_try() or not session.drill.misses.is_empty() {
+          if not session.drill.can_take_order() {
+            <p class="muted">"The next board follows up on an earlier miss."</p>
+          }
+        } else if session.drill.interrupts_lessons {
           <p class="muted">"No habit showed this time, so it's back to the lessons."</p>
         } else if session.drill.purpose == :tiebreak {
           <p class="muted">"No habit showed, so we'll call that miss a one-off."</p>
@@ -42,6 +46,9 @@ pub view Verdict(entry: Entry) {
         >
           "Next board"<Icon name={icons.arrow_right}/>
         </button>
+        if session.drill.can_try_again() {
+          <button on.click={session.try_again(entry)}>"Try it again"</button>
+        }
         if session.drill.can_take_order() {
           <button on.click={session.take_order()}>"Take an order"</button>
         }
@@ -65,6 +72,10 @@ pub view Working(terms: [Term]) {
 fn credit() -> Text {
   if session.drill.has_labels {
     return "The labels were on, so that one doesn't count toward mastery."
+  }
+
+  if session.drill.is_another_try() {
+    return "You'd seen the answer, so that one doesn't count toward mastery."
   }
 
   skill = session.drill.skill

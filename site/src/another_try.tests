@@ -1,0 +1,137 @@
+// Trying a missed board again.
+import json
+import test_tabs { BrowserTab, css }
+import ./driver { asked, cut_at, cut_list, open_on, text_of }
+import ./helpers { job, order_a, size }
+
+with test_tabs
+
+fn missed_reading() -> BrowserTab {
+  tab = driver.open_new()
+  tab.click("Show labels")
+  driver.answer(tab, "9")
+  tab
+}
+
+// The board starts at the 1.
+fn mark_at(tab: BrowserTab, place: Str) {
+  driver.move_pencil(tab, size(place) - 16)
+  tab.click("Cut it")
+}
+
+fn missed_mark() -> BrowserTab {
+  tab = open_on(job(:mark, "20 3/8", start: 1))
+  mark_at(tab, "30")
+  tab
+}
+
+fn missed_order() -> BrowserTab {
+  tab = driver.open_order(order_a())
+  tab.click("Show labels")
+  cut_at(tab, "14 3/8, 35, 71 7/8")
+  tab
+}
+
+fn has_verdict(tab: BrowserTab) -> Bool { tab.count(css(".verdict, .flag, .bench .scrap")) > 0 }
+
+test "a missed reading comes back with an empty box, and a right try leaves the bin alone" {
+  tab = missed_reading()
+  expect text_of(tab, "#scrap") == `9"` and has_verdict(tab)
+  tab.click("Try it again")
+  expect asked(tab) == job(:read, "14 13/16") and not has_verdict(tab)
+  expect tab.value("Length") == "" and tab.is_focused("Length")
+  expect text_of(tab, ".badge") == "Another try | Labels on: doesn't count toward mastery"
+  driver.answer(tab, "14.8125")
+  expect text_of(tab, ".verdict h3") == `Dead on: 14 13/16"` and text_of(tab, "#scrap") == `9"`
+  expect not tab.is_visible("Try it again")
+  expect cut_list(tab) == [
+    `1 Read, with labels, again 14 13/16" 14 13/16" Dead on None`,
+    `1 Read, with labels 14 13/16" 9" An unusual miss 9"`,
+  ]
+}
+
+test "a missed mark comes back with no line, and each miss adds its own scrap" {
+  tab = missed_mark()
+  expect text_of(tab, "#scrap") == `8 5/8"`
+  for (place, headline, scrap) in [
+    ("11", `10 3/8" too short`, `1' 6 5/8"`),
+    ("24 3/8", `3" too long`, `1' 9 5/8"`),
+  ] {
+    tab.click("Try it again")
+    expect asked(tab) == job(:mark, "20 3/8", start: 1) and not has_verdict(tab)
+    expect tab.attribute("Pencil", "aria-valuenow") == "0" and tab.is_focused("Pencil")
+    mark_at(tab, place)
+    expect text_of(tab, ".verdict h3") == headline and text_of(tab, "#scrap") == scrap
+  }
+
+  expect text_of(tab, ".offcut") == `3" | 10" | 8 5/8"`
+  expect cut_list(tab).map(row => row.starts_with("1 Mark, again")) == [true, true, false]
+}
+
+test "a missed order comes back with all of its pieces, on a whole board" {
+  tab = missed_order()
+  expect text_of(tab, "#scrap") == `2' 1 7/16"`
+  tab.click("Try it again")
+  expect driver.ordered(tab) == order_a() and not has_verdict(tab)
+  expect tab.count(css("#overview :is(.line, .kerf)")) == 0
+  cut_at(tab, "14 3/8, 35, 46 7/16")
+  expect text_of(tab, "#totals") == `Good wood 46 3/16" Scrap None Sawdust 3/8" Left 25 7/16"`
+  expect text_of(tab, "#scrap") == `2' 1 7/16"`
+  expect cut_list(tab) == [
+    `1 Order, piece 1 of 3, with labels, again 14 3/8" 14 3/8" Dead on None`,
+    `1 Order, piece 2 of 3, with labels, again 1' 8 1/2" 1' 8 1/2" Dead on None`,
+    `1 Order, piece 3 of 3, with labels, again 11 5/16" 11 5/16" Dead on None`,
+    `1 Order, piece 1 of 3, with labels 14 3/8" 14 3/8" Dead on None`,
+    `1 Order, piece 2 of 3, with labels 1' 8 1/2" 1' 8 1/2" Dead on None`,
+    `1 Order, piece 3 of 3, with labels 11 5/16" 36 3/4" An unusual miss 2' 1 7/16"`,
+  ]
+}
+
+test "on another try, what isn't a length gets advice at no cost" {
+  tab = missed_reading()
+  tab.click("Try it again")
+  driver.answer(tab, "about a foot or so")
+  expect tab.count(css("#advice.danger")) == 1 and not has_verdict(tab)
+  expect text_of(tab, "#scrap") == `9"` and cut_list(tab).size == 1
+}
+
+test "on another try, a line that isn't set gets advice at no cost" {
+  tab = missed_order()
+  tab.click("Try it again")
+  cut_at(tab, "14 3/8, 35")
+  expect text_of(tab, "#advice").starts_with("Piece 3 has no line yet.") and not has_verdict(tab)
+  expect text_of(tab, "#scrap") == `2' 1 7/16"` and cut_list(tab).size == 3
+}
+
+test "a reload keeps a try that's waiting, or its verdict" {
+  tab = missed_mark()
+  tab.click("Try it again")
+  tab.reload()
+  expect asked(tab) == job(:mark, "20 3/8", start: 1) and text_of(tab, "#scrap") == `8 5/8"`
+  expect text_of(tab, ".badge") == "Another try: doesn't count toward mastery"
+  mark_at(tab, "11")
+  tab.reload()
+  expect text_of(tab, ".verdict h3") == `10 3/8" too short` and tab.is_visible("Try it again")
+  expect text_of(tab, "#scrap") == `1' 6 5/8"` and cut_list(tab).size == 2
+}
+
+test "a phone shows all three buttons whole, and Enter presses Next board" {
+  set_time_limit(120s)
+  tab = missed_order()
+  expect tab.texts(css(".choices button")) == ["Next board", "Try it again", "Take an order"]
+  for width in [390, 320] {
+    tab.resize(width, 800)
+    boxes = tab.bounding_boxes(css(".choices button"))
+    for at, box in boxes {
+      expect 0.0 <= box.x and box.x + box.width <= F64(width)
+      expect boxes[..at].all(
+        other => other.x + other.width <= box.x or other.y + other.height <= box.y
+      )
+    }
+
+    expect not tab.overflows_horizontally(css("html, .job, .choices, .choices button"))
+  }
+
+  tab.press("enter")
+  expect text_of(tab, ".eyebrow") == "Cut 2" and driver.ordered(tab) is none
+}
