@@ -1,6 +1,6 @@
 // Trying a missed board again.
 import json
-import test_tabs { BrowserTab, css }
+import test_tabs { BrowserTab, css, open_tab }
 import ./driver { asked, cut_at, cut_list, open_on, text_of }
 import ./helpers { job, order_a, size }
 
@@ -134,4 +134,105 @@ test "a phone shows all three buttons whole, and Enter presses Next board" {
 
   tab.press("enter")
   expect text_of(tab, ".eyebrow") == "Cut 2" and driver.ordered(tab) is none
+}
+
+test "a right try earns no notch, reload or not, and the lessons still follow" {
+  tab = driver.open_new()
+  driver.answer(tab, "15 13/16")
+  expect tab.count(css(".strip")) == 1
+  tab.click("Try it again")
+  if each(false, true) { tab.reload() }
+  expect tab.count(css(".strip")) == 0 and tab.is_visible("Show labels")
+  driver.cut(tab)
+  expect text_of(tab, "#finding p")
+    == "You'd seen the answer, so that one doesn't count toward mastery. | "
+      + "The next board follows up on an earlier miss."
+  expect tab.count(css(".earned")) == 0 and not tab.is_visible("Take an order")
+  tab.click("Next board")
+  expect tab.count(css("#end .for-whole_inch")) == 1
+  expect text_of(tab, ".badge") == "Labels on: doesn't count toward mastery"
+}
+
+test "a tiebreak follows a tie that's put right, and can itself be tried again with no labels" {
+  tab = open_on(job(:read, "20 1/4", start: 1))
+  driver.answer(tab, "21 1/4")
+  tab.click("Try it again")
+  driver.cut(tab)
+  tab.reload()
+  tab.click("Next board")
+  expect text_of(tab, ".badge") == "Tiebreak"
+  driver.cut(tab, error: asked(tab).start())
+  tab.click("Try it again")
+  expect not tab.is_visible("Show labels") and text_of(tab, "#story").starts_with("A customer")
+  driver.cut(tab)
+  expect not tab.has_text(css("#finding"), "No habit")
+  tab.click("Next board")
+  expect tab.count(css("#end .for-offset")) == 1
+}
+
+test "a page that can't save keeps the very question of a try that's waiting" {
+  tab = missed_mark()
+  tab.click("Try it again")
+  tab.set_storage_full(true)
+  tab.reload()
+  expect asked(tab) == job(:mark, "20 3/8", start: 1) and tab.count(css("#redrawn")) == 0
+  mark_at(tab, "21 3/8")
+  expect text_of(tab, ".verdict h3") == `Dead on: 20 3/8"` and tab.count(css(".earned")) == 0
+}
+
+test "two tabs share each try, and tally it once" {
+  (tab, other) = (missed_mark(), open_tab("/"))
+  other.click("Try it again")
+  mark_at(tab, "11")
+  expect text_of(other, "#scrap") == `1' 6 5/8"` and cut_list(other).size == 2
+}
+
+test "a tab that's behind can't answer a try that it hasn't shown" {
+  tab = driver.open_new()
+  var other = helpers.opening()
+  other.submit([size("9")])
+  other.try_again(other.entry() else panic("it was cut"))
+  tab.store(:local, "drill", json.encode(other), is_heard: false)
+  driver.answer(tab, "9")
+  expect text_of(tab, "#scrap") == `9"` and tab.value("Length") == ""
+}
+
+test "a tab that's behind can't try again some other question than the one that it shows" {
+  tab = missed_reading()
+  var other = helpers.opening()
+  other.submit([size("9")])
+  other.advance(1)
+  other.submit([other.work.first().right_answer() + 16])
+  tab.store(:local, "drill", json.encode(other), is_heard: false)
+  tab.click("Try it again")
+  expect text_of(tab, ".eyebrow") == "Cut 2" and text_of(tab, ".verdict h3") == `1" too long`
+}
+
+test "a miss in a save from before can be tried again, and keeps its tiebreak and its progress" {
+  cut = `"work":{"single":{"task":"read","piece":324,"start_inch":1}},"answer":[340]`
+  tab = driver.open_saved(
+    `{"stet_version":2,"number":7,`
+      + cut
+      + `,"skill":"offset","mastery":{"earned":[["feet",2]]},`
+      + `"scrap":48,"cuts":[{"number":7,`
+      + cut
+      + `,"had_labels":false}]}`
+  )
+  tab.click("Try it again")
+  driver.answer(tab, "20 1/4")
+  tab.click("Next board")
+  expect text_of(tab, ".badge") == "Tiebreak" and tab.count(css(".earned")) == 2
+  expect text_of(tab, "#scrap") == `3"`
+  expect cut_list(tab).map(row => row.starts_with("7 Read, again")) == [true, false]
+}
+
+test "a double click neither skips a miss's verdict nor turns on another try's labels" {
+  set_time_limit(120s)
+  tab = driver.open_new()
+  tab.resize(each(1280, 390), 800)
+  tab.type("Length", "9")
+  tab.double_click("Cut it")
+  tab.double_click("Try it again")
+  expect text_of(tab, ".badge") == "Another try: doesn't count toward mastery"
+  expect text_of(tab, "#scrap") == `9"` and not has_verdict(tab)
 }
