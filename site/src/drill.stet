@@ -39,7 +39,13 @@ pub fn Entry.is_right(self) -> Bool { @deciding().is_right() }
 
 pub fn Entry.suspects(self) -> List<Skill> { @deciding().suspects() }
 
-pub fn Entry.is_tie(self) -> Bool { @suspects().size > 1 }
+// It has two explanations or more.
+fn Entry.is_tie(self) -> Bool {
+  spec cut = @deciding()
+  claim result == (Skill.all.count(skill => skill.explains(cut.question, cut.answer)) >= 2)
+
+  @suspects().size > 1
+}
 
 // He had seen neither the labels nor a verdict, which gives away the answer.
 fn Entry.counts(self) -> Bool { not @had_labels and @attempt == 1 }
@@ -132,6 +138,20 @@ pub type Drill {
       @scrap == old @scrap + @work.waste(answer)
     } else {
       @scrap == old @scrap
+    }
+  }
+  // Trying again gets him out of nothing. A miss with two explanations waits for its own tiebreak,
+  // and one with just one waits until lessons begin.
+  claim every method {
+    every miss in old @open_misses() {
+      miss.suspects().is_empty()
+        or @is_waiting(miss.deciding())
+        or (@number != old @number
+          and (if miss.is_tie() {
+            @breaks_tie(miss.deciding())
+          } else {
+            @purpose == :first_lesson
+          }))
     }
   }
   // There's no shortcut to the saw: notches come one at a time, each for a right answer.
@@ -377,10 +397,13 @@ pub fn Drill.can_try_again(self) -> Bool {
 pub fn Drill.try_again(edit self, miss: Entry) {
   claim if old @can_try_again() and old @entry() == miss {
     @work == miss.work
+      and @attempt == miss.attempt + 1
       and identical(self, Drill { ..old self, attempt: @attempt, answer: none, misses: @misses })
   } else {
     identical(self, old self)
   }
+
+  claim if old @tests_its_skill() { @tests_its_skill() }
 
   if not @can_try_again() or @entry() != miss { return }
   @misses = @open_misses()
@@ -391,18 +414,63 @@ pub fn Drill.try_again(edit self, miss: Entry) {
 // All the misses that call for a tiebreak or lessons, with the present one. One that he has made
 // twice is there once.
 fn Drill.open_misses(self) -> List<Entry> {
+  claim if @entry() is some(entry) and not entry.suspects().is_empty() { result.last() == entry }
+  claim every miss in @misses {
+    any kept in result { kept.deciding() == miss.deciding() }
+  }
+
   entry = @entry() else return @misses
   if entry.suspects().is_empty() { return @misses }
   @misses.filter(miss => miss.deciding() != entry.deciding()) + [entry]
 }
 
+spec fn Drill.is_waiting(self, cut: Cut) -> Bool {
+  any miss in @open_misses() { miss.deciding() == cut }
+}
+
+spec fn Drill.breaks_tie(self, cut: Cut) -> Bool {
+  @purpose == :tiebreak
+    and @tie is some(tie)
+    and tie.deciding() == cut
+    and separates(@work, tie.work, cut)
+}
+
 // The answer that the next question follows from. That's the latest miss with two explanations, or
 // else the latest with one, or else the present answer.
 fn Drill.cause(self) -> Entry? {
+  // For a hand who hasn't tried again, it's always the present answer.
+  claim if @misses.is_empty() { result == @entry() }
+
+  claim (result is none) == (@answer is none)
+  claim if result is some(cause) and @entry() is some(entry) {
+    cause.is_tie() == (entry.is_tie() or @owes_tiebreak())
+  }
+
+  claim if result is some(cause) and @entry() is some(entry) {
+    if entry.is_tie() or (entry.suspects().size == 1 and not @owes_tiebreak()) { cause == entry }
+  }
+
+  claim if result is some(cause) and @entry() is some(entry) {
+    cause == entry or (@misses.has(cause) and not cause.suspects().is_empty())
+  }
+
+  claim if result is some(cause) and cause.suspects().is_empty() {
+    every miss in @misses { miss.suspects().is_empty() }
+  }
+
+  claim if @entry() is some(entry)
+      and entry.suspects().is_empty()
+      and not @owes_tiebreak()
+      and @misses.last() is some(miss)
+      and miss.suspects().size == 1 {
+    result == miss
+  }
+
   entry = try @entry()
   if entry.is_tie() { return entry }
   if @misses.last_where(miss => miss.is_tie()) is some(tie) { return tie }
-  if entry.suspects().is_empty() { @misses.last() else entry } else { entry }
+  if not entry.suspects().is_empty() { return entry }
+  @misses.last_where(miss => not miss.suspects().is_empty()) else entry
 }
 
 // Goes on to the next question, once this one has been answered.
@@ -423,22 +491,43 @@ pub fn Drill.advance(edit self, seed: Int) {
   // An order is on offer just when practice comes next, so it's no way out of anything else.
   claim old @can_take_order() == (old @answer is not none and @purpose == :practice)
 
-  // One tiebreak is enough, however it's answered.
+  // One tiebreak is enough for a miss, however it's answered.
   claim if old @answer is not none and @purpose == :tiebreak {
     leaves_no_tie(@work)
       and @skill == old @skill
-      and @interrupts_lessons == (old @purpose is :first_lesson | :last_lesson | :recheck)
+      and @interrupts_lessons
+        == (old @purpose is :first_lesson | :last_lesson | :recheck
+          or (old @purpose == :tiebreak and old @interrupts_lessons))
   }
 
-  // A miss that fits just one is followed by labels for that trouble.
-  claim if old @cut() is some(cut) and cut.suspects() is [culprit] {
+  // A miss that fits just one is followed by labels for that trouble, once no tiebreak is due.
+  claim if old @cut() is some(cut) and cut.suspects() is [culprit] and not old @owes_tiebreak() {
     @has_labels and @skill == culprit and @purpose == :first_lesson
+  }
+
+  // So is the latest that he has tried again, if the present answer points to nothing.
+  claim if old @cut() is some(cut)
+      and cut.suspects().is_empty()
+      and not old @owes_tiebreak()
+      and (old @misses).last() is some(miss)
+      and miss.suspects() is [culprit] {
+    @has_labels and @skill == culprit and @purpose == :first_lesson
+  }
+
+  // No earlier miss is left waiting, other than behind a tiebreak.
+  claim if old @answer is not none and (@purpose != :tiebreak or (old @misses).is_empty()) {
+    @misses.is_empty()
+  }
+
+  // However often he tries, only a recheck that's right at once gets him out of his lessons.
+  claim if old @is_in_lessons() and not @is_in_lessons() {
+    old @purpose == :recheck and old @attempt == 1 and old @answer == (old @work).right_answer()
   }
 
   // When there's nothing to blame, a right answer moves the lessons on and a miss restarts them.
   // They also restart after a tiebreak that interrupted them. Outside of lessons, practice goes on.
-  claim if old @cut() is some(cut) and cut.suspects().is_empty() {
-    match (old @purpose, cut.is_right()) {
+  claim if old @cut() is some(cut) and cut.suspects().is_empty() and (old @misses).is_empty() {
+    match (old @purpose, cut.is_right() and old @attempt == 1) {
       (:tiebreak, _) if old @interrupts_lessons =>
         @purpose == :first_lesson and @skill == old @skill
       (:practice | :tiebreak, _) | (:recheck, true) => @purpose == :practice
@@ -457,12 +546,12 @@ pub fn Drill.advance(edit self, seed: Int) {
   }
 
   // A question really tests the skill that it's for, so no notch is earned on some other kind.
-  claim if (old @work).tests(old @skill) { @work.tests(@skill) }
+  claim if old @tests_its_skill() { @tests_its_skill() }
 
   // After an order, a tiebreak is a two-piece order, and so is a lesson or a recheck on the saw's
   // width. Its other lessons are single marks. After a single question, none of those is an order.
-  claim if old @answer is not none and @purpose != :practice {
-    if old @work is :single(_) {
+  claim if old @cause() is some(cause) and @purpose != :practice {
+    if (if @purpose == :tiebreak { cause.work } else { old @work }) is :single(_) {
       @work is :single(_)
     } else if @purpose == :tiebreak or @skill == :saw {
       @work is :order(order) and order.items.size == 2
@@ -472,6 +561,13 @@ pub fn Drill.advance(edit self, seed: Int) {
   }
 
   claim if old @answer is not none { @keeps_to_its_fractions() }
+
+  // Ticks that he halved on an earlier try bring eighths, even if he has doubled them since.
+  claim if old @answer is not none and @purpose == :first_lesson and @skill == :sixteenths {
+    every miss in old @misses {
+      if is_halved(miss.deciding()) { @fractions == :eighths }
+    }
+  }
 
   // A hand who's held back is asked for just what he needs, which is the mark and then an order.
   claim if old @answer is not none and @purpose == :practice and @is_held_back() {
@@ -498,6 +594,25 @@ pub fn Drill.advance(edit self, seed: Int) {
   cut = cause.deciding()
   var rng = random.new(seed)
   (purpose, skill) = @plan_after(cut)
+  prove (purpose == :tiebreak) == cause.is_tie()
+  prove every miss in @open_misses() {
+    if miss.is_tie() { purpose == :tiebreak }
+  }
+
+  prove every miss in @open_misses() {
+    if not miss.suspects().is_empty() { purpose is :tiebreak | :first_lesson }
+  }
+
+  prove if purpose == :tiebreak { skill == @skill }
+  prove if @tests_its_skill() { cause.work.tests(@skill) }
+  prove if @tests_its_skill() {
+    every miss in @open_misses() { miss.work.tests(@skill) }
+  }
+
+  prove if @cut() is some(present) and present.suspects().size > 1 {
+    present == cut and cause.work == @work
+  }
+
   @fractions = if purpose != :practice and skill == :sixteenths {
     @fractions_after(cut)
   } else {
@@ -584,13 +699,27 @@ pub fn Drill.redraw(edit self, seed: Int) -> Bool {
   }
 }
 
+// An earlier try had two explanations, and they haven't been separated yet.
+pub spec fn Drill.owes_tiebreak(self) -> Bool {
+  any miss in @misses { miss.is_tie() }
+}
+
+// The question tests the skill that it's for, as do any misses that a tiebreak may be drawn from.
+spec fn Drill.tests_its_skill(self) -> Bool {
+  @work.tests(@skill) and every miss in @misses { miss.work.tests(@skill) }
+}
+
 // A lesson or a recheck on sixteenths can be missed by doubling, and on eighths by halving too.
 pub spec fn Drill.keeps_to_its_fractions(self) -> Bool {
   if @purpose is not :practice | :tiebreak and @skill == :sixteenths {
-    @work is :single(question)
-      and Slip.ticks_doubled.answer_to(question) is not none
-      and (@fractions != :eighths or Slip.ticks_halved.answer_to(question) is not none)
+    shows_mix_up(@work, @fractions)
   }
+}
+
+spec fn shows_mix_up(work: Work, fractions: Fractions) -> Bool {
+  work is :single(question)
+    and Slip.ticks_doubled.answer_to(question) is not none
+    and (fractions != :eighths or Slip.ticks_halved.answer_to(question) is not none)
 }
 
 // This tiebreak is of the same kind as the missed work, and tells the cut's explanations apart.
@@ -604,6 +733,7 @@ spec fn separates(next: Work, missed: Work, cut: Cut) -> Bool {
 }
 
 spec fn leaves_no_tie(work: Work) -> Bool {
+  opaque
   every at in 0..work.size() { tiebreak.leaves_no_tie(work.question(at)) }
 }
 
@@ -611,6 +741,31 @@ spec fn leaves_no_tie(work: Work) -> Bool {
 fn Drill.draw(self, purpose: Purpose, skill: Skill, cause: read Entry?, edit rng: Rng) -> Work {
   claim if purpose != :tiebreak or (cause is some(miss) and miss.work.tests(skill)) {
     result.tests(skill)
+  }
+
+  claim if purpose == :tiebreak and cause is some(miss) {
+    separates(result, miss.work, miss.deciding()) and leaves_no_tie(result)
+  }
+
+  claim if purpose == :practice { (result is :order(_)) == (skill == :saw and @is_order_due()) }
+  claim if purpose == :practice
+      and skill == :sixteenths
+      and @mastery.notches(skill) > 0
+      and @eighths != :passed {
+    result is :single(question) and question.task == :mark and question.piece % 4 == 2
+  }
+
+  claim if purpose is not :practice | :tiebreak and @work is :order(_) {
+    if skill == :saw {
+      result is :order(order) and order.items.size == 2
+    } else {
+      result is :single(question) and question.task == :mark
+    }
+  }
+
+  claim if purpose is not :practice | :tiebreak and @work is :single(_) { result is :single(_) }
+  claim if purpose is not :practice | :tiebreak and skill == :sixteenths {
+    shows_mix_up(result, @fractions)
   }
 
   match (purpose, cause) {
@@ -654,6 +809,12 @@ fn Drill.plan_after(self, cut: Cut) -> (Purpose, Skill) {
 
 // Eighths can be halved or doubled, so lessons that have come to them stay on them.
 fn Drill.fractions_after(self, cut: Cut) -> Fractions {
+  claim if cut.suspects().size <= 1 {
+    every miss in @misses {
+      if is_halved(miss.deciding()) { result == :eighths }
+    }
+  }
+
   if @fractions == :eighths or cut.suspects().size > 1 { return @fractions }
   if @misses.any(miss => mix_up(miss.deciding()) == :ticks_halved) { return :eighths }
   match mix_up(cut) {
@@ -662,6 +823,8 @@ fn Drill.fractions_after(self, cut: Cut) -> Fractions {
     else => @fractions
   }
 }
+
+spec fn is_halved(cut: Cut) -> Bool { Slip.ticks_halved.answer_to(cut.question) == cut.answer }
 
 fn mix_up(cut: Cut) -> Slip? { Skill.sixteenths.slip_behind(cut.question, cut.answer) }
 

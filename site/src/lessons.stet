@@ -8,7 +8,7 @@ import ./work { Cut, Work }
 
 // Wherever a hand is in the drill, a miss with one explanation brings labels for that trouble. They
 // stay for two right answers, which earn nothing. Then that skill is asked on a bare tape, where a
-// right answer earns its notch.
+// right answer earns its notch. Only a tiebreak for an earlier try comes before all that.
 pub proof fn two_lessons_then_a_bare_tape(
   drill: Drill,
   miss: [Length],
@@ -16,6 +16,7 @@ pub proof fn two_lessons_then_a_bare_tape(
   seeds: (Int, Int, Int, Int),
 ) {
   require drill.answer is none and drill.work.allows(miss) and blames(drill.work, miss, trouble)
+  require not drill.owes_tiebreak()
 
   claim if after(drill, miss, seeds.0) returns first
       and after(first, first.work.right_answer(), seeds.1) returns second
@@ -33,9 +34,10 @@ pub proof fn two_lessons_then_a_bare_tape(
 
 // No miss gets a hand out of his lessons. They start again at once, or else after one tiebreak,
 // however that's answered. They're for the same trouble, unless an answer pointed to another.
+// `Drill.advance` has the claim for a hand with misses from earlier tries.
 pub proof fn no_miss_ends_lessons(drill: Drill, miss: [Length], next: [Length], seeds: (Int, Int)) {
   require drill.purpose is :first_lesson | :last_lesson | :recheck and drill.answer is none
-  require drill.work.allows(miss) and miss != drill.work.right_answer()
+  require drill.work.allows(miss) and miss != drill.work.right_answer() and drill.misses.is_empty()
 
   claim if after(drill, miss, seeds.0) returns then {
     if then.purpose != :tiebreak {
@@ -75,7 +77,9 @@ pub proof fn lessons_keep_to_the_mix_up(drill: Drill, mix_up: Slip, answer: [Len
 
   claim if after(drill, answer, seed) returns next {
     cut = drill.work.deciding(answer)
-    if mix_up.answer_to(cut.question) == cut.answer and blames(drill.work, answer, :sixteenths) {
+    if mix_up.answer_to(cut.question) == cut.answer
+        and blames(drill.work, answer, :sixteenths)
+        and not drill.owes_tiebreak() {
       next.purpose == :first_lesson and is_teaching(next, mix_up)
     }
   }

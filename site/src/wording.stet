@@ -38,7 +38,11 @@ pub fn story(drill: Drill) -> Text {
   claim if drill.answer_would_count() { result == tiebreak_story or result == setting(drill.work) }
 
   if drill.has_labels { return tip(drill.skill) }
-  if drill.purpose == :tiebreak and not drill.is_another_try() { tiebreak_story } else { setting(drill.work) }
+  if drill.purpose == :tiebreak and not drill.is_another_try() {
+    tiebreak_story
+  } else {
+    setting(drill.work)
+  }
 }
 
 fn setting(work: Work) -> Text {
