@@ -52,6 +52,8 @@ A close-up shows the tape's print whole or not at all. On a tape in feet and inc
 - **The page can't always tell that a save was lost.** If storage was full when labels or a verdict came up, and has room again before the reload, that question comes back bare and counts. So does one in a second tab that was already open, or one that a killed browser has rolled back to. Whatever wasn't saved is forgotten at a reload, misses as well as notches.
 - **Lessons that were under way in an older save** don't know which mix-up brought them, until he makes it again. Rule 6 still holds for him.
 - **A build from before orders can't read a newer save.** After a rollback it starts a new drill, and keeps the old text under `drill.unread`.
+- **A build from before Try it again reads a newer save, but knows nothing of tries.** After a rollback, a try that's waiting counts as a first one, and what an earlier try called for is forgotten.
+- **The cut list keeps the latest 100 tries.** Older ones drop off it, and their scrap stays in the bin.
 - **A later piece is explained in its own inches.** "The piece ends between 20 and 21" counts from the cut before it, as the verdict says, while the flags and the sums give places on the tape.
 - **Two mistakes at once usually go unexplained,** since a miss is matched against one at a time. About 3 in 100 such pairs are blamed on a third trouble, and 2 in 100 cancel out.
 
@@ -64,27 +66,27 @@ A close-up shows the tape's print whole or not at all. On a tape in feet and inc
 
 **Rule 2** (drill.stet, labels.stet, lens.stet, wording.stet, app.stet)
 
-- Only an answer on a bare tape changes a drill's notches, and labels can't be taken off a question. That covers any method that's added later. An answer changes no notch, and isn't the order that he owes, if either the saved drill or the one that it's checked against had labels on, and no handler can submit one without that check.
-- Redrawing puts another length, or an order with another first piece, in place of a bare, unanswered question, and changes nothing else. The page only does it after storage has refused a write.
+- Only a first try on a bare tape changes a drill's notches, and labels can't be taken off a question. That covers any method that's added later. An answer changes no notch, and isn't the order that he owes, if either the saved drill or the one that it's checked against had labels on or was on another try, and no handler can submit one without that check.
+- Redrawing puts another length, or an order with another first piece, in place of a bare question that has never been answered, and changes nothing else. The page only does it after storage has refused a write.
 - While an answer would count, on any task and skill, the views are given no labels, no drawing of the saw's cut, no zoom, no tip and no verdict.
 - *Only tested:* that an answer is checked against the drill that its own tab was showing, that a reload doesn't shake off labels that were saved, that a page which can't save does redraw, that a missing save brings a new opening question, and that the views pass on the present drill and draw no help of their own, since no claim says what a view draws. Each task is tried with each skill, in practice, a tiebreak and a recheck, against a list of all that a bare bench may show, and so is an order.
 
 **Rule 3** (drill.stet, tiebreak.stet, slips.stet)
 
-- After a miss with two or more explanations, the next question is a tiebreak with no labels. Whichever of the listed mistakes was behind the miss, making it again gives a wrong answer that only its own trouble explains. No answer to it has two explanations. If it's answered right, practice goes on, or else the lessons that it interrupted start again. A right answer is never put down to a mistake. After an order, that holds of the matching piece of a two-piece order, neither piece can leave a tie, and the board can be cut whichever listed mistakes he makes.
+- After a miss with two or more explanations, the next question is a tiebreak with no labels. Whichever of the listed mistakes was behind the miss, making it again gives a wrong answer that only its own trouble explains. No answer to it has two explanations. If it's answered right at once, and no other try's miss is waiting, practice goes on, or else the lessons that it interrupted start again. A right answer is never put down to a mistake. After an order, that holds of the matching piece of a two-piece order, neither piece can leave a tie, and the board can be cut whichever listed mistakes he makes.
 - *Only tested:* that tiebreaks vary, and start at the hook just when the miss did. So is each question's right answer, and the answer that each mistake leads to, which the proofs of rules 3 to 6 take as given. The list of mistakes hasn't been tried on real learners.
 
 **Rule 4** (drill.stet, lessons.stet)
 
-- From anywhere in the drill, a miss with one explanation brings labels for that trouble. They stay for two right answers, and then the same skill is asked on a bare tape, where a right answer earns its notch. No miss on those three ends the lessons. They start again at once or after one tiebreak, for the same trouble unless an answer pointed to another.
+- From anywhere in the drill, a miss with one explanation brings labels for that trouble, unless an earlier try's tiebreak is due first. They stay for two right answers, and then the same skill is asked on a bare tape, where a right answer earns its notch. No miss on those three ends the lessons. If he doesn't try again, they start again at once or after one tiebreak, for the same trouble unless an answer pointed to another.
 - After the ticks are halved or doubled, that mix-up would miss every lesson and recheck, until they end or turn to another trouble.
 - *Only tested:* that those keep to reading or to marking, as the miss was; that doubling brings odd sixteenths; what each trouble's labels say; and that they're drawn in the right place, whole or not at all.
 
 **Rules 5 and 6** (drill.stet, mastery.stet, dealer.stet, lessons.stet, app.stet)
 
-- On a bare tape, a right answer earns one notch for the skill asked, up to three, and changes no other. A miss clears the skill asked, and the one to blame if there's just one. Every other skill keeps its notches.
+- At a first try on a bare tape, a right answer earns one notch for the skill asked, up to three, and changes no other. A miss clears the skill asked, and the one to blame if there's just one. Every other skill keeps its notches.
 - A hand who's cleared has three notches in all six skills. He starts with none, and gains at most one for each right answer on a bare tape, so it takes at least eighteen.
-- Nobody becomes cleared without having marked a length in eighths on a single question, and filled an order, each rightly and on a bare tape. With those and every notch he is cleared, and stays so until he misses.
+- Nobody becomes cleared without having marked a length in eighths on a single question, and filled an order, each rightly at a first try on a bare tape. With those and every notch he is cleared, and stays so until he misses.
 - An order in which any line leaves no room for the saw never counts as filled, and doesn't clear a hand who owes one.
 - Practice goes on to the next skill in turn that isn't mastered, or once he has every notch, to the mark and then the order that he owes. Unless he takes one, it asks for an order just when it's the saw's turn, that has two notches or more, and he has filled none. After lessons, the turns go on from the lessons' skill. Every question can be missed through trouble with the skill that it's for, provided that the first one can.
 - The page's way to start over is only taken after a yes. No claim stops other code in session.stet from replacing the saved drill.
@@ -92,7 +94,7 @@ A close-up shows the tape's print whole or not at all. On a tape in feet and inc
 
 **Rule 7** (drill.stet, question.stet)
 
-- A question can't be skipped, other than by redrawing, and its answer is taken and its scrap tallied only once. A right cut wastes nothing, every miss wastes something, and none wastes more than a board.
+- A question can't be skipped, other than by redrawing, and each try's answer is taken and its scrap tallied only once. A right cut wastes nothing, every miss wastes something, and none wastes more than a board.
 - *Only tested:* the bin, the price and the cut list.
 
 **Rules 8 and 9** (order.stet, work.stet, drill.stet)
@@ -103,7 +105,15 @@ A close-up shows the tape's print whole or not at all. On a tape in feet and inc
 - After an order, a tiebreak, or a lesson or a recheck on the saw, is a two-piece order, and any other lesson is a single mark. An order can be taken just when practice would come next, and it's bare and for the saw's width.
 - *Only tested:* which mistakes explain each piece; that the page cuts the lines that he set, and that advice costs nothing; the verdict's sums and its drawing; that orders vary; and that at 1280 and 390 pixels wide an order can be filled by pointer or by keys, with no text sliced or overlapping.
 
-All else that the page draws, says and saves is only tested too: the tape, the pencil and the explanations.
+**Rule 10** (drill.stet)
+
+- He can try again just when his answer was wrong. Another try is the very question that he missed, under the same number, with any labels that were on, and it's never redrawn. A tab that's behind can't try again some other miss, or answer some other try.
+- A try's scrap is added as it's answered, exactly once. Nothing else adds to the bin, and nothing but starting over takes any out.
+- Another try changes no notch, and is never the mark or the order that he owes.
+- Whatever he does next, a miss with two explanations waits until a tiebreak separates them, and a miss with one waits until lessons begin. Ticks that he halved on an earlier try bring eighths, if those lessons are on sixteenths. Only a recheck that's right at the first try ends his lessons.
+- *Only tested:* the order of the tiebreaks, and which of several misses is the latest; that the box, the lines and the verdict are cleared; that advice costs nothing; the button, the badge and the cut list's rows; and that a reload or an older save keeps all of this.
+
+All else that the page draws, says and saves is only tested too: the tape and its print, the pencil and the explanations.
 
 **Checked at run time:** a saved drill is checked as it's read, and one with a length or a count of notches out of range, a labeled tiebreak, or an order or its answer that doesn't fit the board, is replaced by a newly drawn one. Nothing stops a hand from editing notches into his own save. The proofs about the drill are about calls that return, and an overflow would end that click. The three claims about handlers rely on Stet's experimental model of a page.
 
