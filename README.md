@@ -59,6 +59,12 @@ A close-up shows the tape's print whole or not at all. On a tape in feet and inc
 
 ## What's proved, and where each proof stops
 
+Three gaps are shared by all of these proofs.
+
+- **They stop at the save.** They cover each step of one drill, but saving it is only tested. A save that fails, is lost or is rolled back can still undo notches and scrap, as Limits says, and no claim stops code in session.stet from replacing the drill.
+- **They don't cover what the page draws or says.** The tape and its print, the pencil and the explanations are only tested.
+- **They take each question's right answer, and the answer that each mistake leads to, as given.** Those are only tested, and the list of mistakes hasn't been tried on real learners.
+
 **Rule 1** (written.stet, meaning.stet)
 
 - Once text is split into numbers and units, its feet, inches and fractions add up to exactly the length that was written, with no rounding. It's accepted just when it has one of the forms in meaning.stet, comes to whole sixteenths, is at most 100 feet and isn't one that the page asks about. A lone number and singular fraction word are never taken as an inch or more. Nothing after a leading whole number of feet or inches makes the length shorter, other than a slash, as in `1"/2`. No text makes the reader panic.
@@ -66,20 +72,22 @@ A close-up shows the tape's print whole or not at all. On a tape in feet and inc
 
 **Rule 2** (drill.stet, labels.stet, lens.stet, wording.stet, app.stet)
 
-- Only a first try on a bare tape changes a drill's notches, and labels can't be taken off a question. That covers any method that's added later. An answer changes no notch, and isn't the order that he owes, if either the saved drill or the one that it's checked against had labels on or was on another try, and no handler can submit one without that check.
+- Only a first try on a bare tape changes a drill's notches, and labels can't be taken off a question. That covers any method that's added later. Every answer is checked against both the save and a tab's copy of the drill. If either had labels on or was on another try, it changes no notch, and isn't the order that he owes.
 - Redrawing puts another length, or an order with another first piece, in place of a bare question that has never been answered, and changes nothing else. The page only does it after storage has refused a write.
 - While an answer would count, on any task and skill, the views are given no labels, no drawing of the saw's cut, no zoom, no tip and no verdict.
-- *Only tested:* that an answer is checked against the drill that its own tab was showing, that a reload doesn't shake off labels that were saved, that a page which can't save does redraw, that a missing save brings a new opening question, and that the views pass on the present drill and draw no help of their own, since no claim says what a view draws. Each task is tried with each skill, in practice, a tiebreak and a recheck, against a list of all that a bare bench may show, and so is an order.
+- *Only tested:* that the copy is the one that his own tab was showing, that a reload doesn't shake off labels that were saved, that a page which can't save does redraw, that a missing save brings a new opening question, and that the views pass on the present drill and draw no help of their own. Each task is tried with each skill, in practice, a tiebreak and a recheck, against a list of all that a bare bench may show, and so is an order.
 
 **Rule 3** (drill.stet, tiebreak.stet, slips.stet)
 
-- After a miss with two or more explanations, the next question is a tiebreak with no labels. Whichever of the listed mistakes was behind the miss, making it again gives a wrong answer that only its own trouble explains. No answer to it has two explanations. If it's answered right at once, and no other try's miss is waiting, practice goes on, or else the lessons that it interrupted start again. A right answer is never put down to a mistake. After an order, that holds of the matching piece of a two-piece order, neither piece can leave a tie, and the board can be cut whichever listed mistakes he makes.
-- *Only tested:* that tiebreaks vary, and start at the hook just when the miss did. So is each question's right answer, and the answer that each mistake leads to, which the proofs of rules 3 to 6 take as given. The list of mistakes hasn't been tried on real learners.
+- When he goes on from a miss with two or more explanations, the next question is a tiebreak with no labels. Whichever of the listed mistakes was behind the miss, making it again gives a wrong answer that only its own trouble explains. No answer to it has two explanations. A right answer is never put down to a mistake.
+- If he gets the tiebreak right at the first try, and no other miss is waiting, he goes back to practice. If it interrupted his lessons, they start again instead.
+- After an order, the tiebreak has two pieces, and the one that's like the missed piece tells the explanations apart. Neither piece can leave a tie, and the board can be cut whichever listed mistakes he makes.
+- *Only tested:* that tiebreaks vary, and start at the hook just when the miss did.
 
 **Rule 4** (drill.stet, lessons.stet)
 
-- From anywhere in the drill, a miss with one explanation brings labels for that trouble, unless an earlier try's tiebreak is due first. They stay for two right answers, and then the same skill is asked on a bare tape, where a right answer earns its notch. No miss on those three ends the lessons. If he doesn't try again, they start again at once or after one tiebreak, for the same trouble unless an answer pointed to another.
-- After the ticks are halved or doubled, that mix-up would miss every lesson and recheck, until they end or turn to another trouble.
+- When he goes on from a miss with one explanation, he gets labels for that trouble, unless an earlier try's tiebreak is due first. (If he tries it again instead, see rule 10.) They stay for two right answers, and then the same skill is asked on a bare tape, where a right answer earns its notch. No miss on those three ends the lessons. If he doesn't try again, they start again at once or after one tiebreak, for the same trouble unless an answer pointed to another.
+- When lessons begin because he halved or doubled the ticks, that mix-up would miss every lesson and recheck, until they end or turn to another trouble.
 - *Only tested:* that those keep to reading or to marking, as the miss was; that doubling brings odd sixteenths; what each trouble's labels say; and that they're drawn in the right place, whole or not at all.
 
 **Rules 5 and 6** (drill.stet, mastery.stet, dealer.stet, lessons.stet, app.stet)
@@ -88,14 +96,16 @@ A close-up shows the tape's print whole or not at all. On a tape in feet and inc
 - A hand who's cleared has three notches in all six skills. He starts with none, and gains at most one for each right answer on a bare tape, so it takes at least eighteen.
 - Nobody becomes cleared without having marked a length in eighths on a single question, and filled an order, each rightly at a first try on a bare tape. With those and every notch he is cleared, and stays so until he misses.
 - An order in which any line leaves no room for the saw never counts as filled, and doesn't clear a hand who owes one.
-- Practice goes on to the next skill in turn that isn't mastered, or once he has every notch, to the mark and then the order that he owes. Unless he takes one, it asks for an order just when it's the saw's turn, that has two notches or more, and he has filled none. After lessons, the turns go on from the lessons' skill. Every question can be missed through trouble with the skill that it's for, provided that the first one can.
-- The page's way to start over is only taken after a yes. No claim stops other code in session.stet from replacing the saved drill.
-- *Only tested:* that eighteen right answers are enough, that an older save keeps its progress and its clearance, that odd sixteenths still come up, that the banner and the notches on the page match the drill, and that a question on the inch, the ticks or sixteenths has that skill's trap, since any question can be missed through those.
+- Practice goes on to the next skill in turn that isn't mastered. After lessons, the turns go on from the lessons' skill. Once he has every notch, it asks for the mark and then the order that he owes.
+- Practice only brings an order by itself on the saw's turn, when that skill has two notches or more and he has filled none. Then it always does.
+- Every question can be missed through trouble with the skill that it's for, provided that the first one can. That says little for the inch, the ticks and sixteenths, through which any question can be missed.
+- The page's way to start over is only taken after a yes.
+- *Only tested:* that eighteen right answers are enough, that an older save keeps its progress and its clearance, that odd sixteenths still come up, that the banner and the notches on the page match the drill, and that practice and lessons on the inch, the ticks and sixteenths have that skill's trap, such as a board that ends just short of a number. A tiebreak may not have it, and still earns the notch.
 
 **Rule 7** (drill.stet, question.stet)
 
 - A question can't be skipped, other than by redrawing, and each try's answer is taken and its scrap tallied only once. A right cut wastes nothing, every miss wastes something, and none wastes more than a board.
-- *Only tested:* the bin, the price and the cut list.
+- *Only tested:* how the bin is shown, the price and the cut list.
 
 **Rules 8 and 9** (order.stet, work.stet, drill.stet)
 
@@ -108,14 +118,14 @@ A close-up shows the tape's print whole or not at all. On a tape in feet and inc
 **Rule 10** (drill.stet)
 
 - He can try again just when his answer was wrong. Another try is the very question that he missed, under the same number, with any labels that were on, and it's never redrawn. A tab that's behind can't try again some other miss, or answer some other try.
-- A try's scrap is added as it's answered, exactly once. Nothing else adds to the bin, and nothing but starting over takes any out.
+- A try's scrap is added as it's answered, exactly once. No other step of the drill adds to the bin, and none takes any out.
 - Another try changes no notch, and is never the mark or the order that he owes.
-- Whatever he does next, a miss with two explanations waits until a tiebreak separates them, and a miss with one waits until lessons begin. Ticks that he halved on an earlier try bring eighths, if those lessons are on sixteenths. Only a recheck that's right at the first try ends his lessons.
+- However often he tries again, each miss with two explanations gets a tiebreak that separates them.
+- A miss with one explanation is followed by lessons, after any tiebreaks. But they may be for a later miss's trouble, and then its own trouble gets none. If they're on sixteenths, and he halved the ticks on an earlier try, they ask for eighths.
+- Once he's in lessons, only a recheck that's right at the first try takes him back to practice.
 - *Only tested:* the order of the tiebreaks, and which of several misses is the latest; that the box, the lines and the verdict are cleared; that advice costs nothing; the button, the badge and the cut list's rows; and that a reload or an older save keeps all of this.
 
-All else that the page draws, says and saves is only tested too: the tape and its print, the pencil and the explanations.
-
-**Checked at run time:** a saved drill is checked as it's read, and one with a length or a count of notches out of range, a labeled tiebreak, or an order or its answer that doesn't fit the board, is replaced by a newly drawn one. Nothing stops a hand from editing notches into his own save. The proofs about the drill are about calls that return, and an overflow would end that click. The three claims about handlers rely on Stet's experimental model of a page.
+**Checked at run time:** a save is checked as it's read. A new drill replaces it if a length or a count of notches is out of range, a tiebreak has labels, or an order or its answer doesn't fit the board. Nothing stops a hand from editing notches into his own save. The proofs about the drill are about calls that return, and an overflow would end that click. The three claims about handlers rely on Stet's experimental model of a page.
 
 ## The code
 
