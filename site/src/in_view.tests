@@ -1,0 +1,90 @@
+// What the window shows when a question or a verdict comes up.
+import json
+import test_tabs { BrowserTab, css, open_blank_tab, wait }
+import ./drill { Drill }
+import ./driver { answer, move_pencil, text_of }
+import ./helpers { job, on_order, opening, order_a, size }
+
+with test_tabs
+
+data Screen { tab: BrowserTab, height: Int }
+
+// The window has its size before the page opens.
+fn open_at(window: (Int, Int), drill: Drill) -> Screen {
+  tab = open_blank_tab()
+  tab.resize(window.0, window.1)
+  tab.store(:local, "drill", json.encode(drill))
+  tab.visit("/")
+  Screen { tab, height: window.1 }
+}
+
+// Those of these parts that are missing, or aren't whole in the window. A page only scrolls by
+// whole pixels.
+fn Screen.hides(self, parts: [Str]) -> List<Text> {
+  wait(1s)
+  parts.map(part => "{part}").filter(part => {
+    boxes = @tab.bounding_boxes(css(part))
+    boxes.is_empty() or boxes.any(box => box.y <= -1.0 or box.y + box.height >= F64(@height + 1))
+  })
+}
+
+test "the words that give the saw's width are in view after Next board" {
+  set_time_limit(120s)
+  reading = Drill(:single(job(:read, "2' 5 7/16", is_in_feet: true)), skill: :feet)
+  screen = open_at(each((390, 664), (360, 640), (1366, 625)), reading)
+  tab = screen.tab
+  answer(tab, "2' 5 7/16")
+  tab.click("Next board")
+  expect text_of(tab, "#order").ends_with("for the saw.")
+  expect screen.hides(["#order", "#story", "#start", "#end"]) == []
+  tab.press("7")
+  expect tab.value("Length") == "7"
+}
+
+test "the length to mark and the badge are in view after Try it again" {
+  set_time_limit(120s)
+  screen = open_at(each((390, 664), (360, 640), (1366, 625)), Drill(:single(job(:mark, "20 3/8"))))
+  tab = screen.tab
+  move_pencil(tab, size("20 3/16"))
+  tab.click("Cut it")
+  tab.click("Try it again")
+  expect text_of(tab, ".eyebrow .badge").starts_with("Another try")
+  expect screen.hides(["#order", ".eyebrow .badge", "#start", "#end"]) == []
+  tab.press("right")
+  expect tab.attribute("Pencil", "aria-valuenow") == "1"
+}
+
+test "a new hand's first question is in view after Start over" {
+  set_time_limit(120s)
+  screen = open_at(each((390, 844), (1280, 800)), opening())
+  tab = screen.tab
+  driver.cut(tab)
+  tab.click("Start over")
+  tab.click("Clear it all")
+  expect screen.hides(["#order", "#story", "#start", "#end", "#length"]) == []
+  expect tab.is_focused("Length")
+}
+
+test "a phone on its side opens on the question's words, and on an order's pieces" {
+  set_time_limit(120s)
+  if each(false, true) {
+    screen = open_at((844, 390), on_order(order_a()))
+    expect screen.hides(["#order", "#story", "[role=tab]"]) == []
+  } else {
+    screen = open_at((844, 390), Drill(:single(job(:add_saw(:chop), "20 1/4")), skill: :saw))
+    expect screen.hides(["#order", "#story"]) == []
+  }
+}
+
+test "a verdict's headline is in view with the close-up and its flags, and Enter goes on" {
+  set_time_limit(120s)
+  saw = Drill(:single(job(:add_saw(:chop), "20 1/4", start: 10)), skill: :saw)
+  screen = open_at((390, 664), saw)
+  tab = screen.tab
+  answer(tab, "20 1/4")
+  expect text_of(tab, ".verdict h3") == `1/8" too short`
+  expect screen.hides([".verdict h3", "#end", ".flag.right", ".flag.wrong"]) == []
+  tab.press("enter")
+  expect text_of(tab, ".eyebrow .badge") == "Tiebreak"
+  expect screen.hides([".eyebrow .badge", "#order", "#story"]) == []
+}
