@@ -18,13 +18,12 @@ fn open_at(window: (Int, Int), drill: Drill) -> Screen {
   Screen { tab, height: window.1 }
 }
 
-// Those of these parts that are missing, or aren't whole in the window. A page only scrolls by
-// whole pixels.
+// Those of these parts that are missing, or aren't whole in the window.
 fn Screen.hides(self, parts: [Str]) -> List<Text> {
   wait(1s)
   parts.map(part => "{part}").filter(part => {
     boxes = @tab.bounding_boxes(css(part))
-    boxes.is_empty() or boxes.any(box => box.y <= -1.0 or box.y + box.height >= F64(@height + 1))
+    boxes.is_empty() or boxes.any(box => box.y < 0.0 or box.y + box.height > F64(@height))
   })
 }
 
@@ -87,4 +86,54 @@ test "a verdict's headline is in view with the close-up and its flags, and Enter
   tab.press("enter")
   expect text_of(tab, ".eyebrow .badge") == "Tiebreak"
   expect screen.hides([".eyebrow .badge", "#order", "#story"]) == []
+}
+
+// The words are always whole in view. So is the tape that goes with them, if the window can hold
+// both.
+fn Screen.expect_all_in_view(self) {
+  has_verdict = @tab.count(css(".verdict")) > 0
+  (words, tape) = if has_verdict {
+    (".verdict h3", "#end")
+  } else {
+    (".eyebrow, #order, #story, #redrawn, .pieces [role=tab]", "#bench")
+  }
+
+  expect @hides([words]) == []
+  boxes = @tab.bounding_boxes(css("{words}, {tape}"))
+  top = boxes.map(box => box.y).min() else panic("there are words")
+  bottom = boxes.map(box => box.y + box.height).max() else panic("there are words")
+  if bottom - top <= F64(@height) { expect @hides([tape]) == [] }
+}
+
+test "however a question or a verdict comes up, on any window, its words and its tape are in view" {
+  set_time_limit(240s)
+  drill = each(
+    Drill(:single(job(:add_saw(:beam), "40 11/16", start: 10)), skill: :saw),
+    Drill(:single(job(:mark, "1' 3/8", is_in_feet: true)), skill: :feet),
+    on_order(helpers.order_of(:band, ["3", "2", "1' 1", "4"]), notches: 3),
+  )
+  screen = open_at(each((320, 568), (390, 664), (568, 320), (844, 390), (1366, 625)), drill)
+  tab = screen.tab
+  tab.set_frame_rate(4)
+  screen.expect_all_in_view()
+
+  // A miss, another try, whatever follows that, and then a new hand who takes an order.
+  for step in [
+    "miss", "reload", "Try it again", "reload", "cut", "Next board", "Start over", "cut",
+    "Take an order", "redraw",
+  ] {
+    match step {
+      "miss" => driver.cut(tab, error: -1)
+      "cut" => driver.cut(tab)
+      "reload" | "redraw" => {
+        tab.set_storage_full(step == "redraw")
+        tab.scroll_by(css(".colophon"), 0.0, 2000.0)
+        tab.reload()
+      }
+      else => tab.click(step)
+    }
+
+    if step == "Start over" { tab.click("Clear it all") }
+    screen.expect_all_in_view()
+  }
 }
