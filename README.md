@@ -31,6 +31,7 @@ It's written in Stet, whose pages are experimental. It has been tried only in Ch
     - **Another try never counts toward mastery,** since the verdict has shown him the answer. As with labels, it neither earns a notch nor loses one, and it isn't the mark or the order of rule 6. Labels that were on for the question stay on, and those that only came with the verdict go with it.
     - **Trying again gets him out of nothing.** Rules 3 and 4 hold for a miss on any try, even if a later one is right, and a lesson or a recheck that was missed still starts the lessons again.
     - **If his tries call for several things, the tiebreaks come first.** There's one for each different miss with two explanations, the latest first. Lessons then follow for the latest miss that had just one.
+11. **A question's words are in view when it comes up,** with its badge and any pieces, and the tape below them. A verdict's headline is in view with the close-up and its flags. Where the window can't hold both, the words come first. The box, the pencil or **Next board** has the focus either way, and a reload doesn't go back to where he had scrolled.
 
 | Trouble | For example | What the labels do |
 |-|-|-|

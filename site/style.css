@@ -34,6 +34,9 @@ main {
 
 h1, h2, h3, p { margin: 0 }
 
+/* A page scrolls by whole pixels, which could shave an edge off what it brings into view. */
+#bench, #end, #headline { scroll-margin-block: 1px }
+
 .job button.primary { min-height: 46px; padding-inline: 22px; font-weight: 600 }
 
 .panel { display: grid; grid-template-columns: minmax(0, 1fr); align-content: start; gap: 10px; padding: 18px 24px; border-radius: 14px; background: var(--card); box-shadow: 0 0 0 1px var(--border) }

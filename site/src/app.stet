@@ -1,4 +1,5 @@
 // A drill in reading a tape measure, for new hands at a lumber yard.
+import browser
 import icons { Icon }
 import widgets/dialog
 import ./answer { MarkedAnswer, OrderAnswer, TypedAnswer }
@@ -24,6 +25,9 @@ claim never uses Drill.submit except [Drill.submit_from]
 
 // A question is only taken away unanswered by a page that can't save.
 claim before Drill.redraw { Storage.set returned false }
+
+// After a reload, the browser would scroll away from the question to wherever he had been.
+task keep_own_scroll { window.history.scroll_restoration = :manual }
 
 view Page() {
   <main>
@@ -89,9 +93,21 @@ view Job(work: Work) {
   var pencil = Pencil(work.size())
 
   live question = work.first()
+  live has_verdict = session.drill.answer is not none
+
+  // The focus has brought its own control into view. Each of these scrolls no further than it must,
+  // so the words win where the window can't hold everything.
+  task bring_into_view {
+    restart on @has_verdict
+
+    await next_draw()
+    for id in (if @has_verdict { ["end", "headline"] } else { ["bench", "words"] }) {
+      Window.scroll_into_view(id)
+    }
+  }
 
   <section class="job" aria-labelledby="order">
-    <header>
+    <header id="words">
       <p class="eyebrow">"Cut {session.drill.number}"<Badge/></p>
       <h2 id="order">{wording.heading(work)}</h2>
       <p id="story" class="muted">{wording.story(session.drill)}</p>

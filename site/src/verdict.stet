@@ -12,7 +12,7 @@ pub view Verdict(entry: Entry) {
 
   <div class="verdict" class.missed={not @cut.is_right()}>
     <div id="finding">
-      <h3>
+      <h3 id="headline">
         <Icon name={if @cut.is_right() { icons.circle_check } else { icons.circle_x }}/>
         {if @is_single { feedback.headline(@cut) } else { feedback.order_headline(entry) }}
       </h3>
