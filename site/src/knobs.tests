@@ -1,0 +1,76 @@
+// Taking hold of a line by its knob.
+import test_tabs { BrowserTab, css, wait }
+import ./driver { middle_of, move_pencil, open_on, open_order, set_lines, text_of }
+import ./helpers { job, order_a, size }
+
+with test_tabs
+
+// The overview's own x for the middle of this knob.
+fn knob_x(tab: BrowserTab, knob: Str) -> F64 {
+  middle_of(tab, knob) - tab.bounding_box(css("#overview")).x
+}
+
+fn numbered(piece: Int) -> Text { css(".knob text", text: "{piece}") }
+
+// Presses the overview at the first of these points, and lets go at the last.
+fn stroke(tab: BrowserTab, is_touch: Bool, points: [(F64, F64)]) {
+  overview = css("#overview")
+  for at, (x, y) in points {
+    if not is_touch {
+      tab.point_at(overview, x, y)
+      if at == 0 { tab.pointer_down() }
+    } else if at == 0 {
+      tab.finger_down(overview, x, y)
+    } else {
+      tab.finger_move(overview, x, y)
+    }
+  }
+
+  if is_touch { tab.finger_up() } else { tab.pointer_up() }
+}
+
+fn place(tab: BrowserTab) -> Int {
+  (tab.attribute(css(".bench"), "aria-valuenow") else "").to_int() else panic("no pencil")
+}
+
+test "an unsteady press or a double click on a knob picks its line, and spoils no order" {
+  set_time_limit(120s)
+  (width, height, is_touch) = each((390, 844, true), (1280, 800, false))
+  tab = open_order(order_a(), notches: 2)
+  tab.resize(width, height)
+  set_lines(tab, "14 3/8, 35, 46 7/16")
+  (first, second) = (knob_x(tab, numbered(1)) + 4.0, knob_x(tab, numbered(2)) + 4.0)
+  stroke(tab, is_touch, [(first, 22.0), (first, 23.0)])
+  stroke(tab, is_touch, [(second, 22.0), (second + 3.0, 22.0)])
+  if is_touch {
+    for _ in 0..2 { stroke(tab, true, [(first, 22.0)]) }
+  } else {
+    tab.point_at(css("#overview"), first, 22.0)
+    tab.double_click(css("#overview"))
+  }
+
+  expect text_of(tab, "[aria-selected=true] small").starts_with("Piece 1")
+  expect place(tab) == size("14 3/8")
+  tab.click("Cut them")
+  expect text_of(tab, "#finding") == "Dead on: all 3 pieces The saw's width: mastered."
+}
+
+test "a mark's knob stays for a click and goes as far as it's dragged, and the tape still takes it" {
+  set_time_limit(120s)
+  tab = open_on(job(:mark, "20 3/8"))
+  move_pencil(tab, size("20 3/8"))
+  knob = css(".handle circle")
+  from = knob_x(tab, knob)
+  stroke(tab, false, [(from + 4.0, 22.0)])
+  expect place(tab) == size("20 3/8")
+
+  // A tick of the overview is about three quarters of a pixel here.
+  stroke(tab, false, [(from + 4.0, 22.0), (from + 44.0, 22.0)])
+  expect (knob_x(tab, knob) - from - 40.0).abs() < 0.39
+  wait(1s)
+  inches = ["23", "24"].map(number => middle_of(tab, css("#end .numeral", text: number)))
+  tab.point_at(css("#end"), (inches[0] + inches[1]) / 2.0 - tab.bounding_box(css("#end")).x, 100.0)
+  tab.pointer_down()
+  tab.pointer_up()
+  expect place(tab) == size("23 1/2")
+}
