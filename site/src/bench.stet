@@ -4,8 +4,8 @@ import ./drill { Drill }
 import ./labels
 import ./lens { Lens, Panes }
 import ./outcome { Outcome }
-import ./overview { Overview }
-import ./pencil { Pencil, ticks_for_key }
+import ./overview { Knob, Overview }
+import ./pencil { Pencil, Spot, ticks_for_key }
 import ./question { stock }
 import ./session
 import ./strip { LabelStrip }
@@ -87,31 +87,30 @@ pub view Bench(work: Work, edit pencil: Pencil) {
     @aim = @point
   }
 
-  fn drag(event: PointerEvent, lens: Lens) -> Bool {
-    @is_marking
-      and @pencil.drag(
-        event.id,
-        lens.tick_at(event.x * lens.width / event.width) - @question.start(),
-      )
+  fn spot(event: PointerEvent, lens: Lens) -> Spot {
+    position = lens.position_at(event.x * lens.width / event.width)
+    Spot { pixels: event.x, ticks: position - F64(@question.start()) }
   }
 
-  fn press(event: PointerEvent, lens: Lens) -> Bool {
-    if @is_marking and event.button == 0 { @pencil.pick_up(event.id) }
+  fn drag(event: PointerEvent, lens: Lens) -> Bool {
+    @is_marking and @pencil.drag(event.id, spot(event, lens))
+  }
+
+  // A press on a knob takes hold of its line where it is. Any other brings the pencil to it.
+  fn press(event: PointerEvent, lens: Lens, knob: Knob? = none) -> Bool {
+    if not @is_marking or event.button != 0 { return false }
+    match knob {
+      some(pressed) => @pencil.pick_up_by_knob(pressed.piece, event.id, spot(event, lens))
+      none => @pencil.pick_up(event.id)
+    }
+
     drag(event, lens)
   }
 
-  // A press on another line's knob takes hold of that line, and leaves it where it is.
   fn press_overview(event: PointerEvent) {
     scale = @whole.width / event.width
     knob = @knobs.first_where(knob => knob.is_under(event.x * scale, event.y * scale))
-    if @is_laying_out and knob is some(other) and other.piece != @pencil.current {
-      if @pencil.is_held() or event.button != 0 { return }
-      @pencil.turn_to(other.piece)
-      @pencil.pick_up(event.id)
-      @aim = @point
-    } else if press(event, @whole) {
-      @aim = @point
-    }
+    if press(event, @whole, knob: knob) { @aim = @point }
   }
 
   fn go_on() {

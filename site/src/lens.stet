@@ -36,9 +36,11 @@ pub fn Lens.toward(self, goal: Lens, milliseconds: F64) -> Lens {
   }
 }
 
+pub fn Lens.position_at(self, x: F64) -> F64 { @left() + x / @tick_width() }
+
 // The tick of the tape that's nearest to a pixel.
 pub fn Lens.tick_at(self, x: F64) -> Int {
-  (@left() + x / @tick_width()).round().to_int_clamped(0, length.longest)
+  @position_at(x).round().to_int_clamped(0, length.longest)
 }
 
 pub fn Lens.ticks(self) -> List<Int> { from_to(@tick_at(0.0), @tick_at(@width)) }

@@ -84,8 +84,9 @@ pub view Handle(x: F64) {
 // The number on one of an order's lines.
 pub data Knob { key piece: Int, x: F64 }
 
+// This takes in the pencil's knob, with its outline.
 pub fn Knob.is_under(self, x: F64, y: F64) -> Bool {
-  (x - @x).abs() <= 13.0 and (y - 22.0).abs() <= 13.0
+  (x - @x).abs() <= 14.0 and (y - 22.0).abs() <= 14.0
 }
 
 // The pencil's own knob comes first, and any that would be under another is left out.

@@ -3,7 +3,20 @@ import ./length { inch }
 import ./order { Place }
 import ./question { stock }
 
-type Grip { pointer: Int, line_before: Place? }
+// A press on a knob may slip this many pixels along the board, and not be a drag.
+const most_slip = 3.0
+
+// Where a pointer is, across the screen and along the board.
+pub data Spot { pixels: F64, ticks: F64 }
+
+type Grip {
+  pointer: Int,
+  line_before: Place?,
+  // How many ticks the line is past the pointer, since a knob may be held off its center.
+  lead: F64 = 0.0,
+  // Where a knob was pressed, until it's dragged.
+  resting_at: Spot? = none,
+}
 
 // There's a line for each piece, which is set once he has moved the pencil for that piece.
 pub type Pencil {
@@ -12,6 +25,8 @@ pub type Pencil {
   grip: Grip? = none,
 }
   claim 0 <= @current < @lines.size
+  // Picking a line, taking hold of it and letting it go never move one.
+  claim every method except [nudge, drag, put_back] { @lines == old @lines }
 
 pub fn Pencil.new(pieces: Int) -> Pencil {
   require pieces > 0
@@ -41,10 +56,27 @@ pub fn Pencil.pick_up(edit self, pointer: Int) {
   if @grip is none { @grip = Grip { pointer, line_before: @lines[@current] } }
 }
 
+pub fn Pencil.pick_up_by_knob(edit self, piece: Int, pointer: Int, at: Spot) {
+  require 0 <= piece < @lines.size
+
+  if @is_held() { return }
+  @turn_to(piece)
+  lead = F64(@place()) - at.ticks
+  @grip = Grip { pointer, line_before: @lines[piece], lead, resting_at: at }
+}
+
 // Returns false if this pointer isn't holding the pencil.
-pub fn Pencil.drag(edit self, pointer: Int, to: Int) -> Bool {
-  if @grip?.pointer != pointer { return false }
-  @lines[@current] = to.clamp(0, stock)
+pub fn Pencil.drag(edit self, pointer: Int, to: Spot) -> Bool {
+  claim every at in 0..@lines.size { at == @current or @lines[at] == (old @lines)[at] }
+
+  edit grip = @grip else return false
+  if grip.pointer != pointer { return false }
+  if grip.resting_at is some(at) and (to.pixels - at.pixels).abs().round() <= most_slip {
+    return true
+  }
+
+  grip.resting_at = none
+  @lines[@current] = (to.ticks + grip.lead).round().to_int_clamped(0, stock)
   true
 }
 
