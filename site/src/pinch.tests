@@ -37,3 +37,50 @@ test "a pinch on an order with no lines zooms the page, and sets none" {
   expect pinch(tab)
   expect tab.count(css("#overview .line")) == 0
 }
+
+type Gesture = still | spread | late | changing_fingers
+
+// The first finger lands on the close-up, the overview, a knob or the question's words, and the
+// second on or off the bench. Knob 1 is 76 pixels along.
+const landings: List<((Text, F64, F64), (Text, F64, F64))> = [
+  (("#end", 60.0, 150.0), ("#end", 220.0, 150.0)),
+  (("#overview", 250.0, 55.0), ("#start", 40.0, 150.0)),
+  (("#overview", 76.0, 22.0), ("#overview", 250.0, 55.0)),
+  (("#end", 60.0, 150.0), ("#order", 200.0, 10.0)),
+  (("#order", 60.0, 10.0), ("#end", 220.0, 150.0)),
+]
+
+test "wherever two fingers land and whatever they do, every line ends where it began" {
+  set_time_limit(240s)
+  tab = open_order(order_a())
+  tab.resize(390, 844)
+  tab.set_reduced_motion(true)
+  driver.set_lines(tab, "14 3/8, 35")
+  before = tab.bounding_boxes(css("#overview .line")).map(box => box.x)
+  gesture = Gesture.all[each(0..4)]
+  for ((first, x, y), (second, other_x, other_y)) in landings {
+    tab.finger_down(css(first), x, y)
+
+    // By now the browser has left this touch to the page, and won't zoom.
+    if gesture == :late { tab.finger_move(css(first), x - 40.0, y) }
+    tab.finger_down(css(second), other_x, other_y, finger: 2)
+    if gesture == :changing_fingers {
+      tab.finger_up()
+      tab.finger_down(css(first), x, y)
+    }
+
+    if gesture != :still {
+      tab.finger_move(css(second), other_x + 40.0, other_y, finger: 2)
+    }
+
+    tab.finger_up(finger: 2)
+    tab.finger_up()
+    expect tab.bounding_boxes(css("#overview .line")).map(box => box.x) == before
+  }
+
+  // One finger still sets a line afterward.
+  tab.click(css("[role=tab]:nth-child(3)"))
+  tab.finger_down(css("#overview"), 250.0, 55.0)
+  tab.finger_up()
+  expect tab.count(css("#overview .line")) == 3
+}
