@@ -32,7 +32,7 @@ It's written in Stet, whose pages are experimental. It has been tried only in Ch
     - **Trying again gets him out of nothing.** Rules 3 and 4 hold for a miss on any try, even if a later one is right, and a lesson or a recheck that was missed still starts the lessons again.
     - **If his tries call for several things, the tiebreaks come first.** There's one for each different miss with two explanations, the latest first. Lessons then follow for the latest miss that had just one.
 11. **A question's words are in view when it comes up,** with its badge and any pieces, and the tape below them. A verdict's headline is in view with the close-up and its flags. Where the window can't hold both, the words come first. The box, the pencil or **Next board** has the focus either way, and a reload doesn't go back to where he had scrolled.
-12. **Picking a line never moves one.** A press on any knob leaves its line alone, and so does a slip of up to three pixels along the board. A drag of a knob moves its line by the distance dragged, to the nearest tick. A press anywhere else on the tape puts the pencil there.
+12. **Picking a line, scrolling or zooming never moves a line.** A press on any knob leaves its line alone, and so does a slip of up to three pixels along the board. A drag of a knob moves its line by the distance dragged, to the nearest tick. A press anywhere else on the tape puts the pencil there. A pinch zooms the page, and a second finger, wherever it lands, puts every line back as it was before the first.
 
 | Trouble | For example | What the labels do |
 |-|-|-|

@@ -1,4 +1,5 @@
 // The workbench, which has an overview of the board and a close-up of each end of the piece.
+import browser
 import ./closeup { CloseUp, PencilLine }
 import ./drill { Drill }
 import ./labels
@@ -113,6 +114,16 @@ pub view Bench(work: Work, edit pencil: Pencil) {
     if press(event, @whole, knob: knob) { @aim = @point }
   }
 
+  // A second finger makes a pinch, wherever it lands, and the browser doesn't always cancel the
+  // first. The window hears a press last, so this also undoes one that the second makes on the
+  // tape.
+  fn watch_for_pinches() {
+    window.on_pointerdown(event => {
+      if event.pointer_type != "touch" or event.is_primary { return }
+      @pencil.put_back(@pencil.holder() else return)
+    })
+  }
+
   fn go_on() {
     if not @is_laying_out {
       session.submit([@pencil.place()])
@@ -155,6 +166,7 @@ pub view Bench(work: Work, edit pencil: Pencil) {
     aria-valuemax={if @is_marking { stock } else { none }}
     aria-valuenow={if @is_marking { @pencil.place() } else { none }}
     aria-valuetext={if @is_marking { wording.picture(@question, @point) } else { none }}
+    on.mount={watch_for_pinches()}
     on.pointerup={@pencil.put_down(event.id)}
     on.pointercancel={@pencil.put_back(event.id)}
     on.keydown={press_key(event)}

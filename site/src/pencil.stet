@@ -41,6 +41,8 @@ pub fn Pencil.place(self) -> Place {
 
 pub fn Pencil.is_held(self) -> Bool { @grip is not none }
 
+pub fn Pencil.holder(self) -> Int? { @grip?.pointer }
+
 // The pencil is let go, so that a drag of one line doesn't carry on with another.
 pub fn Pencil.turn_to(edit self, piece: Int) {
   require 0 <= piece < @lines.size
@@ -51,7 +53,7 @@ pub fn Pencil.turn_to(edit self, piece: Int) {
 
 pub fn Pencil.nudge(edit self, ticks: Int) { @lines[@current] = (@place() + ticks).clamp(0, stock) }
 
-// A second finger is ignored while the first has the pencil.
+// Another pointer is ignored while the first has the pencil.
 pub fn Pencil.pick_up(edit self, pointer: Int) {
   if @grip is none { @grip = Grip { pointer, line_before: @lines[@current] } }
 }
@@ -84,7 +86,7 @@ pub fn Pencil.put_down(edit self, pointer: Int) {
   if @grip?.pointer == pointer { @grip = none }
 }
 
-// A touch that turns into a scroll leaves the pencil where it was.
+// A touch that turns into a scroll or a pinch leaves the pencil where it was.
 pub fn Pencil.put_back(edit self, pointer: Int) {
   if @grip is some(grip) and grip.pointer == pointer { @lines[@current] = grip.line_before }
   @put_down(pointer)

@@ -62,14 +62,17 @@ test "the pencil is dragged along the board, and then set on a tick" {
   expect text_of(tab, ".verdict h3") == expected
 }
 
-test "a second finger is ignored, and an interrupted touch is undone" {
+test "a touch is undone when it's interrupted, or as soon as a second finger lands" {
   set_time_limit(120s)
   tab = open_on(job(:mark, "20 5/16"))
   tab.click("Forward an inch")
   tab.finger_down(css("#overview"), 300.0, 30.0)
-  touched = pencil_position(tab)
-  tab.finger_down(css("#overview"), 600.0, 30.0, finger: 2)
-  expect pencil_position(tab) == touched and touched != "0 ticks past 1"
-  tab.cancel_touch()
+  expect pencil_position(tab) != "0 ticks past 1"
+  if each(false, true) {
+    tab.finger_down(css("#overview"), 600.0, 30.0, finger: 2)
+  } else {
+    tab.cancel_touch()
+  }
+
   expect pencil_position(tab) == "0 ticks past 1"
 }
