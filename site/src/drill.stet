@@ -154,6 +154,15 @@ pub type Drill {
           }))
     }
   }
+  // However a recheck comes up, it's unlike the question that it follows or replaces, and all that
+  // the cut list has of the three before it.
+  claim every method {
+    if @purpose == :recheck and (old @purpose != :recheck or @work != old @work) {
+      @work.is_unlike(old @work) and every entry in @cuts {
+        if entry.number >= @number - 3 { @work.is_unlike(entry.work) }
+      }
+    }
+  }
   // There's no shortcut to the saw: notches come one at a time, each for a right answer.
   claim every method {
     @mastery.total()

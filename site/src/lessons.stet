@@ -32,6 +32,27 @@ pub proof fn two_lessons_then_a_bare_tape(
   }
 }
 
+// Wherever a hand is in the drill, a recheck that comes three questions later has none of their
+// right lengths. This doesn't rely on the cut list remembering them.
+pub proof fn no_recheck_from_memory(
+  drill: Drill,
+  answers: (List<Length>, List<Length>, List<Length>),
+  seeds: (Int, Int, Int),
+) {
+  require drill.answer is none and drill.work.allows(answers.0)
+
+  claim if after(drill, answers.0, seeds.0) returns second
+      and second.work.allows(answers.1)
+      and after(second, answers.1, seeds.1) returns third
+      and third.work.allows(answers.2)
+      and after(third, answers.2, seeds.2) returns last
+      and last.purpose == :recheck {
+    last.work.is_unlike(drill.work)
+      and last.work.is_unlike(second.work)
+      and last.work.is_unlike(third.work)
+  }
+}
+
 // No miss gets a hand out of his lessons. They start again at once, or else after one tiebreak,
 // however that's answered. They're for the same trouble, unless an answer pointed to another.
 // `Drill.advance` has the claim for a hand with misses from earlier tries.

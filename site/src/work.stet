@@ -112,6 +112,15 @@ pub fn Work.waste(self, answer: [Length]) -> Size {
   }
 }
 
+// No piece of the one has the right length of any piece of the other.
+pub spec fn Work.is_unlike(self, other: Work) -> Bool {
+  every at in 0..@size() {
+    every other_at in 0..other.size() {
+      @question(at).right_answer() != other.question(other_at).right_answer()
+    }
+  }
+}
+
 // Trouble with this skill could make someone miss it. An order is only asked for the saw's width.
 pub spec fn Work.tests(self, skill: Skill) -> Bool {
   match self {
