@@ -19,6 +19,7 @@ It's written in Stet, whose pages are experimental. It has been tried only in Ch
 2. **An answer given with helper labels never counts toward mastery, reload or not.** It neither earns a notch nor loses one. A page that opens and can't save draws a new question in place of a bare one that's waiting, and says so. With no save, the opening question is newly drawn. Labels and lessons work either way.
 3. **A miss that fits two explanations prompts a question that separates them.** On a board held at the 1, an answer that's an inch long could come from the wrong inch or from ignoring the start, so the tiebreak starts further along. It can't have labels. If it's answered right, no new lesson follows.
 4. **A miss that fits one explanation brings labels for that trouble.** They stay for two right answers in a row, unless a miss points to some other trouble first. Then the skill is asked again on a bare tape. Any other miss on those three starts them again, after its tiebreak if it has one. After a mix-up of sixteenths and eighths in counting the ticks, all three are questions on which it would miss again, however often they start: eighths if he halved the ticks, and odd sixteenths if he only doubled them.
+   - **A recheck never has an answer that he was shown in the three questions before it.** That goes for each piece of an order, and a question's tries count as one question.
 5. **On a bare tape, a right answer at the first try earns a notch.** A miss clears the notches of the skill that was asked, and of the one to blame if there's just one.
 6. **Nobody is cleared without having marked a length in eighths, and filled an order, rightly on a bare tape.** After its first notch, Sixteenths asks for that mark until he has made one. After its second, The saw's width asks for an order until he has filled one. So a hand who's always right is still cleared in 18, and one who never leaves room for the saw between pieces is never cleared. A tiebreak or a recheck can be that order, but no piece of an order is the mark. One who gets every notch without them is told so, and practice asks for what he owes, the mark first. A hand who's cleared stays cleared until he misses, even in a save from before this rule.
 7. **A short piece is all scrap, and a long one loses only its trimming.** Boards are 6 feet long, and cost a made-up $0.90 a foot.

@@ -777,13 +777,27 @@ fn Drill.draw(self, purpose: Purpose, skill: Skill, cause: read Entry?, edit rng
     shows_mix_up(result, @fractions)
   }
 
-  match (purpose, cause) {
-    (:tiebreak, some(miss)) => tiebreak_after(miss, edit rng)
-    (:practice, _) if skill == :saw and @is_order_due() => @practice_order(edit rng)
-    (:practice, _) => :single(@practice(skill, edit rng))
-    _ if skill == :saw and @work is :order(_) => :order(dealer.deal_order(2, edit rng))
-    else => :single(dealer.deal(skill, @work.first().is_mark(), edit rng, fractions: @fractions))
+  claim if purpose == :recheck { @is_unseen(result) }
+
+  loop {
+    work: Work = match (purpose, cause) {
+      (:tiebreak, some(miss)) => tiebreak_after(miss, edit rng)
+      (:practice, _) if skill == :saw and @is_order_due() => @practice_order(edit rng)
+      (:practice, _) => :single(@practice(skill, edit rng))
+      _ if skill == :saw and @work is :order(_) => :order(dealer.deal_order(2, edit rng))
+      else => :single(dealer.deal(skill, @work.first().is_mark(), edit rng, fractions: @fractions))
+    }
+
+    if purpose != :recheck or @is_unseen(work) { return work }
   }
+}
+
+// This work has no right length of the present question's, nor of the three before the one that
+// it would be. It follows a question that's been answered, and replaces one that hasn't.
+fn Drill.is_unseen(self, work: Work) -> Bool {
+  oldest = @number - (if @answer is none { 3 } else { 2 })
+  not work.repeats(@work)
+    and not @cuts.any(entry => entry.number >= oldest and work.repeats(entry.work))
 }
 
 fn tiebreak_after(miss: Entry, edit rng: Rng) -> Work {

@@ -51,6 +51,37 @@ pub proof fn no_recheck_from_memory(
       and last.work.is_unlike(second.work)
       and last.work.is_unlike(third.work)
   }
+
+  remembers_one_more(drill, answers.0, seeds.0)
+  if after(drill, answers.0, seeds.0) returns second and second.work.allows(answers.1) {
+    remembers_one_more(second, answers.1, seeds.1)
+    if after(second, answers.1, seeds.1) returns third and third.work.allows(answers.2) {
+      remembers_one_more(third, answers.2, seeds.2)
+    }
+  }
+}
+
+// Each question goes on the end of the cut list, and the last three are never dropped.
+proof fn remembers_one_more(drill: Drill, answer: [Length], seed: Int) {
+  require drill.answer is none and drill.work.allows(answer)
+
+  claim if after(drill, answer, seed) returns next {
+    next.answer is none and asked(next, 1) == drill.work and every back in 1..=2 {
+      if asked(drill, back) is some(work) { asked(next, back + 1) == work }
+    }
+  }
+
+  claim if after(drill, answer, seed) returns next and next.purpose == :recheck {
+    every back in 1..=3 {
+      if asked(next, back) is some(work) { next.work.is_unlike(work) }
+    }
+  }
+}
+
+// What was asked this many questions ago, if it's just as far from the end of the cut list.
+spec fn asked(drill: Drill, back: Int) -> Work? {
+  entry = try drill.cuts.get(drill.cuts.size - back)
+  if entry.number == drill.number - back { entry.work } else { none }
 }
 
 // No miss gets a hand out of his lessons. They start again at once, or else after one tiebreak,

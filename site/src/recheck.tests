@@ -46,3 +46,36 @@ test "no piece of an order's recheck is as long as a piece of the three question
     expect not order.items.any(item => shown.has(item.piece))
   }
 }
+
+test "a recheck that's redrawn is unlike the one that it replaces, and the three before that" {
+  set_time_limit(120s)
+  missed = each(Drill(:single(job(:mark, "20 3/8"))), on_order(order_a()))
+  for seed in 0..300 {
+    var drill = copy missed
+    drill.submit(
+      helpers.with_habit(
+        drill.work,
+        if drill.skill == :saw { :kerf_forgotten } else { :ticks_halved },
+      )
+    )
+    var shown = take_lessons(edit drill, seed, false)
+    for length in drill.work.right_answer() { shown.push(length) }
+    expect drill.purpose == :recheck and drill.redraw(1000 + seed)
+    expect not drill.work.right_answer().any(length => shown.has(length))
+  }
+}
+
+test "a miss is remembered for its recheck through more tries than the cut list holds" {
+  set_time_limit(120s)
+  var missed = Drill(:single(job(:mark, "20 3/8")))
+  for _ in 0..120 {
+    if missed.entry() is some(miss) { missed.try_again(miss) }
+    missed.submit([size("20 3/16")])
+  }
+
+  for seed in 0..300 {
+    var drill = copy missed
+    shown = take_lessons(edit drill, seed, false)
+    expect drill.purpose == :recheck and not shown.has(drill.work.first().piece)
+  }
+}

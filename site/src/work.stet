@@ -112,8 +112,16 @@ pub fn Work.waste(self, answer: [Length]) -> Size {
   }
 }
 
+pub fn Work.repeats(self, earlier: Work) -> Bool {
+  claim result == not @is_unlike(earlier)
+
+  shown = earlier.right_answer()
+  @right_answer().any(length => shown.has(length))
+}
+
 // No piece of the one has the right length of any piece of the other.
 pub spec fn Work.is_unlike(self, other: Work) -> Bool {
+  opaque
   every at in 0..@size() {
     every other_at in 0..other.size() {
       @question(at).right_answer() != other.question(other_at).right_answer()
