@@ -108,6 +108,18 @@ test "a spelled number gives its last word to the fraction that follows" {
   expect parse(each("five and a half", "five and half")) == 88
 }
 
+test "after the whole inches, a fraction's top needs no hyphen" {
+  text = each(
+    "fourteen and twenty six thirty-seconds",
+    "fourteen and fifty two sixty-fourths",
+    "one foot two and twenty six thirty-seconds",
+  )
+  expect parse(text) == 14 * 16 + 13
+  expect parse("fourteen and twenty five thirty-seconds") fails Problem.between_ticks
+  expect parse("twenty six thirty-seconds") == 20 * 16 + 3
+  expect parse("fifty nine quarters") == 52 * 16 + 4
+}
+
 test "an article beside a fraction isn't another one" {
   expect parse(each("a 1/2 inch", "1/2 an inch", "0.5 an inch", "a one-half inch")) == 8
   expect parse(each("14 and a 1/2", "14 inches and a 1/2")) == 14 * 16 + 8
