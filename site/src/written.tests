@@ -218,6 +218,40 @@ test "every fraction is read in each of its terms, after each way of giving the 
   }
 }
 
+test "two words before a fraction word are its top, unless the first can be the whole inches" {
+  set_time_limit(120s)
+  (bottom, name) = each(
+    (4, "quarters"),
+    (16, "sixteenths"),
+    (32, "thirty-seconds"),
+    (32, "32nds of an inch"),
+    (64, "sixty fourths"),
+  )
+  (before, inches, has_whole_inches) = each(
+    ("", 0, false),
+    ("one foot ", 12, false),
+    ("1' and ", 12, false),
+    ("14 ", 14, true),
+    ("zero and ", 0, true),
+    ("twenty ", 20, true),
+    ("twenty-", 20, true),
+    ("forty one and a ", 41, true),
+    ("fourteen inches, ", 14, true),
+    (`14" + `, 14, true),
+    ("one foot two and ", 14, true),
+  )
+  for top in 21..100 {
+    if top % 10 == 0 { continue }
+    text = "{before}{in_words(top, " ")} {name}"
+    (whole, rest) = if has_whole_inches { (0, top) } else { (top - top % 10, top % 10) }
+    if rest * 16 % bottom == 0 {
+      expect parse(text) == (inches + whole) * 16 + rest * 16 / bottom
+    } else {
+      expect parse(text) fails Problem.between_ticks
+    }
+  }
+}
+
 test "a number before a singular fraction word is never taken for a top that makes an inch" {
   set_time_limit(240s)
   (bottom, singular, plural) = each(
