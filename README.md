@@ -13,7 +13,7 @@ It's written in Stet, whose pages are experimental. It has been tried only in Ch
 
 ## The rules
 
-1. **Lengths are whole sixteenths, and every equal way of writing one is accepted.** `41 3/8`, `41-6/16`, `331/8`, `41.375`, `41⅜`, `3' 5 3/8"` and `three foot five and three eighths` are one answer. Text that isn't a length, or falls between ticks, gets advice and isn't a miss. The page asks what he meant in two cases, at no cost in notches or wood:
+1. **Lengths are whole sixteenths, and every equal way of writing one is accepted.** `41 3/8`, `41-6/16`, `331/8`, `41.375`, `41⅜`, `3' 5 3/8"` and `three foot five and three eighths` are one answer. After the whole inches a fraction's top needs no hyphen, as in `fourteen and twenty six thirty-seconds`. Text that isn't a length, or falls between ticks, gets advice and isn't a miss. The page asks what he meant in two cases, at no cost in notches or wood:
    - A number stands straight before a singular fraction word, and as its top would make one or more, as in `fourteen half`, `five quarter` or `20 16th`. Plurals and `three quarter` are fractions.
    - Halves or quarters follow "feet and" with no unit, as in `three feet and a quarter` or `3 ft and 1/2`. The words "and a half" are half a foot, and any other fraction after feet is of an inch.
 2. **An answer given with helper labels never counts toward mastery, reload or not.** It neither earns a notch nor loses one. A page that opens and can't save draws a new question in place of a bare one that's waiting, and says so. With no save, the opening question is newly drawn. Labels and lessons work either way.

@@ -19,7 +19,7 @@ pub fn split(text: Str) -> List<Token>? {
   all = join_suffixes(drop_fillers(words(text)))
   var tokens = List<Token>(), at = 0
   while at < all.size {
-    if compound_number(all[at..]) is some(number) {
+    if compound_number(tokens, all[at..]) is some(number) {
       tokens.push(:whole(number))
       at += if all[at + 1] == "-" { 3 } else { 2 }
       continue
@@ -187,13 +187,15 @@ fn spelled_number(word: Str) -> Number? {
 }
 
 // Reads a number such as "forty-one" or "forty one" from the start of some words.
-fn compound_number(words: [Text]) -> Number? {
+fn compound_number(before: [Token], words: [Text]) -> Number? {
   [first, second, ..] = words else return none
   if not tens.has(first) { return none }
 
-  // In "forty three eighths", the three belongs to the eighths.
+  // In "forty three eighths", the three belongs to the eighths. So does the forty, if the whole
+  // number has been given already.
   third = words.get(2) else ""
-  if token_for(third) is some(:parts(_, _)) { return none }
+  has_whole = before.last_where(token => token != :unit(:inches)) is some(:whole(_))
+  if token_for(third) is some(:parts(_, _)) and not has_whole { return none }
   last_digit = try ones[..10].find(if second == "-" { third } else { second })
   Number.of(try spelled_number(first) + last_digit)
 }
