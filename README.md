@@ -49,29 +49,36 @@ A close-up shows the tape's print whole or not at all. On a tape in feet and inc
 ## Limits
 
 - **Only feet and inches are taken,** in figures or English words. Yards and metric units are refused, at no cost, and so are "hundred", "point", "third" and a unit with no number, as in "foot and a half".
-- **Text with two readings gets one of them,** unless rule 1 asks about it, and a wrong pick is a miss. "twenty-three-eighths" is 23/8, "fifty nine quarters" is 50 and 9/4, "15 - 1/8" is 15 1/8, and "1,000" is 1.
+- **Text with two readings gets one of them,** unless rule 1 asks about it, and a wrong pick is a miss. "twenty-three-eighths" is 23/8, "fifty nine quarters" is 50 and 9/4, "15 - 1/8" is 15 1/8, and "1,000" is 1. With no whole inches before it, "twenty six thirty-seconds" is 20 and 6/32.
 - **A screen reader's description isn't a helper label.** It says "5 ticks past 23", which does the counting, and the answer still earns its notch.
 - **A mark that's made with keys counts.** The pencil starts at the board's end and moves by inches and ticks, so keys or buttons can place it without a look at the tape or its start. On an order, it starts each later line from the one before, so he still has to allow for the saw.
 - **The page can't always tell that a save was lost.** If storage was full when labels or a verdict came up, and has room again before the reload, that question comes back bare and counts. So does one in a second tab that was already open, or one that a killed browser has rolled back to. Whatever wasn't saved is forgotten at a reload, misses as well as notches.
 - **Lessons that were under way in an older save** don't know which mix-up brought them, until he makes it again. Rule 6 still holds for him.
 - **A build from before orders can't read a newer save.** After a rollback it starts a new drill, and keeps the old text under `drill.unread`.
-- **A build from before Try it again reads a newer save, but knows nothing of tries.** After a rollback, a try that's waiting counts as a first one, and what an earlier try called for is forgotten.
+- **A build from before Try it again reads a newer save, but knows nothing of tries.** After a rollback, a try that's waiting counts as a first one, and what an earlier try called for is forgotten. Once that build has saved, any other try in the cut list has become a first one too, so it can settle the mark in eighths.
+- **A recheck that's already waiting in an older save is kept,** even if he has seen its length.
+- **Lessons are only for the latest miss with one explanation.** If an earlier try showed some other trouble, that one gets none.
+- **A tiebreak that's right earns its notch,** even if it lacks the trap of the skill that was asked.
 - **The cut list keeps the latest 100 tries.** Older ones drop off it, and their scrap stays in the bin.
 - **A later piece is explained in its own inches.** "The piece ends between 20 and 21" counts from the cut before it, as the verdict says, while the flags and the sums give places on the tape.
 - **Two mistakes at once usually go unexplained,** since a miss is matched against one at a time. About 3 in 100 such pairs are blamed on a third trouble, and 2 in 100 cancel out.
+- **A double click on Next board, Try it again or Take an order can set a line,** if its second press lands on the new question's tape. It costs nothing if he notices and moves the line.
+- **A page that he has zoomed stays zoomed,** so the next words may not fit across it. While he's marking, one finger going along the tape still drags the pencil, so it takes two to move the page sideways there.
+- **In high contrast, earned notches, the cut board and the bin's offcuts aren't drawn.** The tape, the words and the figures are.
+- **No real phone or on-screen keyboard has been tried.** Touch and small windows were emulated in Chromium, and a keyboard that opens may push a question's words out of view.
 
 ## What's proved, and where each proof stops
 
 Three gaps are shared by all of these proofs.
 
 - **They stop at the save.** They cover each step of one drill, but saving it is only tested. A save that fails, is lost or is rolled back can still undo notches and scrap, as Limits says, and no claim stops code in session.stet from replacing the drill.
-- **They don't cover what the page draws or says.** The tape and its print, the pencil and the explanations are only tested.
+- **They don't cover what the page draws or says.** The tape and its print, what's in view, where the pencil goes and the explanations are only tested.
 - **They take each question's right answer, and the answer that each mistake leads to, as given.** Those are only tested, and the list of mistakes hasn't been tried on real learners.
 
 **Rule 1** (written.stet, meaning.stet)
 
 - Once text is split into numbers and units, its feet, inches and fractions add up to exactly the length that was written, with no rounding. It's accepted just when it has one of the forms in meaning.stet, comes to whole sixteenths, is at most 100 feet and isn't one that the page asks about. A lone number and singular fraction word are never taken as an inch or more. Nothing after a leading whole number of feet or inches makes the length shorter, other than a slash, as in `1"/2`. No text makes the reader panic.
-- *Only tested:* the splitting, with its words, plurals, dashes, decimal points and symbols; how the page writes a length; and that text which is refused or asked about costs nothing. Every length up to 8 feet is read back in six spellings, every fraction in each of its terms down to sixty-fourths, and every number up to 99 in words.
+- *Only tested:* the splitting, with its words, plurals, dashes, decimal points and symbols; how the page writes a length; and that text which is refused or asked about costs nothing. Every length up to 8 feet is read back in six spellings, every fraction in each of its terms down to sixty-fourths, and every number up to 99 in words, alone and as a fraction's top.
 
 **Rule 2** (drill.stet, labels.stet, lens.stet, wording.stet, app.stet)
 
@@ -91,7 +98,8 @@ Three gaps are shared by all of these proofs.
 
 - When he goes on from a miss with one explanation, he gets labels for that trouble, unless an earlier try's tiebreak is due first. (If he tries it again instead, see rule 10.) They stay for two right answers, and then the same skill is asked on a bare tape, where a right answer earns its notch. No miss on those three ends the lessons. If he doesn't try again, they start again at once or after one tiebreak, for the same trouble unless an answer pointed to another.
 - When lessons begin because he halved or doubled the ticks, that mix-up would miss every lesson and recheck, until they end or turn to another trouble.
-- *Only tested:* that those keep to reading or to marking, as the miss was; that doubling brings odd sixteenths; what each trouble's labels say; and that they're drawn in the right place, whole or not at all.
+- When a recheck is drawn, none of its pieces has a right length from the three questions before it. One that's redrawn has none from the recheck that it replaces, nor from what the cut list has of those three.
+- *Only tested:* that a recheck like that is always found; that the lessons and the recheck keep to reading or to marking, as the miss was; that doubling brings odd sixteenths; what each trouble's labels say; and that they're drawn in the right place, whole or not at all.
 
 **Rules 5 and 6** (drill.stet, mastery.stet, dealer.stet, lessons.stet, app.stet)
 
@@ -127,6 +135,11 @@ Three gaps are shared by all of these proofs.
 - A miss with one explanation is followed by lessons, after any tiebreaks. But they may be for a later miss's trouble, and then its own trouble gets none. If they're on sixteenths, and he halved the ticks on an earlier try, they ask for eighths.
 - Once he's in lessons, only a recheck that's right at the first try takes him back to practice.
 - *Only tested:* the order of the tiebreaks, and which of several misses is the latest; that the box, the lines and the verdict are cleared; that advice costs nothing; the button, the badge and the cut list's rows; and that a reload or an older save keeps all of this.
+
+**Rules 11 and 12** (pencil.stet)
+
+- Picking a line, taking hold of it and letting it go change no line, and a drag changes none but the one that's picked.
+- *Only tested:* all of rule 11, on windows from 320 by 568 to 1366 by 625; what counts as a knob, a slip or a drag, and how far a drag goes; and that a scroll or a pinch puts the line back.
 
 **Checked at run time:** a save is checked as it's read. A new drill replaces it if a length or a count of notches is out of range, a tiebreak has labels, or an order or its answer doesn't fit the board. Nothing stops a hand from editing notches into his own save. The proofs about the drill are about calls that return, and an overflow would end that click. The three claims about handlers rely on Stet's experimental model of a page.
 
