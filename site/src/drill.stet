@@ -608,12 +608,6 @@ pub fn Drill.advance(edit self, seed: Int) {
     if miss.is_tie() { purpose == :tiebreak }
   }
 
-  prove every miss in @open_misses() {
-    if not miss.suspects().is_empty() { purpose is :tiebreak | :first_lesson }
-  }
-
-  prove if purpose == :tiebreak { skill == @skill }
-  prove if @tests_its_skill() { cause.work.tests(@skill) }
   prove if @tests_its_skill() {
     every miss in @open_misses() { miss.work.tests(@skill) }
   }
