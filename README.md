@@ -138,8 +138,8 @@ Three gaps are shared by all of these proofs.
 
 **Rules 11 and 12** (pencil.stet)
 
-- Picking a line, taking hold of it and letting it go change no line, and a drag changes none but the one that's picked.
-- *Only tested:* all of rule 11, on windows from 320 by 568 to 1366 by 625; what counts as a knob, a slip or a drag, and how far a drag goes; and that a scroll or a pinch puts the line back.
+- Nothing that's done to the pencil changes a line, other than a nudge, a drag or putting one back. A drag changes none but the one that's picked.
+- *Only tested:* all of rule 11, on windows from 320 by 568 to 1366 by 625; that a press or a slip on a knob isn't taken for a drag, and how far a drag goes; and that a scroll or a pinch puts the line back.
 
 **Checked at run time:** a save is checked as it's read. A new drill replaces it if a length or a count of notches is out of range, a tiebreak has labels, or an order or its answer doesn't fit the board. Nothing stops a hand from editing notches into his own save. The proofs about the drill are about calls that return, and an overflow would end that click. The three claims about handlers rely on Stet's experimental model of a page.
 

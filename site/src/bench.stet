@@ -115,8 +115,7 @@ pub view Bench(work: Work, edit pencil: Pencil) {
   }
 
   // A second finger makes a pinch, wherever it lands, and the browser doesn't always cancel the
-  // first. The window hears a press last, so this also undoes one that the second makes on the
-  // tape.
+  // first. The window hears a press last, so this undoes the second's own press too.
   fn watch_for_pinches() {
     window.on_pointerdown(event => {
       if event.pointer_type != "touch" or event.is_primary { return }

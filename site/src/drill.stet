@@ -786,8 +786,8 @@ fn Drill.draw(self, purpose: Purpose, skill: Skill, cause: read Entry?, edit rng
   }
 }
 
-// This work has no right length of the present question's, nor of the three before the one that
-// it would be. It follows a question that's been answered, and replaces one that hasn't.
+// This work repeats no right length from the three questions that would come before it. If the
+// present one hasn't been answered, it would replace that, and doesn't repeat it either.
 fn Drill.is_unseen(self, work: Work) -> Bool {
   oldest = @number - (if @answer is none { 3 } else { 2 })
   not work.repeats(@work)
