@@ -59,7 +59,7 @@ test "a missed mark comes back with no line, and each miss adds its own scrap" {
   ] {
     tab.click("Try it again")
     expect asked(tab) == job(:mark, "20 3/8", start: 1) and not has_verdict(tab)
-    expect tab.attribute("Pencil", "aria-valuenow") == "0" and tab.is_focused("Pencil")
+    expect driver.pencil_place(tab) == 0 and tab.is_focused("Pencil")
     mark_at(tab, place)
     expect text_of(tab, ".verdict h3") == headline and text_of(tab, "#scrap") == scrap
   }

@@ -1,5 +1,5 @@
-import test_tabs { BrowserTab, css, wait }
-import ./driver { middle_of, open_on, open_order, text_of, ticks_past }
+import test_tabs { css, wait }
+import ./driver { is_legible, middle_of, open_on, open_order, text_of, ticks_past }
 import ./helpers { job, order_a }
 import ./slips { Skill }
 
@@ -85,13 +85,6 @@ test "an order is flagged at its first wrong line, and each piece's scrap is hat
   expect ticks_past(tab, 35, third.x) == 0.0
 }
 
-// All that's printed on this close-up is inside it.
-fn has_whole_print(tab: BrowserTab, closeup: Str) -> Bool {
-  pane = tab.bounding_box(css(closeup))
-  tab.bounding_boxes(css("{closeup} text"))
-    .all(box => pane.x <= box.x and box.x + box.width <= pane.x + pane.width)
-}
-
 test "a phone slices no print under the labels for counting ticks" {
   set_time_limit(240s)
   (piece, print) = each(
@@ -105,7 +98,7 @@ test "a phone slices no print under the labels for counting ticks" {
   for width in [390, 360, 320] {
     tab.resize(width, 800)
     wait(1s)
-    expect has_whole_print(tab, "#start") and has_whole_print(tab, "#end")
+    expect is_legible(tab, "#start") and is_legible(tab, "#end")
     expect text_of(tab, "#end :is(.numeral, .feet)") == print
   }
 }

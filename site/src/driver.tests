@@ -22,12 +22,19 @@ pub fn open_saved(saved: Str) -> BrowserTab {
   tab
 }
 
+// What a screen reader is told of the pencil, or of the board if there's no pencil.
+fn description(tab: BrowserTab) -> Text {
+  bench = css(".bench")
+  tab.attribute(bench, "aria-valuetext")
+    else tab.attribute(bench, "aria-label")
+    else panic("the bench is described")
+}
+
 // The question on the page, which isn't the saved one if the browser can't save.
 pub fn asked(tab: BrowserTab) -> Question {
   order = text_of(tab, "#order")
-  bench = css(".bench")
-  picture = tab.attribute(bench, "aria-valuetext") else tab.attribute(bench, "aria-label") else ""
-  start_inch = between(picture, "starts at the ", ".").to_int() else 0
+  picture = description(tab)
+  start_inch = start_inch_of(tab)
   if order.starts_with("Mark") {
     return job(
       :mark,
@@ -47,6 +54,10 @@ pub fn asked(tab: BrowserTab) -> Question {
   }
 }
 
+fn start_inch_of(tab: BrowserTab) -> Int {
+  between(description(tab), "starts at the ", ".").to_int() else 0
+}
+
 fn between(text: Str, before: Str, after: Str) -> Text {
   (text.cut_text(before).1 else panic("no {before} in {text}")).cut_text(after).0
 }
@@ -58,10 +69,10 @@ pub fn cut(tab: BrowserTab, error: Int = 0) {
   question = asked(tab)
   ticks = question.right_answer() + error
   if question.task != :mark { return answer(tab, "{ticks}/16") }
-  for (key, presses) in [("pageup", ticks / 96), ("up", ticks % 96 / 16), ("right", ticks % 16)] {
-    for _ in 0..presses { tab.press_in("Pencil", key) }
-  }
 
+  // No line is left over from an earlier question.
+  expect tab.name_of(css(".bench")) == "Pencil" and pencil_place(tab) == 0
+  move_pencil(tab, ticks)
   tab.click("Cut it")
 }
 
@@ -100,17 +111,27 @@ pub fn ordered(tab: BrowserTab) -> Order? {
   pieces = tab.texts(css(".pieces b"))
   if pieces.is_empty() { return none }
   heading = text_of(tab, "#order")
-  picture = tab.attribute(css(".bench"), "aria-valuetext") else panic("a pencil has a place")
   Order {
     saw: Saw.all.first_where(saw => heading.contains(saw.title)) else panic("an order names a saw"),
     items: pieces.map(piece => Item { piece: size(piece), is_in_feet: piece.has('\'') }),
-    start_inch: between(picture, "starts at the ", ".").to_int() else 0,
+    start_inch: start_inch_of(tab),
   }
+}
+
+// How far the pencil is from the board's start.
+pub fn pencil_place(tab: BrowserTab) -> Int {
+  tab.attribute(css(".bench"), "aria-valuenow")?.to_int() else panic("there's no pencil")
+}
+
+// Where the pencil is on the tape, such as "2 ticks past 10".
+pub fn pencil_position(tab: BrowserTab) -> Text {
+  expect tab.attribute(css(".bench"), "aria-valuetext") is not none
+  description(tab).cut(',').0
 }
 
 // Moves the pencil by keys, to this far from the board's start.
 pub fn move_pencil(tab: BrowserTab, place: Int) {
-  now = (tab.attribute(css(".bench"), "aria-valuenow") else "").to_int() else panic("no pencil")
+  now = pencil_place(tab)
   ticks = (place - now).abs()
   keys = if place > now { ["pageup", "up", "right"] } else { ["pagedown", "down", "left"] }
   for at, presses in [ticks / 96, ticks % 96 / 16, ticks % 16] {
@@ -145,4 +166,48 @@ pub fn cut_at(tab: BrowserTab, places: Str) {
 
 pub fn four_pieces() -> Order {
   helpers.order_of(:beam, ["1' 2 15/16", "11 13/16", "1' 3 11/16", "15 15/16"], start: 10)
+}
+
+// How far the middle of the target is from the left of a picture that it's in.
+pub fn x_in(tab: BrowserTab, picture: Str, target: Str) -> F64 {
+  middle_of(tab, target) - tab.bounding_box(css(picture)).x
+}
+
+// Presses a picture at the first of these points, and lets go at the last.
+pub fn stroke(tab: BrowserTab, picture: Str, points: [(F64, F64)], is_touch: Bool = false) {
+  for at, (x, y) in points {
+    if not is_touch {
+      tab.point_at(css(picture), x, y)
+      if at == 0 { tab.pointer_down() }
+    } else if at == 0 {
+      tab.finger_down(css(picture), x, y)
+    } else {
+      tab.finger_move(css(picture), x, y)
+    }
+  }
+
+  if is_touch { tab.finger_up() } else { tab.pointer_up() }
+}
+
+// Points at this tick of the large close-up, going by where its inch and the next are printed.
+pub fn press_tick(tab: BrowserTab, whole: Int, ticks: F64) {
+  from = x_in(tab, "#end", css("#end .numeral", text: "{whole}"))
+  to = x_in(tab, "#end", css("#end .numeral", text: "{whole + 1}"))
+  stroke(tab, "#end", [(from + (to - from) * ticks / 16.0, 100.0)])
+}
+
+// None of the words in this part of the page reach outside it, or over each other.
+pub fn is_legible(tab: BrowserTab, part: Str, words: Str = "text") -> Bool {
+  pane = tab.bounding_box(css(part))
+  boxes = tab.bounding_boxes(css("{part} :is({words})"))
+  for at, box in boxes {
+    if box.x < pane.x or box.x + box.width > pane.x + pane.width { return false }
+    for other in boxes[..at] {
+      across = min(box.x + box.width, other.x + other.width) - max(box.x, other.x)
+      down = min(box.y + box.height, other.y + other.height) - max(box.y, other.y)
+      if across > 0.5 and down > 2.0 { return false }
+    }
+  }
+
+  true
 }

@@ -10,7 +10,7 @@ with test_tabs
 data Screen { tab: BrowserTab, height: Int }
 
 // The window has its size before the page opens.
-fn open_at(window: (Int, Int), drill: Drill) -> Screen {
+fn open_in_window(window: (Int, Int), drill: Drill) -> Screen {
   tab = open_blank_tab()
   tab.resize(window.0, window.1)
   tab.store(:local, "drill", json.encode(drill))
@@ -30,7 +30,7 @@ fn Screen.hides(self, parts: [Str]) -> List<Text> {
 test "the words that give the saw's width are in view after Next board" {
   set_time_limit(120s)
   reading = Drill(:single(job(:read, "2' 5 7/16", is_in_feet: true)), skill: :feet)
-  screen = open_at(each((390, 664), (360, 640), (1366, 625)), reading)
+  screen = open_in_window(each((390, 664), (360, 640), (1366, 625)), reading)
   tab = screen.tab
   answer(tab, "2' 5 7/16")
   tab.click("Next board")
@@ -42,7 +42,8 @@ test "the words that give the saw's width are in view after Next board" {
 
 test "the length to mark and the badge are in view after Try it again" {
   set_time_limit(120s)
-  screen = open_at(each((390, 664), (360, 640), (1366, 625)), Drill(:single(job(:mark, "20 3/8"))))
+  screen =
+    open_in_window(each((390, 664), (360, 640), (1366, 625)), Drill(:single(job(:mark, "20 3/8"))))
   tab = screen.tab
   move_pencil(tab, size("20 3/16"))
   tab.click("Cut it")
@@ -50,12 +51,12 @@ test "the length to mark and the badge are in view after Try it again" {
   expect text_of(tab, ".eyebrow .badge").starts_with("Another try")
   expect screen.hides(["#order", ".eyebrow .badge", "#start", "#end"]) == []
   tab.press("right")
-  expect tab.attribute("Pencil", "aria-valuenow") == "1"
+  expect driver.pencil_place(tab) == 1 and tab.is_focused("Pencil")
 }
 
 test "a new hand's first question is in view after Start over" {
   set_time_limit(120s)
-  screen = open_at(each((390, 844), (1280, 800)), opening())
+  screen = open_in_window(each((390, 844), (1280, 800)), opening())
   tab = screen.tab
   driver.cut(tab)
   tab.click("Start over")
@@ -67,10 +68,10 @@ test "a new hand's first question is in view after Start over" {
 test "a phone on its side opens on the question's words, and on an order's pieces" {
   set_time_limit(120s)
   if each(false, true) {
-    screen = open_at((844, 390), on_order(order_a()))
+    screen = open_in_window((844, 390), on_order(order_a()))
     expect screen.hides(["#order", "#story", "[role=tab]"]) == []
   } else {
-    screen = open_at((844, 390), Drill(:single(job(:add_saw(:chop), "20 1/4")), skill: :saw))
+    screen = open_in_window((844, 390), Drill(:single(job(:add_saw(:chop), "20 1/4")), skill: :saw))
     expect screen.hides(["#order", "#story"]) == []
   }
 }
@@ -78,7 +79,7 @@ test "a phone on its side opens on the question's words, and on an order's piece
 test "a verdict's headline is in view with the close-up and its flags, and Enter goes on" {
   set_time_limit(120s)
   saw = Drill(:single(job(:add_saw(:chop), "20 1/4", start: 10)), skill: :saw)
-  screen = open_at((390, 664), saw)
+  screen = open_in_window((390, 664), saw)
   tab = screen.tab
   answer(tab, "20 1/4")
   expect text_of(tab, ".verdict h3") == `1/8" too short`
@@ -112,7 +113,7 @@ test "however a question or a verdict comes up, on any window, its words and its
     Drill(:single(job(:mark, "1' 3/8", is_in_feet: true)), skill: :feet),
     on_order(helpers.order_of(:band, ["3", "2", "1' 1", "4"]), notches: 3),
   )
-  screen = open_at(each((320, 568), (390, 664), (568, 320), (844, 390), (1366, 625)), drill)
+  screen = open_in_window(each((320, 568), (390, 664), (568, 320), (844, 390), (1366, 625)), drill)
   tab = screen.tab
   tab.set_frame_rate(4)
   screen.expect_all_in_view()

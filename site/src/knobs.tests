@@ -1,36 +1,14 @@
 // Taking hold of a line by its knob.
 import test_tabs { BrowserTab, css, wait }
-import ./driver { middle_of, move_pencil, open_on, open_order, set_lines, text_of }
+import ./driver {
+  middle_of, move_pencil, open_on, open_order, pencil_place, set_lines, stroke, text_of, x_in,
+}
 import ./helpers { job, order_a, size }
 
 with test_tabs
 
-// The overview's own x for the middle of this knob.
-fn knob_x(tab: BrowserTab, knob: Str) -> F64 {
-  middle_of(tab, knob) - tab.bounding_box(css("#overview")).x
-}
-
-fn numbered(piece: Int) -> Text { css(".knob text", text: "{piece}") }
-
-// Presses the overview at the first of these points, and lets go at the last.
-fn stroke(tab: BrowserTab, is_touch: Bool, points: [(F64, F64)]) {
-  overview = css("#overview")
-  for at, (x, y) in points {
-    if not is_touch {
-      tab.point_at(overview, x, y)
-      if at == 0 { tab.pointer_down() }
-    } else if at == 0 {
-      tab.finger_down(overview, x, y)
-    } else {
-      tab.finger_move(overview, x, y)
-    }
-  }
-
-  if is_touch { tab.finger_up() } else { tab.pointer_up() }
-}
-
-fn place(tab: BrowserTab) -> Int {
-  (tab.attribute(css(".bench"), "aria-valuenow") else "").to_int() else panic("no pencil")
+fn knob_x(tab: BrowserTab, piece: Int) -> F64 {
+  x_in(tab, "#overview", css(".knob text", text: "{piece}"))
 }
 
 test "an unsteady press or a double click on a knob picks its line, and spoils no order" {
@@ -39,18 +17,18 @@ test "an unsteady press or a double click on a knob picks its line, and spoils n
   tab = open_order(order_a(), notches: 2)
   tab.resize(width, height)
   set_lines(tab, "14 3/8, 35, 46 7/16")
-  (first, second) = (knob_x(tab, numbered(1)) + 4.0, knob_x(tab, numbered(2)) + 4.0)
-  stroke(tab, is_touch, [(first, 22.0), (first, 23.0)])
-  stroke(tab, is_touch, [(second, 22.0), (second + 3.0, 22.0)])
+  (first, second) = (knob_x(tab, 1) + 4.0, knob_x(tab, 2) + 4.0)
+  stroke(tab, "#overview", [(first, 22.0), (first, 23.0)], is_touch: is_touch)
+  stroke(tab, "#overview", [(second, 22.0), (second + 3.0, 22.0)], is_touch: is_touch)
   if is_touch {
-    for _ in 0..2 { stroke(tab, true, [(first, 22.0)]) }
+    for _ in 0..2 { stroke(tab, "#overview", [(first, 22.0)], is_touch: true) }
   } else {
     tab.point_at(css("#overview"), first, 22.0)
     tab.double_click(css("#overview"))
   }
 
   expect text_of(tab, "[aria-selected=true] small").starts_with("Piece 1")
-  expect place(tab) == size("14 3/8")
+  expect pencil_place(tab) == size("14 3/8")
   tab.click("Cut them")
   expect text_of(tab, "#finding") == "Dead on: all 3 pieces The saw's width: mastered."
 }
@@ -60,19 +38,16 @@ test "a mark's knob stays for a click and goes as far as it's dragged, and the t
   tab = open_on(job(:mark, "20 3/8"))
   move_pencil(tab, size("20 3/8"))
   knob = css(".handle circle")
-  from = knob_x(tab, knob)
-  stroke(tab, false, [(from + 4.0, 22.0)])
-  expect place(tab) == size("20 3/8")
+  from = x_in(tab, "#overview", knob)
+  stroke(tab, "#overview", [(from + 4.0, 22.0)])
+  expect pencil_place(tab) == size("20 3/8")
 
   // A tick of the overview is about three quarters of a pixel here.
-  stroke(tab, false, [(from + 4.0, 22.0), (from + 44.0, 22.0)])
-  expect (knob_x(tab, knob) - from - 40.0).abs() < 0.39
+  stroke(tab, "#overview", [(from + 4.0, 22.0), (from + 44.0, 22.0)])
+  expect (x_in(tab, "#overview", knob) - from - 40.0).abs() < 0.39
   wait(1s)
-  inches = ["23", "24"].map(number => middle_of(tab, css("#end .numeral", text: number)))
-  tab.point_at(css("#end"), (inches[0] + inches[1]) / 2.0 - tab.bounding_box(css("#end")).x, 100.0)
-  tab.pointer_down()
-  tab.pointer_up()
-  expect place(tab) == size("23 1/2")
+  driver.press_tick(tab, 23, 8.0)
+  expect pencil_place(tab) == size("23 1/2")
 }
 
 type Layout = no_line | one_line | some_lines
@@ -95,7 +70,7 @@ fn laid_out(layout: Layout, width: Int) -> (BrowserTab, List<F64>) {
 
 // Where each of an order's lines is drawn, or how far along a single mark is.
 fn lines(tab: BrowserTab) -> List<F64> {
-  if tab.count(css(".pieces")) == 0 { return [F64(place(tab))] }
+  if tab.count(css(".pieces")) == 0 { return [F64(pencil_place(tab))] }
   tab.bounding_boxes(css("#overview .line")).map(box => box.x)
 }
 
@@ -114,7 +89,7 @@ test "no press on any part of any knob moves a line, whichever way it slips by t
       (-9.0, 9.0, 0.0, 3.0),
     ] {
       (x, y) = (knob + right, 22.0 + down)
-      stroke(tab, is_touch, [(x, y), (x + slip_right, y + slip_down)])
+      stroke(tab, "#overview", [(x, y), (x + slip_right, y + slip_down)], is_touch: is_touch)
       expect lines(tab) == before
     }
   }
@@ -129,8 +104,13 @@ test "a drag from any part of a knob moves just its line, by as far as it ends u
   for piece in 1..=3 {
     for (right, path) in [(8.0, [4.0, 4.0]), (-12.0, [30.0, -2.0]), (5.0, [-30.0, 0.0])] {
       before = lines(tab)
-      x = knob_x(tab, numbered(piece)) + right
-      stroke(tab, is_touch, [(x, 22.0), (x + path[0], 22.0), (x + path[1], 23.0)])
+      x = knob_x(tab, piece) + right
+      stroke(
+        tab,
+        "#overview",
+        [(x, 22.0), (x + path[0], 22.0), (x + path[1], 23.0)],
+        is_touch: is_touch,
+      )
       for at, line in lines(tab) {
         moved = line - before[at]
         expect if at + 1 == piece { (moved - path[1]).abs() <= half_a_tick } else { moved == 0.0 }

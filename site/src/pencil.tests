@@ -1,12 +1,8 @@
-import test_tabs { BrowserTab, css, wait }
-import ./driver { middle_of, open_on, text_of, ticks_past }
+import test_tabs { css, wait }
+import ./driver { middle_of, open_on, pencil_position, stroke, text_of, ticks_past }
 import ./helpers { job }
 
 with test_tabs
-
-fn pencil_position(tab: BrowserTab) -> Text {
-  (tab.attribute(css(".bench"), "aria-valuetext") else "").cut(',').0
-}
 
 test "keys mark a cut, which is measured from the board's start" {
   tab = open_on(job(:mark, "7 1/8", start: 3))
@@ -39,22 +35,10 @@ test "marking the order's own number on an offset tape is caught" {
 test "the pencil is dragged along the board, and then set on a tick" {
   set_time_limit(120s)
   tab = open_on(job(:mark, "20 5/16", start: each(0, 2)))
-  left = tab.bounding_box(css("#overview")).x
-  tab.point_at(css("#overview"), 45.0, 30.0)
-  tab.pointer_down()
-  tab.point_at(
-    css("#overview"),
-    middle_of(tab, css("#overview text", text: "18")) - left + 30.0,
-    30.0,
-  )
-  tab.pointer_up()
+  eighteen = driver.x_in(tab, "#overview", css("#overview text", text: "18"))
+  stroke(tab, "#overview", [(45.0, 30.0), (eighteen + 30.0, 30.0)])
   wait(1s)
-
-  twenty = middle_of(tab, css("#end .numeral", text: "20"))
-  tick_width = (middle_of(tab, css("#end .numeral", text: "21")) - twenty) / 16.0
-  tab.point_at(css("#end"), twenty + 4.7 * tick_width - tab.bounding_box(css("#end")).x, 100.0)
-  tab.pointer_down()
-  tab.pointer_up()
+  driver.press_tick(tab, 20, 4.7)
   tab.point_at(css("#end"), 20.0, 100.0)
   expect ticks_past(tab, 20, middle_of(tab, css("#end .pencil-line"))) == 5.0
   expected = if driver.asked(tab).start_inch == 0 { `Dead on: 20 5/16"` } else { `2" too short` }

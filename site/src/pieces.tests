@@ -1,7 +1,9 @@
 // Setting an order's lines.
 import json
 import test_tabs { BrowserTab, css, wait }
-import ./driver { four_pieces, middle_of, open_order, set_lines, text_of }
+import ./driver {
+  four_pieces, is_legible, open_order, pencil_position, set_lines, stroke, text_of, x_in,
+}
 import ./helpers { order_a }
 
 with test_tabs
@@ -11,7 +13,7 @@ fn lines_shown(tab: BrowserTab) -> Text {
   var places = List<Text>()
   for at in 0..tab.count(css("[role=tab]")) {
     tab.press_in(css(".bench"), "{at + 1}")
-    places.push((tab.attribute(css(".bench"), "aria-valuetext") else "").cut(',').0)
+    places.push(pencil_position(tab))
   }
 
   places.join(", ")
@@ -77,21 +79,14 @@ test "four pieces are filled by keys alone, going back to move the first line" {
   expect text_of(tab, ".credit") == "The saw's width: 1 of 3 notches."
 }
 
-fn press_at(tab: BrowserTab, picture: Str, x: F64, y: F64) {
-  tab.point_at(css(picture), x - tab.bounding_box(css(picture)).x, y)
-  tab.pointer_down()
-  tab.pointer_up()
-  wait(1s)
-}
-
 // Goes by the numbers on the tape, first along the whole board and then in the close-up.
 fn point_line(tab: BrowserTab, whole: Int, ticks: Int) {
-  twelve = middle_of(tab, css("#overview > text", text: "12"))
-  inch_width = (middle_of(tab, css("#overview > text", text: "24")) - twelve) / 12.0
-  press_at(tab, "#overview", twelve + (F64(whole) - 11.5) * inch_width, 50.0)
-  from = middle_of(tab, css("#end .numeral", text: "{whole}"))
-  to = middle_of(tab, css("#end .numeral", text: "{whole + 1}"))
-  press_at(tab, "#end", from + (to - from) * F64(ticks) / 16.0, 100.0)
+  twelve = x_in(tab, "#overview", css("#overview > text", text: "12"))
+  inch_width = (x_in(tab, "#overview", css("#overview > text", text: "24")) - twelve) / 12.0
+  stroke(tab, "#overview", [(twelve + (F64(whole) - 11.5) * inch_width, 50.0)])
+  wait(1s)
+  driver.press_tick(tab, whole, F64(ticks))
+  wait(1s)
 }
 
 test "four pieces are filled by pointer alone, going back to move the first line" {
@@ -105,9 +100,10 @@ test "four pieces are filled by pointer alone, going back to move the first line
   }
 
   // Its knob picks the first line without moving it.
-  press_at(tab, "#overview", middle_of(tab, css(".knob text", text: "1")) + 8.0, 22.0)
+  stroke(tab, "#overview", [(x_in(tab, "#overview", css(".knob text", text: "1")) + 8.0, 22.0)])
+  wait(1s)
   expect is_setting(tab, 1)
-  expect (tab.attribute(css(".bench"), "aria-valuetext") else "").starts_with("3 ticks past 24")
+  expect pencil_position(tab) == "3 ticks past 24"
   point_line(tab, 24, 15)
   tab.click("Cut them")
   expect text_of(tab, ".credit") == "The saw's width: 1 of 3 notches."
@@ -122,25 +118,7 @@ test "a touch that turns into a scroll doesn't set a line" {
   expect tab.count(css("#overview .line")) == 0
 }
 
-// Nothing that's written in these parts of the page reaches outside them, or over anything else.
-fn is_legible(tab: BrowserTab, parts: [(Str, Str)]) -> Bool {
-  parts.all(((part, words)) => {
-    pane = tab.bounding_box(css(part))
-    boxes = tab.bounding_boxes(css("{part} :is({words})"))
-    for at, box in boxes {
-      if box.x < pane.x or box.x + box.width > pane.x + pane.width { return false }
-      for other in boxes[..at] {
-        across = min(box.x + box.width, other.x + other.width) - max(box.x, other.x)
-        down = min(box.y + box.height, other.y + other.height) - max(box.y, other.y)
-        if across > 0.5 and down > 2.0 { return false }
-      }
-    }
-
-    true
-  })
-}
-
-const on_the_bench: List<(Str, Str)> = [("#overview", "text"), ("#start", "text"), ("#end", "text")]
+const pictures: List<Text> = ["#overview", "#start", "#end"]
 
 test "no text is sliced or overlaps while four lines are set, even on top of each other" {
   set_time_limit(240s)
@@ -152,7 +130,8 @@ test "no text is sliced or overlaps while four lines are set, even on top of eac
     for piece in 1..=4 {
       tab.press("{piece}")
       wait(1s)
-      expect is_legible(tab, on_the_bench + [(".pieces", "small, b")])
+      expect pictures.all(picture => is_legible(tab, picture))
+      expect is_legible(tab, ".pieces", words: "small, b")
       expect not tab.overflows_horizontally(css("html, .job, [role=tab]"))
     }
   }
@@ -181,7 +160,8 @@ test "no text is sliced or overlaps in the verdict on four pieces, whatever the 
     tab.resize(width, 800)
     wait(1s)
     words = "h3, .diagnosis, button, .cut-board b, dt, dd, .sign, .term, .displaced"
-    expect is_legible(tab, on_the_bench + [(".job > footer", words)])
+    expect pictures.all(picture => is_legible(tab, picture))
+    expect is_legible(tab, ".job > footer", words: words)
     expect not tab.overflows_horizontally(
       css("html, .job, .job td, .piece-table, .piece-table > *")
     )

@@ -59,7 +59,7 @@ test "with storage working, a reload changes nothing" {
 }
 
 // Plays on from a miss with two explanations, until a question is asked for this purpose.
-fn open_at(purpose: Purpose) -> BrowserTab {
+fn play_until(purpose: Purpose) -> BrowserTab {
   tab = open_on(job(:read, "20 1/4", start: 1))
   driver.answer(tab, "21 1/4")
   for step in [Purpose.tiebreak, :first_lesson, :last_lesson, :recheck, :practice] {
@@ -82,7 +82,7 @@ fn get_help(tab: BrowserTab, help: Help) {
 test "a page that can't save never counts a question that he may have had help with" {
   set_time_limit(240s)
   start = each(none, some(Purpose.practice), some(Purpose.tiebreak), some(Purpose.recheck))
-  tab = if start is some(purpose) { open_at(purpose) } else { open_tab("/") }
+  tab = if start is some(purpose) { play_until(purpose) } else { open_tab("/") }
   (heading, progress) = (text_of(tab, ".eyebrow"), text_of(tab, ".panels"))
   tab.set_storage_full(true)
   for help in Help.all {

@@ -1,5 +1,5 @@
 import test_tabs { BrowserTab, css, open_tab, wait }
-import ./driver { middle_of, open_on, text_of, ticks_past }
+import ./driver { is_legible, middle_of, open_on, text_of, ticks_past }
 import ./helpers { job }
 import ./question { Question }
 import ./slips { Skill }
@@ -95,19 +95,13 @@ test "labels still cost the notch after a reload, or in another tab" {
   expect text_of(tab, ".credit") == "The labels were on, so that one doesn't count toward mastery."
 }
 
-fn has_whole_labels(tab: BrowserTab, closeup: Str) -> Bool {
-  pane = tab.bounding_box(css(closeup))
-  tab.bounding_boxes(css("{closeup} .label text"))
-    .all(box => pane.x <= box.x and box.x + box.width <= pane.x + pane.width)
-}
-
 test "no label is sliced when 14 13/16 is read as 15 13/16" {
   set_time_limit(120s)
   tab = driver.open_new()
   tab.resize(each(1280, 390), 800)
   driver.answer(tab, "15 13/16")
   wait(1s)
-  expect has_whole_labels(tab, "#end")
+  expect is_legible(tab, "#end")
   expect text_of(tab, ".top").contains("14 | 14 1/4 | 14 1/2 | 14 3/4 | 15")
 }
 
@@ -128,9 +122,9 @@ test "every trouble's labels are whole on any screen, and those that he needs ar
   for width in [1280, 1000, 820, 660, 600, 480, 390, 320] {
     tab.resize(width, 800)
     wait(1s)
-    expect has_whole_labels(tab, "#end") and text_of(tab, "#end .top").contains(needed)
+    expect is_legible(tab, "#end") and text_of(tab, "#end .top").contains(needed)
     if skill == :offset {
-      expect has_whole_labels(tab, "#start") and text_of(tab, "#start .top") == `0"`
+      expect is_legible(tab, "#start") and text_of(tab, "#start .top") == `0"`
     }
   }
 }
