@@ -1,5 +1,6 @@
 import json
 import test_tabs { css }
+import ./drill { waiting_on }
 import ./driver { open_new, open_on, text_of }
 import ./helpers { job, opening }
 
@@ -51,8 +52,8 @@ test "what isn't a length gets advice, and isn't counted as a miss" {
 }
 
 test "fourteen half is asked about, and costs no notch and no wood" {
-  fresh = json.encode(Drill(:single(job(:read, "14 1/2"))))
-  tab = driver.open_saved(fresh.replace(`"earned":[]`, `"earned":[["whole_inch",1]]`))
+  drill = waiting_on(:single(job(:read, "14 1/2")), :whole_inch, notches: [1, 0, 0, 0, 0, 0])
+  tab = driver.open_drill(drill)
   for text in ["fourteen half", "14 half", "14 quarter", "five quarter", "3 ft 5 half"] {
     driver.answer(tab, text)
     expect tab.count(css(".verdict")) == 0
@@ -114,8 +115,8 @@ test "a tiebreak that's answered right leads to no lesson" {
 }
 
 test "a tiebreak in the middle of lessons goes back to them, even after a reload" {
-  lesson = json.encode(Drill(:single(job(:read, "20 1/4", start: 1)), skill: :offset))
-  tab = driver.open_saved(lesson.replace("practice", "recheck"))
+  recheck = waiting_on(:single(job(:read, "20 1/4", start: 1)), :offset, purpose: :recheck)
+  tab = driver.open_drill(recheck)
   driver.answer(tab, "21 1/4")
   tab.click("Next board")
   tab.reload()

@@ -1,8 +1,7 @@
 // No claim says what a view draws, so these look for help on the page itself.
-import json
 import test_tabs { BrowserTab, css, wait }
-import ./drill { Drill, Purpose }
-import ./driver { open_on, open_saved, text_of }
+import ./drill { Purpose, waiting_on }
+import ./driver { open_drill, open_on, text_of }
 import ./helpers { job }
 import ./slips { Skill }
 
@@ -60,8 +59,7 @@ test "on every task and skill, a question that counts shows only the order and a
     (Purpose.tiebreak, "Tiebreak {order} {tie}", "Cut it"),
   )
   for skill in Skill.all {
-    saved = json.encode(Drill(:single(question), skill: skill))
-    tab = open_saved(saved.replace("practice", purpose.name))
+    tab = open_drill(waiting_on(:single(question), skill, purpose: purpose))
     wait(1s)
     expect not has_help(tab) and not is_zoomed(tab)
     expect text_of(tab, ".job") == "Cut 1 {header} {text_of(tab, ".bench")} {buttons} {keys}"
@@ -110,8 +108,8 @@ test "the bench doesn't give away where a mark belongs, even for a frame" {
 
 test "an order that counts shows his lines, and no lengths, totals or cuts" {
   set_time_limit(120s)
-  saved = json.encode(helpers.on_order(helpers.order_a()))
-  tab = open_saved(saved.replace("practice", each("practice", "recheck", "tiebreak")))
+  purpose = each(Purpose.practice, Purpose.recheck, Purpose.tiebreak)
+  tab = open_drill(waiting_on(:order(helpers.order_a()), :saw, purpose: purpose))
   driver.set_lines(tab, "14 3/8, 35, 46 7/16")
   wait(1s)
   expect tab.count(css(".bench :not({bare_parts}, .line, .knob *)")) == 0 and not is_zoomed(tab)

@@ -1,4 +1,3 @@
-import json
 import test_tabs { css }
 import ./driver { open_on }
 import ./helpers { job }
@@ -23,7 +22,7 @@ test "a full list of orders keeps each one's pieces together, newest order first
     if turn < 119 { drill.take_order(turn) }
   }
 
-  tab = driver.open_saved(json.encode(drill))
+  tab = driver.open_drill(drill)
   tab.click("Cut list")
   pieces = drill.work.size()
   rows = tab.texts(css(".panel tbody tr"))

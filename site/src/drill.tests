@@ -1,6 +1,23 @@
 import ./helpers { each_piece, job, opening, size, with_habit }
 import ./order { Place }
 
+// A drill that's waiting on this work, for a hand with these notches in the six skills. Only this
+// module can set a drill's fields, so the other tests get theirs from here.
+pub fn waiting_on(
+  work: Work,
+  skill: Skill,
+  purpose: Purpose = :practice,
+  notches: [Int] = [0; 6],
+  requirements: Requirement = :unknown,
+) -> Drill {
+  var mastery = Mastery()
+  for at, earned in Skill.all {
+    for _ in 0..notches[at] { mastery.add_notch(earned) }
+  }
+
+  Drill { work, skill, purpose, mastery, eighths: requirements, orders: requirements }
+}
+
 fn answer_right(edit drill: Drill) {
   drill.submit(drill.work.right_answer())
   drill.advance(drill.number)

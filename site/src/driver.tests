@@ -9,11 +9,13 @@ import ./question { Question, Saw }
 import ./slips { Skill }
 
 pub fn open_on(question: Question, skill: Skill = :whole_inch) -> BrowserTab {
-  open_saved(json.encode(Drill(:single(question), skill: skill)))
+  open_drill(Drill(:single(question), skill: skill))
 }
 
 // Opens a new drill on a board of 14 13/16".
-pub fn open_new() -> BrowserTab { open_saved(json.encode(helpers.opening())) }
+pub fn open_new() -> BrowserTab { open_drill(helpers.opening()) }
+
+pub fn open_drill(drill: Drill) -> BrowserTab { open_saved(json.encode(drill)) }
 
 pub fn open_saved(saved: Str) -> BrowserTab {
   tab = open_blank_tab()
@@ -103,7 +105,7 @@ pub fn ticks_past(tab: BrowserTab, number: Int, x: F64) -> F64 {
 }
 
 pub fn open_order(order: Order, notches: Int = 0) -> BrowserTab {
-  open_saved(json.encode(helpers.on_order(order, notches: notches)))
+  open_drill(helpers.on_order(order, notches: notches))
 }
 
 // The order that's waiting on the page, if there is one.

@@ -1,10 +1,8 @@
-import json
-import ./drill { Drill }
+import ./drill { Drill, waiting_on }
 import ./length { Length }
-import ./mastery { Mastery }
 import ./order { Item, Order, Place }
 import ./question { Question, Saw, Task }
-import ./slips { Skill, Slip }
+import ./slips { Slip }
 import ./work { Work }
 import ./written
 
@@ -50,12 +48,5 @@ pub fn with_habit(work: Work, habit: Slip) -> List<Length> {
 
 // A drill that's waiting on this order, for a hand who has these notches in every skill.
 pub fn on_order(order: Order, notches: Int = 0) -> Drill {
-  var mastery = Mastery()
-  for skill in Skill.all {
-    for _ in 0..notches { mastery.add_notch(skill) }
-  }
-
-  fresh = json.encode(Drill(:order(order), skill: :saw))
-  json.try_decode<Drill>(fresh.replace(json.encode(Mastery()), json.encode(mastery)))
-    else panic("a drill reads back")
+  waiting_on(:order(order), :saw, notches: [notches; 6])
 }

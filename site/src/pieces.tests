@@ -1,5 +1,4 @@
 // Setting an order's lines.
-import json
 import test_tabs { BrowserTab, css, wait }
 import ./driver {
   four_pieces, is_legible, open_order, pencil_position, set_lines, stroke, text_of, x_in,
@@ -155,7 +154,7 @@ test "no text is sliced or overlaps in the verdict on four pieces, whatever the 
       ),
     )
   )
-  tab = driver.open_saved(json.encode(drill))
+  tab = driver.open_drill(drill)
   for width in [1280, 390] {
     tab.resize(width, 800)
     wait(1s)

@@ -1,6 +1,5 @@
-import json
 import test_tabs { BrowserTab, css, open_tab }
-import ./drill { Drill }
+import ./drill { waiting_on }
 import ./driver { open_saved, text_of }
 import ./helpers { job }
 
@@ -8,15 +7,8 @@ with test_tabs
 
 // Asks for a reading of 7 3/16, from a hand who has these notches and owes no mark or order.
 fn open_with(notches: [Int], asked: Skill) -> BrowserTab {
-  var earned = Mastery()
-  for at, skill in Skill.all {
-    for _ in 0..notches[at] { earned.add_notch(skill) }
-  }
-
-  fresh = json.encode(Drill(:single(job(:read, "7 3/16")), skill: asked))
-  open_saved(
-    fresh.replace(json.encode(Mastery()), json.encode(earned)).replace("unknown", "passed")
-  )
+  reading = job(:read, "7 3/16")
+  driver.open_drill(waiting_on(:single(reading), asked, notches: notches, requirements: :passed))
 }
 
 fn notches_shown(tab: BrowserTab) -> List<Int> {
