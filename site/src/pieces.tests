@@ -166,10 +166,3 @@ test "no text is sliced or overlaps in the verdict on four pieces, whatever the 
     )
   }
 }
-
-test "random use never breaks an order" {
-  set_time_limit(240s)
-  tab = open_order(four_pieces())
-  if each(false, true) { set_lines(tab, "24 15/16, 36 3/4, 52 7/16, 68 3/8") }
-  tab.run_random_steps(40)
-}

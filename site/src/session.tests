@@ -1,43 +1,12 @@
+// Reloads, lost saves, and a browser that can't save.
 import json
 import test_tabs { BrowserTab, css, open_tab }
 import ./drill { Purpose }
-import ./driver { asked, open_on, text_of }
+import ./driver { asked, open_new, open_on, text_of }
 import ./helpers { job }
 import ./slips
 
 with test_tabs
-
-test "a question whose labels couldn't be saved doesn't come back bare" {
-  tab = open_tab("/")
-  driver.cut(tab)
-  tab.click("Next board")
-  tab.set_storage_full(true)
-  tab.click("Show labels")
-  labeled = asked(tab)
-  tab.reload()
-  expect asked(tab).piece != labeled.piece and tab.has_text(css("#redrawn"), "can't save")
-  driver.cut(tab)
-  expect text_of(tab, ".credit") == "Counting ticks: 1 of 3 notches."
-  tab.click("Next board")
-  tab.click("Show labels")
-  expect tab.count(css("#end .label")) > 0 and tab.count(css("#redrawn")) == 0
-}
-
-test "with no save, the opening question is for the right inch, and varies" {
-  set_time_limit(120s)
-  var pieces = Set<Int>()
-  for visit in 0..20 {
-    tab = open_tab("/", browser: "visit {visit}")
-    question = asked(tab)
-    pieces.add(question.piece)
-    expect slips.suspects(question, question.piece + 16) == [:whole_inch]
-    driver.cut(tab)
-    expect text_of(tab, ".credit") == "The right inch: 1 of 3 notches."
-    tab.close()
-  }
-
-  expect pieces.size >= 10
-}
 
 test "with storage working, a reload changes nothing" {
   tab = open_tab("/")
@@ -58,6 +27,119 @@ test "with storage working, a reload changes nothing" {
   expect tab.stored_keys(:local) == ["drill"]
 }
 
+test "a reload doesn't give a second try" {
+  tab = open_new()
+  driver.answer(tab, "15 13/16")
+  tab.reload()
+  expect text_of(tab, ".verdict h3") == `1" too long`
+}
+
+test "a reload keeps an order and its labels, which cost its notch" {
+  tab = driver.open_order(helpers.order_a())
+  driver.set_lines(tab, "14 3/8, 35")
+  tab.click("Show labels")
+  tab.reload()
+  expect driver.ordered(tab) == helpers.order_a() and tab.count(css(".for-saw")) == 1
+  driver.cut_at(tab, "14 3/8, 35, 46 7/16")
+  expect text_of(tab, ".credit") == "The labels were on, so that one doesn't count toward mastery."
+  expect tab.count(css(".earned")) == 0
+  expect (tab.stored(:local, "drill") else "").contains(`"orders":"owed"`)
+}
+
+test "with no save, the opening question is for the right inch, and varies" {
+  set_time_limit(120s)
+  var pieces = Set<Int>()
+  for visit in 0..20 {
+    tab = open_tab("/", browser: "visit {visit}")
+    question = asked(tab)
+    pieces.add(question.piece)
+    expect slips.suspects(question, question.piece + 16) == [:whole_inch]
+    driver.cut(tab)
+    expect text_of(tab, ".credit") == "The right inch: 1 of 3 notches."
+    tab.close()
+  }
+
+  expect pieces.size >= 10
+}
+
+test "a damaged save starts a fresh drill" {
+  tab = open_new()
+  tab.store(:local, "drill", `{"question":{"task":"read","piece":-4},"skill":"saw"}`)
+  tab.reload()
+  driver.cut(tab)
+  expect text_of(tab, ".credit") == "The right inch: 1 of 3 notches."
+}
+
+type Help = labels | right_verdict | wrong_verdict
+
+// A tiebreak has no labels to ask for, but its verdict gives away the answer.
+fn get_help(tab: BrowserTab, help: Help) {
+  if help == :labels and tab.is_visible("Show labels") { return tab.click("Show labels") }
+  driver.cut(tab, error: if help == :wrong_verdict { 16 } else { 0 })
+}
+
+test "losing the save never brings back an opening question that he has had help with" {
+  set_time_limit(240s)
+  tab = open_tab("/")
+  (is_heard, reloads) = (each(false, true), each(false, true))
+
+  // An open page takes no notice of a damaged save, and so keeps its labels, as in
+  // other_tabs.tests.
+  left = if reloads { each(none, some("damaged")) } else { none }
+  for help in Help.all {
+    helped = asked(tab)
+    get_help(tab, help)
+    tab.store(:local, "drill", left, is_heard: is_heard)
+    if reloads {
+      tab.reload()
+    } else if not is_heard {
+      // He carries on, and so the page finds out.
+      if help == :labels { driver.cut(tab) } else { tab.click("Next board") }
+    }
+
+    expect asked(tab).piece != helped.piece and tab.count(css(".earned")) == 0
+  }
+}
+
+test "the drill goes on when the browser can't save it" {
+  tab = open_new()
+  tab.set_storage_full(true)
+  tab.click("Show labels")
+  driver.answer(tab, "14 13/16")
+  tab.click("Next board")
+  expect text_of(tab, ".eyebrow") == "Cut 2" and tab.count(css(".earned")) == 0
+}
+
+test "lessons work in a browser that has never been able to save" {
+  tab = test_tabs.open_blank_tab()
+  tab.set_storage_full(true)
+  tab.visit("/")
+  driver.cut(tab, error: 16)
+  for has_labels in [true, true, false] {
+    tab.click("Next board")
+    expect (tab.count(css(".strip")) > 0) == has_labels
+    driver.cut(tab)
+  }
+
+  expect text_of(tab, ".credit") == "The right inch: 1 of 3 notches."
+}
+
+test "a question whose labels couldn't be saved doesn't come back bare" {
+  tab = open_tab("/")
+  driver.cut(tab)
+  tab.click("Next board")
+  tab.set_storage_full(true)
+  tab.click("Show labels")
+  labeled = asked(tab)
+  tab.reload()
+  expect asked(tab).piece != labeled.piece and tab.has_text(css("#redrawn"), "can't save")
+  driver.cut(tab)
+  expect text_of(tab, ".credit") == "Counting ticks: 1 of 3 notches."
+  tab.click("Next board")
+  tab.click("Show labels")
+  expect tab.count(css("#end .label")) > 0 and tab.count(css("#redrawn")) == 0
+}
+
 // Plays on from a miss with two explanations, until a question is asked for this purpose.
 fn play_until(purpose: Purpose) -> BrowserTab {
   tab = open_on(job(:read, "20 1/4", start: 1))
@@ -69,14 +151,6 @@ fn play_until(purpose: Purpose) -> BrowserTab {
   }
 
   tab
-}
-
-type Help = labels | right_verdict | wrong_verdict
-
-// A tiebreak has no labels to ask for, but its verdict gives away the answer.
-fn get_help(tab: BrowserTab, help: Help) {
-  if help == :labels and tab.is_visible("Show labels") { return tab.click("Show labels") }
-  driver.cut(tab, error: if help == :wrong_verdict { 16 } else { 0 })
 }
 
 test "a page that can't save never counts a question that he may have had help with" {
@@ -103,42 +177,6 @@ test "a page that can't save never counts a question that he may have had help w
   }
 }
 
-test "losing the save never brings back an opening question that he has had help with" {
-  set_time_limit(240s)
-  tab = open_tab("/")
-  (is_heard, reloads) = (each(false, true), each(false, true))
-
-  // An open page takes no notice of a damaged save, and so keeps its labels, as app.tests shows.
-  left = if reloads { each(none, some("damaged")) } else { none }
-  for help in Help.all {
-    helped = asked(tab)
-    get_help(tab, help)
-    tab.store(:local, "drill", left, is_heard: is_heard)
-    if reloads {
-      tab.reload()
-    } else if not is_heard {
-      // He carries on, and so the page finds out.
-      if help == :labels { driver.cut(tab) } else { tab.click("Next board") }
-    }
-
-    expect asked(tab).piece != helped.piece and tab.count(css(".earned")) == 0
-  }
-}
-
-test "lessons work in a browser that has never been able to save" {
-  tab = test_tabs.open_blank_tab()
-  tab.set_storage_full(true)
-  tab.visit("/")
-  driver.cut(tab, error: 16)
-  for has_labels in [true, true, false] {
-    tab.click("Next board")
-    expect (tab.count(css(".strip")) > 0) == has_labels
-    driver.cut(tab)
-  }
-
-  expect text_of(tab, ".credit") == "The right inch: 1 of 3 notches."
-}
-
 test "a page that can't save keeps a question that was saved with its labels or its verdict" {
   tab = open_tab("/")
   get_help(tab, Help.all[each(0..3)])
@@ -146,27 +184,6 @@ test "a page that can't save keeps a question that was saved with its labels or 
   before = (asked(tab), text_of(tab, ".job > header, .job > footer"))
   tab.reload()
   expect (asked(tab), text_of(tab, ".job > header, .job > footer")) == before
-}
-
-test "a reload keeps an order and its labels, which cost its notch" {
-  tab = driver.open_order(helpers.order_a())
-  driver.set_lines(tab, "14 3/8, 35")
-  tab.click("Show labels")
-  tab.reload()
-  expect driver.ordered(tab) == helpers.order_a() and tab.count(css(".for-saw")) == 1
-  driver.cut_at(tab, "14 3/8, 35, 46 7/16")
-  expect text_of(tab, ".credit") == "The labels were on, so that one doesn't count toward mastery."
-  expect tab.count(css(".earned")) == 0
-  expect (tab.stored(:local, "drill") else "").contains(`"orders":"owed"`)
-}
-
-test "labels in another tab cost an order its notch, and leave his lines" {
-  (tab, other) = (driver.open_order(helpers.order_a()), open_tab("/"))
-  driver.set_lines(tab, "14 3/8, 35, 46 7/16")
-  other.click("Show labels")
-  tab.click("Cut them")
-  expect text_of(tab, ".credit") == "The labels were on, so that one doesn't count toward mastery."
-  expect text_of(other, ".verdict h3") == "Dead on: all 3 pieces"
 }
 
 test "a page that can't save puts another order in place of a bare one" {
