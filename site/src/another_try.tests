@@ -1,6 +1,7 @@
 // Trying a missed board again.
 import json
 import test_tabs { BrowserTab, css, open_tab }
+import ./drill { Drill }
 import ./driver { asked, cut_at, cut_list, open_on, text_of }
 import ./helpers { job, order_a, size }
 
@@ -235,4 +236,35 @@ test "a double click neither skips a miss's verdict nor turns on another try's l
   tab.double_click("Try it again")
   expect text_of(tab, ".badge") == "Another try: doesn't count toward mastery"
   expect text_of(tab, "#scrap") == `9"` and not has_verdict(tab)
+}
+
+// The page saved this after 20 1/8 and then 21 3/8, for a line 20 1/4" along a board at the 1.
+const saved_at_a_tiebreak =
+  `{"stet_version":2,"number":2,"attempt":1,"work":{"single":{"task":{"add_saw":"chain"},`
+    + `"piece":681,"start_inch":3,"is_in_feet":false}},"skill":"saw","purpose":"tiebreak",`
+    + `"interrupts_lessons":false,"tie":{"number":1,"work":{"single":{"task":{"add_saw":"chop"},`
+    + `"piece":324,"start_inch":1,"is_in_feet":false}},"answer":[342],"had_labels":false,`
+    + `"attempt":2},"misses":[{"number":1,"work":{"single":{"task":{"add_saw":"chop"},"piece":324,`
+    + `"start_inch":1,"is_in_feet":false}},"answer":[322],"had_labels":false,"attempt":1}],`
+    + `"fractions":"mixed","has_labels":false,"mastery":{"earned":[["saw",0]]},"eighths":"owed",`
+    + `"orders":"owed","scrap":338,"cuts":[{"number":1,"work":{"single":{"task":{"add_saw":"chop"},`
+    + `"piece":324,"start_inch":1,"is_in_feet":false}},"answer":[322],"had_labels":false,`
+    + `"attempt":1},{"number":1,"work":{"single":{"task":{"add_saw":"chop"},"piece":324,`
+    + `"start_inch":1,"is_in_feet":false}},"answer":[342],"had_labels":false,"attempt":2}]}`
+
+test "a save with a tiebreak waiting, and lessons behind it, opens with both" {
+  tab = driver.open_saved(saved_at_a_tiebreak)
+  expect text_of(tab, ".eyebrow") == "Cut 2 Tiebreak"
+  expect asked(tab) == job(:add_saw(:chain), "42 9/16", start: 3)
+  expect text_of(tab, "#scrap") == `1' 9 1/8"` and cut_list(tab).size == 2
+  driver.cut(tab)
+  expect text_of(tab, "#finding p")
+    == "The saw's width: 1 of 3 notches. | The next board follows up on an earlier miss."
+  tab.click("Next board")
+  expect text_of(tab, ".eyebrow") == "Cut 3 Labels on: doesn't count toward mastery"
+  expect tab.count(css("#end .for-saw")) == 1
+}
+
+test "a drill is still saved under the same names" {
+  expect json.encode(json.decode_saved<Drill>(saved_at_a_tiebreak)) == saved_at_a_tiebreak
 }

@@ -1,5 +1,5 @@
 // The verdict on an order.
-import test_tabs { css }
+import test_tabs { css, wait }
 import ./driver { cut_at, cut_list, open_order, text_of }
 import ./helpers { band_order, order_a }
 
@@ -71,6 +71,17 @@ test "an order on an offset tape is worked from the start" {
   expect text_of(tab, ".diagnosis strong") == finding and text_of(tab, "#scrap") == scrap
   expect text_of(tab, ".working b")
     == `2" | 12 1/4" | 14 1/4" | 14 1/4" | 1/16" | 16 5/8" | 30 15/16"`
+}
+
+test "a later piece is explained in its own inches, and flagged in the tape's" {
+  tab = open_order(band_order())
+  cut_at(tab, "14 1/4, 31 15/16")
+  wait(1s)
+  expect text_of(tab, ".verdict h3") == `Piece 2 is 1" too long`
+  expect text_of(tab, ".diagnosis").contains("The piece ends between 16 and 17.")
+  expect tab.texts(css("#end .numeral")) == ["30", "31"]
+  expect text_of(tab, ".flag text") == `Line 2 goes at 30 15/16" | Yours is at 31 15/16" →`
+  expect text_of(tab, "#totals") == `Good wood 28 7/8" Scrap 1" Sawdust 1/8" Left 42"`
 }
 
 test "a last cut at the very end of the board leaves nothing" {

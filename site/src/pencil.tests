@@ -1,6 +1,6 @@
 import test_tabs { css, wait }
 import ./driver { middle_of, open_on, pencil_position, stroke, text_of, ticks_past }
-import ./helpers { job }
+import ./helpers { job, size }
 
 with test_tabs
 
@@ -17,6 +17,40 @@ test "keys mark a cut, which is measured from the board's start" {
   expect tab.texts(css("#end .numeral")).has("10")
   tab.press("enter")
   expect text_of(tab, ".verdict h3") == `Dead on: 7 1/8"`
+}
+
+test "the pencil stops at the board's far end" {
+  tab = open_on(job(:mark, "20 3/8", start: 3))
+  for _ in 0..13 { tab.press("pageup") }
+  tab.press("right")
+  expect pencil_position(tab) == "0 ticks past 75"
+  tab.press("enter")
+  expect text_of(tab, ".verdict h3") == `4' 3 5/8" too long`
+  expect text_of(tab, ".diagnosis strong") == "That's none of the usual mistakes."
+  expect text_of(tab, ".cost").starts_with(`You cut 72",`)
+  expect text_of(tab, "#scrap") == `4' 3 5/8"`
+}
+
+test "other keys, right clicks and the Start close-up leave a mark where it is" {
+  set_time_limit(120s)
+  tab = open_on(job(:mark, "20 3/8"))
+  driver.move_pencil(tab, size("20 3/8"))
+  wait(1s)
+  for key in ["ctrl+right", "alt+up", "1"] {
+    tab.press_in("Pencil", key)
+    expect pencil_position(tab) == "6 ticks past 20"
+  }
+
+  for picture in ["#overview", "#end"] {
+    tab.point_at(css(picture), 100.0, 50.0)
+    tab.right_click(css(picture))
+    expect pencil_position(tab) == "6 ticks past 20"
+  }
+
+  tab.click(css("#start"))
+  expect pencil_position(tab) == "6 ticks past 20"
+  tab.click("Cut it")
+  expect text_of(tab, "#finding") == `Dead on: 20 3/8" The right inch: 1 of 3 notches.`
 }
 
 test "marking the order's own number on an offset tape is caught" {

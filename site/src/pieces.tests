@@ -48,6 +48,25 @@ test "lines that can't be cut get advice, which costs nothing and leaves them be
   expect tab.count(css(".earned")) == 7
 }
 
+test "advice on a piece with no length stays until its line is moved" {
+  tab = open_order(order_a())
+  for key in ["right", "left"] { tab.press(key) }
+  set_lines(tab, "0, 35, 46 7/16")
+  tab.press("4")
+  expect is_setting(tab, 3)
+  tab.click("Cut them")
+  advice = "Piece 1 would have no length. Move its line along the board."
+  expect text_of(tab, "#advice") == advice
+  tab.click(css("[role=tab]:nth-child(1)"))
+  expect is_setting(tab, 1) and text_of(tab, "#advice") == advice
+  tab.click("Forward a tick")
+  expect text_of(tab, "#advice") == ""
+  set_lines(tab, "14 3/8")
+  tab.click("Cut them")
+  expect text_of(tab, "#finding") == "Dead on: all 3 pieces The saw's width: 1 of 3 notches."
+  expect text_of(tab, ".bin") == "It's empty. Measure twice, cut once."
+}
+
 // The lines of `four_pieces`, as inches and ticks on the tape.
 const four_lines = [(24, 15), (36, 15), (52, 13), (68, 15)]
 
