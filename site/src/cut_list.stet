@@ -2,7 +2,7 @@
 import fields
 import icons { Icon }
 import extra/data_table { column }
-import ./drill { Entry }
+import ./entry { Entry }
 import ./feedback
 import ./length { in_feet }
 import ./wording { amount }

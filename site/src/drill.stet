@@ -2,78 +2,19 @@
 import json { Json }
 import random { Rng }
 import ./dealer { Fractions }
+import ./entry { Attempt, Entry }
 import ./length { Length }
 import ./mastery { Mastery, notches_needed }
-import ./older_save { DrillV1 }
 import ./question { Question }
 import ./slips { Skill, Slip }
 import ./tiebreak
 import ./work { Cut, Work }
 
+part drill/saving
+
 // Why a question is being asked. Once a trouble is found, there's a lesson with helper labels, then
 // another, and then a recheck without them.
 pub type Purpose = practice | tiebreak | first_lesson | last_lesson | recheck
-
-// Which try at a question this is.
-pub type Attempt = Int where it >= 1
-
-// A try that has been answered, as it's kept in the cut list.
-pub data Entry {
-  number: Int,
-  work: Work,
-  answer: List<Length>,
-  had_labels: Bool,
-  attempt: Attempt = 1,
-} where work.fits(answer)
-
-pub fn Entry.cuts(self) -> List<Cut> { List.filled_by(@work.size(), at => @work.cut(@answer, at)) }
-
-// Where on the tape a piece began.
-pub fn Entry.begins(self, at: Int) -> Int {
-  @work.first().start() + (if @work is :order(order) { order.begins(@answer, at) } else { 0 })
-}
-
-pub fn Entry.deciding(self) -> Cut { @work.deciding(@answer) }
-
-pub fn Entry.is_right(self) -> Bool { @deciding().is_right() }
-
-pub fn Entry.suspects(self) -> List<Skill> { @deciding().suspects() }
-
-// It has two explanations or more.
-fn Entry.is_tie(self) -> Bool {
-  spec cut = @deciding()
-  claim result == (Skill.all.count(skill => skill.explains(cut.question, cut.answer)) >= 2)
-
-  @suspects().size > 1
-}
-
-// He had seen neither the labels nor a verdict, which gives away the answer.
-fn Entry.counts(self) -> Bool { not @had_labels and @attempt == 1 }
-
-// He marked a length in eighths, such as 20 3/8, rightly and unaided. An order won't do.
-pub fn Entry.passes_eighths(self) -> Bool {
-  claim result
-    == (@work is :single(question)
-      and question.task == :mark
-      and question.piece % 16 is 2 | 6 | 10 | 14
-      and @answer[0] == question.piece
-      and not @had_labels
-      and @attempt == 1)
-
-  :single(question) = @work else return false
-  question.task == :mark and question.piece % 4 == 2 and @is_right() and @counts()
-}
-
-// He filled an order rightly and unaided.
-pub fn Entry.passes_order(self) -> Bool {
-  claim result
-    == (@work is :order(order)
-      and not @had_labels
-      and @attempt == 1
-      and every at in 0..order.items.size { @answer[at] == order.items[at].piece })
-
-  @work is :order(_) and @is_right() and @counts()
-}
 
 // Whether he has ever done one of those. It's unknown until his first answer, and in an older save,
 // so that a hand who was cleared in one stays cleared until he misses.
@@ -191,33 +132,6 @@ pub type Drill {
   claim every method {
     if old @is_cleared() and not @is_cleared() { @entry() is some(entry) and not entry.is_right() }
   }
-
-pub Drill is Json {
-  is_saved = true
-  version = 2
-
-  fn upgrade(take old: DrillV1) -> Drill {
-    Drill {
-      number: old.number,
-      work: :single(old.question),
-      skill: old.skill,
-      purpose: old.purpose,
-      interrupts_lessons: old.interrupts_lessons,
-      fractions: old.fractions,
-      has_labels: old.has_labels,
-      answer: if old.answer is some(answer) { [answer] } else { none },
-      mastery: old.mastery,
-      eighths: old.eighths,
-      scrap: old.scrap,
-      cuts: old.cuts.map(cut => Entry {
-        number: cut.number,
-        work: :single(cut.question),
-        answer: [cut.answer],
-        had_labels: cut.had_labels,
-      }),
-    }
-  }
-}
 
 pub fn Drill.new(work: Work, skill: Skill = :whole_inch) -> Drill {
   claim result.mastery.total() == 0 and result.scrap == 0 and result.answer_would_count()
@@ -345,6 +259,7 @@ pub fn Drill.submit(edit self, answer: [Length]) {
 
   if @answer is not none or not @work.allows(answer) { return }
   entry = Entry { number: @number, work: @work, answer, had_labels: @has_labels, attempt: @attempt }
+
   was_cleared = @is_cleared()
   @answer = entry.answer
   @scrap += @work.waste(answer)

@@ -1,5 +1,5 @@
 // What the page says about an answer.
-import ./drill { Entry }
+import ./entry { Entry }
 import ./length { Length, foot, in_feet, in_inches, inch }
 import ./order { Order }
 import ./question { Question, stock }

@@ -1,6 +1,6 @@
 // What a cut leaves on the bench: the scrap, and flags at the given length and the right one.
 import ./closeup { board_top }
-import ./drill { Entry }
+import ./entry { Entry }
 import ./length { in_inches }
 import ./lens { Lens }
 import ./question { Question }

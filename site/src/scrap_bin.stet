@@ -1,5 +1,5 @@
 // The tally of wasted wood, with the latest offcuts drawn to scale.
-import ./drill { Entry }
+import ./entry { Entry }
 import ./length { foot, in_feet }
 import ./question { stock }
 

@@ -3,7 +3,8 @@
 import random
 import storage
 import ./dealer
-import ./drill { Drill, Entry }
+import ./drill { Drill }
+import ./entry { Entry }
 import ./length { Length }
 import ./work { Work }
 

@@ -1,7 +1,7 @@
 // What became of an answer.
 import icons { Icon }
 import ./cut_board { CutBoard }
-import ./drill { Entry }
+import ./entry { Entry }
 import ./feedback { Term }
 import ./mastery { notches_needed }
 import ./session
