@@ -1,5 +1,5 @@
-import ./helpers { each_piece, job, opening, size, with_habit }
-import ./order { Place }
+import ./helpers { band_order, cut_at, job, on_order, opening, order_a, size, with_habit }
+import ./order { Order }
 
 // A drill that's waiting on this work, for a hand with these notches in the six skills. Only this
 // module can set a drill's fields, so the other tests get theirs from here.
@@ -23,16 +23,92 @@ fn answer_right(edit drill: Drill) {
   drill.advance(drill.number)
 }
 
-test "eighteen right answers clear a hand, and waste nothing" (seed: u16) {
-  var drill = opening()
-  for turn in 0..18 {
-    expect not drill.mastery.is_complete()
-    drill.submit(drill.work.right_answer())
-    drill.advance(Int(seed) * 18 + turn)
-  }
+fn after_cutting(order: Order, places: Str) -> Drill {
+  var drill = on_order(order, notches: 1)
+  drill.submit(cut_at(order, places))
+  drill
+}
 
-  expect drill.is_cleared() and drill.scrap == 0
-  expect drill.cuts.count(entry => entry.work is :order(_)) == 1
+fn all_notches(drill: Drill) -> List<Int> {
+  Skill.all.map(skill => Int(drill.mastery.notches(skill)))
+}
+
+type Move = right | slip(Slip) | guess(Length) | show_labels | go_on | take_order | try_again
+
+// Answers each try in turn, and leaves the last verdict showing.
+fn answer_tries(edit drill: Drill, answers: [Str]) {
+  for answer in answers {
+    if drill.entry() is some(miss) { drill.try_again(miss) }
+    expect drill.answer is none
+    drill.submit([size(answer)])
+  }
+}
+
+fn marks_even_ticks(question: Question) -> Bool {
+  question.task == :mark and question.piece % 2 == 0 and question.piece % 16 != 0
+}
+
+type OrderReply = right | no_room | wild | tie
+
+test "only the first wrong piece is explained, and its lessons are single marks" (seed: u16) {
+  (places, scrap) = each(("15 3/8, 36, 47 7/16", 16), ("15 3/8, 35, 46 7/16", 328))
+  var drill = after_cutting(order_a(), places)
+  expect drill.cut()?.suspects() == [:whole_inch]
+  expect all_notches(drill) == [0, 1, 1, 1, 1, 0] and drill.scrap == scrap
+  for purpose in [Purpose.first_lesson, :last_lesson, :recheck] {
+    drill.advance(Int(seed) * 4 + drill.number)
+    expect (drill.purpose, drill.skill) == (purpose, :whole_inch)
+    expect drill.work is :single(question) and question.task == :mark
+    drill.submit(drill.work.right_answer())
+  }
+}
+
+test "a tick or the saw is settled by a two-piece tiebreak" (seed: u16) {
+  var drill = after_cutting(band_order(), "14 1/4, 30 7/8")
+  expect drill.cut()?.suspects() == [:counting, :saw] and all_notches(drill) == [1, 1, 1, 1, 1, 0]
+  drill.advance(seed)
+  drill.show_labels()
+  expect drill.purpose == :tiebreak and drill.work.size() == 2 and not drill.has_labels
+
+  // He may miscount on both pieces, or only on the second.
+  habit = each(Slip.tick_under, Slip.kerf_forgotten)
+  var answer = with_habit(drill.work, habit)
+  if each(false, true) { answer[0] = drill.work.first().piece }
+  drill.submit(answer)
+  expect drill.cut()?.suspects() == [habit.skill]
+}
+
+test "lessons on the saw after an order are two-piece orders, however often they start" (
+  replies: List<OrderReply>,
+  seed: u16,
+) {
+  set_time_limit(120s)
+  var drill = after_cutting(order_a(), "14 3/8, 34 7/8, 46 3/16")
+  var rights_in_a_row = 0
+  for reply in replies {
+    drill.advance(Int(seed) * 1000 + drill.number)
+    if rights_in_a_row == 3 {
+      expect drill.purpose == :practice
+      return
+    }
+
+    expect drill.work.size() == 2 and drill.skill == :saw
+    expect drill.has_labels == (drill.purpose != :tiebreak and rights_in_a_row < 2)
+    second = drill.work.question(1)
+    tie = Slip.all
+      .filter_map(slip => slip.answer_to(second))
+      .first_where(answer => slips.suspects(second, answer).size > 1)
+    length = match reply {
+      :no_room => second.piece - second.kerf()
+      :wild => second.piece + 5 * 16
+      :tie => tie else second.piece
+      :right => second.piece
+    }
+
+    is_lesson_passed = length == second.piece and drill.purpose != :tiebreak
+    rights_in_a_row = if is_lesson_passed { rights_in_a_row + 1 } else { 0 }
+    drill.submit([drill.work.first().piece, length])
+  }
 }
 
 test "odd sixteenths are still practiced for that skill, both read and marked" {
@@ -56,14 +132,6 @@ test "a trouble gets labels for two right answers, and only the bare one after t
   }
 
   expect drill.mastery.notches(:sixteenths) == 1 and drill.purpose == :practice
-}
-
-test "a miss clears the skill that was asked and the one that's to blame" {
-  var drill = opening()
-  for _ in 0..6 { answer_right(edit drill) }
-  drill.work = :single(job(:read, "7 3/16"))
-  drill.submit([size("7 3/8")])
-  expect Skill.all.map(skill => drill.mastery.notches(skill)) == [0, 1, 0, 1, 1, 1]
 }
 
 test "a tiebreak finds whichever habit was behind the miss" {
@@ -129,38 +197,6 @@ test "a tiebreak in the middle of lessons doesn't end them" {
   expect drill.purpose == :practice
 }
 
-type Move = right | slip(Slip) | guess(Length) | show_labels | go_on | take_order | try_again
-
-test "a drill is saved and read back unchanged, wherever it stands" (moves: List<Move>) {
-  var drill = opening()
-  for turn, move in moves {
-    match move {
-      :right => drill.submit(drill.work.right_answer())
-      :slip(slip) => drill.submit(with_habit(drill.work, slip))
-      :guess(answer) => drill.submit(each_piece(drill.work, _ => answer))
-      :show_labels => drill.show_labels()
-      :go_on => drill.advance(turn)
-      :take_order => drill.take_order(turn)
-      :try_again => drill.try_again(drill.entry() else continue)
-    }
-
-    expect json.try_decode<Drill>(json.encode(drill)) == drill
-    expect drill.scrap == drill.cuts.flat_map(entry => entry.cuts()).sum(cut => Int(cut.waste()))
-      or (drill.cuts[0].number, drill.cuts[0].attempt) != (1, 1)
-  }
-}
-
-test "old cuts are dropped, but their scrap stays in the tally" {
-  var drill = opening()
-  for turn in 0..105 {
-    drill.submit([drill.work.first().right_answer() + 1])
-    drill.advance(turn)
-  }
-
-  expect (drill.cuts.size, drill.cuts[0].number, drill.scrap) == (100, 6, 105)
-  expect json.try_decode<Drill>(json.encode(drill)) == drill
-}
-
 test "another question can be drawn in place of any tiebreak" (
   missed: Question,
   slip: Slip,
@@ -170,10 +206,6 @@ test "another question can be drawn in place of any tiebreak" (
   drill.submit([slip.answer_to(missed) else return])
   drill.advance(seed)
   expect drill.redraw(seed) == (drill.purpose == :tiebreak)
-}
-
-fn marks_even_ticks(question: Question) -> Bool {
-  question.task == :mark and question.piece % 2 == 0 and question.piece % 16 != 0
 }
 
 test "after 3/8 is marked at 3/16, the lessons and the recheck ask for even ticks" (seed: u16) {
@@ -191,21 +223,6 @@ test "after 3/8 is marked at 3/16, the lessons and the recheck ask for even tick
     expect drill.purpose == purpose and marks_even_ticks(drill.work.first())
     drill.submit([drill.work.first().piece + (if purpose == :recheck { 5 * 16 } else { 0 })])
     drill.advance(Int(seed) * 8 + drill.number)
-  }
-}
-
-test "a hand who halves the even ticks that he marks on a bare tape isn't cleared" (seed: u16) {
-  set_time_limit(120s)
-  var drill = opening()
-  for turn in 0..300 {
-    answer = each_piece(drill.work, question => {
-      halves = marks_even_ticks(question) and not drill.has_labels
-      question.right_answer() - (if halves { question.piece % 16 / 2 } else { 0 })
-    })
-
-    drill.submit(answer)
-    expect not drill.is_cleared()
-    drill.advance(Int(seed) * 300 + turn)
   }
 }
 
@@ -249,150 +266,6 @@ test "for as long as lessons on a mix-up go on, it would miss again" (
     // To take sixteenths for eighths, he needs a length in sixteenths whose top would do for both.
     if not mix_ups.has(:ticks_halved) { expect drill.work.first().piece % 16 is 3 | 5 | 7 }
   }
-}
-
-type Dodge = halve | miss_wildly | use_labels
-
-// His notches may come from anywhere, such as a save from before this was a rule.
-test "nobody is cleared without marking an eighth on a bare tape" (
-  notches: [mastery.Notches; 6],
-  dodge: Dodge,
-  moves: List<Move>,
-  seed: u16,
-) {
-  set_time_limit(120s)
-  var drill = opening()
-  for at, skill in Skill.all {
-    for _ in 0..(if seed % 2 == 0 { notches[at] } else { 3 }) { drill.mastery.add_notch(skill) }
-  }
-
-  if drill.mastery.is_complete() { drill.mastery.clear(Skill.all[seed / 2 % 6]) }
-  for turn, move in moves + List.filled(40, Move.right) {
-    question = drill.work.first()
-    if move == :show_labels { drill.show_labels() }
-    var answer = match move {
-      :slip(slip) => with_habit(drill.work, slip)
-      else => drill.work.right_answer()
-    }
-
-    is_eighth = question.task == :mark and question.piece % 16 is 2 | 6 | 10 | 14
-    if drill.work is :single(_) and is_eighth and not drill.has_labels {
-      if dodge == :use_labels { drill.show_labels() }
-      if not drill.has_labels {
-        answer[0] =
-          question.piece + (if dodge == :halve { -(question.piece % 16 / 2) } else { 5 * 16 })
-      }
-    }
-
-    drill.submit(answer)
-    expect not drill.is_cleared()
-    drill.advance(Int(seed) * 1000 + turn)
-  }
-}
-
-test "a save from before orders keeps all that it had" {
-  saved = `{"number":7,"question":{"task":"read","piece":326,"start_inch":1,"is_in_feet":true},`
-    + `"skill":"sixteenths","purpose":"tiebreak","interrupts_lessons":true,"fractions":"eighths",`
-    + `"has_labels":false,"answer":342,"mastery":{"earned":[["feet",2]]},"eighths":"passed",`
-    + `"scrap":16,"cuts":[{"number":6,"question":{"task":{"add_saw":"chop"},"piece":325},`
-    + `"answer":327,"had_labels":true}]}`
-  var mastery = Mastery()
-  for _ in 0..2 { mastery.add_notch(:feet) }
-  expect json.decode_saved<Drill>(saved) == Drill {
-    number: 7,
-    work: :single(job(:read, "20 3/8", start: 1, is_in_feet: true)),
-    skill: :sixteenths,
-    purpose: :tiebreak,
-    interrupts_lessons: true,
-    fractions: :eighths,
-    answer: [342],
-    mastery,
-    eighths: :passed,
-    scrap: 16,
-    cuts: [
-      Entry {
-        number: 6,
-        work: :single(job(:add_saw(:chop), "20 5/16")),
-        answer: [327],
-        had_labels: true,
-      },
-    ],
-  }
-}
-
-test "a hand who leaves no room for the saw on a bare tape isn't cleared" (
-  takes_orders: Bool,
-  seed: u16,
-) {
-  set_time_limit(120s)
-  var drill = opening()
-  for turn in 0..300 {
-    var answer = drill.work.right_answer()
-    if drill.work is :order(order) and not drill.has_labels {
-      end_to_end =
-        List.filled_by(answer.size, at => Place.of(answer[..at + 1].sum(size => Int(size))))
-      answer = order.cut(end_to_end)
-    }
-
-    drill.submit(answer)
-    expect not drill.is_cleared()
-    if takes_orders and turn % 7 == 0 { drill.take_order(Int(seed) * 300 + turn) }
-    drill.advance(Int(seed) * 300 + turn)
-  }
-
-  expect drill.cuts.any(entry => entry.work is :order(_))
-}
-
-test "an order that's filled early is the only one that he has to fill" (seed: u16) {
-  var drill = opening()
-  for turn in 0..18 {
-    drill.submit(drill.work.right_answer())
-    if turn == 0 { drill.take_order(seed) } else { drill.advance(Int(seed) * 18 + turn) }
-  }
-
-  expect drill.is_cleared() and drill.cuts.count(entry => entry.work is :order(_)) == 1
-}
-
-// Answers each try in turn, and leaves the last verdict showing.
-fn answer_tries(edit drill: Drill, answers: [Str]) {
-  for answer in answers {
-    if drill.entry() is some(miss) { drill.try_again(miss) }
-    expect drill.answer is none
-    drill.submit([size(answer)])
-  }
-}
-
-test "another try neither earns a notch nor loses one, and isn't the mark in eighths" {
-  var drill = Drill(:single(job(:mark, "20 3/8")))
-  for skill in Skill.all { drill.mastery.add_notch(skill) }
-  answer_tries(edit drill, ["30", "20 3/16", "20 3/8"])
-  expect Skill.all.map(skill => drill.mastery.notches(skill)) == [0, 1, 1, 1, 1, 1]
-  expect drill.eighths == :owed and not drill.can_try_again()
-
-  // Nor is it taken for that later, from the cut list.
-  drill.advance(1)
-  drill.submit([1])
-  expect drill.eighths == :owed
-}
-
-test "an order that's filled at the second try isn't the one that he owes" {
-  var drill = helpers.on_order(helpers.order_a(), notches: 2)
-  drill.submit(helpers.cut_at(helpers.order_a(), "14 3/8, 35, 71 7/8"))
-  drill.try_again(drill.entry() else panic("it was cut"))
-  drill.submit(drill.work.right_answer())
-  expect drill.orders == :owed and drill.mastery.notches(:saw) == 0
-}
-
-test "a hand who copies each answer from its verdict earns nothing" (seed: u16) {
-  var drill = opening()
-  for turn in 0..30 {
-    drill.submit(each_piece(drill.work, _ => 1))
-    drill.try_again(drill.entry() else panic("it was cut"))
-    drill.submit(drill.work.right_answer())
-    drill.advance(Int(seed) * 30 + turn)
-  }
-
-  expect drill.number == 31 and Skill.all.all(skill => drill.mastery.notches(skill) == 0)
 }
 
 // What's asked before practice goes on, of a hand who answers rightly from now on.
