@@ -10,7 +10,7 @@ import ./slips { Skill, Slip }
 import ./tiebreak
 import ./work { Cut, Work }
 
-part drill/scoring, drill/saving
+part drill/scoring, drill/misses, drill/saving
 
 // Why a question is being asked. Once a trouble is found, there's a lesson with helper labels, then
 // another, and then a recheck without them.
@@ -139,8 +139,6 @@ pub spec fn Drill.answer_would_count(self) -> Bool {
   @answer is none and not @has_labels and @attempt == 1
 }
 
-pub fn Drill.is_another_try(self) -> Bool { @attempt > 1 }
-
 // The present question, once it has been answered.
 pub fn Drill.entry(self) -> Entry? {
   // The verdict, the working and the flags are drawn from this, so they can't come too early.
@@ -187,90 +185,11 @@ pub fn Drill.show_labels(edit self) {
   if @can_show_labels() { @has_labels = true }
 }
 
-pub fn Drill.can_try_again(self) -> Bool {
-  claim result == (@answer is some(answer) and answer != @work.right_answer())
-
-  @cut() is some(cut) and not cut.is_right()
-}
-
-// Puts back the question of a miss that a tab was showing, unless the drill has gone on since then.
-pub fn Drill.try_again(edit self, miss: Entry) {
-  claim if old @can_try_again() and old @entry() == miss {
-    @work == miss.work
-      and @attempt == miss.attempt + 1
-      and identical(self, Drill { ..old self, attempt: @attempt, answer: none, misses: @misses })
-  } else {
-    identical(self, old self)
-  }
-
-  claim if old @tests_its_skill() { @tests_its_skill() }
-
-  if not @can_try_again() or @entry() != miss { return }
-  @misses = @open_misses()
-  @answer = none
-  @attempt += 1
-}
-
-// All the misses that call for a tiebreak or lessons, with the present one. One that he has made
-// twice is there once.
-fn Drill.open_misses(self) -> List<Entry> {
-  claim if @entry() is some(entry) and not entry.suspects().is_empty() { result.last() == entry }
-  claim every miss in @misses {
-    any kept in result { kept.deciding() == miss.deciding() }
-  }
-
-  entry = @entry() else return @misses
-  if entry.suspects().is_empty() { return @misses }
-  @misses.filter(miss => miss.deciding() != entry.deciding()) + [entry]
-}
-
-spec fn Drill.is_waiting(self, cut: Cut) -> Bool {
-  any miss in @open_misses() { miss.deciding() == cut }
-}
-
 spec fn Drill.breaks_tie(self, cut: Cut) -> Bool {
   @purpose == :tiebreak
     and @tie is some(tie)
     and tie.deciding() == cut
     and separates(@work, tie.work, cut)
-}
-
-// The answer that the next question follows from. That's the latest miss with two explanations, or
-// else the latest with one, or else the present answer.
-fn Drill.cause(self) -> Entry? {
-  // For a hand who hasn't tried again, it's always the present answer.
-  claim if @misses.is_empty() { result == @entry() }
-
-  claim (result is none) == (@answer is none)
-  claim if result is some(cause) and @entry() is some(entry) {
-    cause.is_tie() == (entry.is_tie() or @owes_tiebreak())
-  }
-
-  claim if result is some(cause) and @entry() is some(entry) {
-    if entry.is_tie() or (entry.suspects().size == 1 and not @owes_tiebreak()) { cause == entry }
-  }
-
-  claim if result is some(cause) and @entry() is some(entry) {
-    cause == entry or (@misses.has(cause) and not cause.suspects().is_empty())
-  }
-
-  claim if result is some(cause) and cause.suspects().is_empty() {
-    every miss in @misses { miss.suspects().is_empty() }
-  }
-
-  claim if @entry() is some(entry)
-      and entry.suspects().is_empty()
-      and not @owes_tiebreak()
-      and @misses.last() is some(miss)
-      and miss.suspects().size == 1 {
-    result == miss
-  }
-
-  entry = try @entry()
-  if entry.is_tie() { return entry }
-  if @misses.last_where(miss => miss.is_tie()) is some(tie) { return tie }
-  if not entry.suspects().is_empty() { return entry }
-  @misses.last_where(miss => not miss.suspects().is_empty()) else entry
 }
 
 // Goes on to the next question, once this one has been answered.
@@ -491,11 +410,6 @@ pub fn Drill.redraw(edit self, seed: Int) -> Bool {
     @work = work
     return true
   }
-}
-
-// An earlier try had two explanations, and they haven't been separated yet.
-pub spec fn Drill.owes_tiebreak(self) -> Bool {
-  any miss in @misses { miss.is_tie() }
 }
 
 // The question tests the skill that it's for, as do any misses that a tiebreak may be drawn from.
