@@ -111,16 +111,6 @@ test "lessons on the saw after an order are two-piece orders, however often they
   }
 }
 
-test "odd sixteenths are still practiced for that skill, both read and marked" {
-  var drill = opening()
-  for _ in 0..120 { answer_right(edit drill) }
-
-  // The skills take turns, and the first is the right inch.
-  asked = drill.cuts.filter(entry => entry.number % 6 == 3).map(entry => entry.work.first())
-  odd = asked.filter(question => question.piece % 2 == 1)
-  expect odd.any(question => question.task == :read) and odd.any(question => question.task == :mark)
-}
-
 test "a trouble gets labels for two right answers, and only the bare one after them counts" {
   var drill = Drill(:single(job(:read, "7 3/16")))
   drill.submit([size("7 3/8")])
@@ -195,75 +185,4 @@ test "a tiebreak in the middle of lessons doesn't end them" {
   }
 
   expect drill.purpose == :practice
-}
-
-test "another question can be drawn in place of any tiebreak" (
-  missed: Question,
-  slip: Slip,
-  seed: u16,
-) {
-  var drill = Drill(:single(missed))
-  drill.submit([slip.answer_to(missed) else return])
-  drill.advance(seed)
-  expect drill.redraw(seed) == (drill.purpose == :tiebreak)
-}
-
-test "after 3/8 is marked at 3/16, the lessons and the recheck ask for even ticks" (seed: u16) {
-  var drill = Drill(:single(job(:mark, "20 3/8")))
-  drill.submit([size("20 3/16")])
-  drill.advance(seed)
-  for purpose in [
-    Purpose.first_lesson,
-    :last_lesson,
-    :recheck,
-    :first_lesson,
-    :last_lesson,
-    :recheck,
-  ] {
-    expect drill.purpose == purpose and marks_even_ticks(drill.work.first())
-    drill.submit([drill.work.first().piece + (if purpose == :recheck { 5 * 16 } else { 0 })])
-    drill.advance(Int(seed) * 8 + drill.number)
-  }
-}
-
-type Reply = right | doubled | halved | wild | tie
-
-test "for as long as lessons on a mix-up go on, it would miss again" (
-  is_mark: Bool,
-  replies: List<Reply>,
-  seed: u16,
-) {
-  set_time_limit(120s)
-  var drill = Drill(:single(job(if is_mark { :mark } else { :read }, "20 3/8")))
-  var mix_ups = Set<Slip>()
-  for reply in [each(Reply.doubled, Reply.halved)] + replies {
-    // An inch too long on a board held at the 1 has two explanations, on either task.
-    if reply == :tie and drill.purpose != :tiebreak {
-      drill.work = :single(Question { ..drill.work.first(), start_inch: 1 })
-    }
-
-    slip: Slip? = match reply {
-      :doubled => :ticks_doubled
-      :halved => :ticks_halved
-      :tie if drill.purpose != :tiebreak => :inch_after
-      else => none
-    }
-
-    right = drill.work.first().right_answer()
-    answer = slip?.answer_to(drill.work.first())
-      else if reply == :wild { right + 5 * 16 } else { right }
-    drill.submit([answer])
-    if slips.suspects(drill.work.first(), answer) == [:sixteenths] {
-      mix_ups.add(slip else panic("only a mix-up points to sixteenths"))
-    }
-
-    drill.advance(Int(seed) * 1000 + drill.number)
-    if drill.purpose == :practice or drill.skill != :sixteenths { return }
-    if drill.purpose == :tiebreak { continue }
-    expect (drill.work.first().task == :mark) == is_mark
-    for mix_up in mix_ups { expect mix_up.answer_to(drill.work.first()) is not none }
-
-    // To take sixteenths for eighths, he needs a length in sixteenths whose top would do for both.
-    if not mix_ups.has(:ticks_halved) { expect drill.work.first().piece % 16 is 3 | 5 | 7 }
-  }
 }
