@@ -1,58 +1,63 @@
-// Draws a question at random, to suit its purpose and its skill.
+// Draws a question at random, to suit a plan.
 part of drill
 
-// A question to follow a cut. Lessons keep to reading or to marking, as that was.
-fn Drill.draw(self, purpose: Purpose, skill: Skill, cause: read Entry?, edit rng: Rng) -> Work {
-  claim if purpose != :tiebreak or (cause is some(miss) and miss.work.tests(skill)) {
-    result.tests(skill)
+// Lessons keep to reading or to marking, as the present question is.
+fn Drill.draw(self, plan: Plan, edit rng: Rng) -> Work {
+  spec is_lesson = plan.purpose is not :practice | :tiebreak
+
+  claim if plan.purpose != :tiebreak or (plan.tie is some(miss) and miss.work.tests(plan.skill)) {
+    result.tests(plan.skill)
   }
 
-  claim if purpose == :tiebreak and cause is some(miss) {
+  claim if plan.purpose == :tiebreak and plan.tie is some(miss) {
     separates(result, miss.work, miss.deciding()) and leaves_no_tie(result)
   }
 
-  claim if purpose == :practice { (result is :order(_)) == (skill == :saw and @is_order_due()) }
-  claim if purpose == :practice
-      and skill == :sixteenths
-      and @mastery.notches(skill) > 0
+  claim if plan.purpose == :practice {
+    (result is :order(_)) == (plan.skill == :saw and (plan.wants_order or @is_order_due()))
+  }
+
+  claim if plan.purpose == :practice
+      and plan.skill == :sixteenths
+      and @mastery.notches(plan.skill) > 0
       and @eighths != :passed {
     result is :single(question) and question.task == :mark and question.piece % 4 == 2
   }
 
-  claim if purpose is not :practice | :tiebreak and @work is :order(_) {
-    if skill == :saw {
+  claim if is_lesson and plan.wants_order {
+    if plan.skill == :saw {
       result is :order(order) and order.items.size == 2
     } else {
-      result is :single(question) and question.task == :mark
+      result is :single(question) and (@work is :single(_) or question.task == :mark)
     }
   }
 
-  claim if purpose is not :practice | :tiebreak and @work is :single(_) { result is :single(_) }
-  claim if purpose is not :practice | :tiebreak and skill == :sixteenths {
-    shows_mix_up(result, @fractions)
-  }
+  claim if is_lesson and not plan.wants_order { result is :single(_) }
+  claim if is_lesson and plan.skill == :sixteenths { shows_mix_up(result, plan.fractions) }
+  claim if plan.purpose == :recheck { @is_unseen(result, plan.number) }
 
-  claim if purpose == :recheck { @is_unseen(result) }
-
+  is_order =
+    plan.skill == :saw and (plan.wants_order or (plan.purpose == :practice and @is_order_due()))
   loop {
-    work: Work = match (purpose, cause) {
-      (:tiebreak, some(miss)) => tiebreak_after(miss, edit rng)
-      (:practice, _) if skill == :saw and @is_order_due() => @practice_order(edit rng)
-      (:practice, _) => :single(@practice(skill, edit rng))
-      _ if skill == :saw and @work is :order(_) => :order(dealer.deal_order(2, edit rng))
-      else => :single(dealer.deal(skill, @work.first().is_mark(), edit rng, fractions: @fractions))
+    work: Work = match plan.purpose {
+      :tiebreak if plan.tie is some(miss) => tiebreak_after(miss, edit rng)
+      :practice if is_order => @practice_order(edit rng)
+      :practice => :single(@practice(plan.skill, edit rng))
+      _ if is_order => :order(dealer.deal_order(2, edit rng))
+      else => :single(
+        dealer.deal(plan.skill, @work.first().is_mark(), edit rng, fractions: plan.fractions)
+      )
     }
 
-    if purpose != :recheck or @is_unseen(work) { return work }
+    if plan.purpose != :recheck or @is_unseen(work, plan.number) { return work }
   }
 }
 
-// This work repeats no right length from the three questions that would come before it. If the
-// present one hasn't been answered, it would replace that, and doesn't repeat it either.
-fn Drill.is_unseen(self, work: Work) -> Bool {
-  oldest = @number - (if @answer is none { 3 } else { 2 })
+// As the question with this number, the work would repeat no right length from the three before it,
+// nor from the present one, which it follows or replaces.
+fn Drill.is_unseen(self, work: Work, number: Int) -> Bool {
   not work.repeats(@work)
-    and not @cuts.any(entry => entry.number >= oldest and work.repeats(entry.work))
+    and not @cuts.any(entry => entry.number >= number - 3 and work.repeats(entry.work))
 }
 
 fn tiebreak_after(miss: Entry, edit rng: Rng) -> Work {
@@ -118,13 +123,9 @@ pub fn Drill.redraw(edit self, seed: Int) -> Bool {
 
   if @answer is not none or @has_labels or @is_another_try() { return false }
   var rng = random.new(seed)
+  plan = @present_plan()
   loop {
-    work = if @purpose == :practice and @skill == :saw and @work is :order(_) {
-      @practice_order(edit rng)
-    } else {
-      @draw(@purpose, @skill, @tie else @cuts.last(), edit rng)
-    }
-
+    work = @draw(plan, edit rng)
     if work.first().piece == @work.first().piece { continue }
     @work = work
     return true

@@ -40,6 +40,10 @@ fn Drill.open_misses(self) -> List<Entry> {
   @misses.filter(miss => miss.deciding() != entry.deciding()) + [entry]
 }
 
+fn Drill.misses_besides(self, cut: Cut) -> List<Entry> {
+  @open_misses().filter(miss => miss.deciding() != cut)
+}
+
 // The answer that the next question follows from. That's the latest miss with two explanations, or
 // else the latest with one, or else the present answer.
 fn Drill.cause(self) -> Entry? {

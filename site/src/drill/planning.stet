@@ -1,6 +1,18 @@
 // What comes after a verdict: practice, a tiebreak, a lesson or a recheck.
 part of drill
 
+// What a question is to be, before it's drawn.
+data Plan {
+  number: Int,
+  purpose: Purpose,
+  skill: Skill,
+  // The miss that a tiebreak is for.
+  tie: Entry? = none,
+  fractions: Fractions = :mixed,
+  // If it's for the saw's width, it's an order even when none is due.
+  wants_order: Bool = false,
+}
+
 // Goes on to the next question, once this one has been answered.
 pub fn Drill.advance(edit self, seed: Int) {
   // A miss that fits two explanations prompts a question that separates them.
@@ -119,12 +131,10 @@ pub fn Drill.advance(edit self, seed: Int) {
   claim @answer is none and identical(@mastery, old @mastery) and @scrap == old @scrap
 
   cause = @cause() else return
-  cut = cause.deciding()
-  var rng = random.new(seed)
-  (purpose, skill) = @plan_after(cut)
-  prove (purpose == :tiebreak) == cause.is_tie()
+  plan = @plan_after(cause)
+  prove (plan.purpose == :tiebreak) == cause.is_tie()
   prove every miss in @open_misses() {
-    if miss.is_tie() { purpose == :tiebreak }
+    if miss.is_tie() { plan.purpose == :tiebreak }
   }
 
   prove if @tests_its_skill() {
@@ -132,34 +142,15 @@ pub fn Drill.advance(edit self, seed: Int) {
   }
 
   prove if @cut() is some(present) and present.suspects().size > 1 {
-    present == cut and cause.work == @work
+    present == cause.deciding() and cause.work == @work
   }
 
-  @fractions = if purpose != :practice and skill == :sixteenths {
-    @fractions_after(cut)
-  } else {
-    :mixed
-  }
-
-  work = @draw(purpose, skill, cause, edit rng)
-
-  // The other misses wait for a tiebreak to be over. Lessons are only for the latest.
-  is_tiebreak = purpose == :tiebreak
-  @misses = if is_tiebreak { @open_misses().filter(miss => miss.deciding() != cut) } else { [] }
-  @tie = if is_tiebreak { cause } else { none }
-  @answer = none
-  @work = work
-  @number += 1
-  @attempt = 1
-  @interrupts_lessons = is_tiebreak and @is_in_lessons()
-  @purpose = purpose
-  @skill = skill
-  @has_labels = purpose is :first_lesson | :last_lesson
+  go_on(edit self, plan, seed)
 }
 
 // He has answered, and no tiebreak, lesson or recheck is due.
 pub fn Drill.can_take_order(self) -> Bool {
-  @cause() is some(cause) and @plan_after(cause.deciding()).0 == :practice
+  @cause() is some(cause) and @step_after(cause.deciding()).0 == :practice
 }
 
 // Goes on to an order, in place of whatever practice would have asked.
@@ -173,17 +164,56 @@ pub fn Drill.take_order(edit self, seed: Int) {
   claim identical(@mastery, old @mastery) and @scrap == old @scrap
 
   if not @can_take_order() { return }
-  @advance(seed)
+  plan = Plan { number: @number + 1, purpose: :practice, skill: :saw, wants_order: true }
+  go_on(edit self, plan, seed)
+}
+
+// This isn't a method, since it's only the right plan that keeps the claims on every method.
+fn go_on(edit drill: Drill, plan: Plan, seed: Int) {
   var rng = random.new(seed)
-  @work = @practice_order(edit rng)
-  @skill = :saw
+  work = drill.draw(plan, edit rng)
+
+  // The other misses wait for a tiebreak to be over. Lessons are only for the latest.
+  drill.misses = if plan.tie is some(tie) { drill.misses_besides(tie.deciding()) } else { [] }
+  drill.tie = plan.tie
+  drill.answer = none
+  drill.work = work
+  drill.number = plan.number
+  drill.attempt = 1
+  drill.interrupts_lessons = plan.purpose == :tiebreak and drill.is_in_lessons()
+  drill.purpose = plan.purpose
+  drill.skill = plan.skill
+  drill.fractions = plan.fractions
+  drill.has_labels = plan.purpose is :first_lesson | :last_lesson
 }
 
-fn Drill.is_in_lessons(self) -> Bool {
-  if @purpose == :tiebreak { @interrupts_lessons } else { @purpose != :practice }
+fn Drill.plan_after(self, cause: Entry) -> Plan {
+  cut = cause.deciding()
+  (purpose, skill) = @step_after(cut)
+  if purpose == :practice { return Plan { number: @number + 1, purpose, skill } }
+  Plan {
+    number: @number + 1,
+    purpose,
+    skill,
+    tie: if purpose == :tiebreak { cause } else { none },
+    fractions: if skill == :sixteenths { @fractions_after(cut) } else { :mixed },
+    wants_order: @work is :order(_),
+  }
 }
 
-fn Drill.plan_after(self, cut: Cut) -> (Purpose, Skill) {
+// The plan for another question that could stand in for the one that's waiting.
+fn Drill.present_plan(self) -> Plan {
+  Plan {
+    number: @number,
+    purpose: @purpose,
+    skill: @skill,
+    tie: if @purpose == :tiebreak { @tie else @cuts.last() } else { none },
+    fractions: @fractions,
+    wants_order: @work is :order(_),
+  }
+}
+
+fn Drill.step_after(self, cut: Cut) -> (Purpose, Skill) {
   suspects = cut.suspects()
   if suspects.size > 1 { return (:tiebreak, @skill) }
   if suspects is [culprit] { return (:first_lesson, culprit) }
@@ -196,6 +226,10 @@ fn Drill.plan_after(self, cut: Cut) -> (Purpose, Skill) {
     _ if @is_held_back() => (:practice, if @eighths == :passed { :saw } else { :sixteenths })
     else => (:practice, @mastery.skill_after(@skill))
   }
+}
+
+fn Drill.is_in_lessons(self) -> Bool {
+  if @purpose == :tiebreak { @interrupts_lessons } else { @purpose != :practice }
 }
 
 // Eighths can be halved or doubled, so lessons that have come to them stay on them.
