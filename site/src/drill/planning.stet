@@ -15,116 +15,24 @@ data Plan {
 
 // Goes on to the next question, once this one has been answered.
 pub fn Drill.advance(edit self, seed: Int) {
-  // A miss that fits two explanations prompts a question that separates them.
-  claim if old @cut() is some(cut) {
-    every one: Skill {
-      every other: Skill {
-        if one != other
-            and one.explains(cut.question, cut.answer)
-            and other.explains(cut.question, cut.answer) {
-          @purpose == :tiebreak and separates(@work, old @work, cut)
-        }
-      }
-    }
-  }
-
-  // An order is on offer just when practice comes next, so it's no way out of anything else.
-  claim old @can_take_order() == (old @answer is not none and @purpose == :practice)
-
-  // One tiebreak is enough for a miss, however it's answered.
-  claim if old @answer is not none and @purpose == :tiebreak {
-    leaves_no_tie(@work)
-      and @skill == old @skill
-      and @interrupts_lessons
-        == (old @purpose is :first_lesson | :last_lesson | :recheck
-          or (old @purpose == :tiebreak and old @interrupts_lessons))
-  }
-
-  // A miss that fits just one is followed by labels for that trouble, once no tiebreak is due.
-  claim if old @cut() is some(cut) and cut.suspects() is [culprit] and not old @owes_tiebreak() {
-    @has_labels and @skill == culprit and @purpose == :first_lesson
-  }
-
-  // So is the latest that he has tried again, if the present answer points to nothing.
-  claim if old @cut() is some(cut)
-      and cut.suspects().is_empty()
-      and not old @owes_tiebreak()
-      and (old @misses).last() is some(miss)
-      and miss.suspects() is [culprit] {
-    @has_labels and @skill == culprit and @purpose == :first_lesson
-  }
-
-  // No earlier miss is left waiting, other than behind a tiebreak.
-  claim if old @answer is not none and (@purpose != :tiebreak or (old @misses).is_empty()) {
-    @misses.is_empty()
-  }
-
-  // However often he tries, only a recheck that's right at once gets him out of his lessons.
-  claim if old @is_in_lessons() and not @is_in_lessons() {
-    old @purpose == :recheck and old @attempt == 1 and old @answer == (old @work).right_answer()
-  }
-
-  // When there's nothing to blame, a right answer moves the lessons on and a miss restarts them.
-  // They also restart after a tiebreak that interrupted them. Outside of lessons, practice goes on.
-  claim if old @cut() is some(cut) and cut.suspects().is_empty() and (old @misses).is_empty() {
-    match (old @purpose, cut.is_right() and old @attempt == 1) {
-      (:tiebreak, _) if old @interrupts_lessons =>
-        @purpose == :first_lesson and @skill == old @skill
-      (:practice | :tiebreak, _) | (:recheck, true) => @purpose == :practice
-        and @skill
-          == (if not @is_held_back() {
-            @mastery.skill_after(old @skill)
-          } else if @eighths == :passed {
-            :saw
-          } else {
-            :sixteenths
-          })
-      (:first_lesson, true) => @purpose == :last_lesson and @skill == old @skill
-      (:last_lesson, true) => @purpose == :recheck and @skill == old @skill
-      (_, false) => @purpose == :first_lesson and @skill == old @skill
-    }
-  }
+  // promises.stet spells these out.
+  claim separates_explanations(old self, self)
+  claim needs_one_tiebreak(old self, self)
+  claim leaves_no_miss_waiting(old self, self)
+  claim teaches_the_trouble(old self, self)
+  claim teaches_an_earlier_trouble(old self, self)
+  claim answers_halving_with_eighths(old self, self)
+  claim labels_only_lessons(old self, self)
+  claim ends_lessons_by_a_recheck(old self, self)
+  claim asks_for_what_is_owed(old self, self)
+  claim asks_for_the_order_when_due(old self, self)
+  claim offers_orders_for_practice(old self, self)
+  claim takes_the_next_step(old self, self)
+  claim follows_the_miss_in_kind(old self, self)
 
   // A question really tests the skill that it's for, so no notch is earned on some other kind.
   claim if old @tests_its_skill() { @tests_its_skill() }
-
-  // After an order, a tiebreak is a two-piece order, and so is a lesson or a recheck on the saw's
-  // width. Its other lessons are single marks. After a single question, none of those is an order.
-  claim if old @cause() is some(cause) and @purpose != :practice {
-    if (if @purpose == :tiebreak { cause.work } else { old @work }) is :single(_) {
-      @work is :single(_)
-    } else if @purpose == :tiebreak or @skill == :saw {
-      @work is :order(order) and order.items.size == 2
-    } else {
-      @work is :single(question) and question.task == :mark
-    }
-  }
-
   claim if old @answer is not none { @keeps_to_its_fractions() }
-
-  // Ticks that he halved on an earlier try bring eighths, even if he has doubled them since.
-  claim if old @answer is not none and @purpose == :first_lesson and @skill == :sixteenths {
-    every miss in old @misses {
-      if is_halved(miss.deciding()) { @fractions == :eighths }
-    }
-  }
-
-  // A hand who's held back is asked for just what he needs, which is the mark and then an order.
-  claim if old @answer is not none and @purpose == :practice and @is_held_back() {
-    if @eighths == :passed {
-      @work is :order(_)
-    } else {
-      @work is :single(question) and question.task == :mark and question.piece % 4 == 2
-    }
-  }
-
-  // Once it has two notches, the saw's width asks for an order until he has filled one.
-  claim if old @answer is not none and @purpose == :practice {
-    (@work is :order(_)) == (@skill == :saw and @mastery.notches(:saw) >= 2 and @orders != :passed)
-  }
-
-  // Only a lesson starts with its labels on.
-  claim if old @answer is not none { @has_labels == (@purpose is :first_lesson | :last_lesson) }
 
   // A question can't be skipped, and going on earns and costs nothing.
   claim if old @answer is none { identical(self, old self) }
