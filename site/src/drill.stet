@@ -1,4 +1,4 @@
-// The whole drill: what's being asked, what an answer earns or costs, and what's asked next.
+// The drill's state, and the rules that every change to it keeps. Its parts make those changes.
 import json { Json }
 import random { Rng }
 import ./dealer { Fractions }
@@ -42,7 +42,8 @@ pub type Drill {
   claim if @answer is some(answer) { @work.fits(answer) }
   // Labels would hide the very habit that a tiebreak is looking for.
   claim if @purpose == :tiebreak { not @has_labels }
-  // Whatever is done to a drill, only a first try on a bare tape changes the notches.
+  // Whatever is done to a drill, only a first try on a bare tape changes the notches. So an answer
+  // given with helper labels never counts toward mastery, and nor does another try.
   claim every method {
     identical(@mastery, old @mastery)
       or (old @answer_would_count() and @answer is not none and not @has_labels)

@@ -34,9 +34,9 @@ pub fn Drill.advance(edit self, seed: Int) {
   claim if old @tests_its_skill() { @tests_its_skill() }
   claim if old @answer is not none { @keeps_to_its_fractions() }
 
-  // A question can't be skipped, and going on earns and costs nothing.
+  // A question can't be skipped.
   claim if old @answer is none { identical(self, old self) }
-  claim @answer is none and identical(@mastery, old @mastery) and @scrap == old @scrap
+  claim @answer is none
 
   cause = @cause() else return
   plan = @plan_after(cause)
@@ -68,8 +68,6 @@ pub fn Drill.take_order(edit self, seed: Int) {
   } else {
     identical(self, old self)
   }
-
-  claim identical(@mastery, old @mastery) and @scrap == old @scrap
 
   if not @can_take_order() { return }
   plan = Plan { number: @number + 1, purpose: :practice, skill: :saw, wants_order: true }

@@ -35,7 +35,7 @@ spec fn leaves_no_miss_waiting(before: Drill, after: Drill) -> Bool {
   }
 }
 
-// A miss that fits just one is followed by labels for that trouble, once no tiebreak is due.
+// A miss with one explanation is followed by labels for that trouble, once no tiebreak is due.
 spec fn teaches_the_trouble(before: Drill, after: Drill) -> Bool {
   if before.cut() is some(cut) and cut.suspects() is [culprit] and not before.owes_tiebreak() {
     after.has_labels and after.skill == culprit and after.purpose == :first_lesson

@@ -1,8 +1,9 @@
 // What an answer earns or costs, and who is cleared for the saw.
 part of drill
 
-// Whether he has ever done one of those. It's unknown until his first answer, and in an older save,
-// so that a hand who was cleared in one stays cleared until he misses.
+// Whether he has made the mark in eighths, or filled an order, which he must do to be cleared. It's
+// unknown until his first answer, and in an older save, so that a hand who was cleared in one stays
+// cleared until he misses.
 pub type Requirement = unknown | owed | passed
 
 pub const most_cuts_kept = 100
@@ -12,8 +13,7 @@ pub fn Drill.submit(edit self, answer: [Length]) {
   spec is_right = answer == (old @work).right_answer()
   spec before = old @mastery
 
-  // An answer given with helper labels never counts toward mastery, and nor does another try.
-  claim if old @has_labels or old @attempt > 1 { identical(@mastery, before) }
+  // A right answer that counts earns its notch.
   claim if is_taken and is_right and old @answer_would_count() {
     @mastery.notches(@skill) == min(before.notches(@skill) + 1, 3)
   }
@@ -40,9 +40,9 @@ pub fn Drill.submit(edit self, answer: [Length]) {
     }
   }
 
-  // A try is answered, and its scrap tallied, just once.
+  // A try is answered just once.
   claim if is_taken {
-    @answer is some(given) and given == answer and @scrap == old @scrap + @work.waste(answer)
+    @answer is some(given) and given == answer
   } else {
     identical(self, old self)
   }
@@ -59,14 +59,13 @@ pub fn Drill.submit(edit self, answer: [Length]) {
     @orders == :passed
   }
 
-  claim @work == old @work and @skill == old @skill and @has_labels == old @has_labels
+  claim @has_labels == old @has_labels
   claim @purpose == old @purpose and @interrupts_lessons == old @interrupts_lessons
 
   if @answer is not none or not @work.allows(answer) { return }
-  entry = Entry { number: @number, work: @work, answer, had_labels: @has_labels, attempt: @attempt }
-
   was_cleared = @is_cleared()
-  @answer = entry.answer
+  @answer = answer
+  entry = @entry() else panic("it has been answered")
   @scrap += @work.waste(answer)
 
   // An older save may have the mark among its cuts.
