@@ -32,6 +32,15 @@ pub fn Entry.suspects(self) -> List<Skill> { @deciding().suspects() }
 pub fn Entry.is_tie(self) -> Bool {
   spec cut = @deciding()
   claim result == (Skill.all.count(skill => skill.explains(cut.question, cut.answer)) >= 2)
+  claim every one: Skill {
+    every other: Skill {
+      if one != other
+          and one.explains(cut.question, cut.answer)
+          and other.explains(cut.question, cut.answer) {
+        result
+      }
+    }
+  }
 
   @suspects().size > 1
 }

@@ -30,6 +30,50 @@ pub proof fn two_lessons_then_a_bare_tape(
       and done.mastery.notches(trouble) == min(first.mastery.notches(trouble) + 1, 3)
       and done.purpose == :practice
   }
+
+  one_explanation_brings_a_lesson(drill, miss, trouble, seeds.0)
+  if after(drill, miss, seeds.0) returns first {
+    right_answer_moves_lessons_on(first, seeds.1)
+    if after(first, first.work.right_answer(), seeds.1) returns second {
+      right_answer_moves_lessons_on(second, seeds.2)
+      if after(second, second.work.right_answer(), seeds.2) returns bare {
+        right_answer_moves_lessons_on(bare, seeds.3)
+      }
+    }
+  }
+}
+
+proof fn one_explanation_brings_a_lesson(drill: Drill, miss: [Length], trouble: Skill, seed: Int) {
+  require drill.answer is none and drill.work.allows(miss) and blames(drill.work, miss, trouble)
+  require not drill.owes_tiebreak()
+
+  claim if after(drill, miss, seed) returns next {
+    is_fresh(next) and next.purpose == :first_lesson and next.skill == trouble
+  }
+}
+
+proof fn right_answer_moves_lessons_on(drill: Drill, seed: Int) {
+  require is_fresh(drill) and drill.purpose is :first_lesson | :last_lesson | :recheck
+
+  claim if after(drill, drill.work.right_answer(), seed) returns next {
+    if drill.purpose == :recheck {
+      next.purpose == :practice
+        and next.mastery.notches(drill.skill) == min(drill.mastery.notches(drill.skill) + 1, 3)
+    } else {
+      is_fresh(next)
+        and next.purpose == (if drill.purpose == :first_lesson { :last_lesson } else { :recheck })
+        and next.skill == drill.skill
+        and identical(next.mastery, drill.mastery)
+    }
+  }
+}
+
+// The question has just come up, and no miss is waiting behind it.
+spec fn is_fresh(drill: Drill) -> Bool {
+  drill.answer is none
+    and drill.attempt == 1
+    and drill.misses.is_empty()
+    and drill.has_labels == (drill.purpose is :first_lesson | :last_lesson)
 }
 
 // Wherever a hand is in the drill, a recheck that comes three questions later has none of their
@@ -143,6 +187,10 @@ pub proof fn lessons_keep_to_the_mix_up(drill: Drill, mix_up: Slip, answer: [Len
   // A redrawn question is no easier.
   claim if is_teaching(drill, mix_up) and redrawn(drill, seed) returns next {
     is_teaching(next, mix_up)
+  }
+
+  if blames(drill.work, answer, :sixteenths) and not drill.owes_tiebreak() {
+    one_explanation_brings_a_lesson(drill, answer, :sixteenths, seed)
   }
 }
 

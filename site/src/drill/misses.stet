@@ -35,6 +35,10 @@ fn Drill.open_misses(self) -> List<Entry> {
     any kept in result { kept.deciding() == miss.deciding() }
   }
 
+  claim if @tests_its_skill() {
+    every miss in result { miss.work.tests(@skill) }
+  }
+
   entry = @entry() else return @misses
   if entry.suspects().is_empty() { return @misses }
   @misses.filter(miss => miss.deciding() != entry.deciding()) + [entry]
@@ -74,6 +78,12 @@ fn Drill.cause(self) -> Entry? {
       and miss.suspects().size == 1 {
     result == miss
   }
+
+  claim if result is some(cause) and not cause.is_tie() {
+    every miss in @open_misses() { not miss.is_tie() }
+  }
+
+  claim if result is some(cause) and @tests_its_skill() { cause.work.tests(@skill) }
 
   entry = try @entry()
   if entry.is_tie() { return entry }

@@ -39,21 +39,7 @@ pub fn Drill.advance(edit self, seed: Int) {
   claim @answer is none
 
   cause = @cause() else return
-  plan = @plan_after(cause)
-  prove (plan.purpose == :tiebreak) == cause.is_tie()
-  prove every miss in @open_misses() {
-    if miss.is_tie() { plan.purpose == :tiebreak }
-  }
-
-  prove if @tests_its_skill() {
-    every miss in @open_misses() { miss.work.tests(@skill) }
-  }
-
-  prove if @cut() is some(present) and present.suspects().size > 1 {
-    present == cause.deciding() and cause.work == @work
-  }
-
-  go_on(edit self, plan, seed)
+  go_on(edit self, @plan_after(cause), seed)
 }
 
 // He has answered, and no tiebreak, lesson or recheck is due.
@@ -94,6 +80,8 @@ fn go_on(edit drill: Drill, plan: Plan, seed: Int) {
 }
 
 fn Drill.plan_after(self, cause: Entry) -> Plan {
+  claim (result.purpose == :tiebreak) == cause.is_tie()
+
   cut = cause.deciding()
   (purpose, skill) = @step_after(cut)
   if purpose == :practice { return Plan { number: @number + 1, purpose, skill } }
@@ -145,6 +133,8 @@ fn Drill.fractions_after(self, cut: Cut) -> Fractions {
       if is_halved(miss.deciding()) { result == :eighths }
     }
   }
+
+  claim if cut.suspects().size <= 1 and is_halved(cut) { result == :eighths }
 
   if @fractions == :eighths or cut.suspects().size > 1 { return @fractions }
   if @misses.any(miss => mix_up(miss.deciding()) == :ticks_halved) { return :eighths }
