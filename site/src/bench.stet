@@ -33,9 +33,8 @@ fn lines_on_tape(drill: Drill, pencil: Pencil) -> List<Int> {
 }
 
 // Where the piece ends on the tape. For an order, that's where its first wrong one should have.
-fn right_end(drill: Drill) -> Int {
-  entry = drill.entry() else return drill.work.first().end()
-  entry.begins(entry.work.first_miss(entry.answer) else 0) + entry.deciding().question.piece
+fn right_line(drill: Drill) -> Int {
+  drill.entry()?.deciding_extent().right_line else drill.work.first().end()
 }
 
 pub view Bench(work: Work, edit pencil: Pencil) {
@@ -55,7 +54,7 @@ pub view Bench(work: Work, edit pencil: Pencil) {
   live places = @lines.map(line => @whole.x(line))
   live whole = @panes.overview(@question)
   live start = @panes.on_start(@question)
-  live focus = if @is_marking { @aim } else { right_end(session.drill) }
+  live focus = if @is_marking { @aim } else { right_line(session.drill) }
   live goal = @panes.zoomed_for(session.drill, @focus)
 
   // Once an order has been cut, its flag names the line.

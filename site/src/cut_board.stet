@@ -1,20 +1,21 @@
 // What became of an order: the board as it was cut, its totals, and each piece.
 import fields
 import extra/data_table { column }
+import ./entry { Entry }
 import ./feedback
-import ./length { Length, in_inches }
+import ./length { in_inches }
 import ./order { Order }
 import ./question { stock }
 import ./verdict { Working }
 import ./wording { amount }
 import ./work { Cut }
 
-pub view CutBoard(order: Order, lengths: [Length]) {
-  live totals = order.totals(lengths)
+pub view CutBoard(order: Order, entry: Entry) {
+  live totals = order.totals(entry.answer)
 
   <div class="cut-board" role="img" aria-label="The board, as it was cut">
-    for at, size in lengths key at {
-      wasted = order.question(at).waste(size)
+    for at, cut in entry.cuts() key at {
+      (size, wasted) = (cut.answer, cut.waste())
       <span class="piece" style.width="{share(size)}%">
         <i class="good" style.flex-grow="{size - wasted}"></i>
         if wasted > 0 { <i class="scrap" style.flex-grow="{wasted}"></i> }
@@ -31,7 +32,7 @@ pub view CutBoard(order: Order, lengths: [Length]) {
     <div><dt><i class="sawdust"></i>"Sawdust"</dt><dd>{total(@totals.sawdust)}</dd></div>
     <div><dt><i class="left"></i>"Left"</dt><dd>{total(@totals.left)}</dd></div>
   </dl>
-  <PieceTable order={order} lengths={lengths}/>
+  <PieceTable order={order} entry={entry}/>
 }
 
 fn share(size: Int) -> F64 { 100.0 * F64(size) / F64(stock) }
@@ -54,12 +55,9 @@ fn row_for(at: Int, cut: Cut) -> Row {
   }
 }
 
-view PieceTable(order: Order, lengths: [Length]) {
-  live rows = List.filled_by(lengths.size, at => row_for(at, Cut {
-    question: order.question(at),
-    answer: lengths[at],
-  }))
-
+view PieceTable(order: Order, entry: Entry) {
+  live cuts = entry.cuts()
+  live rows = List.filled_by(@cuts.size, at => row_for(at, @cuts[at]))
   live columns = [
     column("name", "Piece", sortable: false),
     column("ordered", "Ordered", sortable: false),
@@ -73,7 +71,7 @@ view PieceTable(order: Order, lengths: [Length]) {
     view cell(row, field) {
       if field == "sum" {
         <Working terms={feedback.placing(order, row.at)}/>
-        if feedback.displaced(order, lengths, row.at) is some(note) {
+        if feedback.displaced(order, entry.answer, row.at) is some(note) {
           <p class="displaced muted">{note}</p>
         }
       } else {

@@ -43,7 +43,7 @@ fn row_for(entry: Entry, at: Int) -> Row {
     given: amount(cut.question, cut.answer),
     finding: if cut.is_right() {
       "Dead on"
-    } else if entry.work.first_miss(entry.answer) == at {
+    } else if at == entry.deciding_piece() {
       finding(cut)
     } else {
       feedback.how_far_off(cut)

@@ -17,12 +17,36 @@ pub data Entry {
 
 pub fn Entry.cuts(self) -> List<Cut> { List.filled_by(@work.size(), at => @work.cut(@answer, at)) }
 
-// Where on the tape a piece began.
-pub fn Entry.begins(self, at: Int) -> Int {
-  @work.first().start() + (if @work is :order(order) { order.begins(@answer, at) } else { 0 })
+// Where one piece lies, as positions on the tape. It starts wherever his earlier cuts left it.
+pub data Extent {
+  start: Int,
+  // Where the piece itself should end.
+  right_line: Int,
+  // How far the right answer reaches. That's the line, except that a question which adds the saw's
+  // width is answered past the cut.
+  right_end: Int,
+  // How far his answer reaches.
+  given_end: Int,
 }
 
+pub fn Entry.extent(self, at: Int) -> Extent {
+  Cut { question, answer } = @work.cut(@answer, at)
+  used = if @work is :order(order) { order.used_before(@answer, at) } else { 0 }
+  start = @work.first().start() + used
+  Extent {
+    start,
+    right_line: start + question.piece,
+    right_end: start + question.right_answer(),
+    given_end: start + answer,
+  }
+}
+
+// The verdict, the flags, the close-up and the cut list all explain this piece.
+pub fn Entry.deciding_piece(self) -> Int { @work.deciding_piece(@answer) }
+
 pub fn Entry.deciding(self) -> Cut { @work.deciding(@answer) }
+
+pub fn Entry.deciding_extent(self) -> Extent { @extent(@deciding_piece()) }
 
 pub fn Entry.is_right(self) -> Bool { @deciding().is_right() }
 

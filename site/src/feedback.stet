@@ -12,8 +12,8 @@ pub fn headline(cut: Cut) -> Text {
 }
 
 pub fn order_headline(entry: Entry) -> Text {
-  at = entry.work.first_miss(entry.answer) else return "Dead on: all {entry.work.size()} pieces"
-  "Piece {at + 1} is {how_far_off(entry.deciding())}"
+  if entry.is_right() { return "Dead on: all {entry.work.size()} pieces" }
+  "Piece {entry.deciding_piece() + 1} is {how_far_off(entry.deciding())}"
 }
 
 pub fn how_far_off(cut: Cut) -> Text {
@@ -133,7 +133,7 @@ pub fn placing(order: Order, at: Int) -> List<Term> {
 // After a line that's out of place, the next piece is only right if its own line moves too.
 pub fn displaced(order: Order, lengths: [Length], at: Int) -> Text? {
   pieces = order.items.map(item => Length(item.piece))
-  if order.begins(lengths, at) == order.begins(pieces, at) { return none }
+  if order.used_before(lengths, at) == order.used_before(pieces, at) { return none }
   before = order.line(lengths, at - 1)
   needed = before + order.saw.kerf + pieces[at]
   "Your line {at} was at {in_inches(before)}, and from there it's {in_inches(needed)}."

@@ -65,11 +65,12 @@ spec fn Order.far_side(self, lines: [Place?], at: Int) -> Int {
 pub fn Order.allows(self, lengths: [Length]) -> Bool {
   lengths.size == @items.size
     and lengths.all(size => size > 0)
-    and @begins(lengths, lengths.size) <= stock
+    and @used_before(lengths, lengths.size) <= stock
 }
 
-// How far along the board a piece begins, when those before it have these lengths.
-pub fn Order.begins(self, lengths: [Length], at: Int) -> Int {
+// How much of the board the pieces before this one use up, with their cuts, if they have these
+// lengths.
+pub fn Order.used_before(self, lengths: [Length], at: Int) -> Int {
   require 0 <= at <= lengths.size
 
   lengths[..at].sum(size => Int(size)) + at * @saw.kerf
@@ -79,7 +80,7 @@ pub fn Order.begins(self, lengths: [Length], at: Int) -> Int {
 pub fn Order.line(self, lengths: [Length], at: Int) -> Int {
   require 0 <= at < lengths.size
 
-  @start_inch * inch + @begins(lengths, at) + lengths[at]
+  @start_inch * inch + @used_before(lengths, at) + lengths[at]
 }
 
 // What became of a board.
@@ -114,6 +115,6 @@ pub fn Order.totals(self, lengths: [Length]) -> Totals {
     good,
     scrap,
     sawdust: @items.size * @saw.kerf,
-    left: stock - @begins(lengths, lengths.size),
+    left: stock - @used_before(lengths, lengths.size),
   }
 }

@@ -10,8 +10,8 @@ import ./wording
 pub view Scrap(entry: Entry, lens: Lens, top: F64, bottom: F64) {
   for at, cut in entry.cuts() key at {
     // A short piece is scrap from its start, and a long one from where it should have ended.
-    right_answer = cut.question.right_answer()
-    from = entry.begins(at) + (if cut.answer < right_answer { 0 } else { right_answer })
+    extent = entry.extent(at)
+    from = if extent.given_end < extent.right_end { extent.start } else { extent.right_end }
     <rect
       class="scrap"
       fill="url(#hatching)"
@@ -39,12 +39,13 @@ pub view Hatching() {
 // An order's flags are on its first wrong piece, and give places on the tape.
 pub view Outcome(entry: Entry, lens: Lens) {
   live cut = entry.deciding()
-  live piece = entry.work.first_miss(entry.answer) else 0
-  live right = entry.begins(@piece) + @cut.question.right_answer()
-  live given = entry.begins(@piece) + @cut.answer
+  live extent = entry.deciding_extent()
 
   (right_text, given_text) = if entry.work is :order(_) {
-    ("Line {@piece + 1} goes at {in_inches(@right)}", "Yours is at {in_inches(@given)}")
+    (
+      "Line {entry.deciding_piece() + 1} goes at {in_inches(@extent.right_end)}",
+      "Yours is at {in_inches(@extent.given_end)}",
+    )
   } else {
     (
       "Right: {reach(@cut.question, @cut.question.right_answer())}",
@@ -53,9 +54,9 @@ pub view Outcome(entry: Entry, lens: Lens) {
   }
 
   <Scrap entry={entry} lens={lens} top={board_top} bottom={tape.top}/>
-  <g class="flag right"><Flag lens={lens} at={@right} y={4.0} text={right_text}/></g>
+  <g class="flag right"><Flag lens={lens} at={@extent.right_end} y={4.0} text={right_text}/></g>
   if not @cut.is_right() {
-    <g class="flag wrong"><Flag lens={lens} at={@given} y={42.0} text={given_text}/></g>
+    <g class="flag wrong"><Flag lens={lens} at={@extent.given_end} y={42.0} text={given_text}/></g>
   }
 }
 

@@ -55,7 +55,7 @@ pub view Verdict(entry: Entry) {
       </div>
     </div>
   </div>
-  if entry.work is :order(order) { <CutBoard order={order} lengths={entry.answer}/> }
+  if entry.work is :order(order) { <CutBoard order={order} entry={entry}/> }
 }
 
 pub view Working(terms: [Term]) {

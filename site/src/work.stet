@@ -63,7 +63,7 @@ pub fn Work.cut(self, answer: [Length], at: Int) -> Cut {
 }
 
 // Which piece is the first that's wrong.
-pub fn Work.first_miss(self, answer: [Length]) -> Int? {
+fn Work.first_miss(self, answer: [Length]) -> Int? {
   require answer.size == @size()
 
   claim (result is none) == (answer == @right_answer())
@@ -80,8 +80,15 @@ pub fn Work.first_miss(self, answer: [Length]) -> Int? {
   none
 }
 
-// The cut that an answer is explained by. One bad line can spoil two pieces, so that's the first
-// wrong one.
+// Which piece an answer is explained by. One bad line can spoil two pieces, so that's the first
+// wrong one. A right answer goes by its first piece.
+pub fn Work.deciding_piece(self, answer: [Length]) -> Int {
+  require answer.size == @size()
+
+  @first_miss(answer) else 0
+}
+
+// The cut that an answer is explained by.
 pub fn Work.deciding(self, answer: [Length]) -> Cut {
   require answer.size == @size()
 
@@ -90,7 +97,7 @@ pub fn Work.deciding(self, answer: [Length]) -> Cut {
     result.question == @question(at) and result.answer == answer[at]
   }
 
-  @cut(answer, @first_miss(answer) else 0)
+  @cut(answer, @deciding_piece(answer))
 }
 
 pub fn Work.waste(self, answer: [Length]) -> Size {
