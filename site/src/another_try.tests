@@ -15,8 +15,8 @@ fn missed_reading() -> BrowserTab {
 }
 
 // The board starts at the 1.
-fn mark_at(tab: BrowserTab, place: Str) {
-  driver.move_pencil(tab, size(place) - 16)
+fn mark_at(tab: BrowserTab, position: Str) {
+  driver.move_pencil(tab, size(position) - 16)
   tab.click("Cut it")
 }
 
@@ -54,14 +54,14 @@ test "a missed reading comes back with an empty box, and a right try leaves the 
 test "a missed mark comes back with no line, and each miss adds its own scrap" {
   tab = missed_mark()
   expect text_of(tab, "#scrap") == `8 5/8"`
-  for (place, headline, scrap) in [
+  for (position, headline, scrap) in [
     ("11", `10 3/8" too short`, `1' 6 5/8"`),
     ("24 3/8", `3" too long`, `1' 9 5/8"`),
   ] {
     tab.click("Try it again")
     expect asked(tab) == job(:mark, "20 3/8", start: 1) and not has_verdict(tab)
     expect driver.pencil_place(tab) == 0 and tab.is_focused("Pencil")
-    mark_at(tab, place)
+    mark_at(tab, position)
     expect text_of(tab, ".verdict h3") == headline and text_of(tab, "#scrap") == scrap
   }
 

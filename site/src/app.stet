@@ -54,12 +54,14 @@ view Page() {
     />
     <div class="panels">
       <Skills mastery={session.drill.mastery}/>
-      <ScrapBin scrap={session.drill.scrap} cuts={session.drill.cuts}/>
+      <ScrapBin scrap={session.drill.scrap} entries={session.drill.entries}/>
     </div>
-    if not session.drill.cuts.is_empty() { <CutList cuts={session.drill.cuts}/> }
+    if not session.drill.entries.is_empty() { <CutList entries={session.drill.entries}/> }
     <footer class="colophon">
       <p class="muted">"Your progress is kept in this browser."</p>
-      <button disabled={session.drill.cuts.is_empty()} on.click={start_over()}>"Start over"</button>
+      <button disabled={session.drill.entries.is_empty()} on.click={start_over()}>
+        "Start over"
+      </button>
     </footer>
     <dialog.ConfirmDialog/>
   </main>
@@ -106,10 +108,10 @@ view Job(work: Work) {
     }
   }
 
-  <section class="job" aria-labelledby="order">
+  <section class="job" aria-labelledby="heading">
     <header id="words">
       <p class="eyebrow">"Cut {session.drill.number}"<Badge/></p>
-      <h2 id="order">{wording.heading(work)}</h2>
+      <h2 id="heading">{wording.heading(work)}</h2>
       <p id="story" class="muted">{wording.story(session.drill)}</p>
       if session.is_redrawn {
         <p id="redrawn" class="muted">

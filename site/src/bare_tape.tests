@@ -23,10 +23,10 @@ fn tick_x(tab: BrowserTab, nth: Int) -> F64 {
   path.words().list()[1].to_float() else panic("a path starts at a point")
 }
 
-test "on every task and skill, a question that counts shows only the order and a bare tape" {
+test "on every task and skill, a question that counts shows only its words and a bare tape" {
   set_time_limit(240s)
   typing = `Write it your way: 70 1/2, 70 8/16, 70.5 or 5' 10 1/2"`
-  (question, order, setting, keys) = each(
+  (question, heading, setting, keys) = each(
     (
       job(:read, "20 5/16", start: 3),
       "How long is this board?",
@@ -54,9 +54,9 @@ test "on every task and skill, a question that counts shows only the order and a
   )
   tie = "That miss had more than one explanation. Do this one your usual way, and it'll show which."
   (purpose, header, buttons) = each(
-    (Purpose.practice, "{order} {setting}", "Cut it Show labels"),
-    (Purpose.recheck, "Labels off: this one counts {order} {setting}", "Cut it Show labels"),
-    (Purpose.tiebreak, "Tiebreak {order} {tie}", "Cut it"),
+    (Purpose.practice, "{heading} {setting}", "Cut it Show labels"),
+    (Purpose.recheck, "Labels off: this one counts {heading} {setting}", "Cut it Show labels"),
+    (Purpose.tiebreak, "Tiebreak {heading} {tie}", "Cut it"),
   )
   for skill in Skill.all {
     tab = open_drill(waiting_on(:single(question), skill, purpose: purpose))
@@ -87,9 +87,9 @@ test "on every task and skill, asking for labels brings them and gives up the no
 // What's on the bench, and where its moving parts are.
 fn layout(tab: BrowserTab) -> (Text, Int, List<Text>) {
   moving = [(".handle", "transform"), (".pencil-line", "transform"), (".frame ~ .frame", "x")]
-  places =
+  pixels =
     moving.map(((part, name)) => tab.attribute(css(part), name) else panic("it has no place"))
-  (text_of(tab, ".bench"), tab.count(css(".bench *")), places)
+  (text_of(tab, ".bench"), tab.count(css(".bench *")), pixels)
 }
 
 test "the bench doesn't give away where a mark belongs, even for a frame" {

@@ -51,11 +51,11 @@ pub view Bench(work: Work, edit pencil: Pencil) {
   live point = @question.start() + @pencil.place()
   live is_laying_out = @is_marking and work is :order(_)
   live lines = lines_on_tape(session.drill, @pencil)
-  live places = @lines.map(line => @whole.x(line))
+  live line_xs = @lines.map(line => @whole.x(line))
   live whole = @panes.overview(@question)
   live start = @panes.on_start(@question)
-  live focus = if @is_marking { @aim } else { right_line(session.drill) }
-  live goal = @panes.zoomed_for(session.drill, @focus)
+  live subject = if @is_marking { @aim } else { right_line(session.drill) }
+  live goal = @panes.zoomed_for(session.drill, @subject)
 
   // Once an order has been cut, its flag names the line.
   live caption = if work is :single(_) {
@@ -158,7 +158,7 @@ pub view Bench(work: Work, edit pencil: Pencil) {
       } else if @is_marking {
         "Pencil"
       } else {
-        wording.picture(@question, @focus)
+        wording.picture(@question, @subject)
       }
     }
     aria-valuemax={if @is_marking { stock } else { none }}
@@ -183,13 +183,13 @@ pub view Bench(work: Work, edit pencil: Pencil) {
       }
       if work is :order(_) and labels.shows_kerf(session.drill) {
         <overview.Kerfs
-          places={@places}
+          line_xs={@line_xs}
           ticks={work.kerf()}
           is_counted={session.drill.labels() == :saw}
         />
       }
       if @is_laying_out {
-        <overview.Lines places={@places} knobs={@knobs} current={@pencil.current}/>
+        <overview.Lines line_xs={@line_xs} knobs={@knobs} current={@pencil.current}/>
       } else if @is_marking {
         <overview.Handle x={@whole.x(@point)}/>
       }
@@ -212,7 +212,7 @@ pub view Bench(work: Work, edit pencil: Pencil) {
           drill={session.drill}
           lens={@end}
           lines={@lines}
-          point={if @is_marking { @point } else { @focus }}
+          point={if @is_marking { @point } else { @subject }}
         />
         if labels.shows_kerf(session.drill) {
           for at, line in @lines key at {

@@ -57,7 +57,7 @@ test "a piece that's right after a long one is good, though its line has moved" 
 }
 
 test "an order on an offset tape is worked from the start" {
-  (places, finding, scrap) = each(
+  (positions, finding, scrap) = each(
     ("14 1/4, 30 15/16", "", `0"`),
     ("12 1/4, 28 15/16", "That looks like ignoring a start past zero.", `10 1/4"`),
     (
@@ -67,7 +67,7 @@ test "an order on an offset tape is worked from the start" {
     ),
   )
   tab = open_order(band_order())
-  cut_at(tab, places)
+  cut_at(tab, positions)
   expect text_of(tab, ".diagnosis strong") == finding and text_of(tab, "#scrap") == scrap
   expect text_of(tab, ".working b")
     == `2" | 12 1/4" | 14 1/4" | 14 1/4" | 1/16" | 16 5/8" | 30 15/16"`

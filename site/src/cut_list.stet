@@ -1,4 +1,4 @@
-// The latest cuts, newest first, for a hand or his foreman to look back over.
+// The latest tries, newest first, for a hand or his foreman to look back over.
 import fields
 import icons { Icon }
 import extra/data_table { column }
@@ -59,7 +59,7 @@ fn finding(cut: Cut) -> Text {
   }
 }
 
-pub view CutList(cuts: [Entry]) {
+pub view CutList(entries: [Entry]) {
   var is_open = false
 
   <section class="panel">
@@ -68,13 +68,13 @@ pub view CutList(cuts: [Entry]) {
         "Cut list"<Icon name={if @is_open { icons.chevron_up } else { icons.chevron_down }}/>
       </button>
     </h2>
-    if @is_open { <Cuts cuts={cuts}/> }
+    if @is_open { <EntryTable entries={entries}/> }
   </section>
 }
 
-view Cuts(cuts: [Entry]) {
-  live rows =
-    cuts.reversed().flat_map(entry => List.filled_by(entry.work.size(), at => row_for(entry, at)))
+view EntryTable(entries: [Entry]) {
+  live rows = entries.reversed()
+    .flat_map(entry => List.filled_by(entry.work.size(), at => row_for(entry, at)))
   live columns = [
     column("number", "Cut"),
     column("job", "Job"),

@@ -24,7 +24,7 @@ pub type Drill {
   pub readonly purpose: Purpose = :practice,
   // This tiebreak came in the middle of lessons, which start again after it.
   pub readonly interrupts_lessons: Bool = false,
-  // The miss that this tiebreak is for. An older save has it only as its last cut.
+  // The miss that this tiebreak is for. An older save has it only as its last entry.
   pub readonly tie: Entry? = none,
   // Misses that he has tried again, and whose tiebreak or lessons are still to come, oldest first.
   pub readonly misses: List<Entry> = [],
@@ -35,9 +35,10 @@ pub type Drill {
   pub readonly mastery: Mastery = Mastery(),
   pub readonly eighths: Requirement = :unknown,
   pub readonly orders: Requirement = :unknown,
-  // The scrap from every cut, including those that are too old to be kept in `cuts`.
+  // The scrap from every try, including those that are too old to be kept in `entries`.
   pub readonly scrap: Size = 0,
-  pub readonly cuts: List<Entry> = [],
+  // The cut list, oldest first.
+  pub readonly entries: List<Entry> = [],
 }
   claim if @answer is some(answer) { @work.fits(answer) }
   // Labels would hide the very habit that a tiebreak is looking for.
@@ -94,7 +95,7 @@ pub type Drill {
   // the cut list has of the three before it.
   claim every method {
     if @purpose == :recheck and (old @purpose != :recheck or @work != old @work) {
-      @work.is_unlike(old @work) and every entry in @cuts {
+      @work.is_unlike(old @work) and every entry in @entries {
         if entry.number >= @number - 3 { @work.is_unlike(entry.work) }
       }
     }
@@ -111,7 +112,7 @@ pub type Drill {
   claim every method {
     if @eighths == :passed and old @eighths != :passed {
       (@entry() is some(entry) and entry.passes_eighths())
-        or any earlier in old @cuts { earlier.passes_eighths() }
+        or any earlier in old @entries { earlier.passes_eighths() }
     }
   }
   // Nor without having filled an order rightly on one.

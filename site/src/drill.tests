@@ -24,9 +24,9 @@ fn answer_right(edit drill: Drill) {
   drill.advance(drill.number)
 }
 
-fn after_cutting(order: Order, places: Str) -> Drill {
+fn after_cutting(order: Order, positions: Str) -> Drill {
   var drill = on_order(order, notches: 1)
-  drill.submit(cut_at(order, places))
+  drill.submit(cut_at(order, positions))
   drill
 }
 

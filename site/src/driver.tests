@@ -34,19 +34,19 @@ fn description(tab: BrowserTab) -> Text {
 
 // The question on the page, which isn't the saved one if the browser can't save.
 pub fn asked(tab: BrowserTab) -> Question {
-  order = text_of(tab, "#order")
+  heading = text_of(tab, "#heading")
   picture = description(tab)
   start_inch = start_inch_of(tab)
-  if order.starts_with("Mark") {
+  if heading.starts_with("Mark") {
     return job(
       :mark,
-      between(order, "piece ", " long"),
+      between(heading, "piece ", " long"),
       start: start_inch,
-      is_in_feet: order.has('\''),
+      is_in_feet: heading.has('\''),
     )
   }
 
-  saw = Saw.all.first_where(saw => order.contains("add {length.in_inches(saw.kerf)}"))
+  saw = Saw.all.first_where(saw => heading.contains("add {length.in_inches(saw.kerf)}"))
   ticks = picture.cut(' ').0.to_int() else panic("a picture starts with its ticks")
   Question {
     task: if saw is some(named) { :add_saw(named) } else { :read },
@@ -112,7 +112,7 @@ pub fn open_order(order: Order, notches: Int = 0) -> BrowserTab {
 pub fn ordered(tab: BrowserTab) -> Order? {
   pieces = tab.texts(css(".pieces b"))
   if pieces.is_empty() { return none }
-  heading = text_of(tab, "#order")
+  heading = text_of(tab, "#heading")
   Order {
     saw: Saw.all.first_where(saw => heading.contains(saw.title)) else panic("an order names a saw"),
     items: pieces.map(piece => Item { piece: size(piece), is_in_feet: piece.has('\'') }),
@@ -141,9 +141,9 @@ pub fn move_pencil(tab: BrowserTab, place: Int) {
   }
 }
 
-// Sets lines at these places on the tape, such as "14 3/8, 35".
-pub fn set_lines(tab: BrowserTab, places: Str) {
-  for at, line in helpers.lines_at(ordered(tab) else panic("no order"), places) {
+// Sets lines at these positions on the tape, such as "14 3/8, 35".
+pub fn set_lines(tab: BrowserTab, positions: Str) {
+  for at, line in helpers.lines_at(ordered(tab) else panic("no order"), positions) {
     place = line else return
     tab.press_in(css(".bench"), "{at + 1}")
     move_pencil(tab, place)
@@ -161,8 +161,8 @@ fn fill(tab: BrowserTab, order: Order, error: Int) {
   tab.click("Cut them")
 }
 
-pub fn cut_at(tab: BrowserTab, places: Str) {
-  set_lines(tab, places)
+pub fn cut_at(tab: BrowserTab, positions: Str) {
+  set_lines(tab, positions)
   tab.click("Cut them")
 }
 

@@ -98,7 +98,7 @@ fn in_both_units(question: Question) -> Text {
 // One term of a sum, with the sign that goes before it.
 pub data Term { sign: Text, value: Text, key meaning: Text }
 
-// The sum that leads to the right answer, or for a mark to the right place on the tape.
+// The sum that leads to the right answer, or for a mark to the right position on the tape.
 pub fn working(question: Question) -> List<Term> {
   if question.task == :mark { marking(question) } else { reading(question) }
 }

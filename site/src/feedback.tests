@@ -16,7 +16,7 @@ test "each slip is explained with the question's own numbers" {
   expect explain(:inch_before, feet).starts_with("The piece ends between 3F 5 and 3F 6.")
 }
 
-test "the working for a mark ends at a place on the tape" {
+test "the working for a mark ends at a position on the tape" {
   terms = working(job(:mark, "3' 5 3/8", start: 1, is_in_feet: true))
   expect terms.map(term => term.sign + term.value) == [`3' 5 3/8"`, `+1"`, `=42"`, `+3/8"`]
 }

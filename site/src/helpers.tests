@@ -26,14 +26,14 @@ pub fn order_a() -> Order { order_of(:chop, ["14 3/8", "1' 8 1/2", "11 5/16"]) }
 
 pub fn band_order() -> Order { order_of(:band, ["12 1/4", "16 5/8"], start: 2) }
 
-// Lines at these places on the tape, such as "14 3/8, 35". Any further ones aren't set.
-pub fn lines_at(order: Order, places: Str) -> List<Place?> {
-  given = places.split(',').list()
+// Lines at these positions on the tape, such as "14 3/8, 35". Any further ones aren't set.
+pub fn lines_at(order: Order, positions: Str) -> List<Place?> {
+  given = positions.split(',').list()
   List.filled_by(order.items.size, at => Place.of(size(try given.get(at)) - 16 * order.start_inch))
 }
 
-pub fn cut_at(order: Order, places: Str) -> List<Length> {
-  order.cut(lines_at(order, places)) catch _ { panic("those lines can't be cut") }
+pub fn cut_at(order: Order, positions: Str) -> List<Length> {
+  order.cut(lines_at(order, positions)) catch _ { panic("those lines can't be cut") }
 }
 
 // An answer that gives each piece this length.

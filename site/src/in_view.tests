@@ -34,8 +34,8 @@ test "the words that give the saw's width are in view after Next board" {
   tab = screen.tab
   answer(tab, "2' 5 7/16")
   tab.click("Next board")
-  expect text_of(tab, "#order").ends_with("for the saw.")
-  expect screen.hides(["#order", "#story", "#start", "#end"]) == []
+  expect text_of(tab, "#heading").ends_with("for the saw.")
+  expect screen.hides(["#heading", "#story", "#start", "#end"]) == []
   tab.press("7")
   expect tab.value("Length") == "7"
 }
@@ -49,7 +49,7 @@ test "the length to mark and the badge are in view after Try it again" {
   tab.click("Cut it")
   tab.click("Try it again")
   expect text_of(tab, ".eyebrow .badge").starts_with("Another try")
-  expect screen.hides(["#order", ".eyebrow .badge", "#start", "#end"]) == []
+  expect screen.hides(["#heading", ".eyebrow .badge", "#start", "#end"]) == []
   tab.press("right")
   expect driver.pencil_place(tab) == 1 and tab.is_focused("Pencil")
 }
@@ -61,7 +61,7 @@ test "a new hand's first question is in view after Start over" {
   driver.cut(tab)
   tab.click("Start over")
   tab.click("Clear it all")
-  expect screen.hides(["#order", "#story", "#start", "#end", "#length"]) == []
+  expect screen.hides(["#heading", "#story", "#start", "#end", "#length"]) == []
   expect tab.is_focused("Length")
 }
 
@@ -69,10 +69,10 @@ test "a phone on its side opens on the question's words, and on an order's piece
   set_time_limit(120s)
   if each(false, true) {
     screen = open_in_window((844, 390), on_order(order_a()))
-    expect screen.hides(["#order", "#story", "[role=tab]"]) == []
+    expect screen.hides(["#heading", "#story", "[role=tab]"]) == []
   } else {
     screen = open_in_window((844, 390), Drill(:single(job(:add_saw(:chop), "20 1/4")), skill: :saw))
-    expect screen.hides(["#order", "#story"]) == []
+    expect screen.hides(["#heading", "#story"]) == []
   }
 }
 
@@ -86,7 +86,7 @@ test "a verdict's headline is in view with the close-up and its flags, and Enter
   expect screen.hides([".verdict h3", "#end", ".flag.right", ".flag.wrong"]) == []
   tab.press("enter")
   expect text_of(tab, ".eyebrow .badge") == "Tiebreak"
-  expect screen.hides([".eyebrow .badge", "#order", "#story"]) == []
+  expect screen.hides([".eyebrow .badge", "#heading", "#story"]) == []
 }
 
 // The words are always whole in view. So is the tape that goes with them, if the window can hold
@@ -96,7 +96,7 @@ fn Screen.expect_all_in_view(self) {
   (words, tape) = if has_verdict {
     (".verdict h3", "#end")
   } else {
-    (".eyebrow, #order, #story, #redrawn, .pieces [role=tab]", "#bench")
+    (".eyebrow, #heading, #story, #redrawn, .pieces [role=tab]", "#bench")
   }
 
   expect @hides([words]) == []

@@ -25,7 +25,7 @@ pub fn shows_kerf(drill: Drill) -> Bool {
   drill.labels() == :saw or (drill.work is :order(_) and drill.answer is not none)
 }
 
-// The saw cuts just past each of the `lines`, which are places on the tape.
+// The saw cuts just past each of the `lines`, which are positions on the tape.
 fn label(trouble: Skill, work: Work, lines: [Int], tick: Int) -> Label? {
   question = work.first()
   (whole, past) = (tick / inch, tick % inch)

@@ -124,7 +124,7 @@ proof fn remembers_one_more(drill: Drill, answer: [Length], seed: Int) {
 
 // What was asked this many questions ago, if it's just as far from the end of the cut list.
 spec fn asked(drill: Drill, back: Int) -> Work? {
-  entry = try drill.cuts.get(drill.cuts.size - back)
+  entry = try drill.entries.get(drill.entries.size - back)
   if entry.number == drill.number - back { entry.work } else { none }
 }
 

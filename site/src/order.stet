@@ -24,7 +24,8 @@ pub fn Order.question(self, at: Int) -> Question {
   }
 }
 
-// How far a line is from the start of the board.
+// How far a line is from the start of the board. A position is counted from the tape's hook
+// instead.
 pub type Place = Int where 0 <= it <= stock
 
 // Why some lines can't be cut. Pieces are counted from 0.

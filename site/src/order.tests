@@ -2,8 +2,8 @@ import ./helpers { band_order, cut_at, lines_at, order_a }
 import ./length { in_inches }
 
 // The pieces, and then the good wood, the scrap, the sawdust and what's left.
-fn outcome(order: Order, places: Str) -> Text {
-  lengths = cut_at(order, places)
+fn outcome(order: Order, positions: Str) -> Text {
+  lengths = cut_at(order, positions)
   totals = order.totals(lengths)
   figures = [totals.good, totals.scrap, totals.sawdust, totals.left].map(size => in_inches(size))
   "{lengths.map(size => in_inches(size)).join(" ")} | {figures.join(" ")}"

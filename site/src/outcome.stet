@@ -36,7 +36,7 @@ pub view Hatching() {
   </pattern>
 }
 
-// An order's flags are on its first wrong piece, and give places on the tape.
+// An order's flags are on its first wrong piece, and give positions on the tape.
 pub view Outcome(entry: Entry, lens: Lens) {
   live cut = entry.deciding()
   live extent = entry.deciding_extent()

@@ -103,10 +103,10 @@ pub fn knobs(pencil: Pencil, question: Question, lens: Lens) -> List<Knob> {
 }
 
 // The cut past each line, with its count of ticks wherever there's room for that.
-pub view Kerfs(places: [F64], ticks: Int, is_counted: Bool) {
-  for at, x in places key at {
+pub view Kerfs(line_xs: [F64], ticks: Int, is_counted: Bool) {
+  for at, x in line_xs key at {
     <rect class="kerf" class.counted={is_counted} x={x} y="20" width="3" height="24"/>
-    if is_counted and places[..at].all(other => (other - x).abs() >= 26.0) {
+    if is_counted and line_xs[..at].all(other => (other - x).abs() >= 26.0) {
       <g class="count" transform="translate({x} 74)">
         <rect x="-12" width="24" height="18" rx="4"/>
         <text y="13.5">"+{ticks}"</text>
@@ -115,8 +115,8 @@ pub view Kerfs(places: [F64], ticks: Int, is_counted: Bool) {
   }
 }
 
-pub view Lines(places: [F64], knobs: [Knob], current: Int) {
-  for at, x in places key at { <path class="line" d="M {x} 20 v 24"/> }
+pub view Lines(line_xs: [F64], knobs: [Knob], current: Int) {
+  for at, x in line_xs key at { <path class="line" d="M {x} 20 v 24"/> }
   for knob in knobs {
     <g class="knob" class.handle={knob.piece == current} transform="translate({knob.x} 22)">
       <path d="M 0 0 v 22"/>

@@ -53,7 +53,7 @@ test "other keys, right clicks and the Start close-up leave a mark where it is" 
   expect text_of(tab, "#finding") == `Dead on: 20 3/8" The right inch: 1 of 3 notches.`
 }
 
-test "marking the order's own number on an offset tape is caught" {
+test "marking the heading's own number on an offset tape is caught" {
   tab = open_on(job(:mark, "4 1/16", start: 3))
   for button in [
     "Forward an inch", "Forward an inch", "Back an inch", "Forward a tick", "Forward a tick",

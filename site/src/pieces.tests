@@ -9,13 +9,13 @@ with test_tabs
 
 // Where each line is, going by the pencil as he picks each piece.
 fn lines_shown(tab: BrowserTab) -> Text {
-  var places = List<Text>()
+  var positions = List<Text>()
   for at in 0..tab.count(css("[role=tab]")) {
     tab.press_in(css(".bench"), "{at + 1}")
-    places.push(pencil_position(tab))
+    positions.push(pencil_position(tab))
   }
 
-  places.join(", ")
+  positions.join(", ")
 }
 
 fn is_setting(tab: BrowserTab, number: Int) -> Bool {
@@ -25,18 +25,18 @@ fn is_setting(tab: BrowserTab, number: Int) -> Bool {
 
 test "an order names its saw and lists its pieces" {
   tab = open_order(order_a())
-  expect text_of(tab, "#order") == `Cut 3 pieces with the chop saw, which takes 1/8".`
+  expect text_of(tab, "#heading") == `Cut 3 pieces with the chop saw, which takes 1/8".`
   expect text_of(tab, ".pieces b") == `14 3/8" | 1' 8 1/2" | 11 5/16"` and is_setting(tab, 1)
 }
 
 test "lines that can't be cut get advice, which costs nothing and leaves them be" {
-  (places, advice) = each(
+  (positions, advice) = each(
     ("14 3/8, 35", "Piece 3 has no line yet."),
     ("14 3/8, 14 1/2, 46 7/16", "Piece 2 would have no length."),
     ("14 3/8, 35, 71 15/16", "The last cut would run off the end of the board."),
   )
   tab = open_order(order_a(), notches: 1)
-  set_lines(tab, places)
+  set_lines(tab, positions)
   lines = lines_shown(tab)
   tab.click("Cut them")
   expect text_of(tab, "#advice").starts_with(advice) and tab.count(css(".verdict")) == 0

@@ -46,8 +46,8 @@ const landings: List<((Text, F64, F64), (Text, F64, F64))> = [
   (("#end", 60.0, 150.0), ("#end", 220.0, 150.0)),
   (("#overview", 250.0, 55.0), ("#start", 40.0, 150.0)),
   (("#overview", 76.0, 22.0), ("#overview", 250.0, 55.0)),
-  (("#end", 60.0, 150.0), ("#order", 200.0, 10.0)),
-  (("#order", 60.0, 10.0), ("#end", 220.0, 150.0)),
+  (("#end", 60.0, 150.0), ("#heading", 200.0, 10.0)),
+  (("#heading", 60.0, 10.0), ("#end", 220.0, 150.0)),
 ]
 
 test "wherever two fingers land and whatever they do, every line ends where it began" {

@@ -25,7 +25,7 @@ pub data Question {
   piece: Piece,
   // The inch of the tape that the board's end is held against.
   start_inch: Start = 0,
-  // The order for a mark is written in feet and inches. For other tasks, the tape is.
+  // The heading for a mark is written in feet and inches. For other tasks, the tape is.
   is_in_feet: Bool = false,
 }
 

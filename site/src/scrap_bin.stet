@@ -12,8 +12,8 @@ fn price(size: Int) -> Text {
   "${cents / 100}.{(cents % 100).zero_pad(2)}"
 }
 
-pub view ScrapBin(scrap: Int, cuts: [Entry]) {
-  live misses = cuts.flat_map(entry => entry.cuts()).filter(cut => not cut.is_right()).reversed()
+pub view ScrapBin(scrap: Int, entries: [Entry]) {
+  live misses = entries.flat_map(entry => entry.cuts()).filter(cut => not cut.is_right()).reversed()
 
   <section class="panel">
     <h2>"Scrap bin"</h2>

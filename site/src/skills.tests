@@ -109,7 +109,7 @@ test "a hand with every notch is told that he owes a mark in eighths, and is ask
     expect text_of(tab, "#mastered") == "6 of 6" and not tab.is_visible("Cleared for the saw")
     expect tab.has_text(css("#held-back"), "mark a length in eighths on a bare tape")
     tab.click("Next board")
-    expect text_of(tab, "#order").starts_with("Mark") and text_of(tab, "#order").contains("/8")
+    expect text_of(tab, "#heading").starts_with("Mark") and text_of(tab, "#heading").contains("/8")
     if has_labels { tab.click("Show labels") }
     driver.cut(tab)
   }

@@ -74,7 +74,7 @@ fn Slip.error(self, question: Question) -> Int {
   }
 }
 
-// The number that a person starts from, which is on the order for a mark and otherwise on the tape.
+// The number that a person starts from, which is in a mark's heading and otherwise on the tape.
 pub fn figure(question: Question) -> Length {
   if question.is_mark() { question.piece } else { question.end() }
 }

@@ -167,8 +167,8 @@ fn numeral(word: Str) -> Token? {
   claim if result is some(:whole(number)) { word.parse_digits(10) == some(number) }
 
   (whole, some(after_point)) = word.cut('.') else return :whole(try digits(word))
-  places = after_point.trim_end_chars(ascii_set("0"))
-  :decimal(try digits("0{whole}{places}"), try digits("1" + "0".repeat(places.size)))
+  decimals = after_point.trim_end_chars(ascii_set("0"))
+  :decimal(try digits("0{whole}{decimals}"), try digits("1" + "0".repeat(decimals.size)))
 }
 
 fn digits(text: Str) -> Number? { Number.of(try text.parse_digits(10)) }

@@ -28,7 +28,7 @@ pub fn heading(work: Work) -> Text {
 const tiebreak_story =
   "That miss had more than one explanation. Do this one your usual way, and it'll show which."
 
-// The line below the order.
+// The line below the heading.
 pub fn story(drill: Drill) -> Text {
   // A tip is help too, so it only comes with labels.
   claim every skill: Skill {

@@ -57,7 +57,7 @@ fn Drill.draw(self, plan: Plan, edit rng: Rng) -> Work {
 // nor from the present one, which it follows or replaces.
 fn Drill.is_unseen(self, work: Work, number: Int) -> Bool {
   not work.repeats(@work)
-    and not @cuts.any(entry => entry.number >= number - 3 and work.repeats(entry.work))
+    and not @entries.any(entry => entry.number >= number - 3 and work.repeats(entry.work))
 }
 
 fn tiebreak_after(miss: Entry, edit rng: Rng) -> Work {
@@ -110,7 +110,7 @@ pub fn Drill.redraw(edit self, seed: Int) -> Bool {
 
   claim identical(self, Drill { ..old self, work: @work })
   claim if result and @purpose != :tiebreak { @work.tests(@skill) }
-  claim if result and @purpose == :tiebreak and (@tie else @cuts.last()) is some(miss) {
+  claim if result and @purpose == :tiebreak and (@tie else @entries.last()) is some(miss) {
     separates(@work, miss.work, miss.deciding()) and leaves_no_tie(@work) and every skill: Skill {
       if miss.work.tests(skill) { @work.tests(skill) }
     }

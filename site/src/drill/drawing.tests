@@ -5,7 +5,7 @@ test "odd sixteenths are still practiced for that skill, both read and marked" {
   for _ in 0..120 { answer_right(edit drill) }
 
   // The skills take turns, and the first is the right inch.
-  asked = drill.cuts.filter(entry => entry.number % 6 == 3).map(entry => entry.work.first())
+  asked = drill.entries.filter(entry => entry.number % 6 == 3).map(entry => entry.work.first())
   odd = asked.filter(question => question.piece % 2 == 1)
   expect odd.any(question => question.task == :read) and odd.any(question => question.task == :mark)
 }

@@ -78,6 +78,6 @@ test "ticks that are halved on one try and doubled on the next bring eighths" (s
 test "a miss keeps its lessons through more tries than the cut list holds" {
   var drill = Drill(:single(job(:read, "7 3/16")))
   answer_tries(edit drill, ["7 3/8"] + List.filled(500, "1"))
-  expect (drill.cuts.size, drill.misses.size, drill.scrap) == (100, 1, 3 + 500 * 16)
+  expect (drill.entries.size, drill.misses.size, drill.scrap) == (100, 1, 3 + 500 * 16)
   expect follow_up(edit drill) == "sixteenths sixteenths recheck"
 }

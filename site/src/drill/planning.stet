@@ -101,7 +101,7 @@ fn Drill.present_plan(self) -> Plan {
     number: @number,
     purpose: @purpose,
     skill: @skill,
-    tie: if @purpose == :tiebreak { @tie else @cuts.last() } else { none },
+    tie: if @purpose == :tiebreak { @tie else @entries.last() } else { none },
     fractions: @fractions,
     wants_order: @work is :order(_),
   }

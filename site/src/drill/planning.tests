@@ -77,8 +77,8 @@ test "a tiebreak in the middle of lessons doesn't end them" {
 }
 
 test "only the first wrong piece is explained, and its lessons are single marks" (seed: u16) {
-  (places, scrap) = each(("15 3/8, 36, 47 7/16", 16), ("15 3/8, 35, 46 7/16", 328))
-  var drill = after_cutting(order_a(), places)
+  (positions, scrap) = each(("15 3/8, 36, 47 7/16", 16), ("15 3/8, 35, 46 7/16", 328))
+  var drill = after_cutting(order_a(), positions)
   expect drill.cut()?.suspects() == [:whole_inch]
   expect all_notches(drill) == [0, 1, 1, 1, 1, 0] and drill.scrap == scrap
   for purpose in [Purpose.first_lesson, :last_lesson, :recheck] {

@@ -4,6 +4,7 @@ part of drill
 pub Drill is Json {
   is_saved = true
   version = 2
+  entries as "cuts"
 
   fn upgrade(take old: DrillV1) -> Drill {
     Drill {
@@ -18,17 +19,15 @@ pub Drill is Json {
       mastery: old.mastery,
       eighths: old.eighths,
       scrap: old.scrap,
-      cuts: old.cuts.map(cut => Entry {
-        number: cut.number,
-        work: :single(cut.question),
-        answer: [cut.answer],
-        had_labels: cut.had_labels,
+      entries: old.entries.map(entry => Entry {
+        number: entry.number,
+        work: :single(entry.question),
+        answer: [entry.answer],
+        had_labels: entry.had_labels,
       }),
     }
   }
 }
-
-pub data CutV1 { number: Int, question: Question, answer: Length, had_labels: Bool }
 
 // A drill as it was saved before there were orders.
 pub data DrillV1 {
@@ -43,7 +42,9 @@ pub data DrillV1 {
   mastery: Mastery = Mastery(),
   eighths: Requirement = :unknown,
   scrap: Size = 0,
-  cuts: List<CutV1> = [],
+  entries: List<EntryV1> = [],
 } where purpose != :tiebreak or not has_labels
 
-pub DrillV1 is Json
+pub data EntryV1 { number: Int, question: Question, answer: Length, had_labels: Bool }
+
+pub DrillV1 is Json { entries as "cuts" }

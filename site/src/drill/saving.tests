@@ -14,8 +14,8 @@ test "a drill is saved and read back unchanged, wherever it stands" (moves: List
     }
 
     expect json.try_decode<Drill>(json.encode(drill)) == drill
-    expect drill.scrap == drill.cuts.flat_map(entry => entry.cuts()).sum(cut => Int(cut.waste()))
-      or (drill.cuts[0].number, drill.cuts[0].attempt) != (1, 1)
+    expect drill.scrap == drill.entries.flat_map(entry => entry.cuts()).sum(cut => Int(cut.waste()))
+      or (drill.entries[0].number, drill.entries[0].attempt) != (1, 1)
   }
 }
 
@@ -38,7 +38,7 @@ test "a save from before orders keeps all that it had" {
     mastery,
     eighths: :passed,
     scrap: 16,
-    cuts: [
+    entries: [
       Entry {
         number: 6,
         work: :single(job(:add_saw(:chop), "20 5/16")),

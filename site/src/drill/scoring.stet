@@ -6,7 +6,7 @@ part of drill
 // cleared until he misses.
 pub type Requirement = unknown | owed | passed
 
-pub const most_cuts_kept = 100
+pub const most_entries_kept = 100
 
 pub fn Drill.submit(edit self, answer: [Length]) {
   spec is_taken = old @answer is none and (old @work).allows(answer)
@@ -68,14 +68,14 @@ pub fn Drill.submit(edit self, answer: [Length]) {
   entry = @entry() else panic("it has been answered")
   @scrap += @work.waste(answer)
 
-  // An older save may have the mark among its cuts.
-  has_marked = entry.passes_eighths() or @cuts.any(earlier => earlier.passes_eighths())
+  // An older save may have the mark in its cut list.
+  has_marked = entry.passes_eighths() or @entries.any(earlier => earlier.passes_eighths())
   @eighths = standing(@eighths, has_marked, was_cleared)
   @orders = standing(@orders, entry.passes_order(), was_cleared)
 
   if entry.counts() { score(edit @mastery, @skill, entry.deciding()) }
-  @cuts.push(entry)
-  if @cuts.size > most_cuts_kept { _ = @cuts.remove(0) }
+  @entries.push(entry)
+  if @entries.size > most_entries_kept { _ = @entries.remove(0) }
 }
 
 // Takes an answer from a tab that was showing `seen`. The saved drill may have changed since then,

@@ -53,14 +53,14 @@ test "lengths that can't come from the board aren't taken" {
   expect drill == on_order(order_a())
 }
 
-test "old cuts are dropped, but their scrap stays in the tally" {
+test "old tries are dropped, but their scrap stays in the tally" {
   var drill = opening()
   for turn in 0..105 {
     drill.submit([drill.work.first().right_answer() + 1])
     drill.advance(turn)
   }
 
-  expect (drill.cuts.size, drill.cuts[0].number, drill.scrap) == (100, 6, 105)
+  expect (drill.entries.size, drill.entries[0].number, drill.scrap) == (100, 6, 105)
   expect json.try_decode<Drill>(json.encode(drill)) == drill
 }
 
@@ -73,7 +73,7 @@ test "eighteen right answers clear a hand, and waste nothing" (seed: u16) {
   }
 
   expect drill.is_cleared() and drill.scrap == 0
-  expect drill.cuts.count(entry => entry.work is :order(_)) == 1
+  expect drill.entries.count(entry => entry.work is :order(_)) == 1
 }
 
 test "a hand who halves the even ticks that he marks on a bare tape isn't cleared" (seed: u16) {
@@ -154,7 +154,7 @@ test "a hand who leaves no room for the saw on a bare tape isn't cleared" (
     drill.advance(Int(seed) * 300 + turn)
   }
 
-  expect drill.cuts.any(entry => entry.work is :order(_))
+  expect drill.entries.any(entry => entry.work is :order(_))
 }
 
 test "an order that's filled early is the only one that he has to fill" (seed: u16) {
@@ -164,7 +164,7 @@ test "an order that's filled early is the only one that he has to fill" (seed: u
     if turn == 0 { drill.take_order(seed) } else { drill.advance(Int(seed) * 18 + turn) }
   }
 
-  expect drill.is_cleared() and drill.cuts.count(entry => entry.work is :order(_)) == 1
+  expect drill.is_cleared() and drill.entries.count(entry => entry.work is :order(_)) == 1
 }
 
 test "an order that's filled at the second try isn't the one that he owes" {
