@@ -2,10 +2,11 @@
 import browser
 import ./closeup { CloseUp, PencilLine }
 import ./drill { Drill }
+import ./knob { Knob, Knobs }
 import ./labels
 import ./lens { Lens, Panes }
 import ./outcome { Outcome }
-import ./overview { Knob, Overview }
+import ./overview { Overview, blade_top, board_top }
 import ./pencil { Pencil, Spot, ticks_for_key }
 import ./question { stock }
 import ./session
@@ -48,7 +49,7 @@ pub view Bench(work: Work, edit pencil: Pencil) {
   var end = @panes.on_end(if @question.is_mark() { @question.start() } else { @question.end() })
 
   live is_marking = @question.is_mark() and session.drill.answer is none
-  live point = @question.start() + @pencil.place()
+  live point = @pencil.position(@question)
   live is_laying_out = @is_marking and work is :order(_)
   live lines = lines_on_tape(session.drill, @pencil)
   live line_xs = @lines.map(line => @whole.x(line))
@@ -66,7 +67,7 @@ pub view Bench(work: Work, edit pencil: Pencil) {
     ""
   }
 
-  live knobs = overview.knobs(@pencil, @question, @whole)
+  live knobs = knob.knobs(@pencil, @question, @whole)
 
   task glide {
     run while @end != @goal
@@ -179,7 +180,7 @@ pub view Bench(work: Work, edit pencil: Pencil) {
       on.pointermove={if drag(event, @whole) { @aim = @point }}
     >
       if session.drill.entry() is some(entry) {
-        <outcome.Scrap entry={entry} lens={@whole} top={20.0} bottom={44.0}/>
+        <outcome.Scrap entry={entry} lens={@whole} top={board_top} bottom={blade_top}/>
       }
       if work is :order(_) and labels.shows_kerf(session.drill) {
         <overview.Kerfs
@@ -188,10 +189,9 @@ pub view Bench(work: Work, edit pencil: Pencil) {
           is_counted={session.drill.labels() == :saw}
         />
       }
-      if @is_laying_out {
-        <overview.Lines line_xs={@line_xs} knobs={@knobs} current={@pencil.current}/>
-      } else if @is_marking {
-        <overview.Handle x={@whole.x(@point)}/>
+      if @is_laying_out { <overview.Lines line_xs={@line_xs}/> }
+      if @is_marking {
+        <Knobs knobs={@knobs} current={@pencil.current} is_numbered={@is_laying_out}/>
       }
     </Overview>
     <div class="closeups">

@@ -18,8 +18,3 @@ text { font: 700 12px var(--font-heading); text-anchor: middle; fill: var(--ink)
 .count text { fill: #fff }
 
 .line { stroke: #33302c; stroke-width: 1.5 }
-.knob { fill: #33302c }
-.knob:not(.handle) circle { stroke: #c6d0d3 }
-.knob text { font-size: 15px; fill: #fff; stroke: none }
-.handle { fill: #e2571e; stroke: #e2571e; stroke-width: 2 }
-.arrows { fill: none; stroke: #fff; stroke-linecap: round; stroke-linejoin: round }

@@ -3,10 +3,13 @@ import ./closeup
 import ./length { inch }
 import ./lens { Lens, board_end }
 import ./outcome
-import ./pencil { Pencil }
 import ./question { Question }
 
+pub const board_top = 20.0
+pub const blade_top = 44.0
+
 const height = 104
+const count_width = 24.0
 
 pub view Overview(
   question: Question,
@@ -23,7 +26,7 @@ pub view Overview(
     <rect
       class="board"
       x={@left}
-      y="20"
+      y={board_top}
       width={lens.x(board_end(question)) - @left}
       height="34"
       rx="1"
@@ -45,12 +48,18 @@ view Blade(lens: Lens, is_in_feet: Bool, children: view()) {
   live step =
     [1, 2, 3, 6].first_where(inches => F64(inches * inch) * lens.tick_width() >= 24.0) else 12
 
-  <rect class="blade" x={lens.x(0)} y="44" width={lens.width - 40.0 - lens.x(0)} height="20"/>
+  <rect
+    class="blade"
+    x={lens.x(0)}
+    y={blade_top}
+    width={lens.width - 40.0 - lens.x(0)}
+    height="20"
+  />
   <rect class="hook" x={lens.x(0) - 3.0} y="36" width="3" height="29"/>
   children()
   for whole in 1..=lens.tick_at(lens.width - 60.0) / inch {
     x = lens.x(whole * inch)
-    <path class="inch" d="M {x} 44 v 4"/>
+    <path class="inch" d="M {x} {blade_top} v 4"/>
     if whole % @step != 0 { continue }
     <text x={x} y="60" class.foot={whole % 12 == 0}>
       if not is_in_feet {
@@ -72,56 +81,28 @@ view Beam(lens: Lens, part: Lens, left: F64) {
   <rect class="frame" x={@from} y="13" width={@to - @from} height="57" rx="3"/>
 }
 
-// The pencil, as something to take hold of.
-pub view Handle(x: F64) {
-  <g class="handle" transform="translate({x} 22)">
-    <path d="M 0 0 v 22"/>
-    <circle r="13"/>
-    <path class="arrows" d="M -3 -4 l -4 4 l 4 4 M 3 -4 l 4 4 l -4 4"/>
-  </g>
-}
-
-// The number on one of an order's lines.
-pub data Knob { key piece: Int, x: F64 }
-
-// This takes in the pencil's knob, with its outline.
-pub fn Knob.is_under(self, x: F64, y: F64) -> Bool {
-  (x - @x).abs() <= 14.0 and (y - 22.0).abs() <= 14.0
-}
-
-// The pencil's own knob comes first, and any that would be under another is left out.
-pub fn knobs(pencil: Pencil, question: Question, lens: Lens) -> List<Knob> {
-  var found: List<Knob> = [
-    Knob { piece: pencil.current, x: lens.x(question.start() + pencil.place()) },
-  ]
-  for piece, line in pencil.lines {
-    x = lens.x(question.start() + (line else continue))
-    if found.all(knob => (knob.x - x).abs() >= 26.0) { found.push(Knob { piece, x }) }
-  }
-
-  found
-}
-
 // The cut past each line, with its count of ticks wherever there's room for that.
 pub view Kerfs(line_xs: [F64], ticks: Int, is_counted: Bool) {
   for at, x in line_xs key at {
-    <rect class="kerf" class.counted={is_counted} x={x} y="20" width="3" height="24"/>
-    if is_counted and line_xs[..at].all(other => (other - x).abs() >= 26.0) {
+    <rect
+      class="kerf"
+      class.counted={is_counted}
+      x={x}
+      y={board_top}
+      width="3"
+      height={blade_top - board_top}
+    />
+    if is_counted and line_xs[..at].all(other => (other - x).abs() >= count_width + 2.0) {
       <g class="count" transform="translate({x} 74)">
-        <rect x="-12" width="24" height="18" rx="4"/>
+        <rect x={-count_width / 2.0} width={count_width} height="18" rx="4"/>
         <text y="13.5">"+{ticks}"</text>
       </g>
     }
   }
 }
 
-pub view Lines(line_xs: [F64], knobs: [Knob], current: Int) {
-  for at, x in line_xs key at { <path class="line" d="M {x} 20 v 24"/> }
-  for knob in knobs {
-    <g class="knob" class.handle={knob.piece == current} transform="translate({knob.x} 22)">
-      <path d="M 0 0 v 22"/>
-      <circle r={if knob.piece == current { 13 } else { 10 }}/>
-      <text y="5">"{knob.piece + 1}"</text>
-    </g>
+pub view Lines(line_xs: [F64]) {
+  for at, x in line_xs key at {
+    <path class="line" d="M {x} {board_top} v {blade_top - board_top}"/>
   }
 }

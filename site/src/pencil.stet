@@ -1,7 +1,7 @@
 // The pencil that marks a cut, and how pointers and keys move it.
 import ./length { inch }
 import ./order { Place }
-import ./question { stock }
+import ./question { Question, stock }
 
 // A press on a knob may slip this many pixels along the board, and not be a drag.
 const most_slip = 3.0
@@ -38,6 +38,8 @@ pub fn Pencil.new(pieces: Int) -> Pencil {
 pub fn Pencil.place(self) -> Place {
   @lines[..@current + 1].filter_map(line => line).last() else 0
 }
+
+pub fn Pencil.position(self, question: Question) -> Int { question.start() + @place() }
 
 pub fn Pencil.is_held(self) -> Bool { @grip is not none }
 
