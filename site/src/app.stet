@@ -121,10 +121,10 @@ view Job(work: Work) {
     </header>
     if work is :order(order) and session.drill.answer is none {
       <Pieces order={order} pencil={edit @pencil}>
-        <Bench work={work} pencil={edit @pencil}/>
+        <Bench pencil={edit @pencil}/>
       </Pieces>
     } else {
-      <Bench work={work} pencil={edit @pencil}/>
+      <Bench pencil={edit @pencil}/>
     }
     <footer>
       if session.drill.entry() is some(entry) {

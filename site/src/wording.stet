@@ -3,6 +3,7 @@ import ./drill { Drill }
 import ./length { in_feet, in_inches, inch }
 import ./order { Snag }
 import ./question { Question }
+import ./scene { Scene }
 import ./slips { Skill }
 import ./work { Work }
 
@@ -90,9 +91,16 @@ pub fn printed(question: Question, whole: Int) -> Text {
   if whole % 12 == 0 { "{whole / 12}F" } else { "{whole / 12}F {whole % 12}" }
 }
 
+// What a screen reader calls the bench, while the pencil is on this piece.
+pub fn bench_name(scene: Scene, piece: Int) -> Text {
+  if not scene.is_marking { return picture(scene) }
+  if scene.is_laying_out() { "Pencil for piece {piece + 1}" } else { "Pencil" }
+}
+
 // Describes the bench for a screen reader, and leaves the sum to the listener.
-pub fn picture(question: Question, end: Int) -> Text {
+pub fn picture(scene: Scene) -> Text {
+  question = scene.question
   start = if question.start() == 0 { "hook" } else { "{question.start_inch}" }
-  ticks = (end % inch).with_noun("tick", "ticks")
-  "{ticks} past {printed(question, end / inch)}, on a board that starts at the {start}"
+  ticks = (scene.point % inch).with_noun("tick", "ticks")
+  "{ticks} past {printed(question, scene.point / inch)}, on a board that starts at the {start}"
 }
