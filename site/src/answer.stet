@@ -1,5 +1,6 @@
 // The controls for giving an answer.
 import icons { Icon }
+import ./controls { ignore_held_enter }
 import ./length { inch }
 import ./order { Order, Place, Snag }
 import ./pencil { Pencil }
@@ -77,12 +78,11 @@ pub view OrderAnswer(order: Order, edit pencil: Pencil) {
 
   <form on.submit={submit()}>
     <Nudges pencil={edit @pencil}/>
-    // An Enter that's still held from the last line mustn't cut the board.
     <button
       id="cut-them"
       class="primary"
       aria-describedby="advice"
-      on.keydown={if event.repeat and event.key == "Enter" { event.prevent_default() }}
+      on.keydown={ignore_held_enter(event)}
     >
       "Cut them"
     </button>

@@ -6,7 +6,7 @@ import ./answer { MarkedAnswer, OrderAnswer, TypedAnswer }
 import ./bench { Bench }
 import ./cut_list { CutList }
 import ./drill { Drill }
-import ./length
+import ./length { Length }
 import ./pencil { Pencil }
 import ./pieces { Pieces }
 import ./scrap_bin { ScrapBin }
@@ -48,10 +48,7 @@ view Page() {
         "You have every notch. To be cleared for the saw, {wording.owed(session.drill)}."
       </p>
     }
-    <Job
-      key="{session.drill.number} {session.drill.attempt} {session.drill.work.right_answer().map(size => "{size}").join(" ")}"
-      work={session.drill.work}
-    />
+    <Job key={try_key(session.drill)} work={session.drill.work}/>
     <div class="panels">
       <Skills mastery={session.drill.mastery}/>
       <ScrapBin scrap={session.drill.scrap} entries={session.drill.entries}/>
@@ -65,6 +62,13 @@ view Page() {
     </footer>
     <dialog.ConfirmDialog/>
   </main>
+}
+
+// When this changes, Job starts afresh, with an empty box, no lines and a new zoom. The numbers
+// alone won't do, since a redraw, Start over or another tab can put another question under the same
+// ones.
+fn try_key(drill: Drill) -> (Int, Int, List<Length>) {
+  (drill.number, drill.attempt, drill.work.right_answer())
 }
 
 action start_over() {

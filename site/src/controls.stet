@@ -61,3 +61,9 @@ pub view Controls(scene: Scene, edit pencil: Pencil, children: view()) {
     children()
   </div>
 }
+
+// For a button that Enter brings the focus to. If that key is still held, it mustn't go on to cut
+// the board or skip the verdict.
+pub fn ignore_held_enter(event: KeyEvent) {
+  if event.repeat and event.key == "Enter" { event.prevent_default() }
+}

@@ -1,19 +1,48 @@
 // What the page says about an answer.
+import ./drill { Drill, Purpose }
 import ./entry { Entry }
 import ./length { Length, foot, in_feet, in_inches, inch }
+import ./mastery { notches_needed }
 import ./order { Order }
 import ./question { Question, stock }
 import ./slips { Slip }
 import ./wording { amount, printed }
 import ./work { Cut }
 
-pub fn headline(cut: Cut) -> Text {
-  if cut.is_right() { "Dead on: {amount(cut.question, cut.answer)}" } else { how_far_off(cut) }
+pub fn headline(entry: Entry) -> Text {
+  cut = entry.deciding()
+  match (entry.work, cut.is_right()) {
+    (:single(_), true) => "Dead on: {amount(cut.question, cut.answer)}"
+    (:single(_), false) => how_far_off(cut)
+    (:order(_), true) => "Dead on: all {entry.work.size()} pieces"
+    (:order(_), false) => "Piece {entry.deciding_piece() + 1} is {how_far_off(cut)}"
+  }
 }
 
-pub fn order_headline(entry: Entry) -> Text {
-  if entry.is_right() { return "Dead on: all {entry.work.size()} pieces" }
-  "Piece {entry.deciding_piece() + 1} is {how_far_off(entry.deciding())}"
+// What a right answer has earned.
+pub fn credit(drill: Drill) -> Text {
+  if drill.has_labels {
+    return "The labels were on, so that one doesn't count toward mastery."
+  }
+
+  if drill.is_another_try() {
+    return "You'd seen the answer, so that one doesn't count toward mastery."
+  }
+
+  if drill.mastery.has(drill.skill) { return "{drill.skill.title}: mastered." }
+  "{drill.skill.title}: {drill.mastery.notches(drill.skill)} of {notches_needed} notches."
+}
+
+// What a right answer means for the next board, if that needs saying.
+pub fn outlook(drill: Drill) -> Str? {
+  outlook_for(drill.has_earlier_miss(), drill.purpose, drill.can_take_order())
+}
+
+table outlook_for(has_earlier_miss: Bool, purpose: Purpose, is_practice_next: Bool) -> Str? {
+  true  | _         | false => "The next board follows up on an earlier miss."
+  false | :tiebreak | false => "No habit showed this time, so it's back to the lessons."
+  false | :tiebreak | true  => "No habit showed, so we'll call that miss a one-off."
+  _     | _         | _     => none
 }
 
 pub fn how_far_off(cut: Cut) -> Text {

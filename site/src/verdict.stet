@@ -1,9 +1,9 @@
 // What became of an answer.
 import icons { Icon }
+import ./controls { ignore_held_enter }
 import ./cut_board { CutBoard }
 import ./entry { Entry }
 import ./feedback { Term }
-import ./mastery { notches_needed }
 import ./session
 
 pub view Verdict(entry: Entry) {
@@ -14,19 +14,11 @@ pub view Verdict(entry: Entry) {
     <div id="finding">
       <h3 id="headline">
         <Icon name={if @cut.is_right() { icons.circle_check } else { icons.circle_x }}/>
-        {if @is_single { feedback.headline(@cut) } else { feedback.order_headline(entry) }}
+        {feedback.headline(entry)}
       </h3>
       if @cut.is_right() {
-        <p class="credit">{credit()}</p>
-        if session.drill.is_another_try() or not session.drill.misses.is_empty() {
-          if not session.drill.can_take_order() {
-            <p class="muted">"The next board follows up on an earlier miss."</p>
-          }
-        } else if session.drill.interrupts_lessons {
-          <p class="muted">"No habit showed this time, so it's back to the lessons."</p>
-        } else if session.drill.purpose == :tiebreak {
-          <p class="muted">"No habit showed, so we'll call that miss a one-off."</p>
-        }
+        <p class="credit">{feedback.credit(session.drill)}</p>
+        if feedback.outlook(session.drill) is some(note) { <p class="muted">{note}</p> }
       } else {
         (kind, how) = feedback.diagnosis(@cut)
         <p class="diagnosis"><strong>{kind}</strong>" {how}"</p>
@@ -36,12 +28,11 @@ pub view Verdict(entry: Entry) {
     <div class="onward">
       if @is_single { <Working terms={feedback.working(@cut.question)}/> }
       <div class="choices">
-        // An Enter that's still held from the answer mustn't skip the verdict.
         <button
           class="primary"
           autofocus
           aria-describedby="finding"
-          on.keydown={if event.repeat and event.key == "Enter" { event.prevent_default() }}
+          on.keydown={ignore_held_enter(event)}
           on.click={session.advance()}
         >
           "Next board"<Icon name={icons.arrow_right}/>
@@ -67,18 +58,4 @@ pub view Working(terms: [Term]) {
       </span>
     }
   </p>
-}
-
-fn credit() -> Text {
-  if session.drill.has_labels {
-    return "The labels were on, so that one doesn't count toward mastery."
-  }
-
-  if session.drill.is_another_try() {
-    return "You'd seen the answer, so that one doesn't count toward mastery."
-  }
-
-  skill = session.drill.skill
-  if session.drill.mastery.has(skill) { return "{skill.title}: mastered." }
-  "{skill.title}: {session.drill.mastery.notches(skill)} of {notches_needed} notches."
 }

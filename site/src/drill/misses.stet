@@ -3,6 +3,9 @@ part of drill
 
 pub fn Drill.is_another_try(self) -> Bool { @attempt > 1 }
 
+// He has missed this question before, or another whose tiebreak or lessons are still to come.
+pub fn Drill.has_earlier_miss(self) -> Bool { @is_another_try() or not @misses.is_empty() }
+
 pub fn Drill.can_try_again(self) -> Bool {
   claim result == (@answer is some(answer) and answer != @work.right_answer())
 
