@@ -1,9 +1,42 @@
-// The whole page, used at random. Each part's own tests are beside it.
-import test_tabs
-import ./driver { four_pieces, open_on, open_order, set_lines }
-import ./helpers { job }
+// The whole page, used as README.md shows and at random. Each part's own tests are beside it.
+import test_tabs { BrowserTab, open_tab }
+import ./driver { four_pieces, open_on, open_order, set_lines, text_of }
+import ./helpers { job, size }
 
 with test_tabs
+
+fn follow_the_example(tab: BrowserTab) {
+  expect text_of(tab, "#heading") == "How long is this board?"
+  driver.answer(tab, "9")
+  expect text_of(tab, "#headline").ends_with("too short") and text_of(tab, "#scrap") == `9"`
+  right = size(text_of(tab, ".flag.right text").replace("Right: ", ""))
+  tab.click("Try it again")
+  driver.answer(tab, length.in_inches(right + 16))
+  expect text_of(tab, ".diagnosis strong") == "That looks like counting from the wrong inch."
+  expect text_of(tab, ".label") != "" and text_of(tab, "#scrap") == `10"`
+  lesson = "Labels on: doesn't count toward mastery"
+  for badge in [lesson, lesson, "Labels off: this one counts"] {
+    tab.click("Next board")
+    question = driver.asked(tab)
+    expect text_of(tab, ".badge") == badge and (question.task, question.start_inch) == (:read, 0)
+    driver.cut(tab)
+  }
+
+  expect text_of(tab, ".credit") == "The right inch: 1 of 3 notches."
+}
+
+test "the example in README.md runs as shown, on a new page and after Start over" {
+  tab = open_tab("/")
+  follow_the_example(tab)
+  tab.click("Start over")
+  tab.click("Clear it all")
+  follow_the_example(tab)
+}
+
+test "the example in README.md holds for every opening board" {
+  set_time_limit(120s)
+  follow_the_example(open_on(job(:read, "{each(11..41)} {each(11..16)}/16")))
+}
 
 test "random use never breaks the page" {
   set_time_limit(240s)
