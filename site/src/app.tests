@@ -33,11 +33,6 @@ test "the example in README.md runs as shown, on a new page and after Start over
   follow_the_example(tab)
 }
 
-test "the example in README.md holds for every opening board" {
-  set_time_limit(120s)
-  follow_the_example(open_on(job(:read, "{each(11..41)} {each(11..16)}/16")))
-}
-
 test "random use never breaks the page" {
   set_time_limit(240s)
   tab = open_on(job(each(:read, :mark), "20 1/4", start: 1))

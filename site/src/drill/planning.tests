@@ -138,3 +138,22 @@ test "lessons on the saw after an order are two-piece orders, however often they
     drill.submit([drill.work.first().piece, length])
   }
 }
+
+// app.tests follows it on the page.
+test "the example in README.md holds for every opening board" {
+  var drill = Drill(:single(job(:read, "{each(11..41)} {each(11..16)}/16")))
+  right = drill.work.first().right_answer()
+  drill.submit([size("9")])
+  expect drill.scrap == size("9")
+  drill.try_again(drill.entry() else panic("it was cut"))
+  drill.submit([right + 16])
+  expect drill.cut()?.suspects() == [:whole_inch] and drill.scrap == size("10")
+  for purpose in [Purpose.first_lesson, :last_lesson, :recheck] {
+    drill.advance(4 * right + drill.number)
+    question = drill.work.first()
+    expect (drill.purpose, question.task, question.start_inch) == (purpose, :read, 0)
+    drill.submit(drill.work.right_answer())
+  }
+
+  expect all_notches(drill) == [1, 0, 0, 0, 0, 0]
+}
